@@ -1,0 +1,131 @@
+// One student's credits, and the rules for earning and spending them.
+import maps
+import ./events { Booking, Cancellation, Minute }
+
+const notice_minutes = 1440
+
+pub type CreditState = live | spent(at: Minute)
+pub data Credit { granted_at: Minute, expires: Minute, state: CreditState = :live }
+
+// Why a cancellation earned no credit.
+pub type GrantRefusal = short_notice | already_credited
+
+// Why a makeup wasn't paid for.
+pub type SpendRefusal = no_credit | already_paid
+
+// A credit is named after the cancelled lesson that earned it.
+pub type Decision =
+  | granted(Cancellation)
+  | not_granted(Cancellation, GrantRefusal)
+  | spent(Booking, credit: Text)
+  | not_spent(Booking, SpendRefusal)
+
+pub type Account {
+  // Every credit that was ever granted, by its lesson, in the order of granting.
+  pub readonly credits: Map<Text, Credit> = Map(),
+  pub readonly paid_makeups: Set<Text> = Set(),
+  pub readonly balance: Size = 0,
+}
+  claim @balance == maps.sum(@credits, credit => if credit.state is :live { 1 } else { 0 })
+  claim @paid_makeups.size == maps.count(@credits, credit => credit.state is :spent(_))
+  claim @balance == @credits.size - @paid_makeups.size
+  claim every _, credit in @credits {
+    if credit.state is :spent(at) { credit.granted_at <= at < credit.expires }
+  }
+
+pub fn Account.new() -> Account { Account {} }
+
+// A batch can come in late, so a credit may have been granted after the time that's asked about.
+fn Credit.can_pay(self, at: Minute) -> Bool { @state is :live and @granted_at <= at < @expires }
+
+pub fn Account.cancel(edit self, cancellation: Cancellation) -> Decision {
+  spec lesson = cancellation.lesson
+  spec is_new = not (old @credits).has(lesson)
+  claim result
+    == if not is_new {
+      :not_granted(cancellation, :already_credited)
+    } else if cancellation.at + 1440 <= cancellation.starts {
+      :granted(cancellation)
+    } else {
+      :not_granted(cancellation, :short_notice)
+    }
+
+  claim if result is :granted(_) {
+    @credits.get(lesson) == Credit { granted_at: cancellation.at, expires: cancellation.expires }
+      and @balance == old @balance + 1
+  } else {
+    identical(self, old self)
+  }
+
+  claim every other: Text {
+    other == lesson or @credits.get(other) == (old @credits).get(other)
+  }
+
+  claim @paid_makeups == old @paid_makeups
+
+  if @credits.has(cancellation.lesson) { return :not_granted(cancellation, :already_credited) }
+  if cancellation.starts - cancellation.at < notice_minutes {
+    return :not_granted(cancellation, :short_notice)
+  }
+
+  @credits[cancellation.lesson] = Credit {
+    granted_at: cancellation.at,
+    expires: cancellation.expires,
+  }
+
+  @balance += 1
+  :granted(cancellation)
+}
+
+// Of credits that tie on both times, this picks the one that was entered first.
+fn Account.next_to_spend(self, at: Minute) -> Text? {
+  usable = @credits.entry_list().filter(entry => entry.value.can_pay(at))
+  usable.min_by(entry => (entry.value.expires, entry.value.granted_at))?.key
+}
+
+pub fn Account.book(edit self, booking: Booking) -> Decision {
+  claim match result {
+    :spent(paid, lesson) => paid == booking
+      and not (old @paid_makeups).has(booking.lesson)
+      and is_first_to_spend(old @credits, lesson, booking.at)
+    :not_spent(refused, :already_paid) =>
+      refused == booking and (old @paid_makeups).has(booking.lesson)
+    :not_spent(refused, :no_credit) => refused == booking
+      and every _, credit in old @credits { not is_usable(credit, booking.at) }
+    else => false
+  }
+
+  claim if result is :spent(_, lesson) {
+    @credits.get(lesson) == Credit { ..(old @credits)[lesson], state: :spent(booking.at) }
+      and every other: Text {
+        other == lesson or @credits.get(other) == (old @credits).get(other)
+      }
+      and @paid_makeups.has(booking.lesson)
+      and @paid_makeups.has_all(old @paid_makeups)
+      and @balance == old @balance - 1
+  } else {
+    identical(self, old self)
+  }
+
+  if @paid_makeups.has(booking.lesson) { return :not_spent(booking, :already_paid) }
+  lesson = @next_to_spend(booking.at) else return :not_spent(booking, :no_credit)
+  @credits[lesson].state = :spent(booking.at)
+  @paid_makeups.add(booking.lesson)
+  @balance -= 1
+  :spent(booking, lesson)
+}
+
+// The spending rule in SPEC.md's words, which the code above doesn't use.
+spec fn is_usable(credit: Credit, at: Int) -> Bool {
+  credit.state is :live and credit.granted_at <= at and not (at >= credit.expires)
+}
+
+spec fn is_first_to_spend(credits: Map<Text, Credit>, lesson: Str, at: Int) -> Bool {
+  chosen = credits.get(lesson) else return false
+  is_usable(chosen, at) and every _, other in credits {
+    if is_usable(other, at) {
+      chosen.expires < other.expires
+        or (chosen.expires == other.expires and chosen.granted_at <= other.granted_at)
+    }
+  }
+}

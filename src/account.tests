@@ -1,0 +1,57 @@
+fn cancelled(lesson: Str, at: Minute, expires: Minute) -> Cancellation {
+  Cancellation { lesson, at, starts: at + 1440, expires }
+}
+
+fn account_with(cancellations: [Cancellation]) -> Account {
+  var account = Account.new()
+  for cancellation in cancellations { expect account.cancel(cancellation) is :granted(_) }
+  account
+}
+
+// Returns the credit that paid for the makeup.
+fn Account.pay(edit self, lesson: Str, at: Minute) -> Text? {
+  if @book(Booking { lesson, at }) is :spent(_, credit) { credit } else { none }
+}
+
+test "1440 minutes are enough notice, and 1439 aren't" {
+  var account = Account.new()
+  late = Cancellation { lesson: "a", at: 561, starts: 2000, expires: 9000 }
+  expect account.cancel(late) == :not_granted(late, :short_notice)
+  expect account.cancel(Cancellation { ..late, at: 5000 }) is :not_granted(_, :short_notice)
+  expect account.balance == 0
+  expect account.cancel(Cancellation { ..late, at: 560 }) is :granted(_)
+  expect account.balance == 1
+}
+
+test "a lesson earns one credit, even after that's spent" {
+  var account = account_with([cancelled("a", 0, 100)])
+  expect account.cancel(cancelled("a", 1, 200)) is :not_granted(_, :already_credited)
+  expect account.pay("m", 2) == "a"
+  expect account.cancel(cancelled("a", 3, 200)) is :not_granted(_, :already_credited)
+}
+
+test "the earliest expiry is spent first, then the older credit, then the one entered first" {
+  var account = account_with([
+    cancelled("last", 0, 200),
+    cancelled("z", 2, 100),
+    cancelled("y", 2, 100),
+    cancelled("older", 1, 100),
+  ])
+
+  for credit in ["older", "z", "y", "last"] { expect account.pay("for {credit}", 50) == credit }
+  expect account.book(Booking { lesson: "m", at: 50 }) is :not_spent(_, :no_credit)
+  expect account.balance == 0
+}
+
+test "a credit pays from the minute of its grant until the minute before its expiry" {
+  at = each(9, 10, 99, 100, Int.max_value())
+  var account = account_with([cancelled("a", 10, 100)])
+  expect (account.pay("m", at) == "a") == (at is 10 | 99)
+}
+
+test "a makeup is paid for once" {
+  var account = account_with([cancelled("a", 0, 100), cancelled("b", 0, 100)])
+  expect account.pay("m", 1) == "a"
+  expect account.book(Booking { lesson: "m", at: 2 }) is :not_spent(_, :already_paid)
+  expect account.balance == 1
+}
