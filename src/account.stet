@@ -4,7 +4,9 @@ import ./events { Booking, Cancellation, Minute }
 
 const notice_minutes = 1440
 
-pub type CreditState = live | spent(at: Minute)
+// A credit stays live until it's spent or written off, even once it's overdue. That lets a booking
+// that was made in time, but came in a late batch, still spend it.
+pub type CreditState = live | spent(at: Minute) | expired(at: Minute)
 pub data Credit { granted_at: Minute, expires: Minute, state: CreditState = :live }
 
 // Why a cancellation earned no credit.
@@ -19,24 +21,35 @@ pub type Decision =
   | not_granted(Cancellation, GrantRefusal)
   | spent(Booking, credit: Text)
   | not_spent(Booking, SpendRefusal)
+  | expired(credit: Text, at: Minute)
+
+pub data Standing { granted: Int, spent: Int, expired: Int, balance: Int }
 
 pub type Account {
   // Every credit that was ever granted, by its lesson, in the order of granting.
   pub readonly credits: Map<Text, Credit> = Map(),
   pub readonly paid_makeups: Set<Text> = Set(),
+  pub readonly written_off: Size = 0,
   pub readonly balance: Size = 0,
 }
   claim @balance == maps.sum(@credits, credit => if credit.state is :live { 1 } else { 0 })
   claim @paid_makeups.size == maps.count(@credits, credit => credit.state is :spent(_))
-  claim @balance == @credits.size - @paid_makeups.size
+  claim @written_off == maps.count(@credits, credit => credit.state is :expired(_))
+  claim @balance == @credits.size - @paid_makeups.size - @written_off
   claim every _, credit in @credits {
-    if credit.state is :spent(at) { credit.granted_at <= at < credit.expires }
+    match credit.state {
+      :live => true
+      :spent(at) => credit.granted_at <= at < credit.expires
+      :expired(at) => at >= credit.expires
+    }
   }
 
 pub fn Account.new() -> Account { Account {} }
 
 // A batch can come in late, so a credit may have been granted after the time that's asked about.
 fn Credit.can_pay(self, at: Minute) -> Bool { @state is :live and @granted_at <= at < @expires }
+
+fn Credit.is_overdue(self, at: Minute) -> Bool { @state is :live and @expires <= at }
 
 pub fn Account.cancel(edit self, cancellation: Cancellation) -> Decision {
   spec lesson = cancellation.lesson
@@ -113,6 +126,54 @@ pub fn Account.book(edit self, booking: Booking) -> Decision {
   @paid_makeups.add(booking.lesson)
   @balance -= 1
   :spent(booking, lesson)
+}
+
+// Writes off the credits that are overdue at that time.
+pub fn Account.expire(edit self, at: Minute) -> List<Decision> {
+  claim @credits.size == (old @credits).size and @paid_makeups == old @paid_makeups
+  claim every lesson, credit in old @credits {
+    @credits.get(lesson)
+      == if credit.state is :live and at >= credit.expires {
+        Credit { ..credit, state: :expired(at) }
+      } else {
+        credit
+      }
+  }
+
+  claim result.size == @written_off - old @written_off
+
+  var decisions = List<Decision>()
+  for lesson, edit credit in @credits {
+    if not credit.is_overdue(at) { continue }
+    credit.state = :expired(at)
+    @written_off += 1
+    @balance -= 1
+    decisions.push(:expired(lesson, at))
+  }
+
+  decisions
+}
+
+// An overdue credit counts as expired here, whether or not it has been written off.
+pub fn Account.standing(self, now: Minute) -> Standing {
+  claim result.granted == @credits.size and result.spent == @paid_makeups.size
+  claim result.balance
+    == maps.sum(@credits, credit => if credit.state is :live and now < credit.expires {
+      1
+    } else {
+      0
+    })
+
+  claim result.balance == result.granted - result.spent - result.expired
+  claim result.balance >= 0
+
+  overdue = Int(maps.count(@credits, credit => credit.is_overdue(now)))
+  Standing {
+    granted: @credits.size,
+    spent: @paid_makeups.size,
+    expired: @written_off + overdue,
+    balance: @balance - overdue,
+  }
 }
 
 // The spending rule in SPEC.md's words, which the code above doesn't use.

@@ -55,3 +55,26 @@ test "a makeup is paid for once" {
   expect account.book(Booking { lesson: "m", at: 2 }) is :not_spent(_, :already_paid)
   expect account.balance == 1
 }
+
+test "a credit is written off once, at its expiry and not before, unless it was spent" {
+  var account =
+    account_with([cancelled("a", 0, 50), cancelled("b", 0, 100), cancelled("c", 0, 101)])
+  expect account.pay("m", 1) == "a"
+  expect account.expire(99) == []
+  expect account.expire(100) == [:expired("b", 100)]
+  expect account.expire(100) == []
+  expect account.standing(100) == Standing { granted: 3, spent: 1, expired: 1, balance: 1 }
+}
+
+test "an overdue credit leaves the balance without being written off" {
+  account = account_with([cancelled("a", 0, 100)])
+  expect account.standing(99) == Standing { granted: 1, spent: 0, expired: 0, balance: 1 }
+  expect account.standing(100) == Standing { granted: 1, spent: 0, expired: 1, balance: 0 }
+}
+
+test "a booking from a late batch can spend an overdue credit, but not one that's written off" {
+  var account = account_with([cancelled("a", 0, 100), cancelled("b", 0, 200)])
+  _ = account.expire(150)
+  expect account.pay("too late", 300) is none
+  expect account.pay("in time", 90) == "b"
+}
