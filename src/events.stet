@@ -9,3 +9,33 @@ pub data Cancellation { lesson: Text, at: Minute, starts: Minute, expires: Minut
 
 // A makeup lesson that was booked at `at`.
 pub data Booking { lesson: Text, at: Minute }
+
+pub type Action = cancel(Cancellation) | book(Booking) | expire(at: Minute)
+
+// One row of a batch.
+pub data Event { student: Text, action: Action }
+
+pub fn Action.at(self) -> Minute {
+  match self {
+    :cancel(cancellation) => cancellation.at
+    :book(booking) => booking.at
+    :expire(at) => at
+  }
+}
+
+// Within a minute, cancellations come first, so that their credits can pay for its bookings. The
+// rest of the key breaks every tie, so it never matters which batch was named or read first.
+fn Event.order(self) -> (Int, Int, Text, Text, Int, Int) {
+  match @action {
+    :cancel(it) => (it.at, 0, @student, it.lesson, it.starts, it.expires)
+    :book(it) => (it.at, 1, @student, it.lesson, 0, 0)
+    :expire(at) => (at, 2, @student, "", 0, 0)
+  }
+}
+
+pub fn in_time_order(events: [Event]) -> List<Event> {
+  claim is_permutation(result, events)
+  claim every i in 1..result.size { result[i - 1].action.at() <= result[i].action.at() }
+
+  events.sorted_by(event => event.order())
+}

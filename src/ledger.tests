@@ -1,0 +1,111 @@
+import ./events { Booking, Cancellation }
+import ./samples { Lesson, Row, Student, event_of, last_tick }
+
+// A slow model of SPEC.md and NOTES.md. Its only state is the log, which it searches each time.
+type Model { log: List<Entry> = [] }
+
+fn Model.decisions(self, student: Str) -> List<Decision> {
+  @log.filter(entry => entry.student == student).map(entry => entry.decision)
+}
+
+fn Model.grants(self, student: Str) -> List<Cancellation> {
+  @decisions(student).filter_map(decision => if decision is :granted(grant) { grant } else { none })
+}
+
+fn Model.unused(self, student: Str) -> List<Cancellation> {
+  @grants(student).filter(grant => not @decisions(student).any(decision => {
+    decision is :spent(_, credit) | :expired(credit, _) and credit == grant.lesson
+  }))
+}
+
+fn Model.cancel(self, student: Str, row: Cancellation) -> List<Decision> {
+  if @decisions(student)
+      .any(past => past is :granted(seen) | :not_granted(seen, _) and seen == row) {
+    []
+  } else if @grants(student).any(grant => grant.lesson == row.lesson) {
+    [:not_granted(row, :already_credited)]
+  } else if row.at + 24 * 60 > row.starts {
+    [:not_granted(row, :short_notice)]
+  } else {
+    [:granted(row)]
+  }
+}
+
+fn Model.book(self, student: Str, row: Booking) -> List<Decision> {
+  history = @decisions(student)
+  if history.any(past => past is :spent(seen, _) | :not_spent(seen, _) and seen == row) {
+    return []
+  }
+
+  if history.any(past => past is :spent(seen, _) and seen.lesson == row.lesson) {
+    return [:not_spent(row, :already_paid)]
+  }
+
+  var usable = @unused(student).filter(grant => grant.at <= row.at and row.at < grant.expires)
+  usable.sort_by(grant => grant.at)
+  usable.sort_by(grant => grant.expires)
+  if usable.first() is some(grant) {
+    [:spent(row, grant.lesson)]
+  } else {
+    [:not_spent(row, :no_credit)]
+  }
+}
+
+fn Model.process(edit self, rows: [Event]) {
+  for event in events.in_time_order(rows) {
+    student = event.student
+    decisions = match event.action {
+      :cancel(row) => @cancel(student, row)
+      :book(row) => @book(student, row)
+      :expire(at) => @unused(student)
+        .filter(grant => grant.expires <= at)
+        .map(grant => Decision.expired(grant.lesson, at))
+    }
+
+    for decision in decisions { @log.push(Entry { student, decision }) }
+  }
+}
+
+fn Model.standings(self, now: Int) -> List<(Text, Standing)> {
+  students = Student.all.map(student => "{student.name}").filter(name => @decisions(name).size > 0)
+  students.map(student => {
+    granted = @grants(student).size
+    spent = @decisions(student).count(decision => decision is :spent(_, _))
+    balance = @unused(student).count(grant => now < grant.expires)
+    (student, Standing { granted, spent, expired: granted - spent - balance, balance })
+  })
+}
+
+test "several evenings agree with the model, even when rows come late" (evenings: [List<Row>; 3]) {
+  var ledger = Ledger.new(), model = Model {}, log = List<Entry>()
+  for rows in evenings {
+    log.append(ledger.process(rows.map(event_of)).entries)
+    model.process(rows.map(event_of))
+    expect log == model.log
+    for now in last_tick..last_tick + 5 { expect ledger.standings(now) == model.standings(now) }
+  }
+}
+
+test "the order of the rows doesn't matter" (rows: List<Row>) {
+  var forward = Ledger.new(), backward = Ledger.new()
+  expect forward.process(rows.map(event_of)) == backward.process(rows.reversed().map(event_of))
+}
+
+test "running the same rows again changes nothing" (earlier: List<Row>, rows: List<Row>) {
+  var ledger = Ledger.new()
+  _ = ledger.process(earlier.map(event_of))
+  _ = ledger.process(rows.map(event_of))
+  before = ledger
+  expect ledger.process(rows.map(event_of))
+    == Outcome { repeats: rows.count(row => row is not :expire(_, _)) }
+  expect ledger == before
+}
+
+test "a cancellation pays for a booking of the same minute, but not for an earlier one" {
+  var ledger = Ledger.new()
+  rows: List<Row> = [:book(:ann, :b, 2), :cancel(:ann, :c, 2, 1440, 4), :book(:ann, :a, 1)]
+  [first, second, third] = ledger.process(rows.map(event_of)).entries else panic("three rows")
+  expect first.decision is :not_spent(Booking { lesson: "a", .. }, :no_credit)
+  expect second.decision is :granted(_)
+  expect third.decision is :spent(Booking { lesson: "b", .. }, "c")
+}
