@@ -1,0 +1,57 @@
+const header = "event,student,lesson,at,starts,expires\n"
+
+test "each kind of row is read" {
+  expect parse("{header}cancel,ann,a,1,2,3\nmakeup,bo,m,4,,\nexpire,cy,,5,,\n", 5) == [
+    Event {
+      student: "ann",
+      action: :cancel(Cancellation { lesson: "a", at: 1, starts: 2, expires: 3 }),
+    },
+    Event { student: "bo", action: :book(Booking { lesson: "m", at: 4 }) },
+    Event { student: "cy", action: :expire(5) },
+  ]
+
+  expect parse(header, 0) == []
+}
+
+test "a spreadsheet's file is read" {
+  text = "\u{feff}Note,At, Student ,Event,Lesson,Starts,Expires\r\n"
+    + "ill, 4 ,\"Ngô, Bảo\u{a0}\",makeup,m,,\r\n,,,,,,\r\n"
+  expect parse(text, 4)
+    == [Event { student: "Ngô, Bảo", action: :book(Booking { lesson: "m", at: 4 }) }]
+}
+
+test "a file without the header isn't taken for an empty batch" {
+  expect parse(each("", "cancel,ann,a,1,2,3\n"), 9) fails BadRow { line: 1, .. }
+}
+
+test "a bad row is reported with its line" {
+  (row, problem) = each(
+    ("skip,ann,a,1,,", "event must be cancel, makeup or expire"),
+    ("makeup, ,m,1,,", "student is empty"),
+    ("makeup,ann,,1,,", "lesson is empty"),
+    ("makeup,\"a\nn\",m,1,,", "student has a control character"),
+    ("makeup,ann,m,1.5,,", "at must be a whole number of minutes, from 0 up"),
+    ("makeup,ann,m,-1,,", "at must be a whole number of minutes, from 0 up"),
+    ("makeup,ann,m,9223372036854775808,,", "at must be a whole number of minutes, from 0 up"),
+    ("makeup,ann,m,1,,7", "expires must be empty when the event is makeup"),
+    ("cancel,ann,a,1,,3", "starts must be a whole number of minutes, from 0 up"),
+    ("cancel,ann,a,3,2000,3", "expires must be later than at"),
+    ("expire,ann,a,1,,", "lesson must be empty when the event is expire"),
+    ("expire,ann,,10,,", "at is later than --now"),
+  )
+
+  expect parse("{header}expire,ann,,1,,\n{row}\n", 9) fails BadRow { line: 3, problem: found }
+    and found == problem
+}
+
+test "a row that's cut short is refused" {
+  expect parse("{header}cancel,ann,a,1,2", 9) fails BadRow { line: 2, .. }
+}
+
+test "damaged input is read or refused, and never panics" (position: u16, new_byte: u8?) {
+  var input = copy "{header}cancel,\"ann\",a,1,2,3\nmakeup,bo,m,4,,\nexpire,cy,,5,,\n".bytes
+  index = Int(position) % input.size
+  if new_byte is some(byte) { input[index] = byte } else { input.truncate(index) }
+  rows = parse(input.utf8_lossy(), 5) catch _ { return }
+  expect rows.all(row => row.action.at() <= 5 and not row.student.is_empty())
+}
