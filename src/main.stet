@@ -5,6 +5,7 @@ import system
 import ./batch
 import ./events { Event, Minute }
 import ./ledger { Ledger }
+import ./records { Record }
 import ./report
 
 // Keeps a music school's makeup credits.
@@ -50,7 +51,7 @@ fn read_batches(files: [cli.File], now: Minute) -> List<Event> {
 fn run(files: [cli.File], now: Minute) {
   rows = read_batches(files, now)
   var school = Ledger.new()
-  _ = school.process(rows)
+  for entry in school.process(rows).entries { Record.of(entry).announce() }
   print(report.balances(school.standings(now)))
 }
 

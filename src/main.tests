@@ -29,7 +29,17 @@ fn with_tool(scene: fn()) {
 test "a run merges the batches, whichever is named first" with scenarios {
   batches = each("piano cello", "cello piano")
   with_tool(() => {
-    expect run_command("run --now 500 {batches}") == CommandResult { stdout: first_balances }
+    expect run_command("run --now 500 {batches}") == CommandResult {
+      stdout: first_balances,
+      stderr: """
+        info: granted student="ann" lesson="piano-1" reason="enough_notice" at=100
+        warn: refused student="bo" lesson="piano-2" reason="short_notice" at=101
+        info: granted student="ann" lesson="cello-1" reason="enough_notice" at=200
+        info: spent student="ann" lesson="piano-extra" reason="earliest_expiry" at=300
+        warn: refused student="bo" lesson="cello-extra" reason="no_credit" at=400
+
+        """,
+    }
   })
 }
 
