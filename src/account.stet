@@ -81,13 +81,19 @@ pub fn Account.cancel(edit self, cancellation: Cancellation) -> Decision {
     return :not_granted(cancellation, :short_notice)
   }
 
+  @grant(cancellation)
+  :granted(cancellation)
+}
+
+fn Account.grant(edit self, cancellation: Cancellation) {
+  proved require not @credits.has(cancellation.lesson)
+
   @credits[cancellation.lesson] = Credit {
     granted_at: cancellation.at,
     expires: cancellation.expires,
   }
 
   @balance += 1
-  :granted(cancellation)
 }
 
 // Of credits that tie on both times, this picks the one that was entered first.
@@ -122,10 +128,17 @@ pub fn Account.book(edit self, booking: Booking) -> Decision {
 
   if @paid_makeups.has(booking.lesson) { return :not_spent(booking, :already_paid) }
   lesson = @next_to_spend(booking.at) else return :not_spent(booking, :no_credit)
+  @spend(lesson, booking)
+  :spent(booking, lesson)
+}
+
+fn Account.spend(edit self, lesson: Str, booking: Booking) {
+  proved require @credits.get(lesson) is some(credit) and credit.can_pay(booking.at)
+  proved require not @paid_makeups.has(booking.lesson)
+
   @credits[lesson].state = :spent(booking.at)
   @paid_makeups.add(booking.lesson)
   @balance -= 1
-  :spent(booking, lesson)
 }
 
 // Writes off the credits that are overdue at that time.
@@ -152,6 +165,32 @@ pub fn Account.expire(edit self, at: Minute) -> List<Decision> {
   }
 
   decisions
+}
+
+// Takes over a decision from an earlier run without judging it again, since it stands even if the
+// rules have changed. Returns false if it would break the account, as an edited log's might.
+pub fn Account.restore(edit self, decision: Decision) -> Bool {
+  match decision {
+    :granted(cancellation) => {
+      if @credits.has(cancellation.lesson) { return false }
+      @grant(cancellation)
+    }
+    :spent(booking, lesson) => {
+      credit = @credits.get(lesson) else return false
+      if not credit.can_pay(booking.at) or @paid_makeups.has(booking.lesson) { return false }
+      @spend(lesson, booking)
+    }
+    :expired(lesson, at) => {
+      edit credit = @credits.get(lesson) else return false
+      if not credit.is_overdue(at) { return false }
+      credit.state = :expired(at)
+      @written_off += 1
+      @balance -= 1
+    }
+    :not_granted(_, _) | :not_spent(_, _) => {}
+  }
+
+  true
 }
 
 // An overdue credit counts as expired here, whether or not it has been written off.

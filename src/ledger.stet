@@ -56,6 +56,18 @@ fn Ledger.decide(edit self, event: Event) -> List<Decision> {
   }
 }
 
+// Takes over an entry from an earlier run. Returns false if it contradicts those before it.
+pub fn Ledger.restore(edit self, entry: Entry) -> Bool {
+  student = entry.student
+  is_new = match entry.decision {
+    :granted(it) | :not_granted(it, _) => @decided.add(Event { student, action: :cancel(it) })
+    :spent(it, _) | :not_spent(it, _) => @decided.add(Event { student, action: :book(it) })
+    :expired(_, _) => true
+  }
+
+  is_new and @accounts.get_or_insert(student, Account.new()).restore(entry.decision)
+}
+
 // Returns the standing of each student who is in the log, sorted by name.
 pub fn Ledger.standings(self, now: Minute) -> List<(Text, Standing)> {
   @accounts.keys().sorted().map(student => (student, @accounts[student].standing(now)))

@@ -1,6 +1,8 @@
 // A decision as the log shows it: one flat record, with the student, the lesson and the reason.
+import json { Json }
 import logging
-import ./events { Minute }
+import ./account { Decision }
+import ./events { Booking, Cancellation, Minute }
 import ./ledger { Entry }
 
 pub type Verdict = granted | refused | spent | expired
@@ -27,7 +29,12 @@ pub data Record {
   credit: Text? = none,
 }
 
+pub Record is Json { is_saved = true }
+
 pub fn Record.of(entry: Entry) -> Record {
+  // Nothing about a decision is lost in its record.
+  claim result.to_entry() == entry
+
   reason: Reason = match entry.decision {
     :granted(_) => :enough_notice
     :not_granted(_, :short_notice) => :short_notice
@@ -53,6 +60,27 @@ pub fn Record.of(entry: Entry) -> Record {
     :not_spent(it, _) => Record { student, lesson: it.lesson, at: it.at, decision, reason }
     :expired(lesson, at) => Record { student, lesson, at, decision, reason }
   }
+}
+
+// Returns none if a field that the reason calls for is missing, or the decision doesn't match it.
+pub fn Record.to_entry(self) -> Entry? {
+  if @decision != @reason.verdict { return none }
+  booking = Booking { lesson: @lesson, at: @at }
+  decision: Decision = match @reason {
+    :enough_notice => :granted(try @cancellation())
+    :short_notice => :not_granted(try @cancellation(), :short_notice)
+    :already_credited => :not_granted(try @cancellation(), :already_credited)
+    :earliest_expiry => :spent(booking, try @credit)
+    :no_credit => :not_spent(booking, :no_credit)
+    :already_paid => :not_spent(booking, :already_paid)
+    :overdue => :expired(@lesson, @at)
+  }
+
+  Entry { student: @student, decision }
+}
+
+fn Record.cancellation(self) -> Cancellation? {
+  Cancellation { lesson: @lesson, at: @at, starts: try @starts, expires: try @expires }
 }
 
 // Shows the decision on standard error.

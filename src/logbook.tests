@@ -1,0 +1,59 @@
+import ./events
+import ./samples { Row, event_of }
+
+// Logs that were saved in this form have to stay readable.
+const saved = """
+  \{"student":"ann","lesson":"a","at":0,"decision":"granted","reason":"enough_notice","starts":1440,"expires":4}
+  \{"student":"ann","lesson":"b","at":0,"decision":"granted","reason":"enough_notice","starts":1440,"expires":3}
+  \{"student":"ann","lesson":"c","at":1,"decision":"spent","reason":"earliest_expiry","credit":"b"}
+  \{"student":"bo","lesson":"d","at":2,"decision":"refused","reason":"no_credit"}
+  \{"student":"ann","lesson":"a","at":4,"decision":"expired","reason":"overdue"}
+
+  """
+
+test "decisions are saved as JSON lines" {
+  rows: List<Row> = [
+    :cancel(:ann, :a, 0, 1440, 4),
+    :cancel(:ann, :b, 0, 1440, 3),
+    :book(:ann, :c, 1),
+    :book(:bo, :d, 2),
+    :expire(:ann, 4),
+  ]
+
+  var school = Ledger.new()
+  expect extended([], school.process(rows.map(event_of)).entries).utf8() == saved
+}
+
+test "the ledger that's read from a log is the one that wrote it" (evenings: [List<Row>; 3]) {
+  var school = Ledger.new(), contents = List<u8>()
+  for rows in evenings {
+    contents = extended(contents, school.process(rows.map(event_of)).entries)
+    expect Logbook.read(contents).ledger == school
+  }
+}
+
+test "any name is read back as it was written" (student: Text, lesson: Text) {
+  entry = Entry { student, decision: :not_spent(events.Booking { lesson, at: 0 }, :no_credit) }
+  expect Logbook.read(extended([], [entry])).records == [Record.of(entry)]
+}
+
+test "a log that was edited into nonsense is refused at that line" {
+  (before, after, bad_line) = each(
+    (`"lesson":"b"`, `"lesson":"a"`, 2),  // a lesson is credited twice
+    (`"credit":"b"`, `"credit":"z"`, 3),  // a credit that was never granted is spent
+    (`"at":1,`, `"at":3,`, 3),            // a credit is spent at its expiry
+    (`,"credit":"b"`, "", 3),
+    (`"refused"`, `"granted"`, 4),
+    (`"at":2,`, `"at":2,"note":1,`, 4),
+    (`"at":4,`, `"at":3,`, 5),                          // a credit is written off early
+    (`"lesson":"a","at":4`, `"lesson":"b","at":4`, 5),  // a spent credit is written off
+    ("overdue\"}\n", "overdue\"}", 5),
+  )
+
+  expect Logbook.read(saved.replace(before, after)) fails Damaged { line, .. } and line == bad_line
+}
+
+test "a repeated line is refused" {
+  line = saved.lines()[each(0..5)]
+  expect Logbook.read("{saved}{line}\n") fails Damaged { line: 6, .. }
+}
