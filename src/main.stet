@@ -4,12 +4,16 @@ import io
 import system
 import ./batch
 import ./events { Event, Minute }
-import ./ledger { Ledger }
+import ./ledger { Outcome }
+import ./logbook { Logbook }
 import ./records { Record }
 import ./report
 
 // Keeps a music school's makeup credits.
-data Options { command: Command }
+data Options {
+  log: cli.File?,  // the log of decisions, which is makeups.jsonl unless you name another
+  command: Command,
+}
 
 type Command =
   | run(batches: Batches, AsOf)  // decide the rows of these CSV files, and print the balances
@@ -20,11 +24,11 @@ data AsOf {
   now: Minute,  // the current time, in whole minutes
 }
 
-Options is cli.Cli { command as "COMMAND" }
+Options is cli.Cli { log as "--log FILE", command as "COMMAND" }
 AsOf is cli.Cli { now as "--now MINUTE" }
 
 // Each message is a line for the user.
-type Failure = bad_input(messages: List<Text>) | output_lost(message: Text)
+type Failure = bad_input(messages: List<Text>) | bad_log(message: Text) | output_lost(message: Text)
 
 type BatchResult = rows(List<Event>) | problem(Text)
 
@@ -48,11 +52,44 @@ fn read_batches(files: [cli.File], now: Minute) -> List<Event> {
   rows
 }
 
-fn run(files: [cli.File], now: Minute) {
+fn open_logbook(log: Path, contents: [u8]) -> Logbook {
+  Logbook.read(contents) catch e {
+    fail Failure.bad_log("{log}:{e.line}: damaged log: {e.problem}")
+  }
+}
+
+// Balances for an earlier time would count what hadn't happened yet.
+fn check_time(book: Logbook, now: Minute) {
+  if book.records.map(record => record.at).max() is some(latest) and now < latest {
+    fail Failure.bad_input(["--now is earlier than the log, which goes up to minute {latest}"])
+  }
+}
+
+fn run(log: Path, files: [cli.File], now: Minute) {
   rows = read_batches(files, now)
-  var school = Ledger.new()
-  for entry in school.process(rows).entries { Record.of(entry).announce() }
-  print(report.balances(school.standings(now)))
+  var outcome = Outcome {}, balances = "", is_new_log = false
+
+  // The log is replaced in one step while other runs wait, so a run is saved whole or not at all.
+  io.update(log, saved => {
+    contents = saved else []
+    var book = open_logbook(log, contents)
+    check_time(book, now)
+    outcome = book.ledger.process(rows)
+    balances = report.balances(book.ledger.standings(now))
+    is_new_log = saved is none
+    logbook.extended(contents, outcome.entries)
+  }) catch io.Error(e) {
+    fail Failure.bad_log("couldn't update the log: {e.unquoted()}")
+  }
+
+  // Nothing is announced until it's saved.
+  if is_new_log { tell("started a new log in {log}") }
+  for entry in outcome.entries { Record.of(entry).announce() }
+  if outcome.repeats > 0 {
+    tell("skipped {outcome.repeats.with_noun("row", "rows")} that the log already has")
+  }
+
+  print(balances)
 }
 
 fn print(text: Str) {
@@ -63,9 +100,10 @@ fn tell(message: Str) { Log.line("makeups: {system.unquoted_line(message)}") }
 
 fn main() -> u8 {
   options = cli.read<Options>("makeups") catch e { return cli.report(e) }
+  log: Path = if options.log is some(file) { file.path() } else { "makeups.jsonl" }
   {
     match options.command {
-      :run(batches, as_of) => run(batches, as_of.now)
+      :run(batches, as_of) => run(log, batches, as_of.now)
     }
   } catch failure {
     match failure {
@@ -73,7 +111,7 @@ fn main() -> u8 {
         for message in messages { tell(message) }
         return 2
       }
-      :output_lost(message) => {
+      :bad_log(message) | :output_lost(message) => {
         tell(message)
         return 3
       }
