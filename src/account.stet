@@ -2,7 +2,7 @@
 import maps
 import ./events { Booking, Cancellation, Minute }
 
-const notice_minutes = 1440
+pub const notice_minutes = 1440
 
 // A credit stays live until it's spent or written off, even once it's overdue. That lets a booking
 // that was made in time, but came in a late batch, still spend it.

@@ -26,6 +26,11 @@ pub fn Logbook.read(contents: [u8]) -> Logbook {
   book
 }
 
+// Returns a student's records, in the order in which they were decided.
+pub fn Logbook.about(self, student: Str) -> List<Record> {
+  @records.filter(record => record.student == student)
+}
+
 // Returns the log with a line added for each entry.
 pub fn extended(contents: [u8], entries: [Entry]) -> List<u8> {
   // What's in the log stays there.

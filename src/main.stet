@@ -2,6 +2,7 @@ import cli
 import cores
 import io
 import system
+import unicode
 import ./batch
 import ./events { Event, Minute }
 import ./ledger { Outcome }
@@ -17,6 +18,8 @@ data Options {
 
 type Command =
   | run(batches: Batches, AsOf)  // decide the rows of these CSV files, and print the balances
+  | balances(AsOf)               // print every student's balance
+  | search(student: Text)        // print every decision about a student, with its reason
 
 type Batches = List<cli.File> where it.size > 0
 
@@ -28,7 +31,11 @@ Options is cli.Cli { log as "--log FILE", command as "COMMAND" }
 AsOf is cli.Cli { now as "--now MINUTE" }
 
 // Each message is a line for the user.
-type Failure = bad_input(messages: List<Text>) | bad_log(message: Text) | output_lost(message: Text)
+type Failure =
+  | not_found(message: Text)
+  | bad_input(messages: List<Text>)
+  | bad_log(message: Text)
+  | output_lost(message: Text)
 
 type BatchResult = rows(List<Event>) | problem(Text)
 
@@ -92,11 +99,53 @@ fn run(log: Path, files: [cli.File], now: Minute) {
   print(balances)
 }
 
+// A run replaces the log in one step, so reading needs no lock.
+fn read_logbook(log: Path) -> Logbook {
+  contents = io.read(log) catch e {
+    fail Failure.bad_log("couldn't read the log: {e.unquoted()}")
+  }
+
+  open_logbook(log, contents)
+}
+
+fn show_balances(log: Path, now: Minute) {
+  book = read_logbook(log)
+  check_time(book, now)
+  print(report.balances(book.ledger.standings(now)))
+}
+
+fn search(log: Path, student: Str) {
+  found = read_logbook(log).about(unicode.trim(student))
+  if found.is_empty() {
+    fail Failure.not_found("the log has nothing about {student}")
+  }
+
+  print(report.history(found))
+}
+
 fn print(text: Str) {
   io.write_stdout(text) catch e { fail Failure.output_lost("output was lost: {e.unquoted()}") }
 }
 
 fn tell(message: Str) { Log.line("makeups: {system.unquoted_line(message)}") }
+
+// Returns the exit code.
+fn report_failure(failure: Failure) -> u8 {
+  match failure {
+    :not_found(message) => {
+      tell(message)
+      1
+    }
+    :bad_input(messages) => {
+      for message in messages { tell(message) }
+      2
+    }
+    :bad_log(message) | :output_lost(message) => {
+      tell(message)
+      3
+    }
+  }
+}
 
 fn main() -> u8 {
   options = cli.read<Options>("makeups") catch e { return cli.report(e) }
@@ -104,18 +153,11 @@ fn main() -> u8 {
   {
     match options.command {
       :run(batches, as_of) => run(log, batches, as_of.now)
+      :balances(as_of) => show_balances(log, as_of.now)
+      :search(student) => search(log, student)
     }
   } catch failure {
-    match failure {
-      :bad_input(messages) => {
-        for message in messages { tell(message) }
-        return 2
-      }
-      :bad_log(message) | :output_lost(message) => {
-        tell(message)
-        return 3
-      }
-    }
+    return report_failure(failure)
   }
 
   0

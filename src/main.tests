@@ -136,3 +136,61 @@ test "whatever fails, a later run is saved whole or not at all" with scenarios {
     check_all_or_nothing("run --now 700 next")
   })
 }
+
+test "balances drop a credit at its expiry, and save nothing" with scenarios {
+  after_first_evening(() => {
+    expect run_command("balances --now 9000").stdout.lines()[1]
+      == "ann            2      1        1        0"
+    expect run_command("balances --now 8999") == CommandResult { stdout: first_balances }
+    expect run_command("balances --now 399").exit_code == 2
+  })
+}
+
+test "a search explains every decision about one student" with scenarios {
+  after_first_evening(() => {
+    write_file(
+      "next",
+      header + """
+        cancel,ann,piano-1,600,3000,9000
+        cancel,ann,piano-3,601,600,9000
+        makeup,ann,piano-extra,602,,
+        cancel,anna,piano-4,603,3000,9000
+        expire,ann,,9000,,
+        makeup,ann,piano-more,9001,,
+        """,
+    )
+    expect run_command("run --now 9001 next").exit_code == 0
+    expect run_command("search ann") == CommandResult {
+      stdout: """
+          at  lesson       decision  reason
+         100  piano-1      granted   cancelled 1440 minutes before the start at 1540; the credit expires at 9000
+         200  cello-1      granted   cancelled 2800 minutes before the start at 3000; the credit expires at 5000
+         300  piano-extra  spent     makeup paid by the credit from cello-1, which was next to expire
+         600  piano-1      refused   this lesson has already earned a credit
+         601  piano-3      refused   cancelled 1 minute after the start at 600; a credit needs 1440 minutes' notice
+         602  piano-extra  refused   this makeup is already paid for
+        9000  piano-1      expired   the credit wasn't spent before its expiry
+        9001  piano-more   refused   no unexpired credit to pay for the makeup
+
+        """,
+    }
+  })
+}
+
+test "a search tells an unknown student from a missing log" with scenarios {
+  after_first_evening(() => {
+    expect run_command("search an")
+      == CommandResult { exit_code: 1, stderr: "makeups: the log has nothing about an\n" }
+    expect run_command("--log other search ann") == CommandResult {
+      exit_code: 3,
+      stderr: "makeups: couldn't read the log: other: no such file or folder\n",
+    }
+  })
+}
+
+test "a search beside a run sees all of that run or none" with scenarios {
+  after_first_evening(() => {
+    write_file("next", header + "makeup,ann,one,600,,\nmakeup,ann,two,601,,")
+    check_concurrent("run --now 700 next", "search ann")
+  })
+}

@@ -1,6 +1,8 @@
 // The tables that the office reads.
 import unicode
-import ./account { Standing }
+import ./account { Decision, Standing, notice_minutes }
+import ./events { Cancellation }
+import ./records { Record }
 
 pub fn balances(standings: [(Text, Standing)]) -> Text {
   var rows: List<List<Text>> = [["student", "granted", "spent", "expired", "balance"]]
@@ -9,4 +11,35 @@ pub fn balances(standings: [(Text, Standing)]) -> Text {
   }
 
   unicode.format_table(rows, [:left, :right, :right, :right, :right])
+}
+
+pub fn history(found: [Record]) -> Text {
+  var rows: List<List<Text>> = [["at", "lesson", "decision", "reason"]]
+  for record in found {
+    entry = record.to_entry() else panic("records are checked as the log is read")
+    rows.push(["{record.at}", record.lesson, record.decision.name, explain(entry.decision)])
+  }
+
+  unicode.format_table(rows, [:right])
+}
+
+// Gives the reason in words that the office can pass on to a parent.
+fn explain(decision: Decision) -> Text {
+  match decision {
+    :granted(it) => "{notice(it)}; the credit expires at {it.expires}"
+    :not_granted(it, :short_notice) =>
+      "{notice(it)}; a credit needs {notice_minutes} minutes' notice"
+    :not_granted(_, :already_credited) => "this lesson has already earned a credit"
+    :spent(_, credit) => "makeup paid by the credit from {credit}, which was next to expire"
+    :not_spent(_, :no_credit) => "no unexpired credit to pay for the makeup"
+    :not_spent(_, :already_paid) => "this makeup is already paid for"
+    :expired(_, _) => "the credit wasn't spent before its expiry"
+  }
+}
+
+fn notice(cancellation: Cancellation) -> Text {
+  ahead = cancellation.starts - cancellation.at
+  side = if ahead < 0 { "after" } else { "before" }
+  unit = if ahead.abs() == 1 { "minute" } else { "minutes" }
+  "cancelled {ahead.abs()} {unit} {side} the start at {cancellation.starts}"
 }
