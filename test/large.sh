@@ -1,0 +1,43 @@
+#!/bin/sh
+# Runs the built program on a large school: 20 teachers, 2,000 students and 202,000 rows.
+set -eu
+
+# Each student cancels 40 lessons in time and 20 too late, and books 40 makeups. The last ten
+# bookings come after every credit has expired. A student's rows are spread over all the teachers.
+awk 'BEGIN {
+  for (t = 0; t < 20; t++) print "event,student,lesson,at,starts,expires" > (t ".csv")
+  for (s = 0; s < 2000; s++) {
+    for (n = 0; n < 100; n++) {
+      file = ((s + n) % 20) ".csv"
+      if (n < 60) print "cancel,s" s ",l" n "," n "," (n + (n < 40 ? 1440 : 1439)) "," (9000 - n) > file
+      else print "makeup,s" s ",m" n "," (n < 90 ? n : 9000 + n) ",," > file
+    }
+    print "expire,s" s ",,9500,," > "0.csv"
+  }
+}'
+
+# Eight runs race over the same batches, and each row has to be decided once.
+runs=""
+for n in 1 2 3 4 5 6 7 8; do
+  "$PROGRAM" run --now 9500 ./*.csv > "out$n" 2> "err$n" &
+  runs="$runs $!"
+done
+for run in $runs; do wait "$run"; done
+
+for n in 1 2 3 4 5 6 7 8; do
+  test "$(grep -cE '^s[0-9]+ +40 +30 +10 +0$' "out$n")" = 2000
+done
+test "$(wc -l < makeups.jsonl)" -eq 220000
+test "$(cat err? | grep -c ' student=')" = 220000
+
+"$PROGRAM" balances --now 9500 > balances
+cmp balances out1
+
+"$PROGRAM" search s1999 > found
+test "$(wc -l < found)" -eq 111
+grep -q 'm60 .*paid by the credit from l39,' found
+
+# A log that's named on the command line may be in another folder.
+mkdir office
+"$PROGRAM" --log office/log run --now 9500 0.csv > out 2> err
+test "$(ls -A office)" = log
