@@ -49,6 +49,10 @@ pub fn Account.new() -> Account { Account {} }
 // A batch can come in late, so a credit may have been granted after the time that's asked about.
 fn Credit.can_pay(self, at: Minute) -> Bool { @state is :live and @granted_at <= at < @expires }
 
+fn Credit.goes_before(self, other: Credit) -> Bool {
+  (@expires, @granted_at) < (other.expires, other.granted_at)
+}
+
 fn Credit.is_overdue(self, at: Minute) -> Bool { @state is :live and @expires <= at }
 
 pub fn Account.cancel(edit self, cancellation: Cancellation) -> Decision {
@@ -98,8 +102,31 @@ fn Account.grant(edit self, cancellation: Cancellation) {
 
 // Of credits that tie on both times, this picks the one that was entered first.
 fn Account.next_to_spend(self, at: Minute) -> Text? {
-  usable = @credits.entry_list().filter(entry => entry.value.can_pay(at))
-  usable.min_by(entry => (entry.value.expires, entry.value.granted_at))?.key
+  claim if result is some(lesson) {
+    is_first_to_spend(@credits, lesson, at)
+  } else {
+    every _, credit in @credits { not is_usable(credit, at) }
+  }
+
+  var best: (Str, Credit)? = none
+  for lesson, credit in @credits {
+    invariant if best is some((name, chosen)) {
+      @credits.get(name) == chosen and chosen.can_pay(at)
+    }
+
+    invariant every name, other in @credits {
+      _rest.has(name)
+        or not other.can_pay(at)
+        or (best is some((_, chosen)) and not other.goes_before(chosen))
+    }
+
+    if not credit.can_pay(at) { continue }
+    if best is some((_, rival)) and not credit.goes_before(rival) { continue }
+    best = (lesson, credit)
+  }
+
+  (lesson, _) = try best
+  lesson
 }
 
 pub fn Account.book(edit self, booking: Booking) -> Decision {
