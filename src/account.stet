@@ -43,6 +43,14 @@ pub type Account {
       :expired(at) => at >= credit.expires
     }
   }
+  // No credit vanishes or has its expiry moved, and none comes back once it's used.
+  claim every method {
+    every lesson, was in old @credits {
+      @credits.get(lesson) is some(now)
+        and now.expires == was.expires
+        and (was.state is :live or now == was)
+    }
+  }
 
 pub fn Account.new() -> Account { Account {} }
 
