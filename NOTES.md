@@ -21,3 +21,25 @@
 6. Every grant, refusal and spend is in the log with my name, the lesson and the reason, and stays
    there.
 7. An evening's run is recorded whole or not at all, even in a crash or beside another run.
+
+## Other rules
+- Students and lessons are matched exactly, apart from spaces around them, so `Ann` isn't `ann`. A
+  name can't be empty or hold a control character.
+- A lesson's name stands for one lesson of that student, with whichever teacher. So a weekly lesson
+  needs a new name each week, or its second cancellation is refused as `already_credited`. A second
+  booking of a paid makeup is refused as `already_paid`.
+- A cancellation or booking that's identical to one in the log is skipped, and not logged again. A
+  refused one is decided afresh if any of its times differ, which is how the office corrects it.
+- Within a minute, cancellations come before bookings, and then rows go by student and lesson. Of
+  two credits with the same expiry and age, the one that's first in the log is spent.
+- A makeup can't use a credit from a cancellation that arrived after the booking, nor one that an
+  `expire` row has written off, even if the booking comes in a late batch.
+- One bad row stops the whole run, and nothing is saved. The first bad row of each batch is
+  reported. A row is bad if it's later than `--now`, if its credit would expire no later than the
+  cancellation arrived, or if it fills a column that its event doesn't use.
+- Extra columns and blank rows in a batch are ignored.
+- `--now` can't be earlier than the log's latest decision. It's never saved, and expires nothing for
+  good.
+- Only `run` starts a missing log, and it says so. A damaged log stops every command, and is left as
+  it is.
+- Balances list every student who is in the log, even if only for a refusal.
