@@ -30,8 +30,9 @@
   booking of a paid makeup is refused as `already_paid`.
 - A cancellation or booking that's identical to one in the log is skipped, and not logged again. A
   refused one is decided afresh if any of its times differ, which is how the office corrects it.
-- Within a minute, cancellations come before bookings, and then rows go by student and lesson. Of
-  two credits with the same expiry and age, the one that's first in the log is spent.
+- Within a minute, cancellations come first, then bookings, then `expire` rows. Rows of one kind go
+  by student, lesson, start and expiry. Of two credits with the same expiry and age, the one that's
+  first in the log is spent.
 - A makeup can't use a credit from a cancellation that arrived after the booking, nor one that an
   `expire` row has written off, even if the booking comes in a late batch.
 - One bad row stops the whole run, and nothing is saved. The first bad row of each batch is

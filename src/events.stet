@@ -36,6 +36,24 @@ fn Event.order(self) -> (Int, Int, Text, Text, Int, Int) {
 pub fn in_time_order(events: [Event]) -> List<Event> {
   claim is_permutation(result, events)
   claim every i in 1..result.size { result[i - 1].action.at() <= result[i].action.at() }
+  claim every i in 1..result.size { may_precede(result[i - 1], result[i]) }
 
   events.sorted_by(event => event.order())
+}
+
+// The order in NOTES.md's words, which the code above doesn't use.
+spec fn may_precede(first: Event, second: Event) -> Bool {
+  (one, other) = (first.student, second.student)
+  match (first.action, second.action) {
+    (:cancel(a), :cancel(b)) =>
+      (a.at, one, a.lesson, a.starts, a.expires) <= (b.at, other, b.lesson, b.starts, b.expires)
+    (:book(a), :book(b)) => (a.at, one, a.lesson) <= (b.at, other, b.lesson)
+    (:expire(a), :expire(b)) => (a, one) <= (b, other)
+    (:cancel(a), :book(b)) => a.at <= b.at
+    (:cancel(a), :expire(b)) => a.at <= b
+    (:book(a), :expire(b)) => a.at <= b
+    (:book(a), :cancel(b)) => a.at < b.at
+    (:expire(a), :cancel(b)) => a < b.at
+    (:expire(a), :book(b)) => a < b.at
+  }
 }

@@ -51,8 +51,31 @@ fn Model.book(self, student: Str, row: Booking) -> List<Decision> {
   }
 }
 
+// Sorts without the program's help. Each sort is stable, so the last one counts most.
+fn in_model_order(rows: [Event]) -> List<Event> {
+  var cancellations = List<(Text, Cancellation)>(), bookings = List<(Text, Booking)>()
+  var expiries = List<(Text, Minute)>()
+  for row in rows {
+    match row.action {
+      :cancel(it) => cancellations.push((row.student, it))
+      :book(it) => bookings.push((row.student, it))
+      :expire(at) => expiries.push((row.student, at))
+    }
+  }
+
+  cancellations.sort_by(((student, it)) => (student, it.lesson, it.starts, it.expires))
+  bookings.sort_by(((student, it)) => (student, it.lesson))
+  expiries.sort()
+
+  var timed = List<(Minute, Event)>()
+  for (student, it) in cancellations { timed.push((it.at, Event { student, action: :cancel(it) })) }
+  for (student, it) in bookings { timed.push((it.at, Event { student, action: :book(it) })) }
+  for (student, at) in expiries { timed.push((at, Event { student, action: :expire(at) })) }
+  timed.sorted_by(((at, _)) => at).map(((_, event)) => event)
+}
+
 fn Model.process(edit self, rows: [Event]) {
-  for event in events.in_time_order(rows) {
+  for event in in_model_order(rows) {
     student = event.student
     decisions = match event.action {
       :cancel(row) => @cancel(student, row)

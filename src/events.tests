@@ -1,0 +1,23 @@
+import ./samples { Row, event_of }
+
+// Each row wins on one part of the order, and loses on the parts after it where it can.
+const in_order: List<Row> = [
+  :expire(:bo, 0),
+  :cancel(:ann, :b, 1, 1441, 4),
+  :cancel(:bo, :a, 1, 1441, 3),
+  :cancel(:bo, :b, 1, 1440, 2),
+  :cancel(:bo, :b, 1, 1441, 1),
+  :cancel(:bo, :b, 1, 1441, 2),
+  :book(:ann, :b, 1),
+  :book(:bo, :a, 1),
+  :book(:bo, :b, 1),
+  :expire(:ann, 1),
+  :expire(:bo, 1),
+  :cancel(:ann, :a, 2, 1439, 1),
+]
+
+test "rows go by minute, kind, student, lesson, start and expiry" {
+  rows = in_order.map(event_of)
+  expect in_time_order(rows) == rows
+  expect in_time_order(rows.reversed()) == rows
+}
