@@ -67,6 +67,9 @@ fn open_logbook(log: Path, contents: [u8]) -> Logbook {
 
 // Balances for an earlier time would count what hadn't happened yet.
 fn check_time(book: Logbook, now: Minute) {
+  // After a late batch, the log's latest decision needn't be its last.
+  claim succeeds == every record in book.records { record.at <= now }
+
   if book.records.map(record => record.at).max() is some(latest) and now < latest {
     fail Failure.bad_input(["--now is earlier than the log, which goes up to minute {latest}"])
   }

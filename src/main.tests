@@ -110,6 +110,20 @@ test "a mistyped --now is refused if it's early, and loses no credit if it's lat
   })
 }
 
+test "--now is held to the log's latest decision, even after a late batch" with scenarios {
+  command = each("run piano", "balances")
+  after_first_evening(() => {
+    write_file("late", header + "makeup,bo,cello-early,50,,")
+    expect run_command("run --now 500 late").exit_code == 0
+    expect run_command("{command} --now 399") == CommandResult {
+      exit_code: 2,
+      stderr: "makeups: --now is earlier than the log, which goes up to minute 400\n",
+    }
+
+    expect run_command("{command} --now 400").stdout == first_balances
+  })
+}
+
 test "a file that isn't a log is left alone" with scenarios {
   with_tool(() => {
     result = run_command("--log cello run --now 500 piano")
