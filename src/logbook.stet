@@ -28,6 +28,9 @@ pub fn Logbook.read(contents: [u8]) -> Logbook {
 
 // Returns a student's records, in the order in which they were decided.
 pub fn Logbook.about(self, student: Str) -> List<Record> {
+  claim every record in result { record.student == student }
+  claim every record in @records { record.student != student or result.has(record) }
+
   @records.filter(record => record.student == student)
 }
 

@@ -191,6 +191,38 @@ test "a search explains every decision about one student" with scenarios {
   })
 }
 
+test "names are matched exactly, apart from the spaces around them" with scenarios {
+  after_first_evening(() => {
+    write_file(
+      "next",
+      header + """
+        makeup, Ann ,solo,600,,
+        cancel,Ann,Solo,601,3000,9000
+        cancel,Ann, solo ,602,3000,8000
+        """,
+    )
+    expect run_command("run --now 700 next").stdout == """
+      student  granted  spent  expired  balance
+      Ann            2      0        0        2
+      ann            2      1        0        1
+      bo             0      0        0        0
+
+      """
+    history = """
+       at  lesson  decision  reason
+      600  solo    refused   no unexpired credit to pay for the makeup
+      601  Solo    granted   cancelled 2399 minutes before the start at 3000; the credit expires at 9000
+      602  solo    granted   cancelled 2398 minutes before the start at 3000; the credit expires at 8000
+
+      """
+    expect run_command("search Ann") == CommandResult { stdout: history }
+    expect run_command("search '\u{a0}Ann '") == CommandResult { stdout: history }
+    expect not run_command("search ann").stdout.contains("solo")
+    expect run_command("search ANN")
+      == CommandResult { exit_code: 1, stderr: "makeups: the log has nothing about ANN\n" }
+  })
+}
+
 test "a search tells an unknown student from a missing log" with scenarios {
   after_first_evening(() => {
     expect run_command("search an")
