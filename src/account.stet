@@ -189,9 +189,21 @@ pub fn Account.expire(edit self, at: Minute) -> List<Decision> {
   }
 
   claim result.size == @written_off - old @written_off
+  claim result == write_offs((old @credits).entry_list(), at)
+
+  // The log never says that a credit lapsed while it was good, or after it was used.
+  claim every decision in result {
+    decision is :expired(lesson, _)
+      and (old @credits).get(lesson) is some(credit)
+      and credit.state is :live
+      and at >= credit.expires
+  }
 
   var decisions = List<Decision>()
   for lesson, edit credit in @credits {
+    invariant decisions
+      == write_offs((old @credits).entry_list()[..@credits.size - _rest.size()], at)
+
     if not credit.is_overdue(at) { continue }
     credit.state = :expired(at)
     @written_off += 1
@@ -263,4 +275,11 @@ spec fn is_first_to_spend(credits: Map<Text, Credit>, lesson: Str, at: Int) -> B
         or (chosen.expires == other.expires and chosen.granted_at <= other.granted_at)
     }
   }
+}
+
+// A decision for each credit that's overdue, in the order of granting.
+spec fn write_offs(credits: [MapEntry<Text, Credit>], at: Minute) -> [Decision] {
+  credits
+    .filter(it => it.value.state is :live and at >= it.value.expires)
+    .map(it => Decision.expired(it.key, at))
 }

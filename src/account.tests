@@ -66,6 +66,12 @@ test "a credit is written off once, at its expiry and not before, unless it was 
   expect account.standing(100) == Standing { granted: 3, spent: 1, expired: 1, balance: 1 }
 }
 
+test "write-offs name each overdue credit, in the order of granting" {
+  var account =
+    account_with([cancelled("z", 0, 100), cancelled("good", 0, 101), cancelled("a", 0, 50)])
+  expect account.expire(100) == [:expired("z", 100), :expired("a", 100)]
+}
+
 test "an overdue credit leaves the balance without being written off" {
   account = account_with([cancelled("a", 0, 100)])
   expect account.standing(99) == Standing { granted: 1, spent: 0, expired: 0, balance: 1 }
