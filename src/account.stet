@@ -1,6 +1,7 @@
 // One student's credits, and the rules for earning and spending them.
 import maps
 import ./events { Booking, Cancellation, Minute }
+import ./rules { Holdings, is_usable }
 
 pub const notice_minutes = 1440
 
@@ -52,7 +53,15 @@ pub type Account {
     }
   }
 
-pub fn Account.new() -> Account { Account {} }
+pub fn Account.new() -> Account {
+  claim result.holdings() == Holdings {}
+
+  Account {}
+}
+
+pub spec fn Account.holdings(self) -> Holdings {
+  Holdings { credits: @credits.entry_list(), paid_makeups: @paid_makeups.keys() }
+}
 
 // A batch can come in late, so a credit may have been granted after the time that's asked about.
 fn Credit.can_pay(self, at: Minute) -> Bool { @state is :live and @granted_at <= at < @expires }
@@ -87,6 +96,7 @@ pub fn Account.cancel(edit self, cancellation: Cancellation) -> Decision {
   }
 
   claim @paid_makeups == old @paid_makeups
+  claim @holdings() == (old self).holdings().after(result)
 
   if @credits.has(cancellation.lesson) { return :not_granted(cancellation, :already_credited) }
   if cancellation.starts - cancellation.at < notice_minutes {
@@ -161,6 +171,8 @@ pub fn Account.book(edit self, booking: Booking) -> Decision {
     identical(self, old self)
   }
 
+  claim @holdings() == (old self).holdings().after(result)
+
   if @paid_makeups.has(booking.lesson) { return :not_spent(booking, :already_paid) }
   lesson = @next_to_spend(booking.at) else return :not_spent(booking, :no_credit)
   @spend(lesson, booking)
@@ -199,10 +211,15 @@ pub fn Account.expire(edit self, at: Minute) -> List<Decision> {
       and at >= credit.expires
   }
 
+  claim @holdings() == (old self).holdings().after_all(result)
+
   var decisions = List<Decision>()
   for lesson, edit credit in @credits {
     invariant decisions
       == write_offs((old @credits).entry_list()[..@credits.size - _rest.size()], at)
+
+    invariant (old self).holdings().after_all(decisions)
+      == Holdings { credits: @credits.entry_list(), paid_makeups: @paid_makeups.keys() }
 
     if not credit.is_overdue(at) { continue }
     credit.state = :expired(at)
@@ -217,6 +234,14 @@ pub fn Account.expire(edit self, at: Minute) -> List<Decision> {
 // Takes over a decision from an earlier run without judging it again, since it stands even if the
 // rules have changed. Returns false if it would break the account, as an edited log's might.
 pub fn Account.restore(edit self, decision: Decision) -> Bool {
+  // `cancel`, `book` and `expire` claim the same step, so restoring a decision does what making it
+  // did, and never refuses one that they made.
+  claim if (old self).holdings().after(decision) is some(next) {
+    result and @holdings() == next
+  } else {
+    not result and identical(self, old self)
+  }
+
   match decision {
     :granted(cancellation) => {
       if @credits.has(cancellation.lesson) { return false }
@@ -263,10 +288,6 @@ pub fn Account.standing(self, now: Minute) -> Standing {
 }
 
 // The spending rule in SPEC.md's words, which the code above doesn't use.
-spec fn is_usable(credit: Credit, at: Int) -> Bool {
-  credit.state is :live and credit.granted_at <= at and not (at >= credit.expires)
-}
-
 spec fn is_first_to_spend(credits: Map<Text, Credit>, lesson: Str, at: Int) -> Bool {
   chosen = credits.get(lesson) else return false
   is_usable(chosen, at) and every _, other in credits {

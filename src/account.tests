@@ -84,3 +84,23 @@ test "a booking from a late batch can spend an overdue credit, but not one that'
   expect account.pay("too late", 300) is none
   expect account.pay("in time", 90) == "b"
 }
+
+test "a decision that can't follow isn't restored, and changes nothing" {
+  var account = account_with([cancelled("used", 10, 100), cancelled("live", 10, 100)])
+  expect account.pay("paid", 20) == "used"
+  decision: Decision = each(
+    :granted(cancelled("used", 30, 200)),
+    :spent(Booking { lesson: "m", at: 30 }, "missing"),
+    :spent(Booking { lesson: "m", at: 30 }, "used"),
+    :spent(Booking { lesson: "m", at: 9 }, "live"),
+    :spent(Booking { lesson: "m", at: 100 }, "live"),
+    :spent(Booking { lesson: "paid", at: 30 }, "live"),
+    :expired("missing", 100),
+    :expired("used", 100),
+    :expired("live", 99),
+  )
+
+  before = account
+  expect not account.restore(decision)
+  expect account == before
+}
