@@ -1,7 +1,7 @@
 // One student's credits, and the rules for earning and spending them.
 import maps
 import ./events { Booking, Cancellation, Minute }
-import ./rules { Holdings, is_usable }
+import ./rules { Holdings, is_usable, write_offs }
 
 pub const notice_minutes = 1440
 
@@ -96,6 +96,7 @@ pub fn Account.cancel(edit self, cancellation: Cancellation) -> Decision {
   }
 
   claim @paid_makeups == old @paid_makeups
+  claim [result] == (old self).holdings().decisions(:cancel(cancellation))
   claim @holdings() == (old self).holdings().after(result)
 
   if @credits.has(cancellation.lesson) { return :not_granted(cancellation, :already_credited) }
@@ -126,8 +127,20 @@ fn Account.next_to_spend(self, at: Minute) -> Text? {
     every _, credit in @credits { not is_usable(credit, at) }
   }
 
+  claim result == @holdings().next_to_spend(at)
+
   var best: (Str, Credit)? = none
   for lesson, credit in @credits {
+    invariant if best is some((name, chosen)) {
+      every other in @credits.entry_list()[..map_index(@credits.entry_list(), name)] {
+        not other.value.can_pay(at) or chosen.goes_before(other.value)
+      }
+    }
+
+    invariant if best is some((name, _)) {
+      map_index(@credits.entry_list(), name) < @credits.size - _rest.size()
+    }
+
     invariant if best is some((name, chosen)) {
       @credits.get(name) == chosen and chosen.can_pay(at)
     }
@@ -171,6 +184,7 @@ pub fn Account.book(edit self, booking: Booking) -> Decision {
     identical(self, old self)
   }
 
+  claim [result] == (old self).holdings().decisions(:book(booking))
   claim @holdings() == (old self).holdings().after(result)
 
   if @paid_makeups.has(booking.lesson) { return :not_spent(booking, :already_paid) }
@@ -201,7 +215,7 @@ pub fn Account.expire(edit self, at: Minute) -> List<Decision> {
   }
 
   claim result.size == @written_off - old @written_off
-  claim result == write_offs((old @credits).entry_list(), at)
+  claim result == (old self).holdings().decisions(:expire(at))
 
   // The log never says that a credit lapsed while it was good, or after it was used.
   claim every decision in result {
@@ -296,11 +310,4 @@ spec fn is_first_to_spend(credits: Map<Text, Credit>, lesson: Str, at: Int) -> B
         or (chosen.expires == other.expires and chosen.granted_at <= other.granted_at)
     }
   }
-}
-
-// A decision for each credit that's overdue, in the order of granting.
-spec fn write_offs(credits: [MapEntry<Text, Credit>], at: Minute) -> [Decision] {
-  credits
-    .filter(it => it.value.state is :live and at >= it.value.expires)
-    .map(it => Decision.expired(it.key, at))
 }

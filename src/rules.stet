@@ -1,6 +1,7 @@
 // The ledger's rules, for claims to use. The program never runs them, and they call none of its
 // code, so that one slip can't change both.
 import ./account { Credit, Decision }
+import ./events { Action, Minute }
 
 // What a student has. The credits are in the order of granting, which settles the last tie.
 pub spec data Holdings { credits: [MapEntry<Text, Credit>] = [], paid_makeups: [Text] = [] }
@@ -35,6 +36,50 @@ pub spec fn Holdings.after_all(self, decisions: [Decision]) -> Holdings? {
   last = decisions.last() else return self
   before = try @after_all(decisions[..decisions.size - 1])
   before.after(last)
+}
+
+// What a new row comes to.
+pub spec fn Holdings.decisions(self, action: Action) -> [Decision] {
+  match action {
+    :cancel(it) => if map_get(@credits, it.lesson) is not none {
+      [:not_granted(it, :already_credited)]
+    } else if it.at + 1440 <= it.starts {
+      [:granted(it)]
+    } else {
+      [:not_granted(it, :short_notice)]
+    }
+    :book(it) => if @paid_makeups.has(it.lesson) {
+      [:not_spent(it, :already_paid)]
+    } else if @next_to_spend(it.at) is some(lesson) {
+      [:spent(it, lesson)]
+    } else {
+      [:not_spent(it, :no_credit)]
+    }
+    :expire(at) => write_offs(@credits, at)
+  }
+}
+
+// The first usable credit that no other beats, by an earlier expiry or else by being older.
+pub spec fn Holdings.next_to_spend(self, at: Minute) -> Text? {
+  index =
+    try @credits.find_where(it => is_usable(it.value, at) and is_unbeaten(it.value, @credits, at))
+  @credits[index].key
+}
+
+spec fn is_unbeaten(credit: Credit, credits: [MapEntry<Text, Credit>], at: Minute) -> Bool {
+  every other in credits {
+    if is_usable(other.value, at) {
+      credit.expires < other.value.expires
+        or (credit.expires == other.value.expires and credit.granted_at <= other.value.granted_at)
+    }
+  }
+}
+
+// A decision for each credit that's overdue, in the order of granting.
+pub spec fn write_offs(credits: [MapEntry<Text, Credit>], at: Minute) -> [Decision] {
+  credits
+    .filter(it => it.value.state is :live and at >= it.value.expires)
+    .map(it => Decision.expired(it.key, at))
 }
 
 pub spec fn is_usable(credit: Credit, at: Int) -> Bool {
