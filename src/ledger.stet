@@ -1,6 +1,7 @@
 // The whole school's accounts.
 import ./account { Account, Decision, Standing }
 import ./events { Action, Event, Minute }
+import ./rules { Holdings, can_follow, entries_for, entries_of, holdings_in, is_decided, log_after }
 
 // One line of the log.
 pub data Entry { student: Text, decision: Decision }
@@ -9,24 +10,51 @@ pub data Entry { student: Text, decision: Decision }
 pub data Outcome { entries: List<Entry> = [], repeats: Size = 0 }
 
 pub type Ledger {
-  accounts: Map<Text, Account> = Map(),
+  pub readonly accounts: Map<Text, Account> = Map(),
 
   // The cancellations and bookings that have a decision, so that a batch is safe to run again.
-  decided: Set<Event> = Set(),
-}
+  pub readonly decided: Set<Event> = Set(),
 
-pub fn Ledger.new() -> Ledger { Ledger {} }
+  // Every entry so far, whether it was decided here or restored.
+  pub readonly log: ProofOnly<List<Entry>> = proof_only([]),
+}
+  // The ledger depends on nothing but its log, so a restored one is the one that wrote the log.
+  claim every student: Text {
+    holdings_in(@log, student)
+      == if @accounts.get(student) is some(known) { known.holdings() } else { Holdings {} }
+  }
+  claim every student: Text {
+    @accounts.has(student) == any entry in @log { entry.student == student }
+  }
+  claim every row: Event { @decided.has(row) == is_decided(@log, row) }
+
+pub fn Ledger.new() -> Ledger {
+  claim result.log.is_empty()
+
+  Ledger {}
+}
 
 // Decides the rows of all of a run's batches together, in the order in which they happened.
 pub fn Ledger.process(edit self, rows: [Event]) -> Outcome {
+  claim @log == old @log + result.entries
+  claim @log == log_after(old @log, events.in_time_order(rows))
+
   var outcome = Outcome {}
-  for event in events.in_time_order(rows) {
+  sorted = events.in_time_order(rows)
+  for index, event in sorted {
+    invariant @log == old @log + outcome.entries
+    invariant @log == log_after(old @log, sorted[..index])
+
     if @decided.has(event) {
       outcome.repeats += 1
       continue
     }
 
-    for decision in @decide(event) {
+    spec before = outcome.entries
+    decisions = @decide(event)
+    for done, decision in decisions {
+      invariant outcome.entries == before + entries_of(event.student, decisions[..done])
+
       outcome.entries.push(Entry { student: event.student, decision })
     }
   }
@@ -35,11 +63,14 @@ pub fn Ledger.process(edit self, rows: [Event]) -> Outcome {
 }
 
 fn Ledger.decide(edit self, event: Event) -> List<Decision> {
+  proved require not @decided.has(event)
+  claim entries_of(event.student, result) == entries_for(old @log, event)
+  claim @log == old @log + entries_of(event.student, result)
   claim every other: Text {
     other == event.student or @accounts.get(other) == (old @accounts).get(other)
   }
 
-  match event.action {
+  decisions: List<Decision> = match event.action {
     :cancel(cancellation) => {
       @decided.add(event)
       [@accounts.get_or_insert(event.student, Account.new()).cancel(cancellation)]
@@ -54,18 +85,36 @@ fn Ledger.decide(edit self, event: Event) -> List<Decision> {
       []
     }
   }
+
+  proof rules.appending(@log, event.student, decisions)
+  @log = proof_only(@log + entries_of(event.student, decisions))
+  decisions
 }
 
 // Takes over an entry from an earlier run. Returns false if it contradicts those before it.
 pub fn Ledger.restore(edit self, entry: Entry) -> Bool {
+  claim result == can_follow(old @log, entry)
+  claim @log == if result { old @log + [entry] } else { old @log }
+
   student = entry.student
-  is_new = match entry.decision {
-    :granted(it) | :not_granted(it, _) => @decided.add(Event { student, action: :cancel(it) })
-    :spent(it, _) | :not_spent(it, _) => @decided.add(Event { student, action: :book(it) })
-    :expired(_, _) => true
+  row: Event? = match entry.decision {
+    :granted(it) | :not_granted(it, _) => Event { student, action: :cancel(it) }
+    :spent(it, _) | :not_spent(it, _) => Event { student, action: :book(it) }
+    :expired(_, _) => none
   }
 
-  is_new and @accounts.get_or_insert(student, Account.new()).restore(entry.decision)
+  if row is some(event) and @decided.has(event) { return false }
+  if edit @accounts.get(student) is some(known) {
+    if not known.restore(entry.decision) { return false }
+  } else {
+    var opened = Account.new()
+    if not opened.restore(entry.decision) { return false }
+    @accounts[student] = opened
+  }
+
+  if row is some(event) { @decided.add(event) }
+  @log = proof_only(@log + [entry])
+  true
 }
 
 // Returns the standing of each student who is in the log, sorted by name.

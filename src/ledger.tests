@@ -121,7 +121,7 @@ test "running the same rows again changes nothing" (earlier: List<Row>, rows: Li
   before = ledger
   expect ledger.process(rows.map(event_of))
     == Outcome { repeats: rows.count(row => row is not :expire(_, _)) }
-  expect ledger == before
+  expect ledger.accounts == before.accounts and ledger.decided == before.decided
 }
 
 test "a cancellation pays for a booking of the same minute, but not for an earlier one" {
@@ -131,4 +131,18 @@ test "a cancellation pays for a booking of the same minute, but not for an earli
   expect first.decision is :not_spent(Booking { lesson: "a", .. }, :no_credit)
   expect second.decision is :granted(_)
   expect third.decision is :spent(Booking { lesson: "b", .. }, "c")
+}
+
+test "an entry that contradicts the log leaves no trace" {
+  var ledger = Ledger.new()
+  _ = ledger.process([event_of(:book(:ann, :a, 1))])
+  before = ledger
+  entry = each(
+    Entry { student: "ann", decision: :not_spent(Booking { lesson: "a", at: 1 }, :no_credit) },
+    Entry { student: "ann", decision: :spent(Booking { lesson: "b", at: 1 }, "missing") },
+    Entry { student: "bo", decision: :expired("missing", 1) },
+  )
+
+  expect not ledger.restore(entry)
+  expect ledger.accounts == before.accounts and ledger.decided == before.decided
 }

@@ -28,7 +28,8 @@ test "the ledger that's read from a log is the one that wrote it" (evenings: [Li
   var school = Ledger.new(), contents = List<u8>()
   for rows in evenings {
     contents = extended(contents, school.process(rows.map(event_of)).entries)
-    expect Logbook.read(contents).ledger == school
+    restored = Logbook.read(contents).ledger
+    expect restored.accounts == school.accounts and restored.decided == school.decided
   }
 }
 

@@ -1,7 +1,8 @@
 // The ledger's rules, for claims to use. The program never runs them, and they call none of its
 // code, so that one slip can't change both.
 import ./account { Credit, Decision }
-import ./events { Action, Minute }
+import ./events { Action, Event, Minute }
+import ./ledger { Entry }
 
 // What a student has. The credits are in the order of granting, which settles the last tie.
 pub spec data Holdings { credits: [MapEntry<Text, Credit>] = [], paid_makeups: [Text] = [] }
@@ -84,4 +85,62 @@ pub spec fn write_offs(credits: [MapEntry<Text, Credit>], at: Minute) -> [Decisi
 
 pub spec fn is_usable(credit: Credit, at: Int) -> Bool {
   credit.state is :live and credit.granted_at <= at and not (at >= credit.expires)
+}
+
+// What the log leaves a student with, or none if it contradicts itself about them.
+pub spec fn holdings_in(log: [Entry], student: Text) -> Holdings? {
+  last = log.last() else return Holdings {}
+  before = try holdings_in(log[..log.size - 1], student)
+  if last.student == student { before.after(last.decision) } else { before }
+}
+
+// Whether the entry is the decision on that cancellation or booking.
+pub spec fn decides(entry: Entry, row: Event) -> Bool {
+  entry.student == row.student and match entry.decision {
+    :granted(it) | :not_granted(it, _) => row.action == :cancel(it)
+    :spent(it, _) | :not_spent(it, _) => row.action == :book(it)
+    :expired(_, _) => false
+  }
+}
+
+pub spec fn is_decided(log: [Entry], row: Event) -> Bool {
+  any entry in log { decides(entry, row) }
+}
+
+// Whether the entry may be the log's next.
+pub spec fn can_follow(log: [Entry], entry: Entry) -> Bool {
+  holdings_in(log + [entry], entry.student) is not none
+    and every row: Event { not (decides(entry, row) and is_decided(log, row)) }
+}
+
+// The entries that one row adds to the log.
+pub spec fn entries_for(log: [Entry], row: Event) -> [Entry] {
+  if is_decided(log, row) { return [] }
+  holdings = holdings_in(log, row.student) else return []
+  entries_of(row.student, holdings.decisions(row.action))
+}
+
+pub spec fn entries_of(student: Text, decisions: [Decision]) -> [Entry] {
+  decisions.map(decision => Entry { student, decision })
+}
+
+// The log once the rows have been decided, one after another.
+pub spec fn log_after(log: [Entry], rows: [Event]) -> [Entry] {
+  last = rows.last() else return log
+  before = log_after(log, rows[..rows.size - 1])
+  before + entries_for(before, last)
+}
+
+// A student's decisions leave everyone else's holdings alone.
+pub proof fn appending(log: [Entry], student: Text, decisions: [Decision]) {
+  claim every other: Text {
+    holdings_in(log + entries_of(student, decisions), other)
+      == if other != student {
+        holdings_in(log, other)
+      } else if holdings_in(log, student) is some(had) {
+        had.after_all(decisions)
+      } else {
+        none
+      }
+  }
 }
