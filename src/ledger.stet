@@ -1,7 +1,10 @@
 // The whole school's accounts.
 import ./account { Account, Decision, Standing }
 import ./events { Action, Event, Minute }
-import ./rules { Holdings, can_follow, entries_for, entries_of, holdings_in, is_decided, log_after }
+import ./rules {
+  Holdings, answers, can_follow, decides, entries_for, entries_of, holdings_in, is_decided,
+  log_after,
+}
 
 // One line of the log.
 pub data Entry { student: Text, decision: Decision }
@@ -27,6 +30,8 @@ pub type Ledger {
     @accounts.has(student) == any entry in @log { entry.student == student }
   }
   claim every row: Event { @decided.has(row) == is_decided(@log, row) }
+  // No row is decided twice.
+  claim every row: Event { @log.count(entry => decides(entry, row)) <= 1 }
 
 pub fn Ledger.new() -> Ledger {
   claim result.log.is_empty()
@@ -39,11 +44,33 @@ pub fn Ledger.process(edit self, rows: [Event]) -> Outcome {
   claim @log == old @log + result.entries
   claim @log == log_after(old @log, events.in_time_order(rows))
 
+  // No cancellation or booking goes unanswered, and no decision is made that nobody asked for.
+  claim every row in rows {
+    row.action is :expire(_) or @log.count(entry => decides(entry, row)) == 1
+  }
+
+  claim every entry in result.entries {
+    any row in rows { answers(entry, row) }
+  }
+
+  // Cancellations and bookings that were run before change nothing.
+  claim if every row in rows { is_decided(old @log, row) } {
+    result == Outcome { repeats: rows.size } and identical(self, old self)
+  }
+
   var outcome = Outcome {}
   sorted = events.in_time_order(rows)
   for index, event in sorted {
     invariant @log == old @log + outcome.entries
     invariant @log == log_after(old @log, sorted[..index])
+    invariant every row in sorted[..index] { row.action is :expire(_) or is_decided(@log, row) }
+    invariant every entry in outcome.entries {
+      any row in rows { answers(entry, row) }
+    }
+
+    invariant if every row in rows { is_decided(old @log, row) } {
+      outcome == Outcome { repeats: index } and identical(self, old self)
+    }
 
     if @decided.has(event) {
       outcome.repeats += 1
@@ -66,6 +93,8 @@ fn Ledger.decide(edit self, event: Event) -> List<Decision> {
   proved require not @decided.has(event)
   claim entries_of(event.student, result) == entries_for(old @log, event)
   claim @log == old @log + entries_of(event.student, result)
+  claim event.action is :expire(_) or is_decided(@log, event)
+  claim every entry in entries_of(event.student, result) { answers(entry, event) }
   claim every other: Text {
     other == event.student or @accounts.get(other) == (old @accounts).get(other)
   }

@@ -103,6 +103,15 @@ pub spec fn decides(entry: Entry, row: Event) -> Bool {
   }
 }
 
+// The same, or a write-off that the row asked for.
+pub spec fn answers(entry: Entry, row: Event) -> Bool {
+  if entry.decision is :expired(_, at) {
+    entry.student == row.student and row.action == :expire(at)
+  } else {
+    decides(entry, row)
+  }
+}
+
 pub spec fn is_decided(log: [Entry], row: Event) -> Bool {
   any entry in log { decides(entry, row) }
 }
