@@ -148,5 +148,21 @@ pub fn Ledger.restore(edit self, entry: Entry) -> Bool {
 
 // Returns the standing of each student who is in the log, sorted by name.
 pub fn Ledger.standings(self, now: Minute) -> List<(Text, Standing)> {
-  @accounts.keys().sorted().map(student => (student, @accounts[student].standing(now)))
+  claim every entry in @log {
+    any (student, _) in result { student == entry.student }
+  }
+
+  claim every i in 1..result.size { result[i - 1].0 < result[i].0 }
+  claim every (student, standing) in result {
+    @accounts.get(student) is some(known) and standing == known.standing(now)
+  }
+
+  students = @accounts.keys().sorted()
+  prove every entry in @log { @accounts.has(entry.student) }
+  prove every entry in @log { @accounts.keys().has(entry.student) }
+  prove every student in @accounts.keys() { students.has(student) }
+  prove every entry in @log { students.has(entry.student) }
+  standings = students.map(student => (student, @accounts[student].standing(now)))
+  prove every i in 0..students.size { standings[i].0 == students[i] }
+  standings
 }
