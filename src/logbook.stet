@@ -38,8 +38,45 @@ pub fn Logbook.about(self, student: Str) -> List<Record> {
 pub fn extended(contents: [u8], entries: [Entry]) -> List<u8> {
   // What's in the log stays there.
   claim result.starts_with(contents)
+  claim has_lines(result[contents.size..], entries)
 
   var lines = ""
-  for entry in entries { lines.add("{json.encode(Record.of(entry))}\n") }
+  for index, entry in entries {
+    invariant has_lines(lines, entries[..index])
+
+    record = Record.of(entry)
+    line = json.encode(record)
+    prove not line.has('\n')
+    prove says(line, entry)
+    proof add_line(lines, entries[..index], line, entry)
+    lines.add("{line}\n")
+  }
+
   contents + lines.bytes
+}
+
+// Whether the text has a whole line for each entry, in order, and nothing else.
+pub spec fn has_lines(text: [u8], entries: [Entry]) -> Bool {
+  lines = text.parts('\n')
+  lines.size == entries.size + 1
+    and lines[entries.size].is_empty()
+    and every i, entry in entries { says(lines[i], entry) }
+}
+
+spec fn says(line: [u8], entry: Entry) -> Bool {
+  is_utf8(json.unmarked(line)) and any record: Record {
+    json.means_as_saved(json.unmarked(line), record) and record.to_entry() == entry
+  }
+}
+
+proof fn add_line(text: [u8], entries: [Entry], line: [u8], entry: Entry) {
+  require has_lines(text, entries), says(line, entry), not line.has('\n')
+  claim has_lines(text + line + ['\n'], entries + [entry])
+
+  parts_join(text + line, '\n', [])
+  if text.size > 0 {
+    prove text[text.size - 1] == '\n'
+    parts_join(text[..text.size - 1], '\n', [])
+    parts_join(text[..text.size - 1], '\n', line)
+  }
 }
