@@ -1,20 +1,59 @@
 // The log file, which has a JSON record on each line. It's all that's saved: each run rebuilds the
 // accounts from it, so the log and the balances can't disagree.
+part proofs/logbook
+
 import json
 import ./ledger { Entry, Ledger }
 import ./records { Record }
+import ./rules
 
 pub data Damaged { line: Int, problem: Text }
 
 pub type Logbook { pub readonly records: List<Record>, pub ledger: Ledger }
 
 pub fn Logbook.read(contents: [u8]) -> Logbook {
+  claim if succeeds {
+    has_lines(contents, result.ledger.log) and has_entries(result.records, result.ledger.log)
+  }
+
+  // What a ledger wrote is never taken for damage, and gives that ledger's log back.
+  claim every writer: Ledger {
+    if has_lines(contents, writer.log) { succeeds and result.ledger.log == writer.log }
+  }
+
   var book = Logbook { records: [], ledger: Ledger.new() }, rest = contents
   while not rest.is_empty() {
+    invariant rest.size <= contents.size
+      and contents == contents[..contents.size - rest.size] + rest
+    invariant has_lines(contents[..contents.size - rest.size], book.ledger.log)
+    invariant has_entries(book.records, book.ledger.log)
+    invariant every writer: Ledger {
+      if has_lines(contents, writer.log) {
+        book.records.size <= writer.log.size
+          and book.ledger.log == writer.log[..book.records.size]
+          and has_lines(rest, writer.log[book.records.size..])
+      }
+    }
+
+    proof cut_is(rest, '\n')
+    prove every writer: Ledger {
+      if has_lines(contents, writer.log) {
+        book.records.size < writer.log.size
+          and rest.cut('\n').1 is some(tail)
+          and says(rest.cut('\n').0, writer.log[book.records.size])
+          and has_lines(tail, writer.log[book.records.size + 1..])
+          and rules.can_follow(book.ledger.log, writer.log[book.records.size])
+      }
+    } by {
+      first_line(rest, writer.log[book.records.size..])
+      each_entry_followed(writer, book.records.size)
+    }
+
     line = book.records.size + 1
     (text, some(after)) = rest.cut('\n') else fail Damaged { line, problem: "the line has no end" }
     record = json.decode_saved<Record>(text) catch e { fail Damaged { line, problem: "{e}" } }
     entry = record.to_entry() else fail Damaged { line, problem: "the fields don't fit the reason" }
+    proof add_line(contents[..contents.size - rest.size], book.ledger.log, text, entry)
     if not book.ledger.restore(entry) {
       fail Damaged { line, problem: "it contradicts the lines before it" }
     }
@@ -63,20 +102,12 @@ pub spec fn has_lines(text: [u8], entries: [Entry]) -> Bool {
     and every i, entry in entries { says(lines[i], entry) }
 }
 
+spec fn has_entries(records: [Record], entries: [Entry]) -> Bool {
+  records.size == entries.size and every i, record in records { record.to_entry() == entries[i] }
+}
+
 spec fn says(line: [u8], entry: Entry) -> Bool {
   is_utf8(json.unmarked(line)) and any record: Record {
     json.means_as_saved(json.unmarked(line), record) and record.to_entry() == entry
-  }
-}
-
-proof fn add_line(text: [u8], entries: [Entry], line: [u8], entry: Entry) {
-  require has_lines(text, entries), says(line, entry), not line.has('\n')
-  claim has_lines(text + line + ['\n'], entries + [entry])
-
-  parts_join(text + line, '\n', [])
-  if text.size > 0 {
-    prove text[text.size - 1] == '\n'
-    parts_join(text[..text.size - 1], '\n', [])
-    parts_join(text[..text.size - 1], '\n', line)
   }
 }

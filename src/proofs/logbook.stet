@@ -1,0 +1,54 @@
+// Lemmas for the claims on the log file.
+part of logbook
+
+import ../events { Event }
+
+proof fn add_line(text: [u8], entries: [Entry], line: [u8], entry: Entry) {
+  require has_lines(text, entries), says(line, entry), not line.has('\n')
+  claim has_lines(text + line + ['\n'], entries + [entry])
+
+  parts_join(text + line, '\n', [])
+  if text.size > 0 {
+    prove text[text.size - 1] == '\n'
+    parts_join(text[..text.size - 1], '\n', [])
+    parts_join(text[..text.size - 1], '\n', line)
+  }
+}
+
+proof fn first_line(text: [u8], entries: [Entry]) {
+  claim if has_lines(text, entries) and text.size > 0 {
+    entries.size > 0
+      and text.cut('\n').1 is some(rest)
+      and says(text.cut('\n').0, entries[0])
+      and has_lines(rest, entries[1..])
+  }
+
+  cut_is(text, '\n')
+  parts_join(text.cut('\n').0, '\n', text.cut('\n').1 else [])
+}
+
+proof fn each_entry_followed(writer: Ledger, index: Int) {
+  claim if 0 <= index < writer.log.size { rules.can_follow(writer.log[..index], writer.log[index]) }
+
+  if 0 <= index < writer.log.size {
+    (log, entry) = (writer.log, writer.log[index])
+    prefix_is_sound(log, index + 1, entry.student)
+    prove log[..index] + [entry] == log[..index + 1]
+    prove every row: Event {
+      not (rules.decides(entry, row) and rules.is_decided(log[..index], row))
+    } by {
+      prove log.count(it => rules.decides(it, row)) <= 1
+      prove log == log[..index] + [entry] + log[index + 1..]
+      prove if rules.is_decided(log[..index], row) {
+        log[..index].count(it => rules.decides(it, row)) >= 1
+      }
+    }
+  }
+}
+
+proof fn prefix_is_sound(log: [Entry], size: Int, student: Text) {
+  require 0 <= size <= log.size, rules.holdings_in(log, student) is not none
+  claim rules.holdings_in(log[..size], student) is not none
+
+  if size < log.size { prefix_is_sound(log[..log.size - 1], size, student) }
+}
