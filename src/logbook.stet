@@ -78,6 +78,9 @@ pub fn extended(contents: [u8], entries: [Entry]) -> List<u8> {
   // What's in the log stays there.
   claim result.starts_with(contents)
   claim has_lines(result[contents.size..], entries)
+  claim every writer: Ledger {
+    if has_lines(contents, writer.log) { has_lines(result, writer.log + entries) }
+  }
 
   var lines = ""
   for index, entry in entries {
@@ -89,6 +92,12 @@ pub fn extended(contents: [u8], entries: [Entry]) -> List<u8> {
     prove says(line, entry)
     proof add_line(lines, entries[..index], line, entry)
     lines.add("{line}\n")
+  }
+
+  prove every writer: Ledger {
+    if has_lines(contents, writer.log) { has_lines(contents + lines.bytes, writer.log + entries) }
+  } by {
+    join_lines(contents, writer.log, lines, entries)
   }
 
   contents + lines.bytes

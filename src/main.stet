@@ -5,10 +5,14 @@ import system
 import unicode
 import ./batch
 import ./events { Event, Minute }
-import ./ledger { Outcome }
+import ./ledger { Ledger, Outcome }
 import ./logbook { Logbook }
 import ./records { Record }
 import ./report
+import ./rules
+
+// Only `run` changes a file.
+claim never uses files except [files.read, run]
 
 // Keeps a music school's makeup credits.
 data Options {
@@ -36,6 +40,8 @@ type Failure =
   | bad_input(messages: List<Text>)
   | bad_log(message: Text)
   | output_lost(message: Text)
+
+data Summary { outcome: Outcome = Outcome {}, balances: Text = "" }
 
 type BatchResult = rows(List<Event>) | problem(Text)
 
@@ -75,24 +81,58 @@ fn check_time(book: Logbook, now: Minute) {
   }
 }
 
+// Returns the log's new contents, and what to tell the office once they're saved.
+fn decide_rows(log: Path, contents: [u8], rows: [Event], now: Minute) -> (List<u8>, Summary) {
+  claim succeeds
+    == (Logbook.read(contents) returns was and every record in was.records { record.at <= now })
+
+  // The log then has the old decisions, followed by just those that the rules give these rows. It's
+  // a ledger's log, so the next command can read it, and the balances are that ledger's.
+  claim if succeeds and Logbook.read(contents) returns was {
+    (saved, summary) = result
+    expected = rules.log_after(was.ledger.log, events.in_time_order(rows))
+    saved.starts_with(contents)
+      and logbook.has_lines(saved, expected)
+      and was.ledger.log + summary.outcome.entries == expected
+      and any school: Ledger {
+        school.log == expected and summary.balances == report.balances(school.standings(now))
+      }
+  }
+
+  var book = open_logbook(log, contents)
+  check_time(book, now)
+  outcome = book.ledger.process(rows)
+  balances = report.balances(book.ledger.standings(now))
+  saved = logbook.extended(contents, outcome.entries)
+  prove logbook.has_lines(saved, book.ledger.log)
+  (saved, Summary { outcome, balances })
+}
+
 fn run(log: Path, files: [cli.File], now: Minute) {
+  // The log is saved once, with every batch, and nothing is announced until it is.
+  claim never uses files except [files.read, io.update]
+  claim io.update.calls.size <= 1
+  claim before decide_rows(_, _, given, at) {
+    last read_batches returned all and given == all and at == now
+  }
+
+  claim before Record.announce(_) { io.update returned _ }
+  claim before print(_) { io.update returned _ }
+  claim if succeeds { io.update returned _ }
+
   rows = read_batches(files, now)
-  var outcome = Outcome {}, balances = "", is_new_log = false
+  var summary = Summary {}, is_new_log = false
 
   // The log is replaced in one step while other runs wait, so a run is saved whole or not at all.
   io.update(log, saved => {
-    contents = saved else []
-    var book = open_logbook(log, contents)
-    check_time(book, now)
-    outcome = book.ledger.process(rows)
-    balances = report.balances(book.ledger.standings(now))
-    is_new_log = saved is none
-    logbook.extended(contents, outcome.entries)
+    (contents, decided) = decide_rows(log, saved else [], rows, now)
+    (summary, is_new_log) = (decided, saved is none)
+    contents
   }) catch io.Error(e) {
     fail Failure.bad_log("couldn't update the log: {e.unquoted()}")
   }
 
-  // Nothing is announced until it's saved.
+  Summary { outcome, balances } = summary
   if is_new_log { tell("started a new log in {log}") }
   for entry in outcome.entries { Record.of(entry).announce() }
   if outcome.repeats > 0 {

@@ -15,6 +15,17 @@ proof fn add_line(text: [u8], entries: [Entry], line: [u8], entry: Entry) {
   }
 }
 
+proof fn join_lines(text: [u8], entries: [Entry], more_text: [u8], more: [Entry]) {
+  require has_lines(text, entries), has_lines(more_text, more)
+  claim has_lines(text + more_text, entries + more)
+
+  if text.size > 0 {
+    prove text[text.size - 1] == '\n'
+    parts_join(text[..text.size - 1], '\n', [])
+    parts_join(text[..text.size - 1], '\n', more_text)
+  }
+}
+
 proof fn first_line(text: [u8], entries: [Entry]) {
   claim if has_lines(text, entries) and text.size > 0 {
     entries.size > 0
