@@ -38,7 +38,8 @@
 - One bad row stops the whole run, and nothing is saved. The first bad row of each batch is
   reported. A row is bad if it's later than `--now`, if its credit would expire no later than the
   cancellation arrived, or if it fills a column that its event doesn't use.
-- Extra columns and blank rows in a batch are ignored.
+- Extra columns and blank rows in a batch are ignored. Any other row needs as many cells as the
+  header, which has to name each of the six columns once.
 - `--now` can't be earlier than the log's latest decision. It's never saved, and expires nothing for
   good.
 - Only `run` starts a missing log, and it says so. A damaged log stops every command, and is left as

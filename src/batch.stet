@@ -7,6 +7,8 @@ const columns = ["event", "student", "lesson", "at", "starts", "expires"]
 
 pub data BadRow { line: Int, problem: Text }
 
+data Row { line: Int, header: [Text], cells: [Text] }
+
 // Fails at the first row that's malformed or is later than `now`.
 pub fn parse(text: Str, now: Minute) -> List<Event> {
   read_rows(text, now) catch csv.ParseError(e) {
@@ -15,27 +17,49 @@ pub fn parse(text: Str, now: Minute) -> List<Event> {
 }
 
 fn read_rows(text: Str, now: Minute) -> List<Event> {
-  var reader = csv.named_reader(text, ','), rows = List<Event>()
-  reader.rename_columns(name => name.trim().lower_ascii())
-  for column in columns {
-    if not reader.names.has(column) {
-      fail BadRow { line: 1, problem: "the header has no column called {column}" }
+  // A named reader would refuse a short blank row, and two extra columns with the same name.
+  var reader = csv.reader(text, ','), rows = List<Event>()
+  header = read_header(edit reader)
+  while next_row(edit reader) {
+    row = Row { line: reader.line, header, cells: reader.row }
+    if row.cells.size != header.size {
+      fail bad_row(row, "a row has a different number of cells than the header")
     }
-  }
 
-  while reader.next() {
-    if reader.row.all(cell => cell.is_blank()) { continue }  // Spreadsheets save such rows.
-    event = Event { student: name(reader, "student"), action: action(reader) }
+    event = Event { student: name(row, "student"), action: action(row) }
 
     // A mistyped time in the future would write off credits that are still good.
-    if event.action.at() > now { fail bad_row(reader, "at is later than --now") }
+    if event.action.at() > now { fail bad_row(row, "at is later than --now") }
     rows.push(event)
   }
 
   rows
 }
 
-fn action(row: csv.Reader) -> Action {
+fn read_header(edit reader: csv.Reader) -> List<Text> {
+  if not next_row(edit reader) { fail BadRow { line: 1, problem: "there's no header" } }
+  header = reader.row.map(heading => heading.trim().lower_ascii())
+  for column in columns {
+    match header.count(heading => heading == column) {
+      0 => fail BadRow { line: reader.line, problem: "the header has no column called {column}" }
+      1 => {}
+      else => fail BadRow { line: reader.line, problem: "two columns have the same name" }
+    }
+  }
+
+  header
+}
+
+// Moves to the next row that isn't blank, or returns false. Spreadsheets save blank ones.
+fn next_row(edit reader: csv.Reader) -> Bool {
+  while reader.next() {
+    if not reader.row.all(cell => cell.is_blank()) { return true }
+  }
+
+  false
+}
+
+fn action(row: Row) -> Action {
   at = minute(row, "at")
   match cell(row, "event") {
     "cancel" => {
@@ -56,11 +80,13 @@ fn action(row: csv.Reader) -> Action {
   }
 }
 
-fn cell(row: csv.Reader, column: Str) -> Str {
-  unicode.trim(row.get(column) else panic("the header has every column"))
+fn cell(row: Row, column: Str) -> Str {
+  index =
+    row.header.find_where(heading => heading == column) else panic("the header has every column")
+  unicode.trim(row.cells[index])
 }
 
-fn name(row: csv.Reader, column: Str) -> Text {
+fn name(row: Row, column: Str) -> Text {
   text = cell(row, column)
   if text.is_empty() { fail bad_row(row, "{column} is empty") }
   if text.chars.any(char => char.is_unsafe_to_print()) {
@@ -70,13 +96,13 @@ fn name(row: csv.Reader, column: Str) -> Text {
   text
 }
 
-fn minute(row: csv.Reader, column: Str) -> Minute {
+fn minute(row: Row, column: Str) -> Minute {
   if cell(row, column).to_int() is some(number) and Minute.of(number) is some(time) { return time }
   fail bad_row(row, "{column} must be a whole number of minutes, from 0 up")
 }
 
 // A value that would be ignored means that the teacher expects something that won't happen.
-fn check_empty(row: csv.Reader, unused: [Str]) {
+fn check_empty(row: Row, unused: [Str]) {
   for column in unused {
     if not cell(row, column).is_empty() {
       fail bad_row(row, "{column} must be empty when the event is {cell(row, "event")}")
@@ -84,4 +110,4 @@ fn check_empty(row: csv.Reader, unused: [Str]) {
   }
 }
 
-fn bad_row(row: csv.Reader, problem: Str) -> BadRow { BadRow { line: row.line, problem } }
+fn bad_row(row: Row, problem: Str) -> BadRow { BadRow { line: row.line, problem } }

@@ -20,6 +20,28 @@ test "a spreadsheet's file is read" {
     == [Event { student: "Ngô, Bảo", action: :book(Booking { lesson: "m", at: 4 }) }]
 }
 
+test "a blank row is ignored, wherever it is and however many cells it has" {
+  blank = each("", "  ", "\t", ",", ",,,,,", " ,,,,,,,")
+  expect parse("{blank}\n{header}{blank}\nexpire,cy,,5,,\n{blank}", 5)
+    == [Event { student: "cy", action: :expire(5) }]
+  expect parse("{header}{blank}\nexpire,cy,,6,,", 5) fails BadRow { line: 3, .. }
+}
+
+test "extra columns are ignored even if they share a name, but ours can't be repeated" {
+  expect parse("note,Note,,,{header}a,b,c,d,expire,cy,,5,,", 5)
+    == [Event { student: "cy", action: :expire(5) }]
+  expect parse("{each("at", " AT")},{header}4,expire,cy,,5,,", 5) fails BadRow {
+    line: 1,
+    problem: "two columns have the same name",
+  }
+}
+
+test "a header that lacks a column is refused" {
+  column = each("event", "student", "lesson", "at", "starts", "expires")
+  expect parse(header.replace(column, "other"), 9) fails BadRow { line: 1, problem }
+    and problem == "the header has no column called {column}"
+}
+
 test "a file without the header isn't taken for an empty batch" {
   expect parse(each("", "cancel,ann,a,1,2,3\n"), 9) fails BadRow { line: 1, .. }
 }
@@ -46,6 +68,13 @@ test "a bad row is reported with its line" {
 
 test "a row that's cut short is refused" {
   expect parse("{header}cancel,ann,a,1,2", 9) fails BadRow { line: 2, .. }
+}
+
+test "a row with a cell too many is refused, since a number may have been split" {
+  expect parse("{header}cancel,ann,a,1,2000,9,000", 9) fails BadRow {
+    line: 2,
+    problem: "a row has a different number of cells than the header",
+  }
 }
 
 test "damaged input is read or refused, and never panics" (position: u16, new_byte: u8?) {
