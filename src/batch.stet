@@ -2,6 +2,7 @@
 import csv
 import unicode
 import ./events { Action, Booking, Cancellation, Event, Minute }
+import ./rules
 
 const columns = ["event", "student", "lesson", "at", "starts", "expires"]
 
@@ -11,6 +12,10 @@ data Row { line: Int, header: [Text], cells: [Text] }
 
 // Fails at the first row that's malformed or is later than `now`.
 pub fn parse(text: Str, now: Minute) -> List<Event> {
+  claim if succeeds {
+    every row in result { row.action.at() <= now and rules.expires_later(row) }
+  }
+
   read_rows(text, now) catch csv.ParseError(e) {
     fail BadRow { line: e.line, problem: "{e.kind.message()}" }
   }
@@ -21,6 +26,8 @@ fn read_rows(text: Str, now: Minute) -> List<Event> {
   var reader = csv.reader(text, ','), rows = List<Event>()
   header = read_header(edit reader)
   while next_row(edit reader) {
+    invariant every row in rows { row.action.at() <= now and rules.expires_later(row) }
+
     row = Row { line: reader.line, header, cells: reader.row }
     if row.cells.size != header.size {
       fail bad_row(row, "a row has a different number of cells than the header")

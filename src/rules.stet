@@ -140,6 +140,11 @@ pub spec fn log_after(log: [Entry], rows: [Event]) -> [Entry] {
   before + entries_for(before, last)
 }
 
+// True of every row that a batch may have.
+pub spec fn expires_later(row: Event) -> Bool {
+  if row.action is :cancel(it) { it.at < it.expires }
+}
+
 // A student's decisions leave everyone else's holdings alone.
 pub proof fn appending(log: [Entry], student: Text, decisions: [Decision]) {
   claim every other: Text {
