@@ -30,6 +30,8 @@
   booking of a paid makeup is refused as `already_paid`.
 - A cancellation or booking that's identical to one in the log is skipped, and not logged again. A
   refused one is decided afresh if any of its times differ, which is how the office corrects it.
+- An `expire` row is never skipped. If it's run again after a late batch, it writes off that batch's
+  credits that were overdue at its time.
 - Within a minute, cancellations come first, then bookings, then `expire` rows. Rows of one kind go
   by student, lesson, start and expiry. Of two credits with the same expiry and age, the one that's
   first in the log is spent.

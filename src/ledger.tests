@@ -124,6 +124,17 @@ test "running the same rows again changes nothing" (earlier: List<Row>, rows: Li
   expect ledger.accounts == before.accounts and ledger.decided == before.decided
 }
 
+test "an expire row that's run again writes off just what a late batch has since added" {
+  var ledger = Ledger.new()
+  first = [Row.cancel(:ann, :a, 0, 1440, 2), :expire(:ann, 3)].map(event_of)
+  _ = ledger.process(first)
+  _ = ledger.process(
+    [Row.cancel(:ann, :b, 1, 1440, 2), :cancel(:ann, :c, 1, 1440, 3)].map(event_of)
+  )
+  expect ledger.process(first)
+    == Outcome { entries: [Entry { student: "ann", decision: :expired("b", 3) }], repeats: 1 }
+}
+
 test "a cancellation pays for a booking of the same minute, but not for an earlier one" {
   var ledger = Ledger.new()
   rows: List<Row> = [:book(:ann, :b, 2), :cancel(:ann, :c, 2, 1440, 4), :book(:ann, :a, 1)]

@@ -1,8 +1,11 @@
 // What a parent who reads the log can count on. These say what must never happen, without the
 // rules' help, and hold for the log of every Ledger.
-import ./events { Minute }
+part proofs/promises
+
+import ./account { Decision }
+import ./events { Event, Minute, in_time_order }
 import ./ledger { Entry, Ledger }
-import ./rules { holdings_in }
+import ./rules { Holdings, entries_for, expires_later, holdings_in, is_decided, log_after }
 
 spec fn grants(entry: Entry, student: Text, lesson: Text) -> Bool {
   entry.student == student and entry.decision is :granted(it) and it.lesson == lesson
@@ -64,42 +67,15 @@ spec fn spend_count(log: [Entry], student: Text) -> Int {
   log.count(entry => entry.student == student and entry.decision is :spent(_, _))
 }
 
-proof fn holdings_have_totals(log: [Entry], student: Text) {
-  claim if holdings_in(log, student) is some(has) {
-    has.credits.size == grant_count(log, student)
-      and has.paid_makeups.size == spend_count(log, student)
+// A run that's repeated at once, as after a crash, adds nothing, even by its `expire` rows.
+pub proof fn a_second_run_adds_nothing(log: [Entry], rows: [Event]) {
+  require every row in rows { expires_later(row) }
+  claim if in_time_order(rows) returns sorted {
+    log_after(log_after(log, sorted), sorted) == log_after(log, sorted)
   }
 
-  if log.size > 0 { holdings_have_totals(log[..log.size - 1], student) }
-}
-
-proof fn holdings_count_entries(log: [Entry], student: Text, lesson: Text) {
-  claim if holdings_in(log, student) is some(has) {
-    credit = map_get(has.credits, lesson)
-    log.count(entry => grants(entry, student, lesson)) == Int(credit is not none)
-      and log.count(entry => pays_for(entry, student, lesson)) == Int(has.paid_makeups.has(lesson))
-      and log.count(entry => uses_up(entry, student, lesson))
-        == Int(credit is some(it) and it.state is not :live)
+  if in_time_order(rows) returns sorted {
+    a_run_settles(log, sorted)
+    settled_rows_add_nothing(log_after(log, sorted), sorted)
   }
-
-  if log.size > 0 { holdings_count_entries(log[..log.size - 1], student, lesson) }
-}
-
-proof fn holdings_keep_times(log: [Entry], entry: Entry) {
-  claim if log.has(entry) and holdings_in(log, entry.student) is some(has) {
-    match entry.decision {
-      :granted(it) => map_get(has.credits, it.lesson) is some(credit)
-        and credit.granted_at == it.at
-        and credit.expires == it.expires
-      :spent(it, lesson) => map_get(has.credits, lesson) is some(credit)
-        and credit.state is not :live
-        and credit.granted_at <= it.at < credit.expires
-      :expired(lesson, at) => map_get(has.credits, lesson) is some(credit)
-        and credit.state is not :live
-        and at >= credit.expires
-      else => true
-    }
-  }
-
-  if log.size > 0 { holdings_keep_times(log[..log.size - 1], entry) }
 }
