@@ -1,3 +1,5 @@
+import ./samples { batch_of, event_of, last_tick }
+
 const header = "event,student,lesson,at,starts,expires\n"
 
 test "each kind of row is read" {
@@ -11,6 +13,21 @@ test "each kind of row is read" {
   ]
 
   expect parse(header, 0) == []
+}
+
+test "every good row is read, in order and even if it's repeated" (drawn: List<samples.Row>) {
+  rows = drawn.map(event_of)
+  expect parse(batch_of(rows + rows.reversed()), last_tick) == rows + rows.reversed()
+}
+
+test "the largest times are read" {
+  last = Int.max_value()
+  cancellation = Cancellation { lesson: "a", at: last - 1, starts: last, expires: last }
+  rows: List<Event> = [
+    Event { student: "ann", action: :cancel(cancellation) },
+    Event { student: "ann", action: :expire(last) },
+  ]
+  expect parse(batch_of(rows), last) == rows
 }
 
 test "a spreadsheet's file is read" {
@@ -52,13 +69,20 @@ test "a bad row is reported with its line" {
     ("makeup, ,m,1,,", "student is empty"),
     ("makeup,ann,,1,,", "lesson is empty"),
     ("makeup,\"a\nn\",m,1,,", "student has a control character"),
+    ("cancel,ann,,1,2000,3", "lesson is empty"),
+    ("cancel,ann,\u{1b}[2J,1,2000,3", "lesson has a control character"),
+    ("makeup,ann,\u{202e}m,1,,", "lesson has a control character"),
     ("makeup,ann,m,1.5,,", "at must be a whole number of minutes, from 0 up"),
     ("makeup,ann,m,-1,,", "at must be a whole number of minutes, from 0 up"),
     ("makeup,ann,m,9223372036854775808,,", "at must be a whole number of minutes, from 0 up"),
     ("makeup,ann,m,1,,7", "expires must be empty when the event is makeup"),
+    ("makeup,ann,m,1,7,", "starts must be empty when the event is makeup"),
+    ("cancel,ann,a,1,2000,", "expires must be a whole number of minutes, from 0 up"),
     ("cancel,ann,a,1,,3", "starts must be a whole number of minutes, from 0 up"),
     ("cancel,ann,a,3,2000,3", "expires must be later than at"),
     ("expire,ann,a,1,,", "lesson must be empty when the event is expire"),
+    ("expire,ann,,1,7,", "starts must be empty when the event is expire"),
+    ("expire,ann,,1,,7", "expires must be empty when the event is expire"),
     ("expire,ann,,10,,", "at is later than --now"),
   )
 

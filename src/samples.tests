@@ -34,3 +34,17 @@ pub fn event_of(row: Row) -> Event {
     :expire(student, at) => Event { student: student.name, action: :expire(at) }
   }
 }
+
+// Writes the rows as a teacher would. Their names mustn't need quotes.
+pub fn batch_of(rows: [Event]) -> Text {
+  var text = "event,student,lesson,at,starts,expires\n"
+  for row in rows {
+    text.add(match row.action {
+      :cancel(it) => "cancel,{row.student},{it.lesson},{it.at},{it.starts},{it.expires}\n"
+      :book(it) => "makeup,{row.student},{it.lesson},{it.at},,\n"
+      :expire(at) => "expire,{row.student},,{at},,\n"
+    })
+  }
+
+  text
+}
