@@ -1,7 +1,9 @@
 // These tests run the real main on a simulated machine.
 import server/scenarios {
   CommandResult, check_all_or_nothing, check_concurrent, read_file, run_command, write_file,
+  main_host,
 }
+import ./samples { Row, batch_of, event_of, last_tick }
 
 const header = "event,student,lesson,at,starts,expires\n"
 
@@ -238,5 +240,94 @@ test "a search beside a run sees all of that run or none" with scenarios {
   after_first_evening(() => {
     write_file("next", header + "makeup,ann,one,600,,\nmakeup,ann,two,601,,")
     check_concurrent("run --now 700 next", "search ann")
+  })
+}
+
+test "a search keeps the log's order after a late batch" with scenarios {
+  after_first_evening(() => {
+    write_file("late", header + "cancel,bo,cello-0,50,50,9000")
+    expect run_command("run --now 500 late").exit_code == 0
+    expect run_command("search bo").stdout == """
+       at  lesson       decision  reason
+      101  piano-2      refused   cancelled 1439 minutes before the start at 1540; a credit needs 1440 minutes' notice
+      400  cello-extra  refused   no unexpired credit to pay for the makeup
+       50  cello-0      refused   cancelled 0 minutes before the start at 50; a credit needs 1440 minutes' notice
+
+      """
+  })
+}
+
+test "a write-off is announced, and so is a single skipped row" with scenarios {
+  after_first_evening(() => {
+    write_file("next", header + "makeup,bo,cello-extra,400,,\nexpire,ann,,9000,,")
+    expect run_command("run --now 9000 next").stderr == """
+      info: expired student="ann" lesson="piano-1" reason="overdue" at=9000
+      makeups: skipped 1 row that the log already has
+
+      """
+  })
+}
+
+test "a damaged log stops every command, and is left as it is" with scenarios {
+  command = each("run --now 500 piano", "balances --now 500", "search ann")
+  after_first_evening(() => {
+    saved = read_file("makeups.jsonl") else panic("the first evening saved a log")
+    torn = saved.trim_suffix("\n")
+    write_file("makeups.jsonl", torn)
+    expect run_command(command) == CommandResult {
+      exit_code: 3,
+      stderr: "makeups: makeups.jsonl:5: damaged log: the line has no end\n",
+    }
+
+    expect read_file("makeups.jsonl") == torn
+  })
+}
+
+test "only a run starts a log, and every command uses the one that's named" with scenarios {
+  with_tool(() => {
+    write_file("empty", header)
+    expect run_command("--log other balances --now 500").exit_code == 3
+    expect run_command("--log other run --now 500 empty").stderr
+      == "makeups: started a new log in other\n"
+    expect run_command("--log other run --now 500 empty").stderr == ""
+    expect run_command("--log other run --now 500 piano cello").stdout == first_balances
+    expect run_command("--log other balances --now 500") == CommandResult { stdout: first_balances }
+    expect run_command("--log other search ann").exit_code == 0
+    expect read_file("makeups.jsonl") is none
+  })
+}
+
+test "a run that can't be saved says so, and announces nothing" with scenarios {
+  with_tool(() => {
+    main_host().edit_disk((edit disk) => disk.free_bytes = 0)
+    expect run_command("run --now 500 piano cello") == CommandResult {
+      exit_code: 3,
+      stderr: "makeups: couldn't update the log: makeups.jsonl: the disk is full\n",
+    }
+
+    expect read_file("makeups.jsonl") is none
+  })
+}
+
+// ledger.tests compares the ledger with a model. This ties the files and the output to the ledger.
+test "the commands save and print what the ledger decides" (evenings: [[List<Row>; 2]; 2])
+    with scenarios {
+  with_tool(() => {
+    var school = Ledger.new(), entries = List<ledger.Entry>()
+    for batches in evenings {
+      (one, two) = (batches[0].map(event_of), batches[1].map(event_of))
+      write_file("one", batch_of(one))
+      write_file("two", batch_of(two))
+      entries.append(school.process(one + two).entries)
+
+      result = run_command("run --now {last_tick} one two")
+      expect result.exit_code == 0 and result.stdout == report.balances(school.standings(last_tick))
+      expect read_file("makeups.jsonl") == logbook.extended([], entries).utf8()
+      expect run_command("balances --now {last_tick}").stdout == result.stdout
+    }
+
+    found = entries.filter(entry => entry.student == "ann").map(entry => Record.of(entry))
+    expect run_command("search ann").stdout
+      == if found.is_empty() { "" } else { report.history(found) }
   })
 }
