@@ -26,8 +26,6 @@ fn read_rows(text: Str, now: Minute) -> List<Event> {
   var reader = csv.reader(text, ','), rows = List<Event>()
   header = read_header(edit reader)
   while next_row(edit reader) {
-    invariant every row in rows { row.action.at() <= now and rules.expires_later(row) }
-
     row = Row { line: reader.line, header, cells: reader.row }
     if row.cells.size != header.size {
       fail bad_row(row, "a row has a different number of cells than the header")

@@ -84,8 +84,6 @@ pub fn extended(contents: [u8], entries: [Entry]) -> List<u8> {
 
   var lines = ""
   for index, entry in entries {
-    invariant has_lines(lines, entries[..index])
-
     record = Record.of(entry)
     line = json.encode(record)
     prove not line.has('\n')

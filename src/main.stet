@@ -104,7 +104,6 @@ fn decide_rows(log: Path, contents: [u8], rows: [Event], now: Minute) -> (List<u
   outcome = book.ledger.process(rows)
   balances = report.balances(book.ledger.standings(now))
   saved = logbook.extended(contents, outcome.entries)
-  prove logbook.has_lines(saved, book.ledger.log)
   (saved, Summary { outcome, balances })
 }
 

@@ -1,17 +1,13 @@
 // Lemmas for the claims on the log file.
 part of logbook
 
-import ../events { Event }
-
 proof fn add_line(text: [u8], entries: [Entry], line: [u8], entry: Entry) {
   require has_lines(text, entries), says(line, entry), not line.has('\n')
   claim has_lines(text + line + ['\n'], entries + [entry])
 
-  parts_join(text + line, '\n', [])
   if text.size > 0 {
     prove text[text.size - 1] == '\n'
     parts_join(text[..text.size - 1], '\n', [])
-    parts_join(text[..text.size - 1], '\n', line)
   }
 }
 
@@ -19,11 +15,7 @@ proof fn join_lines(text: [u8], entries: [Entry], more_text: [u8], more: [Entry]
   require has_lines(text, entries), has_lines(more_text, more)
   claim has_lines(text + more_text, entries + more)
 
-  if text.size > 0 {
-    prove text[text.size - 1] == '\n'
-    parts_join(text[..text.size - 1], '\n', [])
-    parts_join(text[..text.size - 1], '\n', more_text)
-  }
+  if text.size > 0 { parts_join(text[..text.size - 1], '\n', []) }
 }
 
 proof fn first_line(text: [u8], entries: [Entry]) {
@@ -33,28 +25,12 @@ proof fn first_line(text: [u8], entries: [Entry]) {
       and says(text.cut('\n').0, entries[0])
       and has_lines(rest, entries[1..])
   }
-
-  cut_is(text, '\n')
-  parts_join(text.cut('\n').0, '\n', text.cut('\n').1 else [])
 }
 
 proof fn each_entry_followed(writer: Ledger, index: Int) {
   claim if 0 <= index < writer.log.size { rules.can_follow(writer.log[..index], writer.log[index]) }
 
-  if 0 <= index < writer.log.size {
-    (log, entry) = (writer.log, writer.log[index])
-    prefix_is_sound(log, index + 1, entry.student)
-    prove log[..index] + [entry] == log[..index + 1]
-    prove every row: Event {
-      not (rules.decides(entry, row) and rules.is_decided(log[..index], row))
-    } by {
-      prove log.count(it => rules.decides(it, row)) <= 1
-      prove log == log[..index] + [entry] + log[index + 1..]
-      prove if rules.is_decided(log[..index], row) {
-        log[..index].count(it => rules.decides(it, row)) >= 1
-      }
-    }
-  }
+  if writer.log.get(index) is some(entry) { prefix_is_sound(writer.log, index + 1, entry.student) }
 }
 
 proof fn prefix_is_sound(log: [Entry], size: Int, student: Text) {

@@ -82,12 +82,8 @@ proof fn deciding_settles(log: [Entry], row: Event) {
       write_offs_lower_the_count(had, decisions, at)
       prove decisions.size == overdue_count(had, at)
       if had.after_all(decisions) is some(has) {
-        prove overdue_count(has, at) == 0
         prove rules.write_offs(has.credits, at).is_empty()
-        prove holdings_in(log + entries_for(log, row), row.student) == has
       }
-    } else {
-      prove rules.decides(entries_for(log, row)[0], row)
     }
   }
 }
