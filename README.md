@@ -50,26 +50,58 @@ The exit code is 1 if a search finds nothing, 2 for a bad batch or command line,
 can't be read or saved, or the output can't be written.
 
 ## What's proved
+src/rules.stet states the rules apart from the code, and src/promises.stet says what a log can never
+show.
+
 For a student's account:
 - A cancellation earns a credit exactly when it's at least 1440 minutes ahead and its lesson hasn't
   earned one already.
-- A makeup that isn't yet paid for spends the credit with the earliest expiry, and the older one in
-  a tie, of those that are unused, granted by then and unexpired. It's refused if there's none. A
-  makeup that's already paid for costs nothing more.
-- No credit is spent at or after its expiry, written off before it, or used twice.
-- The balance is the number of live credits. It equals those granted, minus those spent and those
-  expired, and is never below zero.
+- A makeup that isn't yet paid for spends the credit with the earliest expiry, of those that are
+  unused, granted by then and unexpired. A tie goes to the older one, and then to the first in the
+  log. It's refused if there's none. A makeup that's already paid for costs nothing more.
+- An `expire` row writes off, and names, exactly the unused credits that are overdue.
+- The balance is the number of unused, unexpired credits. It equals those granted, minus those spent
+  and those expired, and is never below zero.
 
-Also, sorting the rows puts them in time order and loses none, and turning a decision into a log
-record loses nothing.
+For a run, once its rows have been read:
+- The rows are decided in time order, with ties as NOTES.md gives them, each from its own student's
+  account.
+- Each cancellation and booking ends up with exactly one decision in the log, and no decision is
+  made that no row asked for. One that was run before changes nothing.
+- A run that's repeated at once adds nothing, even by its `expire` rows.
+- The new log is the old one, followed by one line for each decision.
+- No decision or balance is shown until the save has succeeded, and only `run` changes a file.
+
+From one evening to the next:
+- A log that the program wrote is never taken for damaged, and it gives back the same decisions,
+  credits and paid makeups.
+- In any log that's accepted, no lesson earns two credits and no makeup costs two. No credit is used
+  twice, spent at or after its expiry, or written off before it.
+- The standings have each student in the log once, with as many grants and spends as the log has.
+- The check of `--now` refuses it exactly when some decision in the log is later.
+- Looking up a name finds all of that student's records, and nobody else's.
+
+The proofs are about calls that return, so they don't rule out a panic or running out of memory.
+They rely on what Stet's libraries claim.
 
 ## What's only tested
-- Reading batches, taking each row to the right account, and skipping rows that were run before.
-  Several evenings of generated rows are compared with a plain model.
-- That every decision reaches the log, that the log rebuilds the same accounts, and what the three
-  commands print.
-- That a run is saved whole or not at all, under kills, power cuts, disk faults and other runs.
+The proofs start at parsed rows, and stop at the bytes to save and the figures to print. So these
+are only tested:
+- Reading the batches and the command line, and passing on what they say, such as the name to search
+  for. Generated batches are read back, and run through the commands for two evenings.
+- The names of a log line's fields and reasons. The proof only shows that a line reads back as the
+  decision that it was written for.
+- The tables, the messages and the exit codes.
+- That those bytes reach the disk whole or not at all, under kills, power cuts, disk faults and
+  other runs.
 - Size: 202,000 rows for 2,000 students take about a second. Every command reads the whole log.
 
-Each time the log is read, its lines are checked against those before them, so one that spends a
-missing, used or expired credit stops the command. That can't catch every edit by hand.
+Several evenings of generated rows are also compared with a plain model, which shares no logic with
+the program or its rules.
+
+## What's checked as it runs
+- A batch is refused if a row is later than `--now`, or its credit would expire no later than the
+  cancellation arrived. The proof about a repeated run relies on the second check.
+- Each time the log is read, its lines are checked against those before them, so one that repeats a
+  row, or spends a missing, used or expired credit, stops the command. Old decisions aren't judged
+  again, so that can't catch every edit by hand, such as an added grant or a deleted refusal.

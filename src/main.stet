@@ -108,7 +108,7 @@ fn decide_rows(log: Path, contents: [u8], rows: [Event], now: Minute) -> (List<u
 }
 
 fn run(log: Path, files: [cli.File], now: Minute) {
-  // The log is saved once, with every batch, and nothing is announced until it is.
+  // All the rows that were read are decided in one save, and nothing is announced before it.
   claim never uses files except [files.read, io.update]
   claim io.update.calls.size <= 1
   claim before decide_rows(_, _, given, at) {
