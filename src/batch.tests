@@ -68,6 +68,8 @@ test "a bad row is reported with its line" {
     ("skip,ann,a,1,,", "event must be cancel, makeup or expire"),
     ("makeup, ,m,1,,", "student is empty"),
     ("makeup,ann,,1,,", "lesson is empty"),
+    ("makeup,\u{200b},m,1,,", "student is empty"),
+    ("makeup,ann,\u{feff} \u{ad},1,,", "lesson is empty"),
     ("makeup,\"a\nn\",m,1,,", "student has a control character"),
     ("cancel,ann,,1,2000,3", "lesson is empty"),
     ("cancel,ann,\u{1b}[2J,1,2000,3", "lesson has a control character"),

@@ -225,6 +225,19 @@ test "names are matched exactly, apart from the spaces around them" with scenari
   })
 }
 
+test "a name is the same however its accents, spaces and invisible characters are typed"
+    with scenarios {
+  name = "Jos\u{e9} Li"
+  retyped = each("Jose\u{301} Li", "Jos\u{e9}\u{a0}Li", "Jos\u{e9} Li\u{200b}")
+  with_tool(() => {
+    write_file("one", "{header}cancel,{name},a,1,2000,9000")
+    write_file("two", "{header}makeup,{retyped},m,2,,")
+    expect run_command("run --now 2 one two").stdout.lines()[1..]
+      == ["{name}        1      1        0        0"]
+    expect run_command("search '{retyped}'").stdout.lines().size == 3
+  })
+}
+
 test "a search tells an unknown student from a missing log" with scenarios {
   after_first_evening(() => {
     expect run_command("search an")
