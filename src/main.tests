@@ -344,3 +344,61 @@ test "the commands save and print what the ledger decides" (evenings: [[List<Row
       == if found.is_empty() { "" } else { report.history(found) }
   })
 }
+
+// Ways to type the end of a name that all look alike.
+table Typing   | ending: Str {
+  usual        | " L\u{1ec7}"
+  loose_accent | " L\u{ea}\u{323}"
+  two_accents  | " Le\u{302}\u{323}"
+  no_break     | "\u{a0}L\u{1ec7}"
+  narrow_space | "\u{202f}L\u{1ec7}"
+  soft_hyphen  | " L\u{ad}\u{1ec7}"
+  zero_width   | " L\u{1ec7} \u{200b}"
+  marked       | " \u{feff}Le\u{2060}\u{323}\u{302}"
+}
+
+fn typed(row: Row, student: Typing, lesson: Typing) -> Event {
+  var event = event_of(row)
+  event.student.add(student.ending)
+  match edit event.action {
+    :cancel(it) => it.lesson.add(lesson.ending)
+    :book(it) => it.lesson.add(lesson.ending)
+    :expire(_) => {}
+  }
+
+  event
+}
+
+// What the office sees when it runs a command on that log.
+fn seen(log: Str, command: Str) -> (Int, Text) {
+  result = run_command("--log {log} {command}")
+  var text = "{result.stdout}"
+  for typing in Typing.all { text = text.replace(typing.ending, Typing.usual.ending) }
+
+  // Invisible characters don't count, so the columns may be padded differently.
+  (result.exit_code, text.lines().map(line => line.words().list().join(" ")).join("\n"))
+}
+
+test "how a name was typed never changes a balance or a search" (
+  evenings: [List<(Row, Typing, Typing)>; 2],
+  asked: Typing,
+) with scenarios {
+  with_tool(() => {
+    for rows in evenings {
+      write_file(
+        "mixed",
+        batch_of(rows.map(((row, student, lesson)) => typed(row, student, lesson))),
+      )
+      write_file("usual", batch_of(rows.map(((row, _, _)) => typed(row, :usual, :usual))))
+      balances = seen("usual.log", "run --now {last_tick} usual")
+      expect balances.0 == 0 and seen("mixed.log", "run --now {last_tick} mixed") == balances
+
+      saved = read_file("mixed.log")
+      expect seen("mixed.log", "run --now {last_tick} mixed usual") == balances
+      expect read_file("mixed.log") == saved
+    }
+
+    expect seen("mixed.log", "search 'ann{asked.ending}'")
+      == seen("usual.log", "search 'ann{Typing.usual.ending}'")
+  })
+}
