@@ -23,8 +23,11 @@
 7. An evening's run is recorded whole or not at all, even in a crash or beside another run.
 
 ## Other rules
-- Students and lessons are matched exactly, apart from spaces around them, so `Ann` isn't `ann`. A
-  name can't be empty or hold a control character.
+- Names of students and lessons match whatever spaces are around them, whichever kind of space or
+  form of an accent they use, and whatever invisible characters they hold. Every other difference
+  counts, so `Ann` isn't `ann`. A name can't be blank or hold a control character.
+- A name keeps the spelling that it first has in the log. If an older log spells one name in two
+  ways, each keeps its own credits, any third spelling goes to the first, and a search finds both.
 - A lesson's name stands for one lesson of that student, with whichever teacher. So a weekly lesson
   needs a new name each week, or its second cancellation is refused as `already_credited`. A second
   booking of a paid makeup is refused as `already_paid`.

@@ -2,6 +2,7 @@
 import csv
 import unicode
 import ./events { Action, Booking, Cancellation, Event, Minute }
+import ./names
 import ./rules
 
 const columns = ["event", "student", "lesson", "at", "starts", "expires"]
@@ -93,7 +94,7 @@ fn cell(row: Row, column: Str) -> Str {
 
 fn name(row: Row, column: Str) -> Text {
   text = cell(row, column)
-  if text.is_empty() { fail bad_row(row, "{column} is empty") }
+  if names.key(text).is_empty() { fail bad_row(row, "{column} is empty") }
   if text.chars.any(char => char.is_unsafe_to_print()) {
     fail bad_row(row, "{column} has a control character")
   }

@@ -4,6 +4,7 @@ part proofs/logbook
 
 import json
 import ./ledger { Entry, Ledger }
+import ./names
 import ./records { Record }
 import ./rules
 
@@ -67,10 +68,13 @@ pub fn Logbook.read(contents: [u8]) -> Logbook {
 
 // Returns a student's records, in the order in which they were decided.
 pub fn Logbook.about(self, student: Str) -> List<Record> {
-  claim every record in result { record.student == student }
-  claim every record in @records { record.student != student or result.has(record) }
+  claim every record in result { names.key(record.student) == names.key(student) }
+  claim every record in @records {
+    names.key(record.student) != names.key(student) or result.has(record)
+  }
 
-  @records.filter(record => record.student == student)
+  wanted = names.key(student)
+  @records.filter(record => names.key(record.student) == wanted)
 }
 
 // Returns the log with a line added for each entry.

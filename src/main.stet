@@ -2,11 +2,11 @@ import cli
 import cores
 import io
 import system
-import unicode
 import ./batch
 import ./events { Event, Minute }
 import ./ledger { Ledger, Outcome }
 import ./logbook { Logbook }
+import ./names
 import ./records { Record }
 import ./report
 import ./rules
@@ -90,7 +90,8 @@ fn decide_rows(log: Path, contents: [u8], rows: [Event], now: Minute) -> (List<u
   // a ledger's log, so the next command can read it, and the balances are that ledger's.
   claim if succeeds and Logbook.read(contents) returns was {
     (saved, summary) = result
-    expected = rules.log_after(was.ledger.log, events.in_time_order(rows))
+    respelled = names.respelled(events.in_time_order(rows), was.records)
+    expected = rules.log_after(was.ledger.log, events.in_time_order(respelled))
     saved.starts_with(contents)
       and logbook.has_lines(saved, expected)
       and was.ledger.log + summary.outcome.entries == expected
@@ -101,7 +102,9 @@ fn decide_rows(log: Path, contents: [u8], rows: [Event], now: Minute) -> (List<u
 
   var book = open_logbook(log, contents)
   check_time(book, now)
-  outcome = book.ledger.process(rows)
+
+  // A new name is spelled as in its earliest row, whichever batch was named first.
+  outcome = book.ledger.process(names.respelled(events.in_time_order(rows), book.records))
   balances = report.balances(book.ledger.standings(now))
   saved = logbook.extended(contents, outcome.entries)
   (saved, Summary { outcome, balances })
@@ -157,7 +160,7 @@ fn show_balances(log: Path, now: Minute) {
 }
 
 fn search(log: Path, student: Str) {
-  found = read_logbook(log).about(unicode.trim(student))
+  found = read_logbook(log).about(student)
   if found.is_empty() {
     fail Failure.not_found("the log has nothing about {student}")
   }

@@ -193,7 +193,7 @@ test "a search explains every decision about one student" with scenarios {
   })
 }
 
-test "names are matched exactly, apart from the spaces around them" with scenarios {
+test "names keep their case, and lose the spaces around them" with scenarios {
   after_first_evening(() => {
     write_file(
       "next",
@@ -235,6 +235,44 @@ test "a name is the same however its accents, spaces and invisible characters ar
     expect run_command("run --now 2 one two").stdout.lines()[1..]
       == ["{name}        1      1        0        0"]
     expect run_command("search '{retyped}'").stdout.lines().size == 3
+  })
+}
+
+test "a name keeps its earliest spelling, whichever batch is named first" with scenarios {
+  batches = each("one two", "two one")
+  with_tool(() => {
+    write_file("one", "{header}cancel,Zo\u{eb},\u{e9}tude,2,2000,9000")
+    write_file("two", "{header}cancel,Zoe\u{308},e\u{301}tude,1,2000,9000")
+    expect run_command("run --now 2 {batches}").stderr == """
+      makeups: started a new log in makeups.jsonl
+      info: granted student="Zoe\u{308}" lesson="e\u{301}tude" reason="enough_notice" at=1
+      warn: refused student="Zoe\u{308}" lesson="e\u{301}tude" reason="already_credited" at=2
+
+      """
+  })
+}
+
+test "an older log that spells a name in two ways keeps both, and a search finds both"
+    with scenarios {
+  grant = `"lesson":"a","at":1,"decision":"granted","reason":"enough_notice","starts":2000`
+  log = """
+    \{"student":"Zoe\u{308}",{grant},"expires":9000}
+    \{"student":"Zo\u{eb}",{grant},"expires":8000}
+
+    """
+  with_tool(() => {
+    write_file("makeups.jsonl", log)
+    write_file("again", "{header}cancel,Zoe\u{308},a,1,2000,9000\ncancel,Zo\u{eb},a,1,2000,8000")
+    expect run_command("run --now 2 again").exit_code == 0
+    expect read_file("makeups.jsonl") == log
+
+    write_file("next", "{header}makeup,Zo\u{eb}\u{200b},m,2,,")
+    expect run_command("run --now 2 next").stdout.lines()[1..] == [
+      "Zoe\u{308}            1      1        0        0",
+      "Zo\u{eb}            1      0        0        1",
+    ]
+
+    expect run_command("search Zo\u{eb}").stdout.lines().size == 4
   })
 }
 
