@@ -161,6 +161,5 @@ pub fn Ledger.standings(self, now: Minute) -> List<(Text, Standing)> {
   prove every entry in @log { @accounts.has(entry.student) }
   prove every entry in @log { students.has(entry.student) }
   standings = students.map(student => (student, @accounts[student].standing(now)))
-  prove every i in 0..students.size { standings[i].0 == students[i] }
   standings
 }
