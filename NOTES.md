@@ -10,7 +10,21 @@
 - **What do the minutes count from?** SPEC.md only says that they're whole. The program takes any
   number from 0 up and reads no clock, so the school has to count from one origin throughout.
 - **What if a teacher's batch comes in a day late?** Its rows are judged by their own times, and
-  decisions that are already in the log stand. A makeup that was refused has to be booked again.
+  decisions that are already in the log stand. A makeup that was refused has to be booked again. That
+  can cost a student a credit: if theirs expires at 9000 and is written off, a late batch's booking
+  from 8990 is refused, or takes a later credit. A search then says "no unexpired credit" or "next
+  to expire", and not that the batch was late. Should a late booking undo the write-off?
+- **Can two lessons share a name?** We assume not. If two teachers both call a student's lesson
+  `week1`, the second cancellation is refused, however early it is. A second makeup with a paid
+  one's name is refused too. The alternative is to tell lessons apart by their start or teacher.
+- **How should the office correct a mistake?** Today it can't, except by editing or restoring the
+  log. A credit keeps its first expiry, even one that was mistyped, or lost digits when a batch was
+  cut short. A time far in the future that's run with a `--now` to match blocks every earlier
+  `--now`. The alternative is a row that reverses a decision.
+- **Is there a list of students?** We have none, so `Ann`, `ann` and `anne` each get an account, and
+  an `expire` row for an unknown name does nothing, with no warning. A list would catch those.
+- **Should the log show that it's complete?** One that has lost its last lines, or all of them, is
+  taken as it is, so spent credits can come back. Noticing that needs a count that's kept elsewhere.
 
 ## What must always hold
 1. I get a credit if I cancel at least 1440 minutes ahead, and never otherwise.
