@@ -53,7 +53,8 @@ can't be read or saved, or the output can't be written.
 src/rules.stet states the rules apart from the code, and src/promises.stet says what a log can never
 show.
 
-For a student's account:
+For a student's account, where a lesson is known by its name, and a credit is unused until it's
+spent or written off:
 - A cancellation earns a credit exactly when it's at least 1440 minutes ahead and its lesson hasn't
   earned one already.
 - A makeup that isn't yet paid for spends the credit with the earliest expiry, of those that are
@@ -63,7 +64,11 @@ For a student's account:
 - The balance is the number of unused, unexpired credits. It equals those granted, minus those spent
   and those expired, and is never below zero.
 
-For a run, once its rows have been read:
+For names, taking the test of which ones look alike as given:
+- Matching a run's names to the log changes nothing in its rows but the spelling, and never opens a
+  second account for a student.
+
+For a run, once its rows have been read and their names matched:
 - The rows are decided in time order, with ties as NOTES.md gives them, each from its own student's
   account.
 - Each cancellation and booking ends up with exactly one decision in the log, and no decision is
@@ -89,6 +94,9 @@ The proofs start at parsed rows, and stop at the bytes to save and the figures t
 are only tested:
 - Reading the batches and the command line, and passing on what they say, such as the name to search
   for. Generated batches are read back, and run through the commands for two evenings.
+- Which names look alike, that a lesson keeps one spelling, and that a repeated run spells its names
+  as before. Generated rows are typed in eight ways, and have to give the same balances and search.
+- That each command hands the saved log to the proved code, and saves or prints just its answer.
 - The names of a log line's fields and reasons. The proof only shows that a line reads back as the
   decision that it was written for.
 - The tables, the messages and the exit codes.
@@ -104,4 +112,5 @@ the program or its rules.
   cancellation arrived. The proof about a repeated run relies on the second check.
 - Each time the log is read, its lines are checked against those before them, so one that repeats a
   row, or spends a missing, used or expired credit, stops the command. Old decisions aren't judged
-  again, so that can't catch every edit by hand, such as an added grant or a deleted refusal.
+  again, so an added grant or a deleted spend goes unnoticed, and so does a log that's emptied or cut
+  off at the end of a line.
