@@ -10,10 +10,10 @@
 - **What do the minutes count from?** SPEC.md only says that they're whole. The program takes any
   number from 0 up and reads no clock, so the school has to count from one origin throughout.
 - **What if a teacher's batch comes in a day late?** Its rows are judged by their own times, and
-  decisions that are already in the log stand. A makeup that was refused has to be booked again. That
-  can cost a student a credit: if theirs expires at 9000 and is written off, a late batch's booking
-  from 8990 is refused, or takes a later credit. A search then says "no unexpired credit" or "next
-  to expire", and not that the batch was late. Should a late booking undo the write-off?
+  decisions that are already in the log stand. A makeup that was refused has to be booked again.
+  That can cost a student a credit: if theirs expires at 9000 and is written off, a late batch's
+  booking from 8990 is refused, or takes a later credit. A search then says "no unexpired credit" or
+  "next to expire", and not that the batch was late. Should a late booking undo the write-off?
 - **Can two lessons share a name?** We assume not. If two teachers both call a student's lesson
   `week1`, the second cancellation is refused, however early it is. A second makeup with a paid
   one's name is refused too. The alternative is to tell lessons apart by their start or teacher.

@@ -64,9 +64,9 @@ spent or written off:
 - The balance is the number of unused, unexpired credits. It equals those granted, minus those spent
   and those expired, and is never below zero.
 
-For names, taking the test of which ones look alike as given:
-- Matching a run's names to the log changes nothing in its rows but the spelling, and never opens a
-  second account for a student.
+For names that look alike but were typed differently:
+- A student never gets a second account that way, and matching a row's names to the log changes only
+  their spelling. Telling which names look alike is only tested.
 
 For a run, once its rows have been read and their names matched:
 - The rows are decided in time order, with ties as NOTES.md gives them, each from its own student's
@@ -112,5 +112,5 @@ the program or its rules.
   cancellation arrived. The proof about a repeated run relies on the second check.
 - Each time the log is read, its lines are checked against those before them, so one that repeats a
   row, or spends a missing, used or expired credit, stops the command. Old decisions aren't judged
-  again, so an added grant or a deleted spend goes unnoticed, and so does a log that's emptied or cut
-  off at the end of a line.
+  again, so an added grant or a deleted spend goes unnoticed, and so does a log that's emptied or
+  cut off at the end of a line.
