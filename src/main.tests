@@ -440,3 +440,12 @@ test "how a name was typed never changes a balance or a search" (
       == seen("usual.log", "search 'ann{Typing.usual.ending}'")
   })
 }
+
+test "two teachers' lessons with one name each earn a credit" with scenarios {
+  with_tool(() => {
+    write_file("one", "{header}cancel,ann,week1,100,2000,9000")
+    write_file("two", "{header}cancel,ann,week1,150,3000,9000")
+    expect run_command("run --now 500 one two").stdout.lines()[1..]
+      == ["ann            2      0        0        2"]
+  })
+}
