@@ -109,6 +109,24 @@ test "several evenings agree with the model, even when rows come late" (evenings
   }
 }
 
+test "each lesson that's cancelled in time earns exactly one credit" (evenings: [List<Row>; 3]) {
+  var ledger = Ledger.new()
+  var timely = Set<(Text, Text, Minute)>(), credited = List<(Text, Text, Minute)>()
+  for rows in evenings {
+    for row in rows.map(event_of) {
+      if row.action is :cancel(it) and it.starts - it.at >= 1440 {
+        timely.add((row.student, it.lesson, it.starts))
+      }
+    }
+
+    for entry in ledger.process(rows.map(event_of)).entries {
+      if entry.decision is :granted(it) { credited.push((entry.student, it.lesson, it.starts)) }
+    }
+
+    expect credited.sorted() == timely.keys().sorted()
+  }
+}
+
 test "the order of the rows doesn't matter" (rows: List<Row>) {
   var forward = Ledger.new(), backward = Ledger.new()
   expect forward.process(rows.map(event_of)) == backward.process(rows.reversed().map(event_of))
