@@ -14,9 +14,6 @@
   That can cost a student a credit: if theirs expires at 9000 and is written off, a late batch's
   booking from 8990 is refused, or takes a later credit. A search then says "no unexpired credit" or
   "next to expire", and not that the batch was late. Should a late booking undo the write-off?
-- **Can two lessons share a name?** We assume not. If two teachers both call a student's lesson
-  `week1`, the second cancellation is refused, however early it is. A second makeup with a paid
-  one's name is refused too. The alternative is to tell lessons apart by their start or teacher.
 - **How should the office correct a mistake?** Today it can't, except by editing or restoring the
   log. A credit keeps its first expiry, even one that was mistyped, or lost digits when a batch was
   cut short. A time far in the future that's run with a `--now` to match blocks every earlier
@@ -27,7 +24,8 @@
   taken as it is, so spent credits can come back. Noticing that needs a count that's kept elsewhere.
 
 ## What must always hold
-1. I get a credit if I cancel at least 1440 minutes ahead, and never otherwise.
+1. Each of my lessons that I cancel at least 1440 minutes ahead earns exactly one credit, whatever
+   it's called. No other lesson earns one.
 2. My makeup is paid by my unexpired credit that expires first, or the older one in a tie.
 3. None of my credits is spent at or after its expiry, or taken away before it.
 4. My balance is my credits granted, minus those spent and those expired, and never below zero.
@@ -42,9 +40,12 @@
   counts, so `Ann` isn't `ann`. A name can't be blank or hold a control character.
 - A name keeps the spelling that it first has in the log. If an older log spells one name in two
   ways, each keeps its own credits, any third spelling goes to the first, and a search finds both.
-- A lesson's name stands for one lesson of that student, with whichever teacher. So a weekly lesson
-  needs a new name each week, or its second cancellation is refused as `already_credited`. A second
-  booking of a paid makeup is refused as `already_paid`.
+- A student's lesson is known by its name and start together, with whichever teacher. Only a match
+  of both is refused as `already_credited`. A second booking of a paid makeup is refused as
+  `already_paid`.
+- A spend's log line gives its credit's lesson's start as `credit_starts`, and a write-off's as
+  `starts`, and a search shows it. An older line has neither. It means the student's first credit
+  with that name, and a search words it without a start.
 - A cancellation or booking that's identical to one in the log is skipped, and not logged again. A
   refused one is decided afresh if any of its times differ, which is how the office corrects it.
 - An `expire` row is never skipped. If it's run again after a late batch, it writes off that batch's

@@ -28,6 +28,9 @@ A batch is a CSV file with these six columns, in any order. Times are whole minu
 | `makeup` | when the makeup was booked | `lesson` names the makeup |
 | `expire` | when to write off the student's overdue credits | none |
 
+A student's lesson is known by its name and its start, so two lessons may share a name. A mistyped
+start counts as another lesson, and can earn another credit.
+
 `--now` is the current minute. A batch is safe to run again.
 
     $ tmp/main run --now 500 piano.csv cello.csv
@@ -53,7 +56,7 @@ can't be read or saved, or the output can't be written.
 src/rules.stet states the rules apart from the code, and src/promises.stet says what a log can never
 show.
 
-For a student's account, where a lesson is known by its name, and a credit is unused until it's
+For a student's account, where a lesson is known by its name and start, and a credit is unused until it's
 spent or written off:
 - A cancellation earns a credit exactly when it's at least 1440 minutes ahead and its lesson hasn't
   earned one already.

@@ -1,7 +1,7 @@
 // One student's credits, and the rules for earning and spending them.
 import maps
-import ./events { Booking, Cancellation, Minute }
-import ./rules { Holdings, is_usable, write_offs }
+import ./events { Booking, Cancellation, Lesson, Minute }
+import ./rules { Holdings, is_usable, lesson_of, write_offs }
 
 pub const notice_minutes = 1440
 
@@ -16,23 +16,33 @@ pub type GrantRefusal = short_notice | already_credited
 // Why a makeup wasn't paid for.
 pub type SpendRefusal = no_credit | already_paid
 
-// A credit is named after the cancelled lesson that earned it.
+// A credit is named after the cancelled lesson that earned it. An older log gives no start, since a
+// name could only earn one credit then. That means the first credit with the name.
+pub data CreditName { lesson: Text, starts: Minute? }
+
 pub type Decision =
   | granted(Cancellation)
   | not_granted(Cancellation, GrantRefusal)
-  | spent(Booking, credit: Text)
+  | spent(Booking, credit: CreditName)
   | not_spent(Booking, SpendRefusal)
-  | expired(credit: Text, at: Minute)
+  | expired(credit: CreditName, at: Minute)
 
 pub data Standing { granted: Int, spent: Int, expired: Int, balance: Int }
 
 pub type Account {
   // Every credit that was ever granted, by its lesson, in the order of granting.
-  pub readonly credits: Map<Text, Credit> = Map(),
+  pub readonly credits: Map<Lesson, Credit> = Map(),
   pub readonly paid_makeups: Set<Text> = Set(),
   pub readonly written_off: Size = 0,
   pub readonly balance: Size = 0,
+
+  // For each name, the start of the first lesson that earned a credit, to read an older log
+  // quickly.
+  first_starts: Map<Text, Minute> = Map(),
 }
+  claim every name: Text {
+    @first_starts.get(name) == rules.first_start(@credits.entry_list(), name)
+  }
   claim @balance == maps.sum(@credits, credit => if credit.state is :live { 1 } else { 0 })
   claim @paid_makeups.size == maps.count(@credits, credit => credit.state is :spent(_))
   claim @written_off == maps.count(@credits, credit => credit.state is :expired(_))
@@ -72,8 +82,16 @@ fn Credit.goes_before(self, other: Credit) -> Bool {
 
 fn Credit.is_overdue(self, at: Minute) -> Bool { @state is :live and @expires <= at }
 
+fn credit_from(lesson: Lesson) -> CreditName {
+  CreditName { lesson: lesson.name, starts: lesson.starts }
+}
+
+fn Account.lesson_called(self, name: CreditName) -> Lesson? {
+  Lesson { name: name.lesson, starts: try (name.starts else @first_starts.get(name.lesson)) }
+}
+
 pub fn Account.cancel(edit self, cancellation: Cancellation) -> Decision {
-  spec lesson = cancellation.lesson
+  spec lesson = lesson_of(cancellation)
   spec is_new = not (old @credits).has(lesson)
   claim result
     == if not is_new {
@@ -91,7 +109,7 @@ pub fn Account.cancel(edit self, cancellation: Cancellation) -> Decision {
     identical(self, old self)
   }
 
-  claim every other: Text {
+  claim every other: Lesson {
     other == lesson or @credits.get(other) == (old @credits).get(other)
   }
 
@@ -99,7 +117,7 @@ pub fn Account.cancel(edit self, cancellation: Cancellation) -> Decision {
   claim [result] == (old self).holdings().decisions(:cancel(cancellation))
   claim @holdings() == (old self).holdings().after(result)
 
-  if @credits.has(cancellation.lesson) { return :not_granted(cancellation, :already_credited) }
+  if @credits.has(cancellation.id()) { return :not_granted(cancellation, :already_credited) }
   if cancellation.starts - cancellation.at < notice_minutes {
     return :not_granted(cancellation, :short_notice)
   }
@@ -109,18 +127,19 @@ pub fn Account.cancel(edit self, cancellation: Cancellation) -> Decision {
 }
 
 fn Account.grant(edit self, cancellation: Cancellation) {
-  proved require not @credits.has(cancellation.lesson)
+  proved require not @credits.has(cancellation.id())
 
-  @credits[cancellation.lesson] = Credit {
+  @credits[cancellation.id()] = Credit {
     granted_at: cancellation.at,
     expires: cancellation.expires,
   }
 
+  _ = @first_starts.get_or_insert(cancellation.lesson, cancellation.starts)
   @balance += 1
 }
 
 // Of credits that tie on both times, this picks the one that was entered first.
-fn Account.next_to_spend(self, at: Minute) -> Text? {
+fn Account.next_to_spend(self, at: Minute) -> Lesson? {
   claim if result is some(lesson) {
     is_first_to_spend(@credits, lesson, at)
   } else {
@@ -129,7 +148,7 @@ fn Account.next_to_spend(self, at: Minute) -> Text? {
 
   claim result == @holdings().next_to_spend(at)
 
-  var best: (Str, Credit)? = none
+  var best: (read Lesson, Credit)? = none
   for lesson, credit in @credits {
     invariant if best is some((name, chosen)) {
       every other in @credits.entry_list()[..map_index(@credits.entry_list(), name)] {
@@ -162,9 +181,10 @@ fn Account.next_to_spend(self, at: Minute) -> Text? {
 
 pub fn Account.book(edit self, booking: Booking) -> Decision {
   claim match result {
-    :spent(paid, lesson) => paid == booking
+    :spent(paid, name) => paid == booking
       and not (old @paid_makeups).has(booking.lesson)
-      and is_first_to_spend(old @credits, lesson, booking.at)
+      and name.starts is some(starts)
+      and is_first_to_spend(old @credits, Lesson { name: name.lesson, starts }, booking.at)
     :not_spent(refused, :already_paid) =>
       refused == booking and (old @paid_makeups).has(booking.lesson)
     :not_spent(refused, :no_credit) => refused == booking
@@ -172,9 +192,10 @@ pub fn Account.book(edit self, booking: Booking) -> Decision {
     else => false
   }
 
-  claim if result is :spent(_, lesson) {
+  claim if result is :spent(_, CreditName { lesson: name, starts: some(starts) }) {
+    lesson = Lesson { name, starts }
     @credits.get(lesson) == Credit { ..(old @credits)[lesson], state: :spent(booking.at) }
-      and every other: Text {
+      and every other: Lesson {
         other == lesson or @credits.get(other) == (old @credits).get(other)
       }
       and @paid_makeups.has(booking.lesson)
@@ -190,10 +211,10 @@ pub fn Account.book(edit self, booking: Booking) -> Decision {
   if @paid_makeups.has(booking.lesson) { return :not_spent(booking, :already_paid) }
   lesson = @next_to_spend(booking.at) else return :not_spent(booking, :no_credit)
   @spend(lesson, booking)
-  :spent(booking, lesson)
+  :spent(booking, credit_from(lesson))
 }
 
-fn Account.spend(edit self, lesson: Str, booking: Booking) {
+fn Account.spend(edit self, lesson: Lesson, booking: Booking) {
   proved require @credits.get(lesson) is some(credit) and credit.can_pay(booking.at)
   proved require not @paid_makeups.has(booking.lesson)
 
@@ -219,8 +240,8 @@ pub fn Account.expire(edit self, at: Minute) -> List<Decision> {
 
   // The log never says that a credit lapsed while it was good, or after it was used.
   claim every decision in result {
-    decision is :expired(lesson, _)
-      and (old @credits).get(lesson) is some(credit)
+    decision is :expired(CreditName { lesson: name, starts: some(starts) }, _)
+      and (old @credits).get(Lesson { name, starts }) is some(credit)
       and credit.state is :live
       and at >= credit.expires
   }
@@ -239,7 +260,7 @@ pub fn Account.expire(edit self, at: Minute) -> List<Decision> {
     credit.state = :expired(at)
     @written_off += 1
     @balance -= 1
-    decisions.push(:expired(lesson, at))
+    decisions.push(:expired(credit_from(lesson), at))
   }
 
   decisions
@@ -258,15 +279,17 @@ pub fn Account.restore(edit self, decision: Decision) -> Bool {
 
   match decision {
     :granted(cancellation) => {
-      if @credits.has(cancellation.lesson) { return false }
+      if @credits.has(cancellation.id()) { return false }
       @grant(cancellation)
     }
-    :spent(booking, lesson) => {
+    :spent(booking, name) => {
+      lesson = @lesson_called(name) else return false
       credit = @credits.get(lesson) else return false
       if not credit.can_pay(booking.at) or @paid_makeups.has(booking.lesson) { return false }
       @spend(lesson, booking)
     }
-    :expired(lesson, at) => {
+    :expired(name, at) => {
+      lesson = @lesson_called(name) else return false
       edit credit = @credits.get(lesson) else return false
       if not credit.is_overdue(at) { return false }
       credit.state = :expired(at)
@@ -302,7 +325,7 @@ pub fn Account.standing(self, now: Minute) -> Standing {
 }
 
 // The spending rule in SPEC.md's words, which the code above doesn't use.
-spec fn is_first_to_spend(credits: Map<Text, Credit>, lesson: Str, at: Int) -> Bool {
+spec fn is_first_to_spend(credits: Map<Lesson, Credit>, lesson: Lesson, at: Int) -> Bool {
   chosen = credits.get(lesson) else return false
   is_usable(chosen, at) and every _, other in credits {
     if is_usable(other, at) {

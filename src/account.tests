@@ -8,9 +8,12 @@ fn account_with(cancellations: [Cancellation]) -> Account {
   account
 }
 
-// Returns the credit that paid for the makeup.
+// The credit from `cancelled(lesson, at, _)`.
+fn earned(lesson: Str, at: Minute) -> CreditName { CreditName { lesson, starts: at + 1440 } }
+
+// Returns the name of the lesson whose credit paid for the makeup.
 fn Account.pay(edit self, lesson: Str, at: Minute) -> Text? {
-  if @book(Booking { lesson, at }) is :spent(_, credit) { credit } else { none }
+  if @book(Booking { lesson, at }) is :spent(_, credit) { credit.lesson } else { none }
 }
 
 test "1440 minutes are enough notice, and 1439 aren't" {
@@ -24,10 +27,19 @@ test "1440 minutes are enough notice, and 1439 aren't" {
 }
 
 test "a lesson earns one credit, even after that's spent" {
-  var account = account_with([cancelled("a", 0, 100)])
-  expect account.cancel(cancelled("a", 1, 200)) is :not_granted(_, :already_credited)
+  first = Cancellation { lesson: "a", at: 0, starts: 2000, expires: 100 }
+  var account = account_with([first])
+  expect account.cancel(Cancellation { ..first, at: 1, expires: 200 })
+    is :not_granted(_, :already_credited)
   expect account.pay("m", 2) == "a"
-  expect account.cancel(cancelled("a", 3, 200)) is :not_granted(_, :already_credited)
+  expect account.cancel(Cancellation { ..first, at: 3, expires: 200 })
+    is :not_granted(_, :already_credited)
+}
+
+test "a credit that's named without a start is the first with that name" {
+  var account = account_with([cancelled("a", 1, 200), cancelled("a", 0, 100)])
+  expect account.restore(:expired(CreditName { lesson: "a", starts: none }, 200))
+  expect account.expire(200) == [:expired(earned("a", 0), 200)]
 }
 
 test "the earliest expiry is spent first, then the older credit, then the one entered first" {
@@ -61,7 +73,7 @@ test "a credit is written off once, at its expiry and not before, unless it was 
     account_with([cancelled("a", 0, 50), cancelled("b", 0, 100), cancelled("c", 0, 101)])
   expect account.pay("m", 1) == "a"
   expect account.expire(99) == []
-  expect account.expire(100) == [:expired("b", 100)]
+  expect account.expire(100) == [:expired(earned("b", 0), 100)]
   expect account.expire(100) == []
   expect account.standing(100) == Standing { granted: 3, spent: 1, expired: 1, balance: 1 }
 }
@@ -69,7 +81,7 @@ test "a credit is written off once, at its expiry and not before, unless it was 
 test "write-offs name each overdue credit, in the order of granting" {
   var account =
     account_with([cancelled("z", 0, 100), cancelled("good", 0, 101), cancelled("a", 0, 50)])
-  expect account.expire(100) == [:expired("z", 100), :expired("a", 100)]
+  expect account.expire(100) == [:expired(earned("z", 0), 100), :expired(earned("a", 0), 100)]
 }
 
 test "an overdue credit leaves the balance without being written off" {
@@ -89,15 +101,17 @@ test "a decision that can't follow isn't restored, and changes nothing" {
   var account = account_with([cancelled("used", 10, 100), cancelled("live", 10, 100)])
   expect account.pay("paid", 20) == "used"
   decision: Decision = each(
-    :granted(cancelled("used", 30, 200)),
-    :spent(Booking { lesson: "m", at: 30 }, "missing"),
-    :spent(Booking { lesson: "m", at: 30 }, "used"),
-    :spent(Booking { lesson: "m", at: 9 }, "live"),
-    :spent(Booking { lesson: "m", at: 100 }, "live"),
-    :spent(Booking { lesson: "paid", at: 30 }, "live"),
-    :expired("missing", 100),
-    :expired("used", 100),
-    :expired("live", 99),
+    :granted(cancelled("used", 10, 200)),
+    :spent(Booking { lesson: "m", at: 30 }, earned("missing", 10)),
+    :spent(Booking { lesson: "m", at: 30 }, earned("used", 10)),
+    :spent(Booking { lesson: "m", at: 9 }, earned("live", 10)),
+    :spent(Booking { lesson: "m", at: 100 }, earned("live", 10)),
+    :spent(Booking { lesson: "paid", at: 30 }, earned("live", 10)),
+    :expired(CreditName { lesson: "missing", starts: none }, 100),
+    :expired(earned("live", 11), 100),
+    :expired(earned("missing", 10), 100),
+    :expired(earned("used", 10), 100),
+    :expired(earned("live", 10), 99),
   )
 
   before = account

@@ -7,6 +7,9 @@ pub type Minute = Int where it >= 0, "must be 0 or more"
 // credit lasts until `expires`.
 pub data Cancellation { lesson: Text, at: Minute, starts: Minute, expires: Minute }
 
+// Two teachers may give their lessons one name, so a lesson is known by its start as well.
+pub data Lesson { name: Text, starts: Minute }
+
 // A makeup lesson that was booked at `at`.
 pub data Booking { lesson: Text, at: Minute }
 
@@ -14,6 +17,8 @@ pub type Action = cancel(Cancellation) | book(Booking) | expire(at: Minute)
 
 // One row of a batch.
 pub data Event { student: Text, action: Action }
+
+pub fn Cancellation.id(self) -> Lesson { Lesson { name: @lesson, starts: @starts } }
 
 pub fn Action.at(self) -> Minute {
   match self {

@@ -1,8 +1,13 @@
+import ./account { CreditName }
 import ./events { Booking, Cancellation }
 import ./samples { Lesson, Row, Student, event_of, last_tick }
 
 // A slow model of SPEC.md and NOTES.md. Its only state is the log, which it searches each time.
 type Model { log: List<Entry> = [] }
+
+fn earned_by(grant: Cancellation) -> CreditName {
+  CreditName { lesson: grant.lesson, starts: grant.starts }
+}
 
 fn Model.decisions(self, student: Str) -> List<Decision> {
   @log.filter(entry => entry.student == student).map(entry => entry.decision)
@@ -14,7 +19,7 @@ fn Model.grants(self, student: Str) -> List<Cancellation> {
 
 fn Model.unused(self, student: Str) -> List<Cancellation> {
   @grants(student).filter(grant => not @decisions(student).any(decision => {
-    decision is :spent(_, credit) | :expired(credit, _) and credit == grant.lesson
+    decision is :spent(_, credit) | :expired(credit, _) and credit == earned_by(grant)
   }))
 }
 
@@ -22,7 +27,8 @@ fn Model.cancel(self, student: Str, row: Cancellation) -> List<Decision> {
   if @decisions(student)
       .any(past => past is :granted(seen) | :not_granted(seen, _) and seen == row) {
     []
-  } else if @grants(student).any(grant => grant.lesson == row.lesson) {
+  } else if @grants(student)
+      .any(grant => grant.lesson == row.lesson and grant.starts == row.starts) {
     [:not_granted(row, :already_credited)]
   } else if row.at + 24 * 60 > row.starts {
     [:not_granted(row, :short_notice)]
@@ -45,7 +51,7 @@ fn Model.book(self, student: Str, row: Booking) -> List<Decision> {
   usable.sort_by(grant => grant.at)
   usable.sort_by(grant => grant.expires)
   if usable.first() is some(grant) {
-    [:spent(row, grant.lesson)]
+    [:spent(row, earned_by(grant))]
   } else {
     [:not_spent(row, :no_credit)]
   }
@@ -82,7 +88,7 @@ fn Model.process(edit self, rows: [Event]) {
       :book(row) => @book(student, row)
       :expire(at) => @unused(student)
         .filter(grant => grant.expires <= at)
-        .map(grant => Decision.expired(grant.lesson, at))
+        .map(grant => Decision.expired(earned_by(grant), at))
     }
 
     for decision in decisions { @log.push(Entry { student, decision }) }
@@ -149,8 +155,12 @@ test "an expire row that's run again writes off just what a late batch has since
   _ = ledger.process(
     [Row.cancel(:ann, :b, 1, 1440, 2), :cancel(:ann, :c, 1, 1440, 3)].map(event_of)
   )
-  expect ledger.process(first)
-    == Outcome { entries: [Entry { student: "ann", decision: :expired("b", 3) }], repeats: 1 }
+  expect ledger.process(first) == Outcome {
+    entries: [
+      Entry { student: "ann", decision: :expired(CreditName { lesson: "b", starts: 1441 }, 3) },
+    ],
+    repeats: 1,
+  }
 }
 
 test "a cancellation pays for a booking of the same minute, but not for an earlier one" {
@@ -159,17 +169,18 @@ test "a cancellation pays for a booking of the same minute, but not for an earli
   [first, second, third] = ledger.process(rows.map(event_of)).entries else panic("three rows")
   expect first.decision is :not_spent(Booking { lesson: "a", .. }, :no_credit)
   expect second.decision is :granted(_)
-  expect third.decision is :spent(Booking { lesson: "b", .. }, "c")
+  expect third.decision is :spent(Booking { lesson: "b", .. }, CreditName { lesson: "c", .. })
 }
 
 test "an entry that contradicts the log leaves no trace" {
   var ledger = Ledger.new()
   _ = ledger.process([event_of(:book(:ann, :a, 1))])
   before = ledger
+  missing = CreditName { lesson: "missing", starts: 1440 }
   entry = each(
     Entry { student: "ann", decision: :not_spent(Booking { lesson: "a", at: 1 }, :no_credit) },
-    Entry { student: "ann", decision: :spent(Booking { lesson: "b", at: 1 }, "missing") },
-    Entry { student: "bo", decision: :expired("missing", 1) },
+    Entry { student: "ann", decision: :spent(Booking { lesson: "b", at: 1 }, missing) },
+    Entry { student: "bo", decision: :expired(missing, 1) },
   )
 
   expect not ledger.restore(entry)

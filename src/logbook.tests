@@ -5,11 +5,15 @@ import ./samples { Row, event_of }
 const saved = """
   \{"student":"ann","lesson":"a","at":0,"decision":"granted","reason":"enough_notice","starts":1440,"expires":4}
   \{"student":"ann","lesson":"b","at":0,"decision":"granted","reason":"enough_notice","starts":1440,"expires":3}
-  \{"student":"ann","lesson":"c","at":1,"decision":"spent","reason":"earliest_expiry","credit":"b"}
+  \{"student":"ann","lesson":"c","at":1,"decision":"spent","reason":"earliest_expiry","credit":"b","credit_starts":1440}
   \{"student":"bo","lesson":"d","at":2,"decision":"refused","reason":"no_credit"}
-  \{"student":"ann","lesson":"a","at":4,"decision":"expired","reason":"overdue"}
+  \{"student":"ann","lesson":"a","at":4,"decision":"expired","reason":"overdue","starts":1440}
 
   """
+
+// The same, from when a lesson was known by its name alone.
+const older =
+  saved.replace(`,"credit_starts":1440`, "").replace(`"overdue","starts":1440`, `"overdue"`)
 
 test "decisions are saved as JSON lines" {
   rows: List<Row> = [
@@ -22,6 +26,11 @@ test "decisions are saved as JSON lines" {
 
   var school = Ledger.new()
   expect extended([], school.process(rows.map(event_of)).entries).utf8() == saved
+}
+
+test "an older log gives the same accounts" {
+  expect older != saved
+    and Logbook.read(older).ledger.accounts == Logbook.read(saved).ledger.accounts
 }
 
 test "the ledger that's read from a log is the one that wrote it" (evenings: [List<Row>; 3]) {
@@ -48,13 +57,21 @@ test "a log that was edited into nonsense is refused at that line" {
     (`"at":2,`, `"at":2,"note":1,`, 4),
     (`"at":4,`, `"at":3,`, 5),                          // a credit is written off early
     (`"lesson":"a","at":4`, `"lesson":"b","at":4`, 5),  // a spent credit is written off
-    ("overdue\"}\n", "overdue\"}", 5),
   )
 
-  expect Logbook.read(saved.replace(before, after)) fails Damaged { line, .. } and line == bad_line
+  log = each(saved, older)
+  expect Logbook.read(log.replace(before, after)) fails Damaged { line, .. } and line == bad_line
+  expect Logbook.read(log.trim_suffix("\n")) fails Damaged { line: 5, .. }
+}
+
+test "a credit from a lesson with another start can't be spent or written off" {
+  (field, bad_line) = each((`"credit_starts"`, 3), (`"overdue","starts"`, 5))
+  expect Logbook.read(saved.replace("{field}:1440", "{field}:1441")) fails Damaged { line, .. }
+    and line == bad_line
 }
 
 test "a repeated line is refused" {
-  line = saved.lines()[each(0..5)]
-  expect Logbook.read("{saved}{line}\n") fails Damaged { line: 6, .. }
+  log = each(saved, older)
+  line = log.lines()[each(0..5)]
+  expect Logbook.read("{log}{line}\n") fails Damaged { line: 6, .. }
 }

@@ -167,7 +167,7 @@ test "a search explains every decision about one student" with scenarios {
     write_file(
       "next",
       header + """
-        cancel,ann,piano-1,600,3000,9000
+        cancel,ann,piano-1,600,1540,9000
         cancel,ann,piano-3,601,600,9000
         makeup,ann,piano-extra,602,,
         cancel,anna,piano-4,603,3000,9000
@@ -181,11 +181,11 @@ test "a search explains every decision about one student" with scenarios {
           at  lesson       decision  reason
          100  piano-1      granted   cancelled 1440 minutes before the start at 1540; the credit expires at 9000
          200  cello-1      granted   cancelled 2800 minutes before the start at 3000; the credit expires at 5000
-         300  piano-extra  spent     makeup paid by the credit from cello-1, which was next to expire
+         300  piano-extra  spent     makeup paid by the credit from cello-1 at 3000, which was next to expire
          600  piano-1      refused   this lesson has already earned a credit
          601  piano-3      refused   cancelled 1 minute after the start at 600; a credit needs 1440 minutes' notice
          602  piano-extra  refused   this makeup is already paid for
-        9000  piano-1      expired   the credit wasn't spent before its expiry
+        9000  piano-1      expired   the credit from the lesson at 1540 wasn't spent before its expiry
         9001  piano-more   refused   no unexpired credit to pay for the makeup
 
         """,

@@ -2,35 +2,57 @@
 // rules' help, and hold for the log of every Ledger.
 part proofs/promises
 
-import ./account { Decision }
-import ./events { Event, Minute, in_time_order }
+import ./account { CreditName, Decision }
+import ./events { Event, Lesson, Minute, in_time_order }
 import ./ledger { Entry, Ledger }
 import ./rules { Holdings, entries_for, expires_later, holdings_in, is_decided, log_after }
 
-spec fn grants(entry: Entry, student: Text, lesson: Text) -> Bool {
-  entry.student == student and entry.decision is :granted(it) and it.lesson == lesson
+spec fn grants(entry: Entry, student: Text, lesson: Lesson) -> Bool {
+  entry.student == student
+    and entry.decision is :granted(it)
+    and it.lesson == lesson.name
+    and it.starts == lesson.starts
 }
 
 spec fn pays_for(entry: Entry, student: Text, makeup: Text) -> Bool {
   entry.student == student and entry.decision is :spent(it, _) and it.lesson == makeup
 }
 
-spec fn uses_up(entry: Entry, student: Text, lesson: Text) -> Bool {
-  entry.student == student
-    and entry.decision is :spent(_, credit) | :expired(credit, _)
-    and credit == lesson
+// The start of the first lesson with that name that earned the student a credit.
+spec fn first_credited(log: [Entry], student: Text, name: Text) -> Minute? {
+  last = try log.last()
+  if first_credited(log[..log.size - 1], student, name) is some(starts) { return starts }
+  if last.student == student and last.decision is :granted(it) and it.lesson == name {
+    it.starts
+  } else {
+    none
+  }
 }
 
-pub proof fn nothing_counts_twice(school: Ledger, student: Text, lesson: Text) {
+// An older line gives no start, and means the lesson that starts at `first`.
+spec fn is_from(credit: CreditName, lesson: Lesson, first: Minute?) -> Bool {
+  credit.lesson == lesson.name and (credit.starts else first) == lesson.starts
+}
+
+spec fn uses_up(entry: Entry, student: Text, lesson: Lesson, first: Minute?) -> Bool {
+  entry.student == student
+    and entry.decision is :spent(_, credit) | :expired(credit, _)
+    and is_from(credit, lesson, first)
+}
+
+pub proof fn nothing_counts_twice(school: Ledger, student: Text, lesson: Lesson, makeup: Text) {
+  spec first = first_credited(school.log, student, lesson.name)
+
   // No lesson earns two credits, and no makeup costs two.
   claim school.log.count(entry => grants(entry, student, lesson)) <= 1
-  claim school.log.count(entry => pays_for(entry, student, lesson)) <= 1
+  claim school.log.count(entry => pays_for(entry, student, makeup)) <= 1
 
   // A credit is spent or written off at most once, and only if it was granted.
-  claim school.log.count(entry => uses_up(entry, student, lesson))
+  claim school.log.count(entry => uses_up(entry, student, lesson, first))
     <= school.log.count(entry => grants(entry, student, lesson))
 
-  holdings_count_entries(school.log, student, lesson)
+  holdings_count_entries(school.log, student, lesson, makeup)
+  holdings_count_uses(school.log, student, lesson, first)
 }
 
 pub proof fn expiry_is_kept(school: Ledger, grant: Entry, use: Entry) {
@@ -38,9 +60,12 @@ pub proof fn expiry_is_kept(school: Ledger, grant: Entry, use: Entry) {
 
   // No credit is spent at or after its expiry, or written off before it.
   claim if grant.decision is :granted(it) {
+    lesson = Lesson { name: it.lesson, starts: it.starts }
+    first = first_credited(school.log, use.student, it.lesson)
     match use.decision {
-      :spent(booking, credit) => credit != it.lesson or it.at <= booking.at < it.expires
-      :expired(credit, at) => credit != it.lesson or at >= it.expires
+      :spent(booking, credit) =>
+        not is_from(credit, lesson, first) or it.at <= booking.at < it.expires
+      :expired(credit, at) => not is_from(credit, lesson, first) or at >= it.expires
       else => true
     }
   }

@@ -1,7 +1,7 @@
 // A decision as the log shows it: one flat record, with the student, the lesson and the reason.
 import json { Json }
 import logging
-import ./account { Decision }
+import ./account { CreditName, Decision }
 import ./events { Booking, Cancellation, Minute }
 import ./ledger { Entry }
 
@@ -17,7 +17,9 @@ pub table Reason   | verdict: Verdict {
   overdue          | :expired
 }
 
-// Only a cancellation has `starts` and `expires`, and only a spend has `credit`.
+// `starts` is the start of `lesson`, and `credit_starts` is that of `credit`. An older log has
+// neither on a write-off or a spend. Only a cancellation has `expires`, and only a spend has
+// `credit`.
 pub data Record {
   student: Text,
   lesson: Text,
@@ -27,6 +29,7 @@ pub data Record {
   starts: Minute? = none,
   expires: Minute? = none,
   credit: Text? = none,
+  credit_starts: Minute? = none,
 }
 
 pub Record is Json { is_saved = true }
@@ -56,9 +59,24 @@ pub fn Record.of(entry: Entry) -> Record {
       starts: it.starts,
       expires: it.expires,
     }
-    :spent(it, credit) => Record { student, lesson: it.lesson, at: it.at, decision, reason, credit }
+    :spent(it, credit) => Record {
+      student,
+      lesson: it.lesson,
+      at: it.at,
+      decision,
+      reason,
+      credit: credit.lesson,
+      credit_starts: credit.starts,
+    }
     :not_spent(it, _) => Record { student, lesson: it.lesson, at: it.at, decision, reason }
-    :expired(lesson, at) => Record { student, lesson, at, decision, reason }
+    :expired(credit, at) => Record {
+      student,
+      lesson: credit.lesson,
+      at,
+      decision,
+      reason,
+      starts: credit.starts,
+    }
   }
 }
 
@@ -70,10 +88,10 @@ pub fn Record.to_entry(self) -> Entry? {
     :enough_notice => :granted(try @cancellation())
     :short_notice => :not_granted(try @cancellation(), :short_notice)
     :already_credited => :not_granted(try @cancellation(), :already_credited)
-    :earliest_expiry => :spent(booking, try @credit)
+    :earliest_expiry => :spent(booking, CreditName { lesson: try @credit, starts: @credit_starts })
     :no_credit => :not_spent(booking, :no_credit)
     :already_paid => :not_spent(booking, :already_paid)
-    :overdue => :expired(@lesson, @at)
+    :overdue => :expired(CreditName { lesson: @lesson, starts: @starts }, @at)
   }
 
   Entry { student: @student, decision }

@@ -1,6 +1,6 @@
 // The tables that the office reads.
 import unicode
-import ./account { Decision, Standing, notice_minutes }
+import ./account { CreditName, Decision, Standing, notice_minutes }
 import ./events { Cancellation }
 import ./records { Record }
 
@@ -30,11 +30,19 @@ fn explain(decision: Decision) -> Text {
     :not_granted(it, :short_notice) =>
       "{notice(it)}; a credit needs {notice_minutes} minutes' notice"
     :not_granted(_, :already_credited) => "this lesson has already earned a credit"
-    :spent(_, credit) => "makeup paid by the credit from {credit}, which was next to expire"
+    :spent(_, credit) => "makeup paid by the credit from {source(credit)}, which was next to expire"
     :not_spent(_, :no_credit) => "no unexpired credit to pay for the makeup"
     :not_spent(_, :already_paid) => "this makeup is already paid for"
-    :expired(_, _) => "the credit wasn't spent before its expiry"
+    :expired(credit, _) => if credit.starts is some(starts) {
+      "the credit from the lesson at {starts} wasn't spent before its expiry"
+    } else {
+      "the credit wasn't spent before its expiry"
+    }
   }
+}
+
+fn source(credit: CreditName) -> Text {
+  if credit.starts is some(starts) { "{credit.lesson} at {starts}" } else { credit.lesson }
 }
 
 fn notice(cancellation: Cancellation) -> Text {

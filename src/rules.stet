@@ -1,13 +1,31 @@
 // The ledger's rules, for claims to use. The program never runs them, and they call none of its
 // code, so that one slip can't change both.
-import ./account { Credit, Decision }
-import ./events { Action, Event, Minute }
+import ./account { Credit, CreditName, Decision }
+import ./events { Action, Cancellation, Event, Lesson, Minute }
 import ./ledger { Entry }
 
 // What a student has. The credits are in the order of granting, which settles the last tie.
-pub spec data Holdings { credits: [MapEntry<Text, Credit>] = [], paid_makeups: [Text] = [] }
+pub spec data Holdings { credits: [MapEntry<Lesson, Credit>] = [], paid_makeups: [Text] = [] }
 
-spec fn Holdings.with_credit(self, lesson: Text, credit: Credit) -> Holdings {
+pub spec fn lesson_of(cancellation: Cancellation) -> Lesson {
+  Lesson { name: cancellation.lesson, starts: cancellation.starts }
+}
+
+// A new line of the log always gives the start of a credit's lesson.
+spec fn name_of(lesson: Lesson) -> CreditName {
+  CreditName { lesson: lesson.name, starts: lesson.starts }
+}
+
+pub spec fn Holdings.lesson_called(self, name: CreditName) -> Lesson? {
+  Lesson { name: name.lesson, starts: try (name.starts else first_start(@credits, name.lesson)) }
+}
+
+pub spec fn first_start(credits: [MapEntry<Lesson, Credit>], name: Text) -> Minute? {
+  index = try credits.find_where(it => it.key.name == name)
+  credits[index].key.starts
+}
+
+spec fn Holdings.with_credit(self, lesson: Lesson, credit: Credit) -> Holdings {
   Holdings { ..self, credits: map_with_entry(@credits, lesson, credit) }
 }
 
@@ -15,16 +33,18 @@ spec fn Holdings.with_credit(self, lesson: Text, credit: Credit) -> Holdings {
 pub spec fn Holdings.after(self, decision: Decision) -> Holdings? {
   match decision {
     :granted(it) => {
-      if map_get(@credits, it.lesson) is not none { return none }
-      @with_credit(it.lesson, Credit { granted_at: it.at, expires: it.expires })
+      if map_get(@credits, lesson_of(it)) is not none { return none }
+      @with_credit(lesson_of(it), Credit { granted_at: it.at, expires: it.expires })
     }
-    :spent(it, lesson) => {
+    :spent(it, name) => {
+      lesson = try @lesson_called(name)
       credit = try map_get(@credits, lesson)
       if not is_usable(credit, it.at) or @paid_makeups.has(it.lesson) { return none }
       paid = Holdings { ..self, paid_makeups: @paid_makeups + [it.lesson] }
       paid.with_credit(lesson, Credit { ..credit, state: :spent(it.at) })
     }
-    :expired(lesson, at) => {
+    :expired(name, at) => {
+      lesson = try @lesson_called(name)
       credit = try map_get(@credits, lesson)
       if credit.state is not :live or at < credit.expires { return none }
       @with_credit(lesson, Credit { ..credit, state: :expired(at) })
@@ -42,7 +62,7 @@ pub spec fn Holdings.after_all(self, decisions: [Decision]) -> Holdings? {
 // What a new row comes to.
 pub spec fn Holdings.decisions(self, action: Action) -> [Decision] {
   match action {
-    :cancel(it) => if map_get(@credits, it.lesson) is not none {
+    :cancel(it) => if map_get(@credits, lesson_of(it)) is not none {
       [:not_granted(it, :already_credited)]
     } else if it.at + 1440 <= it.starts {
       [:granted(it)]
@@ -52,7 +72,7 @@ pub spec fn Holdings.decisions(self, action: Action) -> [Decision] {
     :book(it) => if @paid_makeups.has(it.lesson) {
       [:not_spent(it, :already_paid)]
     } else if @next_to_spend(it.at) is some(lesson) {
-      [:spent(it, lesson)]
+      [:spent(it, name_of(lesson))]
     } else {
       [:not_spent(it, :no_credit)]
     }
@@ -61,13 +81,13 @@ pub spec fn Holdings.decisions(self, action: Action) -> [Decision] {
 }
 
 // The first usable credit that no other beats, by an earlier expiry or else by being older.
-pub spec fn Holdings.next_to_spend(self, at: Minute) -> Text? {
+pub spec fn Holdings.next_to_spend(self, at: Minute) -> Lesson? {
   index =
     try @credits.find_where(it => is_usable(it.value, at) and is_unbeaten(it.value, @credits, at))
   @credits[index].key
 }
 
-spec fn is_unbeaten(credit: Credit, credits: [MapEntry<Text, Credit>], at: Minute) -> Bool {
+spec fn is_unbeaten(credit: Credit, credits: [MapEntry<Lesson, Credit>], at: Minute) -> Bool {
   every other in credits {
     if is_usable(other.value, at) {
       credit.expires < other.value.expires
@@ -77,10 +97,10 @@ spec fn is_unbeaten(credit: Credit, credits: [MapEntry<Text, Credit>], at: Minut
 }
 
 // A decision for each credit that's overdue, in the order of granting.
-pub spec fn write_offs(credits: [MapEntry<Text, Credit>], at: Minute) -> [Decision] {
+pub spec fn write_offs(credits: [MapEntry<Lesson, Credit>], at: Minute) -> [Decision] {
   credits
     .filter(it => it.value.state is :live and at >= it.value.expires)
-    .map(it => Decision.expired(it.key, at))
+    .map(it => Decision.expired(name_of(it.key), at))
 }
 
 pub spec fn is_usable(credit: Credit, at: Int) -> Bool {

@@ -35,7 +35,7 @@ cmp balances out1
 
 "$PROGRAM" search s1999 > found
 test "$(wc -l < found)" -eq 111
-grep -q 'm60 .*paid by the credit from l39,' found
+grep -q 'm60 .*paid by the credit from l39 at 1479,' found
 
 # A log that's named on the command line may be in another folder.
 mkdir office

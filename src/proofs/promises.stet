@@ -10,28 +10,42 @@ proof fn holdings_have_totals(log: [Entry], student: Text) {
   if log.size > 0 { holdings_have_totals(log[..log.size - 1], student) }
 }
 
-proof fn holdings_count_entries(log: [Entry], student: Text, lesson: Text) {
+proof fn holdings_count_entries(log: [Entry], student: Text, lesson: Lesson, makeup: Text) {
   claim if holdings_in(log, student) is some(has) {
-    credit = map_get(has.credits, lesson)
-    log.count(entry => grants(entry, student, lesson)) == Int(credit is not none)
-      and log.count(entry => pays_for(entry, student, lesson)) == Int(has.paid_makeups.has(lesson))
-      and log.count(entry => uses_up(entry, student, lesson))
-        == Int(credit is some(it) and it.state is not :live)
+    log.count(entry => grants(entry, student, lesson))
+        == Int(map_get(has.credits, lesson) is not none)
+      and log.count(entry => pays_for(entry, student, makeup)) == Int(has.paid_makeups.has(makeup))
   }
 
-  if log.size > 0 { holdings_count_entries(log[..log.size - 1], student, lesson) }
+  if log.size > 0 {
+    holdings_count_entries(log[..log.size - 1], student, lesson, makeup)
+  }
+}
+
+proof fn holdings_count_uses(log: [Entry], student: Text, lesson: Lesson, first: Minute?) {
+  require if first_credited(log, student, lesson.name) is some(starts) { first == starts }
+  claim if holdings_in(log, student) is some(has) {
+    log.count(entry => uses_up(entry, student, lesson, first))
+      == Int(map_get(has.credits, lesson) is some(it) and it.state is not :live)
+  }
+
+  if log.size > 0 {
+    holdings_count_uses(log[..log.size - 1], student, lesson, first)
+  }
 }
 
 proof fn holdings_keep_times(log: [Entry], entry: Entry) {
   claim if log.has(entry) and holdings_in(log, entry.student) is some(has) {
     match entry.decision {
-      :granted(it) => map_get(has.credits, it.lesson) is some(credit)
+      :granted(it) => map_get(has.credits, rules.lesson_of(it)) is some(credit)
         and credit.granted_at == it.at
         and credit.expires == it.expires
-      :spent(it, lesson) => map_get(has.credits, lesson) is some(credit)
+      :spent(it, name) => has.lesson_called(name) is some(lesson)
+        and map_get(has.credits, lesson) is some(credit)
         and credit.state is not :live
         and credit.granted_at <= it.at < credit.expires
-      :expired(lesson, at) => map_get(has.credits, lesson) is some(credit)
+      :expired(name, at) => has.lesson_called(name) is some(lesson)
+        and map_get(has.credits, lesson) is some(credit)
         and credit.state is not :live
         and at >= credit.expires
       else => true
