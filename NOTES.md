@@ -41,8 +41,9 @@
 - A name keeps the spelling that it first has in the log. If an older log spells one name in two
   ways, each keeps its own credits, any third spelling goes to the first, and a search finds both.
 - A student's lesson is known by its name and start together, with whichever teacher. Only a match
-  of both is refused as `already_credited`. A second booking of a paid makeup is refused as
-  `already_paid`.
+  of both is refused as `already_credited`.
+- A `makeup` row may fill `starts`, which its log line keeps. That only tells makeups apart:
+  `already_paid` needs the same name and start. A blank start matches only a blank, and sorts first.
 - A spend's log line gives its credit's lesson's start as `credit_starts`, and a write-off's as
   `starts`, and a search shows it. An older line has neither. It means the student's first credit
   with that name, and a search words it without a start.

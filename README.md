@@ -25,11 +25,12 @@ A batch is a CSV file with these six columns, in any order. Times are whole minu
 | event | at | Other columns |
 |-|-|-|
 | `cancel` | when the cancellation arrived | `lesson`, when it `starts`, and when its credit `expires` |
-| `makeup` | when the makeup was booked | `lesson` names the makeup |
+| `makeup` | when the makeup was booked | `lesson` names the makeup, and `starts` may say when it starts |
 | `expire` | when to write off the student's overdue credits | none |
 
 A student's lesson is known by its name and its start, so two lessons may share a name. A mistyped
-start counts as another lesson, and can earn another credit.
+start counts as another lesson, so it can earn or cost another credit. So does a makeup's start that's
+blank in one row and filled in another.
 
 `--now` is the current minute. A batch is safe to run again.
 

@@ -1,7 +1,7 @@
 // One student's credits, and the rules for earning and spending them.
 import maps
-import ./events { Booking, Cancellation, Lesson, Minute }
-import ./rules { Holdings, is_usable, lesson_of, write_offs }
+import ./events { Booking, Cancellation, Lesson, Makeup, Minute }
+import ./rules { Holdings, is_usable, lesson_of, makeup_of, write_offs }
 
 pub const notice_minutes = 1440
 
@@ -32,7 +32,7 @@ pub data Standing { granted: Int, spent: Int, expired: Int, balance: Int }
 pub type Account {
   // Every credit that was ever granted, by its lesson, in the order of granting.
   pub readonly credits: Map<Lesson, Credit> = Map(),
-  pub readonly paid_makeups: Set<Text> = Set(),
+  pub readonly paid_makeups: Set<Makeup> = Set(),
   pub readonly written_off: Size = 0,
   pub readonly balance: Size = 0,
 
@@ -180,13 +180,13 @@ fn Account.next_to_spend(self, at: Minute) -> Lesson? {
 }
 
 pub fn Account.book(edit self, booking: Booking) -> Decision {
+  spec makeup = makeup_of(booking)
   claim match result {
     :spent(paid, name) => paid == booking
-      and not (old @paid_makeups).has(booking.lesson)
+      and not (old @paid_makeups).has(makeup)
       and name.starts is some(starts)
       and is_first_to_spend(old @credits, Lesson { name: name.lesson, starts }, booking.at)
-    :not_spent(refused, :already_paid) =>
-      refused == booking and (old @paid_makeups).has(booking.lesson)
+    :not_spent(refused, :already_paid) => refused == booking and (old @paid_makeups).has(makeup)
     :not_spent(refused, :no_credit) => refused == booking
       and every _, credit in old @credits { not is_usable(credit, booking.at) }
     else => false
@@ -198,7 +198,7 @@ pub fn Account.book(edit self, booking: Booking) -> Decision {
       and every other: Lesson {
         other == lesson or @credits.get(other) == (old @credits).get(other)
       }
-      and @paid_makeups.has(booking.lesson)
+      and @paid_makeups.has(makeup)
       and @paid_makeups.has_all(old @paid_makeups)
       and @balance == old @balance - 1
   } else {
@@ -208,7 +208,7 @@ pub fn Account.book(edit self, booking: Booking) -> Decision {
   claim [result] == (old self).holdings().decisions(:book(booking))
   claim @holdings() == (old self).holdings().after(result)
 
-  if @paid_makeups.has(booking.lesson) { return :not_spent(booking, :already_paid) }
+  if @paid_makeups.has(booking.id()) { return :not_spent(booking, :already_paid) }
   lesson = @next_to_spend(booking.at) else return :not_spent(booking, :no_credit)
   @spend(lesson, booking)
   :spent(booking, credit_from(lesson))
@@ -216,10 +216,10 @@ pub fn Account.book(edit self, booking: Booking) -> Decision {
 
 fn Account.spend(edit self, lesson: Lesson, booking: Booking) {
   proved require @credits.get(lesson) is some(credit) and credit.can_pay(booking.at)
-  proved require not @paid_makeups.has(booking.lesson)
+  proved require not @paid_makeups.has(booking.id())
 
   @credits[lesson].state = :spent(booking.at)
-  @paid_makeups.add(booking.lesson)
+  @paid_makeups.add(booking.id())
   @balance -= 1
 }
 
@@ -285,7 +285,7 @@ pub fn Account.restore(edit self, decision: Decision) -> Bool {
     :spent(booking, name) => {
       lesson = @lesson_called(name) else return false
       credit = @credits.get(lesson) else return false
-      if not credit.can_pay(booking.at) or @paid_makeups.has(booking.lesson) { return false }
+      if not credit.can_pay(booking.at) or @paid_makeups.has(booking.id()) { return false }
       @spend(lesson, booking)
     }
     :expired(name, at) => {

@@ -75,8 +75,10 @@ fn action(row: Row) -> Action {
       :cancel(Cancellation { lesson, at, starts, expires })
     }
     "makeup" => {
-      check_empty(row, ["starts", "expires"])
-      :book(Booking { lesson: name(row, "lesson"), at })
+      check_empty(row, ["expires"])
+      lesson = name(row, "lesson")
+      starts: Minute? = if cell(row, "starts").is_empty() { none } else { minute(row, "starts") }
+      :book(Booking { lesson, at, starts })
     }
     "expire" => {
       check_empty(row, ["lesson", "starts", "expires"])

@@ -78,7 +78,8 @@ test "a bad row is reported with its line" {
     ("makeup,ann,m,-1,,", "at must be a whole number of minutes, from 0 up"),
     ("makeup,ann,m,9223372036854775808,,", "at must be a whole number of minutes, from 0 up"),
     ("makeup,ann,m,1,,7", "expires must be empty when the event is makeup"),
-    ("makeup,ann,m,1,7,", "starts must be empty when the event is makeup"),
+    ("makeup,ann,m,1,-1,", "starts must be a whole number of minutes, from 0 up"),
+    ("makeup,ann,m,1,7,7", "expires must be empty when the event is makeup"),
     ("cancel,ann,a,1,2000,", "expires must be a whole number of minutes, from 0 up"),
     ("cancel,ann,a,1,,3", "starts must be a whole number of minutes, from 0 up"),
     ("cancel,ann,a,3,2000,3", "expires must be later than at"),

@@ -10,8 +10,10 @@ pub data Cancellation { lesson: Text, at: Minute, starts: Minute, expires: Minut
 // Two teachers may give their lessons one name, so a lesson is known by its start as well.
 pub data Lesson { name: Text, starts: Minute }
 
-// A makeup lesson that was booked at `at`.
-pub data Booking { lesson: Text, at: Minute }
+// A makeup lesson that was booked at `at`. Its start only tells it from others with its name.
+pub data Booking { lesson: Text, at: Minute, starts: Minute? = none }
+
+pub data Makeup { name: Text, starts: Minute? }
 
 pub type Action = cancel(Cancellation) | book(Booking) | expire(at: Minute)
 
@@ -19,6 +21,8 @@ pub type Action = cancel(Cancellation) | book(Booking) | expire(at: Minute)
 pub data Event { student: Text, action: Action }
 
 pub fn Cancellation.id(self) -> Lesson { Lesson { name: @lesson, starts: @starts } }
+
+pub fn Booking.id(self) -> Makeup { Makeup { name: @lesson, starts: @starts } }
 
 pub fn Action.at(self) -> Minute {
   match self {
@@ -33,7 +37,7 @@ pub fn Action.at(self) -> Minute {
 fn Event.order(self) -> (Int, Int, Text, Text, Int, Int) {
   match @action {
     :cancel(it) => (it.at, 0, @student, it.lesson, it.starts, it.expires)
-    :book(it) => (it.at, 1, @student, it.lesson, 0, 0)
+    :book(it) => (it.at, 1, @student, it.lesson, it.starts else -1, 0)
     :expire(at) => (at, 2, @student, "", 0, 0)
   }
 }
@@ -52,7 +56,11 @@ spec fn may_precede(first: Event, second: Event) -> Bool {
   match (first.action, second.action) {
     (:cancel(a), :cancel(b)) =>
       (a.at, one, a.lesson, a.starts, a.expires) <= (b.at, other, b.lesson, b.starts, b.expires)
-    (:book(a), :book(b)) => (a.at, one, a.lesson) <= (b.at, other, b.lesson)
+    (:book(a), :book(b)) => if (a.at, one, a.lesson) == (b.at, other, b.lesson) {
+      if a.starts is some(earlier) { b.starts is some(later) and earlier <= later }
+    } else {
+      (a.at, one, a.lesson) < (b.at, other, b.lesson)
+    }
     (:expire(a), :expire(b)) => (a, one) <= (b, other)
     (:cancel(a), :book(b)) => a.at <= b.at
     (:cancel(a), :expire(b)) => a.at <= b

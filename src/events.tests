@@ -8,9 +8,11 @@ const in_order: List<Row> = [
   :cancel(:bo, :b, 1, 1440, 2),
   :cancel(:bo, :b, 1, 1441, 1),
   :cancel(:bo, :b, 1, 1441, 2),
-  :book(:ann, :b, 1),
-  :book(:bo, :a, 1),
-  :book(:bo, :b, 1),
+  :book(:ann, :b, 1, 1),
+  :book(:bo, :a, 1, 1),
+  :book(:bo, :b, 1, none),
+  :book(:bo, :b, 1, 0),
+  :book(:bo, :b, 1, 1),
   :expire(:ann, 1),
   :expire(:bo, 1),
   :cancel(:ann, :a, 2, 1439, 1),

@@ -43,7 +43,9 @@ fn Model.book(self, student: Str, row: Booking) -> List<Decision> {
     return []
   }
 
-  if history.any(past => past is :spent(seen, _) and seen.lesson == row.lesson) {
+  if history.any(
+    past => past is :spent(seen, _) and seen.lesson == row.lesson and seen.starts == row.starts
+  ) {
     return [:not_spent(row, :already_paid)]
   }
 
@@ -70,7 +72,7 @@ fn in_model_order(rows: [Event]) -> List<Event> {
   }
 
   cancellations.sort_by(((student, it)) => (student, it.lesson, it.starts, it.expires))
-  bookings.sort_by(((student, it)) => (student, it.lesson))
+  bookings.sort_by(((student, it)) => (student, it.lesson, it.starts is not none, it.starts else 0))
   expiries.sort()
 
   var timed = List<(Minute, Event)>()
@@ -165,7 +167,11 @@ test "an expire row that's run again writes off just what a late batch has since
 
 test "a cancellation pays for a booking of the same minute, but not for an earlier one" {
   var ledger = Ledger.new()
-  rows: List<Row> = [:book(:ann, :b, 2), :cancel(:ann, :c, 2, 1440, 4), :book(:ann, :a, 1)]
+  rows: List<Row> = [
+    :book(:ann, :b, 2, none),
+    :cancel(:ann, :c, 2, 1440, 4),
+    :book(:ann, :a, 1, none),
+  ]
   [first, second, third] = ledger.process(rows.map(event_of)).entries else panic("three rows")
   expect first.decision is :not_spent(Booking { lesson: "a", .. }, :no_credit)
   expect second.decision is :granted(_)
@@ -174,7 +180,7 @@ test "a cancellation pays for a booking of the same minute, but not for an earli
 
 test "an entry that contradicts the log leaves no trace" {
   var ledger = Ledger.new()
-  _ = ledger.process([event_of(:book(:ann, :a, 1))])
+  _ = ledger.process([event_of(:book(:ann, :a, 1, none))])
   before = ledger
   missing = CreditName { lesson: "missing", starts: 1440 }
   entry = each(

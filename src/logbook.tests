@@ -19,13 +19,23 @@ test "decisions are saved as JSON lines" {
   rows: List<Row> = [
     :cancel(:ann, :a, 0, 1440, 4),
     :cancel(:ann, :b, 0, 1440, 3),
-    :book(:ann, :c, 1),
-    :book(:bo, :d, 2),
+    :book(:ann, :c, 1, none),
+    :book(:bo, :d, 2, none),
     :expire(:ann, 4),
   ]
 
   var school = Ledger.new()
   expect extended([], school.process(rows.map(event_of)).entries).utf8() == saved
+}
+
+test "a makeup's line keeps its start, whether it's paid or refused" {
+  rows: List<Row> = [:cancel(:ann, :a, 0, 1440, 4), :book(:ann, :b, 1, 0), :book(:ann, :b, 1, 1)]
+  var school = Ledger.new()
+  expect extended([], school.process(rows.map(event_of)).entries[1..]).utf8() == """
+    \{"student":"ann","lesson":"b","at":1,"decision":"spent","reason":"earliest_expiry","starts":0,"credit":"a","credit_starts":1440}
+    \{"student":"ann","lesson":"b","at":1,"decision":"refused","reason":"no_credit","starts":1}
+
+    """
 }
 
 test "an older log gives the same accounts" {

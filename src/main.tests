@@ -449,3 +449,40 @@ test "two teachers' lessons with one name each earn a credit" with scenarios {
       == ["ann            2      0        0        2"]
   })
 }
+
+test "lessons and makeups that share a name are told apart by their starts" with scenarios {
+  with_tool(() => {
+    one = header + """
+      cancel,ann,week1,100,2000,9000
+      cancel,ann,week1,160,2000,9500
+      makeup,ann,extra,300,5000,
+      makeup,ann,extra,310,5000,
+      expire,ann,,9000,,
+      """
+    two = header + """
+      cancel,ann,week1,150,3000,8000
+      cancel,ann,week1,170,4000,7000
+      cancel,ann,week1,180,1619,9000
+      makeup,ann,extra,320,,
+      makeup,ann,extra,330,,
+      """
+    write_file("one", one)
+    write_file("two", two)
+    expect run_command("run --now 9000 one two").stdout.lines()[1..]
+      == ["ann            3      2        1        0"]
+    expect run_command("search ann").stdout == """
+        at  lesson  decision  reason
+       100  week1   granted   cancelled 1900 minutes before the start at 2000; the credit expires at 9000
+       150  week1   granted   cancelled 2850 minutes before the start at 3000; the credit expires at 8000
+       160  week1   refused   this lesson has already earned a credit
+       170  week1   granted   cancelled 3830 minutes before the start at 4000; the credit expires at 7000
+       180  week1   refused   cancelled 1439 minutes before the start at 1619; a credit needs 1440 minutes' notice
+       300  extra   spent     makeup paid by the credit from week1 at 4000, which was next to expire
+       310  extra   refused   this makeup is already paid for
+       320  extra   spent     makeup paid by the credit from week1 at 3000, which was next to expire
+       330  extra   refused   this makeup is already paid for
+      9000  week1   expired   the credit from the lesson at 2000 wasn't spent before its expiry
+
+      """
+  })
+}

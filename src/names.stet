@@ -101,7 +101,7 @@ spec fn is_same_row(one: Event, other: Event) -> Bool {
   key(one.student) == key(other.student) and match (one.action, other.action) {
     (:cancel(a), :cancel(b)) =>
       key(a.lesson) == key(b.lesson) and (a.at, a.starts, a.expires) == (b.at, b.starts, b.expires)
-    (:book(a), :book(b)) => key(a.lesson) == key(b.lesson) and a.at == b.at
+    (:book(a), :book(b)) => key(a.lesson) == key(b.lesson) and (a.at, a.starts) == (b.at, b.starts)
     (:expire(a), :expire(b)) => a == b
     else => false
   }

@@ -3,7 +3,7 @@
 part proofs/promises
 
 import ./account { CreditName, Decision }
-import ./events { Event, Lesson, Minute, in_time_order }
+import ./events { Event, Lesson, Makeup, Minute, in_time_order }
 import ./ledger { Entry, Ledger }
 import ./rules { Holdings, entries_for, expires_later, holdings_in, is_decided, log_after }
 
@@ -14,8 +14,11 @@ spec fn grants(entry: Entry, student: Text, lesson: Lesson) -> Bool {
     and it.starts == lesson.starts
 }
 
-spec fn pays_for(entry: Entry, student: Text, makeup: Text) -> Bool {
-  entry.student == student and entry.decision is :spent(it, _) and it.lesson == makeup
+spec fn pays_for(entry: Entry, student: Text, makeup: Makeup) -> Bool {
+  entry.student == student
+    and entry.decision is :spent(it, _)
+    and it.lesson == makeup.name
+    and it.starts == makeup.starts
 }
 
 // The start of the first lesson with that name that earned the student a credit.
@@ -40,7 +43,7 @@ spec fn uses_up(entry: Entry, student: Text, lesson: Lesson, first: Minute?) -> 
     and is_from(credit, lesson, first)
 }
 
-pub proof fn nothing_counts_twice(school: Ledger, student: Text, lesson: Lesson, makeup: Text) {
+pub proof fn nothing_counts_twice(school: Ledger, student: Text, lesson: Lesson, makeup: Makeup) {
   spec first = first_credited(school.log, student, lesson.name)
 
   // No lesson earns two credits, and no makeup costs two.

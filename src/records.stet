@@ -65,10 +65,18 @@ pub fn Record.of(entry: Entry) -> Record {
       at: it.at,
       decision,
       reason,
+      starts: it.starts,
       credit: credit.lesson,
       credit_starts: credit.starts,
     }
-    :not_spent(it, _) => Record { student, lesson: it.lesson, at: it.at, decision, reason }
+    :not_spent(it, _) => Record {
+      student,
+      lesson: it.lesson,
+      at: it.at,
+      decision,
+      reason,
+      starts: it.starts,
+    }
     :expired(credit, at) => Record {
       student,
       lesson: credit.lesson,
@@ -83,7 +91,7 @@ pub fn Record.of(entry: Entry) -> Record {
 // Returns none if a field that the reason calls for is missing, or the decision doesn't match it.
 pub fn Record.to_entry(self) -> Entry? {
   if @decision != @reason.verdict { return none }
-  booking = Booking { lesson: @lesson, at: @at }
+  booking = Booking { lesson: @lesson, at: @at, starts: @starts }
   decision: Decision = match @reason {
     :enough_notice => :granted(try @cancellation())
     :short_notice => :not_granted(try @cancellation(), :short_notice)

@@ -1,14 +1,18 @@
 // The ledger's rules, for claims to use. The program never runs them, and they call none of its
 // code, so that one slip can't change both.
 import ./account { Credit, CreditName, Decision }
-import ./events { Action, Cancellation, Event, Lesson, Minute }
+import ./events { Action, Booking, Cancellation, Event, Lesson, Makeup, Minute }
 import ./ledger { Entry }
 
 // What a student has. The credits are in the order of granting, which settles the last tie.
-pub spec data Holdings { credits: [MapEntry<Lesson, Credit>] = [], paid_makeups: [Text] = [] }
+pub spec data Holdings { credits: [MapEntry<Lesson, Credit>] = [], paid_makeups: [Makeup] = [] }
 
 pub spec fn lesson_of(cancellation: Cancellation) -> Lesson {
   Lesson { name: cancellation.lesson, starts: cancellation.starts }
+}
+
+pub spec fn makeup_of(booking: Booking) -> Makeup {
+  Makeup { name: booking.lesson, starts: booking.starts }
 }
 
 // A new line of the log always gives the start of a credit's lesson.
@@ -39,8 +43,8 @@ pub spec fn Holdings.after(self, decision: Decision) -> Holdings? {
     :spent(it, name) => {
       lesson = try @lesson_called(name)
       credit = try map_get(@credits, lesson)
-      if not is_usable(credit, it.at) or @paid_makeups.has(it.lesson) { return none }
-      paid = Holdings { ..self, paid_makeups: @paid_makeups + [it.lesson] }
+      if not is_usable(credit, it.at) or @paid_makeups.has(makeup_of(it)) { return none }
+      paid = Holdings { ..self, paid_makeups: @paid_makeups + [makeup_of(it)] }
       paid.with_credit(lesson, Credit { ..credit, state: :spent(it.at) })
     }
     :expired(name, at) => {
@@ -69,7 +73,7 @@ pub spec fn Holdings.decisions(self, action: Action) -> [Decision] {
     } else {
       [:not_granted(it, :short_notice)]
     }
-    :book(it) => if @paid_makeups.has(it.lesson) {
+    :book(it) => if @paid_makeups.has(makeup_of(it)) {
       [:not_spent(it, :already_paid)]
     } else if @next_to_spend(it.at) is some(lesson) {
       [:spent(it, name_of(lesson))]

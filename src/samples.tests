@@ -6,11 +6,12 @@ pub type Student = ann | bo
 pub type Lesson = a | b | c | d
 pub type Tick = Int where 0 <= it <= 4
 pub type Notice = Int where 1439 <= it <= 1441
+pub type Start = Int where 0 <= it <= 1
 pub type Lifetime = Int where 1 <= it <= 4
 
 pub type Row =
   | cancel(Student, Lesson, Tick, Notice, Lifetime)
-  | book(Student, Lesson, Tick)
+  | book(Student, Lesson, Tick, Start?)
   | expire(Student, Tick)
 
 // No row is later than this.
@@ -27,9 +28,9 @@ pub fn event_of(row: Row) -> Event {
         expires: at + lifetime,
       }),
     }
-    :book(student, lesson, at) => Event {
+    :book(student, lesson, at, starts) => Event {
       student: student.name,
-      action: :book(Booking { lesson: lesson.name, at }),
+      action: :book(Booking { lesson: lesson.name, at, starts }),
     }
     :expire(student, at) => Event { student: student.name, action: :expire(at) }
   }
@@ -41,7 +42,8 @@ pub fn batch_of(rows: [Event]) -> Text {
   for row in rows {
     text.add(match row.action {
       :cancel(it) => "cancel,{row.student},{it.lesson},{it.at},{it.starts},{it.expires}\n"
-      :book(it) => "makeup,{row.student},{it.lesson},{it.at},,\n"
+      :book(it) =>
+        "makeup,{row.student},{it.lesson},{it.at},{it.starts.map(starts => "{starts}") else ""},\n"
       :expire(at) => "expire,{row.student},,{at},,\n"
     })
   }

@@ -10,7 +10,7 @@ proof fn holdings_have_totals(log: [Entry], student: Text) {
   if log.size > 0 { holdings_have_totals(log[..log.size - 1], student) }
 }
 
-proof fn holdings_count_entries(log: [Entry], student: Text, lesson: Lesson, makeup: Text) {
+proof fn holdings_count_entries(log: [Entry], student: Text, lesson: Lesson, makeup: Makeup) {
   claim if holdings_in(log, student) is some(has) {
     log.count(entry => grants(entry, student, lesson))
         == Int(map_get(has.credits, lesson) is not none)
