@@ -135,6 +135,23 @@ test "each lesson that's cancelled in time earns exactly one credit" (evenings: 
   }
 }
 
+fn without_refusals(entries: [Entry]) -> List<Entry> {
+  entries.filter(entry => entry.decision is not :not_granted(_, _) | :not_spent(_, _))
+}
+
+test "an earlier refusal never costs a student a grant or a spend" (evenings: [List<Row>; 3]) {
+  var ledger = Ledger.new(), log = List<Entry>()
+  for evening in [0, 1, 0, 2, 1, 0] {
+    var never_refused = Ledger.new()
+    for entry in without_refusals(log) { expect never_refused.restore(entry) }
+
+    rows = evenings[evening].map(event_of)
+    entries = ledger.process(rows).entries
+    expect without_refusals(entries) == without_refusals(never_refused.process(rows).entries)
+    log.append(entries)
+  }
+}
+
 test "the order of the rows doesn't matter" (rows: List<Row>) {
   var forward = Ledger.new(), backward = Ledger.new()
   expect forward.process(rows.map(event_of)) == backward.process(rows.reversed().map(event_of))
