@@ -9,8 +9,7 @@
   makeup lesson itself may fall after the credit's expiry.
 - **What do the minutes count from?** SPEC.md only says that they're whole. The program takes any
   number from 0 up and reads no clock, so the school has to count from one origin throughout.
-- **What if a teacher's batch comes in a day late?** Its rows are judged by their own times, and
-  decisions that are already in the log stand. A makeup that was refused has to be booked again.
+- **What if a teacher's batch comes in a day late?** Its rows are judged by their own times.
   That can cost a student a credit: if theirs expires at 9000 and is written off, a late batch's
   booking from 8990 is refused, or takes a later credit. A search then says "no unexpired credit" or
   "next to expire", and not that the batch was late. Should a late booking undo the write-off?
@@ -47,8 +46,10 @@
 - A spend's log line gives its credit's lesson's start as `credit_starts`, and a write-off's as
   `starts`, and a search shows it. An older line has neither. It means the student's first credit
   with that name, and a search words it without a start.
-- A cancellation or booking that's identical to one in the log is skipped, and not logged again. A
-  refused one is decided afresh if any of its times differ, which is how the office corrects it.
+- A refused cancellation or booking that's run again is judged again, at its own time and in its
+  usual order. If it now succeeds, that's logged, and the refusal stays above it. Otherwise it's
+  skipped, even if the reason has changed. A row with any other time is a new row.
+- Nothing is judged again unless its row is run. Grants and spends stand, and their rows are skipped.
 - An `expire` row is never skipped. If it's run again after a late batch, it writes off that batch's
   credits that were overdue at its time.
 - Within a minute, cancellations come first, then bookings, then `expire` rows. Rows of one kind go

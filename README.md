@@ -32,7 +32,8 @@ A student's lesson is known by its name and its start, so two lessons may share 
 start counts as another lesson, so it can earn or cost another credit. So does a makeup's start that's
 blank in one row and filled in another.
 
-`--now` is the current minute. A batch is safe to run again.
+`--now` is the current minute. A batch is safe to run again. Its refused rows are then judged again,
+so after a late cancellation, run the batch with the refused booking again to have it paid.
 
     $ tmp/main run --now 500 piano.csv cello.csv
     student  granted  spent  expired  balance

@@ -27,6 +27,8 @@ pub type Decision =
   | not_spent(Booking, SpendRefusal)
   | expired(credit: CreditName, at: Minute)
 
+pub fn Decision.is_refusal(self) -> Bool { self is :not_granted(_, _) | :not_spent(_, _) }
+
 pub data Standing { granted: Int, spent: Int, expired: Int, balance: Int }
 
 pub type Account {

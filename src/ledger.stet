@@ -3,19 +3,20 @@ import ./account { Account, Decision, Standing }
 import ./events { Action, Event, Minute }
 import ./rules {
   Holdings, answers, can_follow, decides, entries_for, entries_of, holdings_in, is_decided,
-  log_after,
+  is_settled, log_after, refuses,
 }
 
 // One line of the log.
 pub data Entry { student: Text, decision: Decision }
 
-// What a run decided, and how many rows it skipped because they had been decided before.
+// What a run decided, and how many rows it skipped because their earlier decisions stand.
 pub data Outcome { entries: List<Entry> = [], repeats: Size = 0 }
 
 pub type Ledger {
   pub readonly accounts: Map<Text, Account> = Map(),
 
-  // The cancellations and bookings that have a decision, so that a batch is safe to run again.
+  // The cancellations and bookings that have a decision, so that no refusal is logged for them
+  // again.
   pub readonly decided: Set<Event> = Set(),
 
   // Every entry so far, whether it was decided here or restored.
@@ -30,8 +31,12 @@ pub type Ledger {
     @accounts.has(student) == any entry in @log { entry.student == student }
   }
   claim every row: Event { @decided.has(row) == is_decided(@log, row) }
-  // No row is decided twice.
-  claim every row: Event { @log.count(entry => decides(entry, row)) <= 1 }
+  // Only a row's first decision can be a refusal.
+  claim every row: Event {
+    every index, entry in @log {
+      if decides(entry, row) and refuses(entry.decision) { not is_decided(@log[..index], row) }
+    }
+  }
 
 pub fn Ledger.new() -> Ledger {
   claim result.log.is_empty()
@@ -45,16 +50,15 @@ pub fn Ledger.process(edit self, rows: [Event]) -> Outcome {
   claim @log == log_after(old @log, events.in_time_order(rows))
 
   // No cancellation or booking goes unanswered, and no decision is made that nobody asked for.
-  claim every row in rows {
-    row.action is :expire(_) or @log.count(entry => decides(entry, row)) == 1
-  }
+  claim every row in rows { row.action is :expire(_) or is_decided(@log, row) }
 
   claim every entry in result.entries {
     any row in rows { answers(entry, row) }
   }
 
-  // Cancellations and bookings that were run before change nothing.
-  claim if every row in rows { is_decided(old @log, row) } {
+  // Cancellations and bookings that were run before change nothing, unless one now succeeds.
+  spec all_stand = every row in rows { is_decided(old @log, row) and is_settled(old @log, row) }
+  claim if all_stand {
     result == Outcome { repeats: rows.size } and identical(self, old self)
   }
 
@@ -68,17 +72,13 @@ pub fn Ledger.process(edit self, rows: [Event]) -> Outcome {
       any row in rows { answers(entry, row) }
     }
 
-    invariant if every row in rows { is_decided(old @log, row) } {
+    invariant if all_stand {
       outcome == Outcome { repeats: index } and identical(self, old self)
-    }
-
-    if @decided.has(event) {
-      outcome.repeats += 1
-      continue
     }
 
     spec before = outcome.entries
     decisions = @decide(event)
+    if decisions.is_empty() and event.action is not :expire(_) { outcome.repeats += 1 }
     for done, decision in decisions {
       invariant outcome.entries == before + entries_of(event.student, decisions[..done])
 
@@ -89,31 +89,32 @@ pub fn Ledger.process(edit self, rows: [Event]) -> Outcome {
   outcome
 }
 
+// Returns the decisions to log. A row that has one already is judged again, and only a success is
+// news. If it succeeded before, its account refuses it now.
 fn Ledger.decide(edit self, event: Event) -> List<Decision> {
-  proved require not @decided.has(event)
   claim entries_of(event.student, result) == entries_for(old @log, event)
   claim @log == old @log + entries_of(event.student, result)
   claim event.action is :expire(_) or is_decided(@log, event)
   claim every entry in entries_of(event.student, result) { answers(entry, event) }
+  claim if result.is_empty() and event.action is not :expire(_) { identical(self, old self) }
   claim every other: Text {
     other == event.student or @accounts.get(other) == (old @accounts).get(other)
   }
 
   decisions: List<Decision> = match event.action {
-    :cancel(cancellation) => {
-      @decided.add(event)
-      [@accounts.get_or_insert(event.student, Account.new()).cancel(cancellation)]
-    }
-    :book(booking) => {
-      @decided.add(event)
-      [@accounts.get_or_insert(event.student, Account.new()).book(booking)]
-    }
+    :cancel(cancellation) => [
+      @accounts.get_or_insert(event.student, Account.new()).cancel(cancellation),
+    ]
+    :book(booking) => [@accounts.get_or_insert(event.student, Account.new()).book(booking)]
     :expire(at) => if edit @accounts.get(event.student) is some(known) {
       known.expire(at)
     } else {
       []
     }
   }
+
+  if decisions.any(decision => decision.is_refusal()) and @decided.has(event) { return [] }
+  if event.action is not :expire(_) { @decided.add(event) }
 
   proof rules.appending(@log, event.student, decisions)
   @log = proof_only(@log + entries_of(event.student, decisions))
@@ -132,7 +133,7 @@ pub fn Ledger.restore(edit self, entry: Entry) -> Bool {
     :expired(_, _) => none
   }
 
-  if row is some(event) and @decided.has(event) { return false }
+  if row is some(event) and entry.decision.is_refusal() and @decided.has(event) { return false }
   if edit @accounts.get(student) is some(known) {
     if not known.restore(entry.decision) { return false }
   } else {

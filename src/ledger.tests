@@ -24,39 +24,28 @@ fn Model.unused(self, student: Str) -> List<Cancellation> {
 }
 
 fn Model.cancel(self, student: Str, row: Cancellation) -> List<Decision> {
-  if @decisions(student)
-      .any(past => past is :granted(seen) | :not_granted(seen, _) and seen == row) {
-    []
-  } else if @grants(student)
-      .any(grant => grant.lesson == row.lesson and grant.starts == row.starts) {
-    [:not_granted(row, :already_credited)]
-  } else if row.at + 24 * 60 > row.starts {
-    [:not_granted(row, :short_notice)]
-  } else {
-    [:granted(row)]
-  }
+  history = @decisions(student)
+  if history.has(:granted(row)) { return [] }
+  is_credited =
+    @grants(student).any(grant => grant.lesson == row.lesson and grant.starts == row.starts)
+  if not is_credited and row.at + 24 * 60 <= row.starts { return [:granted(row)] }
+  if history.any(past => past is :not_granted(seen, _) and seen == row) { return [] }
+  [:not_granted(row, if is_credited { :already_credited } else { :short_notice })]
 }
 
 fn Model.book(self, student: Str, row: Booking) -> List<Decision> {
   history = @decisions(student)
-  if history.any(past => past is :spent(seen, _) | :not_spent(seen, _) and seen == row) {
-    return []
-  }
-
-  if history.any(
-    past => past is :spent(seen, _) and seen.lesson == row.lesson and seen.starts == row.starts
-  ) {
-    return [:not_spent(row, :already_paid)]
-  }
+  if history.any(past => past is :spent(seen, _) and seen == row) { return [] }
+  is_paid = history.any(
+    past => past is :spent(seen, _) and (seen.lesson, seen.starts) == (row.lesson, row.starts)
+  )
 
   var usable = @unused(student).filter(grant => grant.at <= row.at and row.at < grant.expires)
   usable.sort_by(grant => grant.at)
   usable.sort_by(grant => grant.expires)
-  if usable.first() is some(grant) {
-    [:spent(row, earned_by(grant))]
-  } else {
-    [:not_spent(row, :no_credit)]
-  }
+  if not is_paid and usable.first() is some(grant) { return [:spent(row, earned_by(grant))] }
+  if history.any(past => past is :not_spent(seen, _) and seen == row) { return [] }
+  [:not_spent(row, if is_paid { :already_paid } else { :no_credit })]
 }
 
 // Sorts without the program's help. Each sort is stable, so the last one counts most.
@@ -107,9 +96,12 @@ fn Model.standings(self, now: Int) -> List<(Text, Standing)> {
   })
 }
 
-test "several evenings agree with the model, even when rows come late" (evenings: [List<Row>; 3]) {
+test "several evenings agree with the model, even when rows come late or again" (
+  evenings: [List<Row>; 3],
+) {
   var ledger = Ledger.new(), model = Model {}, log = List<Entry>()
-  for rows in evenings {
+  for evening in [0, 1, 2, 0, 1] {
+    rows = evenings[evening]
     log.append(ledger.process(rows.map(event_of)).entries)
     model.process(rows.map(event_of))
     expect log == model.log

@@ -45,8 +45,8 @@ test "an older log gives the same accounts" {
 
 test "the ledger that's read from a log is the one that wrote it" (evenings: [List<Row>; 3]) {
   var school = Ledger.new(), contents = List<u8>()
-  for rows in evenings {
-    contents = extended(contents, school.process(rows.map(event_of)).entries)
+  for evening in [0, 1, 2, 0, 1] {
+    contents = extended(contents, school.process(evenings[evening].map(event_of)).entries)
     restored = Logbook.read(contents).ledger
     expect restored.accounts == school.accounts and restored.decided == school.decided
   }
@@ -78,6 +78,12 @@ test "a credit from a lesson with another start can't be spent or written off" {
   (field, bad_line) = each((`"credit_starts"`, 3), (`"overdue","starts"`, 5))
   expect Logbook.read(saved.replace("{field}:1440", "{field}:1441")) fails Damaged { line, .. }
     and line == bad_line
+}
+
+test "a row's refusal may come before its success, but not after it" {
+  refusal = `{"student":"ann","lesson":"c","at":1,"decision":"refused","reason":"no_credit"}`
+  expect Logbook.read("{refusal}\n{saved}").records.size == 6
+  expect Logbook.read("{saved}{refusal}\n") fails Damaged { line: 6, .. }
 }
 
 test "a repeated line is refused" {

@@ -142,6 +142,14 @@ test "two runs at once can't spend the same credit" with scenarios {
   })
 }
 
+test "two runs at once can't both pay for a booking that was refused" with scenarios {
+  after_first_evening(() => {
+    write_file("late", header + "cancel,bo,one,50,3000,9000\ncancel,bo,two,60,3000,9000")
+    expect run_command("run --now 500 late").exit_code == 0
+    check_concurrent("run --now 500 cello", "run --now 500 piano cello")
+  })
+}
+
 test "whatever fails, the first run is saved whole or not at all" with scenarios {
   with_tool(() => check_all_or_nothing("run --now 500 piano cello"))
 }

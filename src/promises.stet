@@ -5,7 +5,9 @@ part proofs/promises
 import ./account { CreditName, Decision }
 import ./events { Event, Lesson, Makeup, Minute, in_time_order }
 import ./ledger { Entry, Ledger }
-import ./rules { Holdings, entries_for, expires_later, holdings_in, is_decided, log_after }
+import ./rules {
+  Holdings, entries_for, expires_later, holdings_in, is_decided, is_settled, log_after,
+}
 
 spec fn grants(entry: Entry, student: Text, lesson: Lesson) -> Bool {
   entry.student == student

@@ -118,7 +118,7 @@ pub spec fn holdings_in(log: [Entry], student: Text) -> Holdings? {
   if last.student == student { before.after(last.decision) } else { before }
 }
 
-// Whether the entry is the decision on that cancellation or booking.
+// Whether the entry is a decision on that cancellation or booking.
 pub spec fn decides(entry: Entry, row: Event) -> Bool {
   entry.student == row.student and match entry.decision {
     :granted(it) | :not_granted(it, _) => row.action == :cancel(it)
@@ -140,18 +140,27 @@ pub spec fn is_decided(log: [Entry], row: Event) -> Bool {
   any entry in log { decides(entry, row) }
 }
 
-// Whether the entry may be the log's next.
-pub spec fn can_follow(log: [Entry], entry: Entry) -> Bool {
-  holdings_in(log + [entry], entry.student) is not none
-    and every row: Event { not (decides(entry, row) and is_decided(log, row)) }
+pub spec fn refuses(decision: Decision) -> Bool {
+  decision is :not_granted(_, _) | :not_spent(_, _)
 }
 
-// The entries that one row adds to the log.
-pub spec fn entries_for(log: [Entry], row: Event) -> [Entry] {
-  if is_decided(log, row) { return [] }
-  holdings = holdings_in(log, row.student) else return []
-  entries_of(row.student, holdings.decisions(row.action))
+// Whether the entry may be the log's next.
+pub spec fn can_follow(log: [Entry], entry: Entry) -> Bool {
+  holdings_in(log + [entry], entry.student) is not none and every row: Event {
+    not (refuses(entry.decision) and decides(entry, row) and is_decided(log, row))
+  }
 }
+
+// The entries that one row adds to the log. One that was run before only adds a success.
+pub spec fn entries_for(log: [Entry], row: Event) -> [Entry] {
+  holdings = holdings_in(log, row.student) else return []
+  decisions = holdings.decisions(row.action)
+  if is_decided(log, row) and refuses(decisions[0]) { return [] }
+  entries_of(row.student, decisions)
+}
+
+// Whether running the row would add nothing to the log.
+pub spec fn is_settled(log: [Entry], row: Event) -> Bool { entries_for(log, row).is_empty() }
 
 pub spec fn entries_of(student: Text, decisions: [Decision]) -> [Entry] {
   decisions.map(decision => Entry { student, decision })

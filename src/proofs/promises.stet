@@ -55,9 +55,6 @@ proof fn holdings_keep_times(log: [Entry], entry: Entry) {
   if log.size > 0 { holdings_keep_times(log[..log.size - 1], entry) }
 }
 
-// Whether deciding the row would add nothing to the log.
-spec fn is_settled(log: [Entry], row: Event) -> Bool { entries_for(log, row).is_empty() }
-
 spec fn overdue_count(has: Holdings, at: Int) -> Int {
   has.credits.count(it => it.value.state is :live and at >= it.value.expires)
 }
