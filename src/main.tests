@@ -571,3 +571,39 @@ test "an older log's refusals are judged again, each at its own time" with scena
       """
   })
 }
+
+test "a booking that was made in time spends a credit that has since been written off"
+    with scenarios {
+  log = """
+    \{"student":"ann","lesson":"p1","at":100,"decision":"granted","reason":"enough_notice","starts":2000,"expires":9000}
+    \{"student":"ann","lesson":"p2","at":110,"decision":"granted","reason":"enough_notice","starts":3000,"expires":9000}
+    \{"student":"ann","lesson":"p3","at":120,"decision":"granted","reason":"enough_notice","starts":4000,"expires":20000}
+    \{"student":"ann","lesson":"p1","at":9000,"decision":"expired","reason":"overdue"}
+    \{"student":"ann","lesson":"p2","at":9000,"decision":"expired","reason":"overdue"}
+
+    """
+  with_tool(() => {
+    late = header + """
+      makeup,ann,m1,8999,,
+      makeup,ann,m2,9000,,
+      makeup,ann,m3,9001,,
+      expire,ann,,9400,,
+      """
+    write_file("makeups.jsonl", log)
+    write_file("late", late)
+    expect run_command("run --now 9500 late").stdout.lines()[1..]
+      == ["ann            3      2        1        0"]
+    expect run_command("search ann").stdout == """
+        at  lesson  decision  reason
+       100  p1      granted   cancelled 1900 minutes before the start at 2000; the credit expires at 9000
+       110  p2      granted   cancelled 2890 minutes before the start at 3000; the credit expires at 9000
+       120  p3      granted   cancelled 3880 minutes before the start at 4000; the credit expires at 20000
+      9000  p1      expired   the credit wasn't spent before its expiry
+      9000  p2      expired   the credit wasn't spent before its expiry
+      8999  m1      spent     makeup paid by the credit from p1 at 2000; booked in time, so its write-off is undone
+      9000  m2      spent     makeup paid by the credit from p3 at 4000, which was next to expire
+      9001  m3      refused   no unexpired credit to pay for the makeup
+
+      """
+  })
+}
