@@ -144,6 +144,24 @@ test "an earlier refusal never costs a student a grant or a spend" (evenings: [L
   }
 }
 
+fn spend_of(entry: Entry) -> (Text, Booking, CreditName)? {
+  :spent(booking, credit) = entry.decision else return none
+  (entry.student, booking, credit)
+}
+
+test "a write-off never changes which credit pays for a makeup, or any standing" (
+  evenings: [List<Row>; 3],
+) {
+  var ledger = Ledger.new(), never_expired = Ledger.new()
+  for evening in [0, 1, 2, 0] {
+    rows = evenings[evening].map(event_of)
+    entries = ledger.process(rows).entries
+    expected = never_expired.process(rows.filter(row => row.action is not :expire(_))).entries
+    expect entries.filter_map(spend_of) == expected.filter_map(spend_of)
+    expect ledger.standings(last_tick) == never_expired.standings(last_tick)
+  }
+}
+
 test "the order of the rows doesn't matter" (rows: List<Row>) {
   var forward = Ledger.new(), backward = Ledger.new()
   expect forward.process(rows.map(event_of)) == backward.process(rows.reversed().map(event_of))
