@@ -9,10 +9,6 @@
   makeup lesson itself may fall after the credit's expiry.
 - **What do the minutes count from?** SPEC.md only says that they're whole. The program takes any
   number from 0 up and reads no clock, so the school has to count from one origin throughout.
-- **What if a teacher's batch comes in a day late?** Its rows are judged by their own times.
-  That can cost a student a credit: if theirs expires at 9000 and is written off, a late batch's
-  booking from 8990 is refused, or takes a later credit. A search then says "no unexpired credit" or
-  "next to expire", and not that the batch was late. Should a late booking undo the write-off?
 - **How should the office correct a mistake?** Today it can't, except by editing or restoring the
   log. A credit keeps its first expiry, even one that was mistyped, or lost digits when a batch was
   cut short. A time far in the future that's run with a `--now` to match blocks every earlier
@@ -25,10 +21,12 @@
 ## What must always hold
 1. Each of my lessons that I cancel at least 1440 minutes ahead earns exactly one credit, whatever
    it's called. No other lesson earns one.
-2. My makeup is paid by my unexpired credit that expires first, or the older one in a tie.
+2. My makeup is paid by the unspent credit that expires first of those that were good when I booked,
+   even if it has since been written off. A tie goes to the older one.
 3. None of my credits is spent at or after its expiry, or taken away before it.
 4. My balance is my credits granted, minus those spent and those expired, and never below zero.
-5. No lesson earns me two credits and no makeup costs me two, even if a batch is run again.
+5. However often batches are run, no makeup costs me two credits, and no credit pays twice or counts
+   as both spent and expired.
 6. Every grant, refusal and spend is in the log with my name, the lesson and the reason, and stays
    there.
 7. An evening's run is recorded whole or not at all, even in a crash or beside another run.
@@ -55,8 +53,10 @@
 - Within a minute, cancellations come first, then bookings, then `expire` rows. Rows of one kind go
   by student, lesson, start and expiry. Of two credits with the same expiry and age, the one that's
   first in the log is spent.
-- A makeup can't use a credit from a cancellation that arrived after the booking, nor one that an
-  `expire` row has written off, even if the booking comes in a late batch.
+- A late batch's rows are judged by their own times. A booking chooses among all the unspent credits
+  that were granted by its time and unexpired then, written off or not.
+- Spending a written-off credit is logged as `spent`, with the reason `booked_in_time`, and a search
+  says that its write-off is undone. It then counts as spent, and not as expired.
 - One bad row stops the whole run, and nothing is saved. The first bad row of each batch is
   reported. A row is bad if it's later than `--now`, if its credit would expire no later than the
   cancellation arrived, or if it fills a column that its event doesn't use.

@@ -5,13 +5,16 @@ import ./rules { Holdings, is_usable, lesson_of, makeup_of, write_offs }
 
 pub const notice_minutes = 1440
 
-// A credit stays live until it's spent or written off, even once it's overdue. That lets a booking
-// that was made in time, but came in a late batch, still spend it.
+// A credit stays live until it's spent or written off, even once it's overdue. A booking that was
+// made in time, but came in a late batch, can still spend one that's written off.
 pub type CreditState = live | spent(at: Minute) | expired(at: Minute)
 pub data Credit { granted_at: Minute, expires: Minute, state: CreditState = :live }
 
 // Why a cancellation earned no credit.
 pub type GrantRefusal = short_notice | already_credited
+
+// `booked_in_time` says that the credit had been written off, and that the spend undoes that.
+pub type SpendReason = earliest_expiry | booked_in_time
 
 // Why a makeup wasn't paid for.
 pub type SpendRefusal = no_credit | already_paid
@@ -23,7 +26,7 @@ pub data CreditName { lesson: Text, starts: Minute? }
 pub type Decision =
   | granted(Cancellation)
   | not_granted(Cancellation, GrantRefusal)
-  | spent(Booking, credit: CreditName)
+  | spent(Booking, credit: CreditName, SpendReason)
   | not_spent(Booking, SpendRefusal)
   | expired(credit: CreditName, at: Minute)
 
@@ -56,12 +59,14 @@ pub type Account {
       :expired(at) => at >= credit.expires
     }
   }
-  // No credit vanishes or has its expiry moved, and none comes back once it's used.
+  // No credit vanishes or has its expiry moved, and none comes back once it's spent or written off.
   claim every method {
     every lesson, was in old @credits {
       @credits.get(lesson) is some(now)
         and now.expires == was.expires
-        and (was.state is :live or now == was)
+        and (was.state is :live
+          or now == was
+          or (was.state is :expired(_) and now.state is :spent(_)))
     }
   }
 
@@ -76,7 +81,13 @@ pub spec fn Account.holdings(self) -> Holdings {
 }
 
 // A batch can come in late, so a credit may have been granted after the time that's asked about.
-fn Credit.can_pay(self, at: Minute) -> Bool { @state is :live and @granted_at <= at < @expires }
+fn Credit.can_pay(self, at: Minute) -> Bool {
+  @state is not :spent(_) and @granted_at <= at < @expires
+}
+
+fn Credit.spend_reason(self) -> SpendReason {
+  if @state is :expired(_) { :booked_in_time } else { :earliest_expiry }
+}
 
 fn Credit.goes_before(self, other: Credit) -> Bool {
   (@expires, @granted_at) < (other.expires, other.granted_at)
@@ -184,7 +195,7 @@ fn Account.next_to_spend(self, at: Minute) -> Lesson? {
 pub fn Account.book(edit self, booking: Booking) -> Decision {
   spec makeup = makeup_of(booking)
   claim match result {
-    :spent(paid, name) => paid == booking
+    :spent(paid, name, _) => paid == booking
       and not (old @paid_makeups).has(makeup)
       and name.starts is some(starts)
       and is_first_to_spend(old @credits, Lesson { name: name.lesson, starts }, booking.at)
@@ -194,7 +205,7 @@ pub fn Account.book(edit self, booking: Booking) -> Decision {
     else => false
   }
 
-  claim if result is :spent(_, CreditName { lesson: name, starts: some(starts) }) {
+  claim if result is :spent(_, CreditName { lesson: name, starts: some(starts) }, reason) {
     lesson = Lesson { name, starts }
     @credits.get(lesson) == Credit { ..(old @credits)[lesson], state: :spent(booking.at) }
       and every other: Lesson {
@@ -202,7 +213,8 @@ pub fn Account.book(edit self, booking: Booking) -> Decision {
       }
       and @paid_makeups.has(makeup)
       and @paid_makeups.has_all(old @paid_makeups)
-      and @balance == old @balance - 1
+      and (reason is :booked_in_time) == ((old @credits)[lesson].state is :expired(_))
+      and @balance == old @balance - Int(reason is :earliest_expiry)
   } else {
     identical(self, old self)
   }
@@ -212,17 +224,19 @@ pub fn Account.book(edit self, booking: Booking) -> Decision {
 
   if @paid_makeups.has(booking.id()) { return :not_spent(booking, :already_paid) }
   lesson = @next_to_spend(booking.at) else return :not_spent(booking, :no_credit)
+  reason = @credits[lesson].spend_reason()
   @spend(lesson, booking)
-  :spent(booking, credit_from(lesson))
+  :spent(booking, credit_from(lesson), reason)
 }
 
 fn Account.spend(edit self, lesson: Lesson, booking: Booking) {
   proved require @credits.get(lesson) is some(credit) and credit.can_pay(booking.at)
   proved require not @paid_makeups.has(booking.id())
 
-  @credits[lesson].state = :spent(booking.at)
+  edit credit = @credits[lesson]
+  if credit.state is :live { @balance -= 1 } else { @written_off -= 1 }
+  credit.state = :spent(booking.at)
   @paid_makeups.add(booking.id())
-  @balance -= 1
 }
 
 // Writes off the credits that are overdue at that time.
@@ -284,10 +298,11 @@ pub fn Account.restore(edit self, decision: Decision) -> Bool {
       if @credits.has(cancellation.id()) { return false }
       @grant(cancellation)
     }
-    :spent(booking, name) => {
+    :spent(booking, name, reason) => {
       lesson = @lesson_called(name) else return false
       credit = @credits.get(lesson) else return false
       if not credit.can_pay(booking.at) or @paid_makeups.has(booking.id()) { return false }
+      if reason != credit.spend_reason() { return false }
       @spend(lesson, booking)
     }
     :expired(name, at) => {

@@ -13,7 +13,7 @@ fn earned(lesson: Str, at: Minute) -> CreditName { CreditName { lesson, starts: 
 
 // Returns the name of the lesson whose credit paid for the makeup.
 fn Account.pay(edit self, lesson: Str, at: Minute) -> Text? {
-  if @book(Booking { lesson, at }) is :spent(_, credit) { credit.lesson } else { none }
+  if @book(Booking { lesson, at }) is :spent(_, credit, _) { credit.lesson } else { none }
 }
 
 test "1440 minutes are enough notice, and 1439 aren't" {
@@ -90,11 +90,15 @@ test "an overdue credit leaves the balance without being written off" {
   expect account.standing(100) == Standing { granted: 1, spent: 0, expired: 1, balance: 0 }
 }
 
-test "a booking from a late batch can spend an overdue credit, but not one that's written off" {
+test "a booking from a late batch can spend an overdue credit, even one that's written off" {
   var account = account_with([cancelled("a", 0, 100), cancelled("b", 0, 200)])
   _ = account.expire(150)
   expect account.pay("too late", 300) is none
-  expect account.pay("in time", 90) == "b"
+  expect account.pay("in time", 90) == "a"
+  expect account.pay("also in time", 90) == "b"
+  expect account.pay("one too many", 90) is none
+  expect account.expire(300) == []
+  expect account.standing(300) == Standing { granted: 2, spent: 2, expired: 0, balance: 0 }
 }
 
 test "a decision that can't follow isn't restored, and changes nothing" {
@@ -102,11 +106,12 @@ test "a decision that can't follow isn't restored, and changes nothing" {
   expect account.pay("paid", 20) == "used"
   decision: Decision = each(
     :granted(cancelled("used", 10, 200)),
-    :spent(Booking { lesson: "m", at: 30 }, earned("missing", 10)),
-    :spent(Booking { lesson: "m", at: 30 }, earned("used", 10)),
-    :spent(Booking { lesson: "m", at: 9 }, earned("live", 10)),
-    :spent(Booking { lesson: "m", at: 100 }, earned("live", 10)),
-    :spent(Booking { lesson: "paid", at: 30 }, earned("live", 10)),
+    :spent(Booking { lesson: "m", at: 30 }, earned("missing", 10), :earliest_expiry),
+    :spent(Booking { lesson: "m", at: 30 }, earned("used", 10), :earliest_expiry),
+    :spent(Booking { lesson: "m", at: 9 }, earned("live", 10), :earliest_expiry),
+    :spent(Booking { lesson: "m", at: 100 }, earned("live", 10), :earliest_expiry),
+    :spent(Booking { lesson: "paid", at: 30 }, earned("live", 10), :earliest_expiry),
+    :spent(Booking { lesson: "m", at: 30 }, earned("live", 10), :booked_in_time),
     :expired(CreditName { lesson: "missing", starts: none }, 100),
     :expired(earned("live", 11), 100),
     :expired(earned("missing", 10), 100),

@@ -129,7 +129,7 @@ pub fn Ledger.restore(edit self, entry: Entry) -> Bool {
   student = entry.student
   row: Event? = match entry.decision {
     :granted(it) | :not_granted(it, _) => Event { student, action: :cancel(it) }
-    :spent(it, _) | :not_spent(it, _) => Event { student, action: :book(it) }
+    :spent(it, _, _) | :not_spent(it, _) => Event { student, action: :book(it) }
     :expired(_, _) => none
   }
 

@@ -19,7 +19,7 @@ fn Model.grants(self, student: Str) -> List<Cancellation> {
 
 fn Model.unused(self, student: Str) -> List<Cancellation> {
   @grants(student).filter(grant => not @decisions(student).any(decision => {
-    decision is :spent(_, credit) | :expired(credit, _) and credit == earned_by(grant)
+    decision is :spent(_, credit, _) | :expired(credit, _) and credit == earned_by(grant)
   }))
 }
 
@@ -35,15 +35,29 @@ fn Model.cancel(self, student: Str, row: Cancellation) -> List<Decision> {
 
 fn Model.book(self, student: Str, row: Booking) -> List<Decision> {
   history = @decisions(student)
-  if history.any(past => past is :spent(seen, _) and seen == row) { return [] }
+  if history.any(past => past is :spent(seen, _, _) and seen == row) { return [] }
   is_paid = history.any(
-    past => past is :spent(seen, _) and (seen.lesson, seen.starts) == (row.lesson, row.starts)
+    past => past is :spent(seen, _, _) and (seen.lesson, seen.starts) == (row.lesson, row.starts)
   )
 
-  var usable = @unused(student).filter(grant => grant.at <= row.at and row.at < grant.expires)
+  var usable = @grants(student).filter(grant => grant.at <= row.at and row.at < grant.expires)
+  usable.retain(
+    grant => not history.any(past => past is :spent(_, credit, _) and credit == earned_by(grant))
+  )
   usable.sort_by(grant => grant.at)
   usable.sort_by(grant => grant.expires)
-  if not is_paid and usable.first() is some(grant) { return [:spent(row, earned_by(grant))] }
+  if not is_paid and usable.first() is some(grant) {
+    was_written_off =
+      history.any(past => past is :expired(credit, _) and credit == earned_by(grant))
+    return [
+      :spent(
+        row,
+        earned_by(grant),
+        if was_written_off { :booked_in_time } else { :earliest_expiry },
+      ),
+    ]
+  }
+
   if history.any(past => past is :not_spent(seen, _) and seen == row) { return [] }
   [:not_spent(row, if is_paid { :already_paid } else { :no_credit })]
 }
@@ -90,7 +104,7 @@ fn Model.standings(self, now: Int) -> List<(Text, Standing)> {
   students = Student.all.map(student => "{student.name}").filter(name => @decisions(name).size > 0)
   students.map(student => {
     granted = @grants(student).size
-    spent = @decisions(student).count(decision => decision is :spent(_, _))
+    spent = @decisions(student).count(decision => decision is :spent(_, _, _))
     balance = @unused(student).count(grant => now < grant.expires)
     (student, Standing { granted, spent, expired: granted - spent - balance, balance })
   })
@@ -145,7 +159,7 @@ test "an earlier refusal never costs a student a grant or a spend" (evenings: [L
 }
 
 fn spend_of(entry: Entry) -> (Text, Booking, CreditName)? {
-  :spent(booking, credit) = entry.decision else return none
+  :spent(booking, credit, _) = entry.decision else return none
   (entry.student, booking, credit)
 }
 
@@ -202,7 +216,7 @@ test "a cancellation pays for a booking of the same minute, but not for an earli
   [first, second, third] = ledger.process(rows.map(event_of)).entries else panic("three rows")
   expect first.decision is :not_spent(Booking { lesson: "a", .. }, :no_credit)
   expect second.decision is :granted(_)
-  expect third.decision is :spent(Booking { lesson: "b", .. }, CreditName { lesson: "c", .. })
+  expect third.decision is :spent(Booking { lesson: "b", .. }, CreditName { lesson: "c", .. }, _)
 }
 
 test "an entry that contradicts the log leaves no trace" {
@@ -212,7 +226,10 @@ test "an entry that contradicts the log leaves no trace" {
   missing = CreditName { lesson: "missing", starts: 1440 }
   entry = each(
     Entry { student: "ann", decision: :not_spent(Booking { lesson: "a", at: 1 }, :no_credit) },
-    Entry { student: "ann", decision: :spent(Booking { lesson: "b", at: 1 }, missing) },
+    Entry {
+      student: "ann",
+      decision: :spent(Booking { lesson: "b", at: 1 }, missing, :earliest_expiry),
+    },
     Entry { student: "bo", decision: :expired(missing, 1) },
   )
 

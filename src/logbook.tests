@@ -86,6 +86,26 @@ test "a row's refusal may come before its success, but not after it" {
   expect Logbook.read("{saved}{refusal}\n") fails Damaged { line: 6, .. }
 }
 
+test "a written-off credit can be spent once, by a line that says it was booked in time" {
+  log = each(saved, older)
+  spend = """
+    \{"student":"ann","lesson":"d","at":3,"decision":"spent","reason":"booked_in_time","credit":"a","credit_starts":1440}
+
+    """
+  var school = Logbook.read(log).ledger
+  expect extended([], school.process([event_of(:book(:ann, :d, 3, none))]).entries).utf8() == spend
+  expect Logbook.read(log + spend).ledger.accounts == school.accounts
+
+  expect Logbook.read(log + spend.replace("booked_in_time", "earliest_expiry")) fails Damaged {
+    line: 6,
+    ..,
+  }
+
+  expect Logbook.read(log + spend.replace(`"at":3`, `"at":4`)) fails Damaged { line: 6, .. }
+  expect Logbook.read(log + spend + spend.replace(`"d"`, `"e"`)) fails Damaged { line: 7, .. }
+  expect Logbook.read("{log}{spend}{log.lines()[4]}\n") fails Damaged { line: 7, .. }
+}
+
 test "a repeated line is refused" {
   log = each(saved, older)
   line = log.lines()[each(0..5)]

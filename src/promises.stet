@@ -18,7 +18,7 @@ spec fn grants(entry: Entry, student: Text, lesson: Lesson) -> Bool {
 
 spec fn pays_for(entry: Entry, student: Text, makeup: Makeup) -> Bool {
   entry.student == student
-    and entry.decision is :spent(it, _)
+    and entry.decision is :spent(it, _, _)
     and it.lesson == makeup.name
     and it.starts == makeup.starts
 }
@@ -39,10 +39,20 @@ spec fn is_from(credit: CreditName, lesson: Lesson, first: Minute?) -> Bool {
   credit.lesson == lesson.name and (credit.starts else first) == lesson.starts
 }
 
-spec fn uses_up(entry: Entry, student: Text, lesson: Lesson, first: Minute?) -> Bool {
+spec fn spends(entry: Entry, student: Text, lesson: Lesson, first: Minute?) -> Bool {
   entry.student == student
-    and entry.decision is :spent(_, credit) | :expired(credit, _)
+    and entry.decision is :spent(_, credit, _)
     and is_from(credit, lesson, first)
+}
+
+spec fn writes_off(entry: Entry, student: Text, lesson: Lesson, first: Minute?) -> Bool {
+  entry.student == student
+    and entry.decision is :expired(credit, _)
+    and is_from(credit, lesson, first)
+}
+
+spec fn undoes_write_off(entry: Entry, student: Text, lesson: Lesson, first: Minute?) -> Bool {
+  spends(entry, student, lesson, first) and entry.decision is :spent(_, _, :booked_in_time)
 }
 
 pub proof fn nothing_counts_twice(school: Ledger, student: Text, lesson: Lesson, makeup: Makeup) {
@@ -52,9 +62,13 @@ pub proof fn nothing_counts_twice(school: Ledger, student: Text, lesson: Lesson,
   claim school.log.count(entry => grants(entry, student, lesson)) <= 1
   claim school.log.count(entry => pays_for(entry, student, makeup)) <= 1
 
-  // A credit is spent or written off at most once, and only if it was granted.
-  claim school.log.count(entry => uses_up(entry, student, lesson, first))
-    <= school.log.count(entry => grants(entry, student, lesson))
+  // A credit is spent or written off at most once, and only if it was granted. The one exception is
+  // a spend which says that it undoes the write-off.
+  spec spent = school.log.count(entry => spends(entry, student, lesson, first))
+  spec written_off = school.log.count(entry => writes_off(entry, student, lesson, first))
+  spec undone = school.log.count(entry => undoes_write_off(entry, student, lesson, first))
+  claim undone <= written_off
+  claim spent + written_off - undone <= school.log.count(entry => grants(entry, student, lesson))
 
   holdings_count_entries(school.log, student, lesson, makeup)
   holdings_count_uses(school.log, student, lesson, first)
@@ -68,7 +82,7 @@ pub proof fn expiry_is_kept(school: Ledger, grant: Entry, use: Entry) {
     lesson = Lesson { name: it.lesson, starts: it.starts }
     first = first_credited(school.log, use.student, it.lesson)
     match use.decision {
-      :spent(booking, credit) =>
+      :spent(booking, credit, _) =>
         not is_from(credit, lesson, first) or it.at <= booking.at < it.expires
       :expired(credit, at) => not is_from(credit, lesson, first) or at >= it.expires
       else => true
@@ -94,7 +108,7 @@ spec fn grant_count(log: [Entry], student: Text) -> Int {
 }
 
 spec fn spend_count(log: [Entry], student: Text) -> Int {
-  log.count(entry => entry.student == student and entry.decision is :spent(_, _))
+  log.count(entry => entry.student == student and entry.decision is :spent(_, _, _))
 }
 
 // A run that's repeated at once, as after a crash, adds nothing, even by its `expire` rows.

@@ -15,6 +15,7 @@ pub table Reason   | verdict: Verdict {
   no_credit        | :refused
   already_paid     | :refused
   overdue          | :expired
+  booked_in_time   | :spent
 }
 
 // `starts` is the start of `lesson`, and `credit_starts` is that of `credit`. An older log has
@@ -42,7 +43,8 @@ pub fn Record.of(entry: Entry) -> Record {
     :granted(_) => :enough_notice
     :not_granted(_, :short_notice) => :short_notice
     :not_granted(_, :already_credited) => :already_credited
-    :spent(_, _) => :earliest_expiry
+    :spent(_, _, :earliest_expiry) => :earliest_expiry
+    :spent(_, _, :booked_in_time) => :booked_in_time
     :not_spent(_, :no_credit) => :no_credit
     :not_spent(_, :already_paid) => :already_paid
     :expired(_, _) => :overdue
@@ -59,7 +61,7 @@ pub fn Record.of(entry: Entry) -> Record {
       starts: it.starts,
       expires: it.expires,
     }
-    :spent(it, credit) => Record {
+    :spent(it, credit, _) => Record {
       student,
       lesson: it.lesson,
       at: it.at,
@@ -96,7 +98,8 @@ pub fn Record.to_entry(self) -> Entry? {
     :enough_notice => :granted(try @cancellation())
     :short_notice => :not_granted(try @cancellation(), :short_notice)
     :already_credited => :not_granted(try @cancellation(), :already_credited)
-    :earliest_expiry => :spent(booking, CreditName { lesson: try @credit, starts: @credit_starts })
+    :earliest_expiry => :spent(booking, try @spent_credit(), :earliest_expiry)
+    :booked_in_time => :spent(booking, try @spent_credit(), :booked_in_time)
     :no_credit => :not_spent(booking, :no_credit)
     :already_paid => :not_spent(booking, :already_paid)
     :overdue => :expired(CreditName { lesson: @lesson, starts: @starts }, @at)
@@ -107,6 +110,10 @@ pub fn Record.to_entry(self) -> Entry? {
 
 fn Record.cancellation(self) -> Cancellation? {
   Cancellation { lesson: @lesson, at: @at, starts: try @starts, expires: try @expires }
+}
+
+fn Record.spent_credit(self) -> CreditName? {
+  CreditName { lesson: try @credit, starts: @credit_starts }
 }
 
 // Shows the decision on standard error.

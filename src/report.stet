@@ -30,7 +30,10 @@ fn explain(decision: Decision) -> Text {
     :not_granted(it, :short_notice) =>
       "{notice(it)}; a credit needs {notice_minutes} minutes' notice"
     :not_granted(_, :already_credited) => "this lesson has already earned a credit"
-    :spent(_, credit) => "makeup paid by the credit from {source(credit)}, which was next to expire"
+    :spent(_, credit, :earliest_expiry) =>
+      "makeup paid by the credit from {source(credit)}, which was next to expire"
+    :spent(_, credit, :booked_in_time) =>
+      "makeup paid by the credit from {source(credit)}; booked in time, so its write-off is undone"
     :not_spent(_, :no_credit) => "no unexpired credit to pay for the makeup"
     :not_spent(_, :already_paid) => "this makeup is already paid for"
     :expired(credit, _) => if credit.starts is some(starts) {

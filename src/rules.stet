@@ -1,6 +1,6 @@
 // The ledger's rules, for claims to use. The program never runs them, and they call none of its
 // code, so that one slip can't change both.
-import ./account { Credit, CreditName, Decision }
+import ./account { Credit, CreditName, Decision, SpendReason }
 import ./events { Action, Booking, Cancellation, Event, Lesson, Makeup, Minute }
 import ./ledger { Entry }
 
@@ -40,10 +40,11 @@ pub spec fn Holdings.after(self, decision: Decision) -> Holdings? {
       if map_get(@credits, lesson_of(it)) is not none { return none }
       @with_credit(lesson_of(it), Credit { granted_at: it.at, expires: it.expires })
     }
-    :spent(it, name) => {
+    :spent(it, name, reason) => {
       lesson = try @lesson_called(name)
       credit = try map_get(@credits, lesson)
       if not is_usable(credit, it.at) or @paid_makeups.has(makeup_of(it)) { return none }
+      if reason != @reason_to_spend(lesson) { return none }
       paid = Holdings { ..self, paid_makeups: @paid_makeups + [makeup_of(it)] }
       paid.with_credit(lesson, Credit { ..credit, state: :spent(it.at) })
     }
@@ -76,12 +77,16 @@ pub spec fn Holdings.decisions(self, action: Action) -> [Decision] {
     :book(it) => if @paid_makeups.has(makeup_of(it)) {
       [:not_spent(it, :already_paid)]
     } else if @next_to_spend(it.at) is some(lesson) {
-      [:spent(it, name_of(lesson))]
+      [:spent(it, name_of(lesson), @reason_to_spend(lesson))]
     } else {
       [:not_spent(it, :no_credit)]
     }
     :expire(at) => write_offs(@credits, at)
   }
+}
+
+spec fn Holdings.reason_to_spend(self, lesson: Lesson) -> SpendReason {
+  if map_get(@credits, lesson)?.state is some(:live) { :earliest_expiry } else { :booked_in_time }
 }
 
 // The first usable credit that no other beats, by an earlier expiry or else by being older.
@@ -108,7 +113,7 @@ pub spec fn write_offs(credits: [MapEntry<Lesson, Credit>], at: Minute) -> [Deci
 }
 
 pub spec fn is_usable(credit: Credit, at: Int) -> Bool {
-  credit.state is :live and credit.granted_at <= at and not (at >= credit.expires)
+  credit.state is :live | :expired(_) and credit.granted_at <= at and not (at >= credit.expires)
 }
 
 // What the log leaves a student with, or none if it contradicts itself about them.
@@ -122,7 +127,7 @@ pub spec fn holdings_in(log: [Entry], student: Text) -> Holdings? {
 pub spec fn decides(entry: Entry, row: Event) -> Bool {
   entry.student == row.student and match entry.decision {
     :granted(it) | :not_granted(it, _) => row.action == :cancel(it)
-    :spent(it, _) | :not_spent(it, _) => row.action == :book(it)
+    :spent(it, _, _) | :not_spent(it, _) => row.action == :book(it)
     :expired(_, _) => false
   }
 }

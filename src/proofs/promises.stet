@@ -25,8 +25,11 @@ proof fn holdings_count_entries(log: [Entry], student: Text, lesson: Lesson, mak
 proof fn holdings_count_uses(log: [Entry], student: Text, lesson: Lesson, first: Minute?) {
   require if first_credited(log, student, lesson.name) is some(starts) { first == starts }
   claim if holdings_in(log, student) is some(has) {
-    log.count(entry => uses_up(entry, student, lesson, first))
-      == Int(map_get(has.credits, lesson) is some(it) and it.state is not :live)
+    state = map_get(has.credits, lesson)?.state
+    log.count(entry => spends(entry, student, lesson, first)) == Int(state is some(:spent(_)))
+      and log.count(entry => writes_off(entry, student, lesson, first))
+        == log.count(entry => undoes_write_off(entry, student, lesson, first))
+          + Int(state is some(:expired(_)))
   }
 
   if log.size > 0 {
@@ -40,7 +43,7 @@ proof fn holdings_keep_times(log: [Entry], entry: Entry) {
       :granted(it) => map_get(has.credits, rules.lesson_of(it)) is some(credit)
         and credit.granted_at == it.at
         and credit.expires == it.expires
-      :spent(it, name) => has.lesson_called(name) is some(lesson)
+      :spent(it, name, _) => has.lesson_called(name) is some(lesson)
         and map_get(has.credits, lesson) is some(credit)
         and credit.state is not :live
         and credit.granted_at <= it.at < credit.expires
