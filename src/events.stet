@@ -45,13 +45,19 @@ fn Event.order(self) -> (Int, Int, Text, Text, Int, Int) {
 pub fn in_time_order(events: [Event]) -> List<Event> {
   claim is_permutation(result, events)
   claim every i in 1..result.size { result[i - 1].action.at() <= result[i].action.at() }
-  claim every i in 1..result.size { may_precede(result[i - 1], result[i]) }
+  claim is_in_order(result)
 
   events.sorted_by(event => event.order())
 }
 
+pub spec fn is_in_order(rows: [Event]) -> Bool {
+  every j in 0..rows.size {
+    every i in 0..j { may_precede(rows[i], rows[j]) }
+  }
+}
+
 // The order in NOTES.md's words, which the code above doesn't use.
-spec fn may_precede(first: Event, second: Event) -> Bool {
+pub spec fn may_precede(first: Event, second: Event) -> Bool {
   (one, other) = (first.student, second.student)
   match (first.action, second.action) {
     (:cancel(a), :cancel(b)) =>

@@ -2,8 +2,8 @@
 // rules' help, and hold for the log of every Ledger.
 part proofs/promises
 
-import ./account { CreditName, Decision }
-import ./events { Event, Lesson, Makeup, Minute, in_time_order }
+import ./account { Credit, CreditName, Decision }
+import ./events { Action, Event, Lesson, Makeup, Minute, in_time_order, is_in_order, may_precede }
 import ./ledger { Entry, Ledger }
 import ./rules {
   Holdings, entries_for, expires_later, holdings_in, is_decided, is_settled, log_after,
@@ -91,6 +91,7 @@ pub proof fn expiry_is_kept(school: Ledger, grant: Entry, use: Entry) {
 
   holdings_keep_times(school.log, grant)
   holdings_keep_times(school.log, use)
+  if grant.decision is :granted(it) { holdings_know_first(school.log, use.student, it.lesson) }
 }
 
 // The table's grants and spends are those in the student's part of the log.

@@ -96,7 +96,7 @@ pub spec fn Holdings.next_to_spend(self, at: Minute) -> Lesson? {
   @credits[index].key
 }
 
-spec fn is_unbeaten(credit: Credit, credits: [MapEntry<Lesson, Credit>], at: Minute) -> Bool {
+pub spec fn is_unbeaten(credit: Credit, credits: [MapEntry<Lesson, Credit>], at: Minute) -> Bool {
   every other in credits {
     if is_usable(other.value, at) {
       credit.expires < other.value.expires

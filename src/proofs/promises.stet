@@ -22,6 +22,14 @@ proof fn holdings_count_entries(log: [Entry], student: Text, lesson: Lesson, mak
   }
 }
 
+proof fn holdings_know_first(log: [Entry], student: Text, name: Text) {
+  claim if holdings_in(log, student) is some(has) {
+    rules.first_start(has.credits, name) == first_credited(log, student, name)
+  }
+
+  if log.size > 0 { holdings_know_first(log[..log.size - 1], student, name) }
+}
+
 proof fn holdings_count_uses(log: [Entry], student: Text, lesson: Lesson, first: Minute?) {
   require if first_credited(log, student, lesson.name) is some(starts) { first == starts }
   claim if holdings_in(log, student) is some(has) {
@@ -34,6 +42,7 @@ proof fn holdings_count_uses(log: [Entry], student: Text, lesson: Lesson, first:
 
   if log.size > 0 {
     holdings_count_uses(log[..log.size - 1], student, lesson, first)
+    holdings_know_first(log[..log.size - 1], student, lesson.name)
   }
 }
 
@@ -86,10 +95,49 @@ proof fn none_becomes_overdue(had: Holdings, decisions: [Decision], at: Minute) 
   }
 }
 
+// Whether judging the row would refuse it.
+spec fn is_barred(has: Holdings, action: Action) -> Bool {
+  match action {
+    :cancel(it) => map_get(has.credits, rules.lesson_of(it)) is not none or it.starts < it.at + 1440
+    :book(it) => has.paid_makeups.has(rules.makeup_of(it))
+      or every credit in has.credits { not rules.is_usable(credit.value, it.at) }
+    :expire(_) => false
+  }
+}
+
+proof fn barred_rows_are_refused(has: Holdings, action: Action) {
+  require action is not :expire(_)
+  claim has.decisions(action).size == 1
+  claim rules.refuses(has.decisions(action)[0]) == is_barred(has, action)
+
+  if action is :book(it) { some_credit_is_unbeaten(has.credits, it.at) }
+}
+
+proof fn some_credit_is_unbeaten(credits: [MapEntry<Lesson, Credit>], at: Minute) {
+  claim if any it in credits { rules.is_usable(it.value, at) } {
+    any it in credits {
+      rules.is_usable(it.value, at) and rules.is_unbeaten(it.value, credits, at)
+    }
+  }
+
+  if credits.size > 0 { some_credit_is_unbeaten(credits[..credits.size - 1], at) }
+}
+
+proof fn stays_barred(had: Holdings, decisions: [Decision], action: Action) {
+  require is_barred(had, action)
+  require every decision in decisions {
+    if decision is :granted(it) and action is :book(booking) { booking.at < it.at }
+  }
+
+  claim if had.after_all(decisions) is some(has) { is_barred(has, action) }
+
+  if decisions.size > 0 { stays_barred(had, decisions[..decisions.size - 1], action) }
+}
+
 proof fn deciding_settles(log: [Entry], row: Event) {
   claim is_settled(log + entries_for(log, row), row)
 
-  if not is_decided(log, row) and holdings_in(log, row.student) is some(had) {
+  if not is_settled(log, row) and holdings_in(log, row.student) is some(had) {
     decisions = had.decisions(row.action)
     rules.appending(log, row.student, decisions)
     if row.action is :expire(at) {
@@ -98,29 +146,40 @@ proof fn deciding_settles(log: [Entry], row: Event) {
       if had.after_all(decisions) is some(has) {
         prove rules.write_offs(has.credits, at).is_empty()
       }
+    } else {
+      barred_rows_are_refused(had, row.action)
+      prove rules.decides(entries_for(log, row)[0], row)
+      prove is_decided(log + entries_for(log, row), row)
+      if had.after_all(decisions) is some(has) {
+        prove had.after(decisions[0]) == has
+        prove is_barred(has, row.action)
+        barred_rows_are_refused(has, row.action)
+      }
     }
   }
 }
 
 proof fn stays_settled(log: [Entry], row: Event, later: Event) {
-  require is_settled(log, row), row.action.at() <= later.action.at(), expires_later(later)
+  require is_settled(log, row), may_precede(row, later), expires_later(later)
   claim is_settled(log + entries_for(log, later), row)
 
-  if not is_decided(log, later) and holdings_in(log, later.student) is some(had) {
+  if not is_settled(log, later) and holdings_in(log, later.student) is some(had) {
     decisions = had.decisions(later.action)
     rules.appending(log, later.student, decisions)
     if row.action is :expire(at) and row.student == later.student {
       none_becomes_overdue(had, decisions, at)
+    } else if row.student == later.student {
+      barred_rows_are_refused(had, row.action)
+      stays_barred(had, decisions, row.action)
+      prove is_decided(log + entries_for(log, later), row)
+      if had.after_all(decisions) is some(has) { barred_rows_are_refused(has, row.action) }
     }
   }
 }
 
 proof fn a_run_settles(log: [Entry], rows: [Event]) {
   require every row in rows { expires_later(row) }
-  require every j in 0..rows.size {
-    every i in 0..j { rows[i].action.at() <= rows[j].action.at() }
-  }
-
+  require is_in_order(rows)
   claim every row in rows { is_settled(log_after(log, rows), row) }
 
   if rows.last() is some(last) {
