@@ -3,7 +3,10 @@
 part proofs/promises
 
 import ./account { Credit, CreditName, Decision }
-import ./events { Action, Event, Lesson, Makeup, Minute, in_time_order, is_in_order, may_precede }
+import ./events {
+  Action, Booking, Cancellation, Event, Lesson, Makeup, Minute, in_time_order, is_in_order,
+  may_precede,
+}
 import ./ledger { Entry, Ledger }
 import ./rules {
   Holdings, entries_for, expires_later, holdings_in, is_decided, is_settled, log_after,
@@ -110,6 +113,71 @@ spec fn grant_count(log: [Entry], student: Text) -> Int {
 
 spec fn spend_count(log: [Entry], student: Text) -> Int {
   log.count(entry => entry.student == student and entry.decision is :spent(_, _, _))
+}
+
+// Whether running the rows turns the log `was` into `now`.
+spec fn is_run(was: [Entry], rows: [Event], now: [Entry]) -> Bool {
+  is_in_order(rows) and now == log_after(was, rows) and every row in rows { expires_later(row) }
+}
+
+// Whatever the log held before, a cancellation that's run with enough notice has its one credit.
+pub proof fn a_timely_cancellation_is_credited(
+  was: [Entry],
+  rows: [Event],
+  school: Ledger,
+  student: Text,
+  it: Cancellation,
+) {
+  require is_run(was, rows, school.log)
+  require rows.has(Event { student, action: :cancel(it) }), it.starts - it.at >= 1440
+
+  spec log = school.log
+  spec lesson = Lesson { name: it.lesson, starts: it.starts }
+  claim log.count(entry => grants(entry, student, lesson)) == 1
+
+  a_run_bars(was, rows, school, Event { student, action: :cancel(it) })
+  holdings_count_entries(log, student, lesson, Makeup { name: "", starts: none })
+}
+
+// Whatever was refused or written off before, a booking that's run is only left unpaid if every
+// credit that was good at its time has been spent.
+pub proof fn no_good_credit_is_passed_over(
+  was: [Entry],
+  rows: [Event],
+  school: Ledger,
+  grant: Entry,
+  booking: Booking,
+) {
+  require is_run(was, rows, school.log)
+  require rows.has(Event { student: grant.student, action: :book(booking) })
+
+  spec log = school.log
+  spec student = grant.student
+  spec makeup = Makeup { name: booking.lesson, starts: booking.starts }
+  claim if log.has(grant) and grant.decision is :granted(it) and it.at <= booking.at < it.expires {
+    lesson = Lesson { name: it.lesson, starts: it.starts }
+    first = first_credited(log, student, it.lesson)
+    log.count(entry => pays_for(entry, student, makeup)) == 1
+      or log.count(entry => spends(entry, student, lesson, first)) == 1
+  }
+
+  a_run_bars(was, rows, school, Event { student, action: :book(booking) })
+  holdings_keep_times(log, grant)
+  if grant.decision is :granted(it) {
+    holdings_count_entries(log, student, rules.lesson_of(it), makeup)
+    holdings_count_uses(log, student, rules.lesson_of(it), first_credited(log, student, it.lesson))
+  }
+}
+
+// Grants and spends stand: running their rows again adds nothing, however much later.
+pub proof fn a_success_stands(school: Ledger, entry: Entry, row: Event) {
+  require school.log.has(entry), rules.decides(entry, row)
+  claim if entry.decision is :granted(_) | :spent(_, _, _) {
+    entries_for(school.log, row).is_empty()
+  }
+
+  holdings_keep_times(school.log, entry)
+  if holdings_in(school.log, row.student) is some(has) { barred_rows_are_refused(has, row.action) }
 }
 
 // A run that's repeated at once, as after a crash, adds nothing, even by its `expire` rows.

@@ -52,7 +52,8 @@ proof fn holdings_keep_times(log: [Entry], entry: Entry) {
       :granted(it) => map_get(has.credits, rules.lesson_of(it)) is some(credit)
         and credit.granted_at == it.at
         and credit.expires == it.expires
-      :spent(it, name, _) => has.lesson_called(name) is some(lesson)
+      :spent(it, name, _) => has.paid_makeups.has(rules.makeup_of(it))
+        and has.lesson_called(name) is some(lesson)
         and map_get(has.credits, lesson) is some(credit)
         and credit.state is not :live
         and credit.granted_at <= it.at < credit.expires
@@ -191,6 +192,14 @@ proof fn a_run_settles(log: [Entry], rows: [Event]) {
       stays_settled(before, row, last)
     }
   }
+}
+
+proof fn a_run_bars(was: [Entry], rows: [Event], school: Ledger, row: Event) {
+  require is_run(was, rows, school.log), rows.has(row), row.action is not :expire(_)
+  claim holdings_in(school.log, row.student) is some(has) and is_barred(has, row.action)
+
+  a_run_settles(was, rows)
+  if holdings_in(school.log, row.student) is some(has) { barred_rows_are_refused(has, row.action) }
 }
 
 proof fn settled_rows_add_nothing(log: [Entry], rows: [Event]) {
