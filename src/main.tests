@@ -607,3 +607,24 @@ test "a booking that was made in time spends a credit that has since been writte
       """
   })
 }
+
+test "a refused row keeps its spelling, so it isn't logged again" with scenarios {
+  log = """
+    \{"student":"ann","lesson":"\u{e9}tude","at":100,"decision":"refused","reason":"short_notice","starts":200,"expires":9000}
+
+    """
+  with_tool(() => {
+    write_file("makeups.jsonl", log)
+    write_file(
+      "again",
+      "{header}cancel,ann,\u{e9}tude,100,200,9000\ncancel,ann,e\u{301}tude,50,3000,9000",
+    )
+    result = run_command("run --now 500 again")
+    expect result.stdout.lines()[1..] == ["ann            1      0        0        1"]
+    expect result.stderr == """
+      info: granted student="ann" lesson="\u{e9}tude" reason="enough_notice" at=50
+      makeups: skipped 1 row that the log already has
+
+      """
+  })
+}

@@ -1,4 +1,6 @@
 // Teachers' computers differ in how they write a name, in ways that nobody can see.
+part proofs/names
+
 import unicode
 import ./events { Event }
 import ./records { Record }
@@ -16,11 +18,27 @@ pub fn key(name: Str) -> Text {
 }
 
 // The spellings of the school's students, or of one student's lessons.
-type Spellings { logged: Set<Text> = Set(), first_by_key: Map<Text, Text> = Map() }
+type Spellings {
+  logged: Set<Text> = Set(),
+  first_by_key: Map<Text, Text> = Map(),
+
+  // The names that it has been given.
+  from_log: ProofOnly<List<Text>> = proof_only([]),
+  from_rows: ProofOnly<List<Text>> = proof_only([]),
+}
   claim every its_key, name in @first_by_key { key(name) == its_key }
   claim every name in @logged { @first_by_key.has(key(name)) }
+  claim every name: Text { @logged.has(name) == @from_log.has(name) }
+  claim every its_key: Text {
+    @first_by_key.get(its_key) == first_with(its_key, @from_log + @from_rows)
+  }
 
 fn Spellings.add_logged(edit self, name: Str) {
+  proved require @from_rows.is_empty()
+  claim @from_log == old @from_log + [name] and @from_rows.is_empty()
+
+  proof first_of_joined(@from_log, [name])
+  @from_log = proof_only(@from_log + [name])
   if @logged.has(name) { return }
   @logged.add(name)
   _ = @first_by_key.get_or_insert(key(name), name)
@@ -30,7 +48,11 @@ fn Spellings.add_logged(edit self, name: Str) {
 // are still skipped if they're run again.
 fn Spellings.choose(edit self, name: Str) -> Text {
   claim key(result) == key(name)
+  claim @from_log == old @from_log and @from_rows == old @from_rows + [name]
+  claim result == spelling(name, @from_log, @from_rows)
 
+  proof first_of_joined(@from_log + @from_rows, [name])
+  @from_rows = proof_only(@from_rows + [name])
   if @logged.has(name) { name } else { @first_by_key.get_or_insert(key(name), name) }
 }
 
@@ -40,57 +62,136 @@ pub fn respelled(rows: [Event], log: [Record]) -> List<Event> {
   // No row is lost, given to someone else or changed in any other way.
   claim result.size == rows.size and every i, row in rows { is_same_row(result[i], row) }
 
+  // Every name is spelled by the rule, so a row that's in the log is recognized, even a refused
+  // one.
+  claim in_rows(result) == respelling(in_rows(rows), in_log(log))
+
   // No student gets a second account, whether their first is in the log or is opened by these rows.
   claim every row in result {
-    is_logged(log, row.student) or every record in log { key(record.student) != key(row.student) }
+    is_logged(log, row.student)
+      or every record in log { key_of(record.student) != key_of(row.student) }
   }
 
   claim every one in result {
     every other in result {
-      if key(one.student) == key(other.student) {
+      if key_of(one.student) == key_of(other.student) {
         one.student == other.student or is_logged(log, one.student)
       }
     }
   }
 
+  spec logged = in_log(log)
+  spec typed = in_rows(rows)
+  spec owned = with_students_respelled(typed, logged)
   var students = Spellings {}, lessons = Map<Text, Spellings>()
   for index, record in log {
-    invariant every name: Text { students.logged.has(name) == is_logged(log[..index], name) }
-    invariant every _, name in students.first_by_key { students.logged.has(name) }
+    invariant students.from_log == students_in(logged[..index]) and students.from_rows.is_empty()
+    invariant every student: Text {
+      was_given(lessons, student, lessons_in(logged[..index], student), [])
+    }
 
+    proof one_more(logged, index)
     students.add_logged(record.student)
+
+    // A write-off only repeats its grant's lesson.
+    if record.decision is :expired { continue }
     lessons.get_or_insert(record.student, Spellings {}).add_logged(record.lesson)
   }
 
   var respelled_rows = copy rows
   for index, edit row in respelled_rows {
-    invariant every name: Text { students.logged.has(name) == is_logged(log, name) }
-    invariant every name in students.logged {
-      students.first_by_key.get(key(name)) is some(first) and students.logged.has(first)
+    invariant students.from_log == students_in(logged)
+      and students.from_rows == students_in(typed[..index])
+    invariant every student: Text {
+      was_given(lessons, student, lessons_in(logged, student), lessons_in(owned[..index], student))
     }
 
-    invariant every done in respelled_rows[..index] {
-      students.logged.has(done.student)
-        or students.first_by_key.get(key(done.student)) == done.student
-    }
+    invariant every i in 0..index { in_row(respelled_rows[i]) == respelling(typed, logged)[i] }
 
+    proof one_more(typed, index)
+    proof one_more(owned, index)
+    proof later_rows_are_ignored(typed, logged, index)
+    prove in_row(row) == typed[index]
     row.student = students.choose(row.student)
+    prove in_row(row) == owned[index]
     edit theirs = lessons.get_or_insert(row.student, Spellings {})
+    prove theirs.from_log == lessons_in(logged, row.student)
+      and theirs.from_rows == lessons_in(owned[..index], row.student)
     match edit row.action {
       :cancel(it) => it.lesson = theirs.choose(it.lesson)
       :book(it) => it.lesson = theirs.choose(it.lesson)
       :expire(_) => {}
     }
+
+    prove theirs.from_rows == lessons_in(owned[..index + 1], row.student)
+    prove in_row(row) == respelling(typed, logged)[index]
   }
 
-  prove every record in log { students.logged.has(record.student) }
-  prove every row in respelled_rows {
-    every record in log {
-      if key(record.student) == key(row.student) { students.logged.has(row.student) }
-    }
-  }
-
+  proof no_second_account(respelled_rows, rows, log)
   respelled_rows
+}
+
+// A row's or a record's names. An `expire` row has no lesson, and nor do its write-offs.
+pub spec data Names { student: Text, lesson: Text? }
+
+pub spec fn in_row(row: Event) -> Names {
+  match row.action {
+    :cancel(it) => Names { student: row.student, lesson: it.lesson }
+    :book(it) => Names { student: row.student, lesson: it.lesson }
+    :expire(_) => Names { student: row.student, lesson: none }
+  }
+}
+
+pub spec fn in_rows(rows: [Event]) -> [Names] { rows.map(row => in_row(row)) }
+
+pub spec fn in_log(log: [Record]) -> [Names] {
+  log.map(it => Names {
+    student: it.student,
+    lesson: if it.decision is :expired { none } else { it.lesson },
+  })
+}
+
+// The rule on spellings in NOTES.md's words. A lesson's name is matched among its student's alone.
+pub spec fn respelling(typed: [Names], logged: [Names]) -> [Names] {
+  claim result.size == typed.size
+
+  owned = with_students_respelled(typed, logged)
+  owned.map(it => Names {
+    student: it.student,
+    lesson: if it.lesson is some(name) {
+      spelling(name, lessons_in(logged, it.student), lessons_in(owned, it.student))
+    } else {
+      none
+    },
+  })
+}
+
+spec fn with_students_respelled(typed: [Names], logged: [Names]) -> [Names] {
+  typed.map(it => Names {
+    ..it,
+    student: spelling(it.student, students_in(logged), students_in(typed)),
+  })
+}
+
+spec fn spelling(name: Text, logged: [Text], typed: [Text]) -> Text {
+  if logged.has(name) { name } else { first_with(key_of(name), logged + typed) else name }
+}
+
+spec fn first_with(its_key: Text, names: [Text]) -> Text? {
+  index = try names.find_where(name => key_of(name) == its_key)
+  names[index]
+}
+
+// `key`, made total: a proof's texts have no limit, and it can't suppose that a call in `map`
+// returns.
+spec fn key_of(name: Text) -> Text {
+  if name.size <= Size.max_items() and key(name) returns _ { key(name) } else { name }
+}
+
+spec fn students_in(names: [Names]) -> [Text] { names.map(it => it.student) }
+
+spec fn lessons_in(names: [Names], student: Text) -> [Text] {
+  names.flat_map(it => if it.student == student and it.lesson is some(name) { [name] } else { [] })
 }
 
 spec fn is_logged(log: [Record], student: Text) -> Bool {
