@@ -113,7 +113,7 @@ pub spec fn has_lines(text: [u8], entries: [Entry]) -> Bool {
     and every i, entry in entries { says(lines[i], entry) }
 }
 
-spec fn has_entries(records: [Record], entries: [Entry]) -> Bool {
+pub spec fn has_entries(records: [Record], entries: [Entry]) -> Bool {
   records.size == entries.size and every i, record in records { record.to_entry() == entries[i] }
 }
 

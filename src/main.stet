@@ -1,12 +1,15 @@
+part proofs/main
+
 import cli
 import cores
 import io
 import system
 import ./batch
 import ./events { Event, Minute }
-import ./ledger { Ledger, Outcome }
+import ./ledger { Entry, Ledger, Outcome }
 import ./logbook { Logbook }
 import ./names
+import ./promises
 import ./records { Record }
 import ./report
 import ./rules
@@ -100,6 +103,8 @@ fn decide_rows(log: Path, contents: [u8], rows: [Event], now: Minute) -> (List<u
       }
   }
 
+  claim if succeeds and result.1.outcome.entries.is_empty() { result.0 == contents }
+
   var book = open_logbook(log, contents)
   check_time(book, now)
 
@@ -108,6 +113,33 @@ fn decide_rows(log: Path, contents: [u8], rows: [Event], now: Minute) -> (List<u
   balances = report.balances(book.ledger.standings(now))
   saved = logbook.extended(contents, outcome.entries)
   (saved, Summary { outcome, balances })
+}
+
+// A run that's repeated at once, as after a crash, adds nothing, even by its `expire` rows. The
+// rows are as the batches spell them, and the second run starts from the bytes that the first one
+// saved.
+pub proof fn a_repeated_run_adds_nothing(log: Path, contents: [u8], rows: [Event], now: Minute) {
+  require every row in rows { rules.expires_later(row) }
+  claim if decide_rows(log, contents, rows, now) returns (saved, _) {
+    if decide_rows(log, saved, rows, now) returns (again, summary) {
+      again == saved and summary.outcome.entries.is_empty()
+    }
+  }
+
+  if decide_rows(log, contents, rows, now) returns (saved, _) {
+    if decide_rows(log, saved, rows, now) returns (_, _) {
+      if Logbook.read(contents) returns was {
+        if Logbook.read(saved) returns then {
+          sorted = events.in_time_order(rows)
+          first = names.respelled(sorted, was.records)
+          second = names.respelled(sorted, then.records)
+          prove then.ledger.log == rules.log_after(was.ledger.log, events.in_time_order(first))
+          rows_are_spelled_as_before(was, then, sorted, first, second, events.in_time_order(first))
+          promises.a_second_run_adds_nothing(was.ledger.log, first)
+        }
+      }
+    }
+  }
 }
 
 fn run(log: Path, files: [cli.File], now: Minute) {

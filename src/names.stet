@@ -194,6 +194,13 @@ spec fn lessons_in(names: [Names], student: Text) -> [Text] {
   names.flat_map(it => if it.student == student and it.lesson is some(name) { [name] } else { [] })
 }
 
+// What `respelled` claims.
+pub spec fn is_respelled(spelled: [Event], rows: [Event], log: [Record]) -> Bool {
+  spelled.size == rows.size
+    and in_rows(spelled) == respelling(in_rows(rows), in_log(log))
+    and every i, row in rows { is_same_row(spelled[i], row) }
+}
+
 spec fn is_logged(log: [Record], student: Text) -> Bool {
   any record in log { record.student == student }
 }

@@ -180,7 +180,7 @@ pub proof fn a_success_stands(school: Ledger, entry: Entry, row: Event) {
   if holdings_in(school.log, row.student) is some(has) { barred_rows_are_refused(has, row.action) }
 }
 
-// A run that's repeated at once, as after a crash, adds nothing, even by its `expire` rows.
+// Deciding the same rows again adds nothing. main.stet extends this to the rows as they were read.
 pub proof fn a_second_run_adds_nothing(log: [Entry], rows: [Event]) {
   require every row in rows { expires_later(row) }
   claim if in_time_order(rows) returns sorted {

@@ -78,14 +78,15 @@ proof fn later_rows_are_ignored(typed: [Names], logged: [Names], index: Int) {
   }
 }
 
-// A spelling is one of the log's, or else the only one that its name is given.
+// Whether the spelling is one of the log's, or else the only one that its name is given.
+spec fn is_chosen(name: Text, logged: [Text], typed: [Text]) -> Bool {
+  logged.has(name)
+    or (first_with(key_of(name), logged) is none and first_with(key_of(name), typed) == name)
+}
+
 proof fn one_spelling(name: Text, logged: [Text], typed: [Text]) {
   require typed.has(name)
-
-  spec chosen = spelling(name, logged, typed)
-  claim key_of(chosen) == key_of(name)
-  claim logged.has(chosen)
-    or (first_with(key_of(name), logged) is none and first_with(key_of(name), typed) == chosen)
+  claim is_chosen(spelling(name, logged, typed), logged, typed)
 
   first_of_joined(logged, typed)
 }
@@ -109,12 +110,90 @@ proof fn no_second_account(spelled: [Event], rows: [Event], log: [Record]) {
   }
 
   prove every name: Text { logged.has(name) == is_logged(log, name) }
-  prove every i, row in spelled {
-    logged.has(row.student)
-      or (first_with(key_of(row.student), logged) is none
-        and first_with(key_of(row.student), typed) == row.student)
-  } by {
+  prove every i, row in spelled { is_chosen(row.student, logged, typed) } by {
     prove in_rows(spelled)[i].student == spelling(typed[i], logged, typed)
     one_spelling(typed[i], logged, typed)
   }
+}
+
+proof fn logging_keeps_a_spelling(name: Text, logged: [Text], more: [Text], typed: [Text]) {
+  require every it in more { is_chosen(it, logged, typed) }
+  claim spelling(name, logged + more, typed) == spelling(name, logged, typed)
+
+  first_of_joined(logged, typed)
+  first_of_joined(logged, more)
+  first_of_joined(logged + more, typed)
+  if first_with(key_of(name), more) is some(first) {
+    prove more.has(first) and key_of(first) == key_of(name)
+  }
+}
+
+// Once some of the respelled names are in the log, the same rows are still spelled as they were.
+pub proof fn logging_keeps_spellings(typed: [Names], logged: [Names], more: [Names]) {
+  require every it in more { respelling(typed, logged).has(it) }
+  claim respelling(typed, logged + more) == respelling(typed, logged)
+
+  logging_keeps_students(typed, logged, more)
+  prove every i in 0..typed.size {
+    respelling(typed, logged + more)[i] == respelling(typed, logged)[i]
+  } by {
+    if typed[i].lesson is some(name) {
+      logging_keeps_a_lesson(
+        typed,
+        logged,
+        more,
+        with_students_respelled(typed, logged)[i].student,
+        name,
+      )
+    }
+  }
+}
+
+proof fn logging_keeps_students(typed: [Names], logged: [Names], more: [Names]) {
+  require every it in more { respelling(typed, logged).has(it) }
+  claim with_students_respelled(typed, logged + more) == with_students_respelled(typed, logged)
+
+  prove every i, it in respelling(typed, logged) {
+    is_chosen(it.student, students_in(logged), students_in(typed))
+  } by {
+    one_spelling(students_in(typed)[i], students_in(logged), students_in(typed))
+  }
+
+  prove students_in(logged + more) == students_in(logged) + students_in(more)
+  prove every it in typed {
+    spelling(it.student, students_in(logged + more), students_in(typed))
+      == spelling(it.student, students_in(logged), students_in(typed))
+  } by {
+    logging_keeps_a_spelling(it.student, students_in(logged), students_in(more), students_in(typed))
+  }
+}
+
+proof fn logging_keeps_a_lesson(
+  typed: [Names],
+  logged: [Names],
+  more: [Names],
+  student: Text,
+  name: Text,
+) {
+  require every it in more { respelling(typed, logged).has(it) }
+
+  spec owned = with_students_respelled(typed, logged)
+  spec (theirs_logged, theirs_typed) = (lessons_in(logged, student), lessons_in(owned, student))
+  claim spelling(name, lessons_in(logged + more, student), theirs_typed)
+    == spelling(name, theirs_logged, theirs_typed)
+
+  prove every i, it in respelling(typed, logged) {
+    if it.student == student and it.lesson is some(chosen) {
+      is_chosen(chosen, theirs_logged, theirs_typed)
+    }
+  } by {
+    if owned[i].lesson is some(given) {
+      prove theirs_typed.has(given)
+      one_spelling(given, theirs_logged, theirs_typed)
+    }
+  }
+
+  prove every chosen in lessons_in(more, student) { more.has(Names { student, lesson: chosen }) }
+  prove lessons_in(logged + more, student) == theirs_logged + lessons_in(more, student)
+  logging_keeps_a_spelling(name, theirs_logged, lessons_in(more, student), theirs_typed)
 }

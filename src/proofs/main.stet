@@ -1,0 +1,64 @@
+// Lemmas for the proof about a repeated run.
+part of main
+
+spec fn names_in(entry: Entry) -> names.Names {
+  match entry.decision {
+    :granted(it) | :not_granted(it, _) => names.Names { student: entry.student, lesson: it.lesson }
+    :spent(it, _, _) | :not_spent(it, _) => names.Names {
+      student: entry.student,
+      lesson: it.lesson,
+    }
+    :expired(_, _) => names.Names { student: entry.student, lesson: none }
+  }
+}
+
+proof fn records_have_their_names(records: [Record], log: [Entry]) {
+  require logbook.has_entries(records, log)
+  claim names.in_log(records) == log.map(entry => names_in(entry))
+}
+
+proof fn a_run_logs_its_rows_names(log: [Entry], rows: [Event]) {
+  spec after = rules.log_after(log, rows)
+  claim log.is_prefix_of(after)
+  claim every entry in after[log.size..] {
+    any row in rows { names.in_row(row) == names_in(entry) }
+  }
+
+  if rows.last() is some(last) {
+    a_run_logs_its_rows_names(log, rows[..rows.size - 1])
+    prove every entry in rules.entries_for(rules.log_after(log, rows[..rows.size - 1]), last) {
+      names.in_row(last) == names_in(entry)
+    }
+  }
+}
+
+proof fn rows_are_spelled_as_before(
+  was: Logbook,
+  then: Logbook,
+  rows: [Event],
+  first: [Event],
+  second: [Event],
+  decided: [Event],
+) {
+  require logbook.has_entries(was.records, was.ledger.log),
+    logbook.has_entries(then.records, then.ledger.log)
+  require names.is_respelled(first, rows, was.records),
+    names.is_respelled(second, rows, then.records)
+  require is_permutation(decided, first),
+    then.ledger.log == rules.log_after(was.ledger.log, decided)
+  claim second == first
+
+  records_have_their_names(was.records, was.ledger.log)
+  records_have_their_names(then.records, then.ledger.log)
+  a_run_logs_its_rows_names(was.ledger.log, decided)
+  more = then.ledger.log[was.ledger.log.size..].map(entry => names_in(entry))
+  prove names.in_log(then.records) == names.in_log(was.records) + more
+  prove every row in decided { names.in_rows(first).has(names.in_row(row)) }
+  prove every it in more { names.in_rows(first).has(it) }
+  names.logging_keeps_spellings(names.in_rows(rows), names.in_log(was.records), more)
+  prove every i in 0..rows.size { names.in_row(second[i]) == names.in_row(first[i]) } by {
+    prove names.in_rows(second)[i] == names.in_rows(first)[i]
+  }
+
+  prove every i in 0..rows.size { second[i] == first[i] }
+}
