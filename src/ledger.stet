@@ -65,12 +65,8 @@ pub fn Ledger.process(edit self, rows: [Event]) -> Outcome {
   var outcome = Outcome {}
   sorted = events.in_time_order(rows)
   for index, event in sorted {
-    invariant @log == old @log + outcome.entries
     invariant @log == log_after(old @log, sorted[..index])
     invariant every row in sorted[..index] { row.action is :expire(_) or is_decided(@log, row) }
-    invariant every entry in outcome.entries {
-      any row in rows { answers(entry, row) }
-    }
 
     invariant if all_stand {
       outcome == Outcome { repeats: index } and identical(self, old self)

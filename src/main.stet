@@ -133,7 +133,6 @@ pub proof fn a_repeated_run_adds_nothing(log: Path, contents: [u8], rows: [Event
           sorted = events.in_time_order(rows)
           first = names.respelled(sorted, was.records)
           second = names.respelled(sorted, then.records)
-          prove then.ledger.log == rules.log_after(was.ledger.log, events.in_time_order(first))
           rows_are_spelled_as_before(was, then, sorted, first, second, events.in_time_order(first))
           promises.a_second_run_adds_nothing(was.ledger.log, first)
         }

@@ -37,7 +37,6 @@ fn Spellings.add_logged(edit self, name: Str) {
   proved require @from_rows.is_empty()
   claim @from_log == old @from_log + [name] and @from_rows.is_empty()
 
-  proof first_of_joined(@from_log, [name])
   @from_log = proof_only(@from_log + [name])
   if @logged.has(name) { return }
   @logged.add(name)

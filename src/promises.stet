@@ -177,7 +177,6 @@ pub proof fn a_success_stands(school: Ledger, entry: Entry, row: Event) {
   }
 
   holdings_keep_times(school.log, entry)
-  if holdings_in(school.log, row.student) is some(has) { barred_rows_are_refused(has, row.action) }
 }
 
 // Deciding the same rows again adds nothing. main.stet extends this to the rows as they were read.

@@ -24,12 +24,7 @@ proof fn a_run_logs_its_rows_names(log: [Entry], rows: [Event]) {
     any row in rows { names.in_row(row) == names_in(entry) }
   }
 
-  if rows.last() is some(last) {
-    a_run_logs_its_rows_names(log, rows[..rows.size - 1])
-    prove every entry in rules.entries_for(rules.log_after(log, rows[..rows.size - 1]), last) {
-      names.in_row(last) == names_in(entry)
-    }
-  }
+  if rows.last() is some(last) { a_run_logs_its_rows_names(log, rows[..rows.size - 1]) }
 }
 
 proof fn rows_are_spelled_as_before(
@@ -49,16 +44,10 @@ proof fn rows_are_spelled_as_before(
   claim second == first
 
   records_have_their_names(was.records, was.ledger.log)
-  records_have_their_names(then.records, then.ledger.log)
   a_run_logs_its_rows_names(was.ledger.log, decided)
   more = then.ledger.log[was.ledger.log.size..].map(entry => names_in(entry))
   prove names.in_log(then.records) == names.in_log(was.records) + more
   prove every row in decided { names.in_rows(first).has(names.in_row(row)) }
-  prove every it in more { names.in_rows(first).has(it) }
   names.logging_keeps_spellings(names.in_rows(rows), names.in_log(was.records), more)
-  prove every i in 0..rows.size { names.in_row(second[i]) == names.in_row(first[i]) } by {
-    prove names.in_rows(second)[i] == names.in_rows(first)[i]
-  }
-
-  prove every i in 0..rows.size { second[i] == first[i] }
+  prove every i in 0..rows.size { names.in_row(second[i]) == names.in_row(first[i]) }
 }

@@ -35,9 +35,6 @@ proof fn one_more(names: [Names], index: Int) {
 proof fn later_names_are_ignored(name: Text, logged: [Text], typed: [Text], later: [Text]) {
   require typed.has(name)
   claim spelling(name, logged, typed + later) == spelling(name, logged, typed)
-
-  prove logged + (typed + later) == (logged + typed) + later
-  prove (logged + typed).has(name)
 }
 
 proof fn later_rows_are_ignored(typed: [Names], logged: [Names], index: Int) {
@@ -56,8 +53,6 @@ proof fn later_rows_are_ignored(typed: [Names], logged: [Names], index: Int) {
     },
   }
 
-  one_more(typed, index)
-  one_more(owned, index)
   prove students_in(typed) == students_in(typed[..index + 1]) + students_in(typed[index + 1..])
   later_names_are_ignored(
     typed[index].student,
@@ -87,8 +82,6 @@ spec fn is_chosen(name: Text, logged: [Text], typed: [Text]) -> Bool {
 proof fn one_spelling(name: Text, logged: [Text], typed: [Text]) {
   require typed.has(name)
   claim is_chosen(spelling(name, logged, typed), logged, typed)
-
-  first_of_joined(logged, typed)
 }
 
 proof fn no_second_account(spelled: [Event], rows: [Event], log: [Record]) {
@@ -159,7 +152,6 @@ proof fn logging_keeps_students(typed: [Names], logged: [Names], more: [Names]) 
     one_spelling(students_in(typed)[i], students_in(logged), students_in(typed))
   }
 
-  prove students_in(logged + more) == students_in(logged) + students_in(more)
   prove every it in typed {
     spelling(it.student, students_in(logged + more), students_in(typed))
       == spelling(it.student, students_in(logged), students_in(typed))
@@ -187,13 +179,9 @@ proof fn logging_keeps_a_lesson(
       is_chosen(chosen, theirs_logged, theirs_typed)
     }
   } by {
-    if owned[i].lesson is some(given) {
-      prove theirs_typed.has(given)
-      one_spelling(given, theirs_logged, theirs_typed)
-    }
+    if owned[i].lesson is some(given) { one_spelling(given, theirs_logged, theirs_typed) }
   }
 
   prove every chosen in lessons_in(more, student) { more.has(Names { student, lesson: chosen }) }
-  prove lessons_in(logged + more, student) == theirs_logged + lessons_in(more, student)
   logging_keeps_a_spelling(name, theirs_logged, lessons_in(more, student), theirs_typed)
 }

@@ -149,13 +149,6 @@ proof fn deciding_settles(log: [Entry], row: Event) {
       }
     } else {
       barred_rows_are_refused(had, row.action)
-      prove rules.decides(entries_for(log, row)[0], row)
-      prove is_decided(log + entries_for(log, row), row)
-      if had.after_all(decisions) is some(has) {
-        prove had.after(decisions[0]) == has
-        prove is_barred(has, row.action)
-        barred_rows_are_refused(has, row.action)
-      }
     }
   }
 }
