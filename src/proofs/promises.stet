@@ -46,26 +46,44 @@ proof fn holdings_count_uses(log: [Entry], student: Text, lesson: Lesson, first:
   }
 }
 
-proof fn holdings_keep_times(log: [Entry], entry: Entry) {
-  claim if log.has(entry) and holdings_in(log, entry.student) is some(has) {
-    match entry.decision {
-      :granted(it) => map_get(has.credits, rules.lesson_of(it)) is some(credit)
-        and credit.granted_at == it.at
-        and credit.expires == it.expires
-      :spent(it, name, _) => has.paid_makeups.has(rules.makeup_of(it))
-        and has.lesson_called(name) is some(lesson)
-        and map_get(has.credits, lesson) is some(credit)
-        and credit.state is not :live
-        and credit.granted_at <= it.at < credit.expires
-      :expired(name, at) => has.lesson_called(name) is some(lesson)
-        and map_get(has.credits, lesson) is some(credit)
-        and credit.state is not :live
-        and at >= credit.expires
-      else => true
-    }
+// Whether the holdings still show that decision, with its times.
+spec fn bears_out(has: Holdings, decision: Decision) -> Bool {
+  match decision {
+    :granted(it) => map_get(has.credits, rules.lesson_of(it)) is some(credit)
+      and credit.granted_at == it.at
+      and credit.expires == it.expires
+    :spent(it, name, _) => has.paid_makeups.has(rules.makeup_of(it))
+      and has.lesson_called(name) is some(lesson)
+      and map_get(has.credits, lesson) is some(credit)
+      and credit.state is not :live
+      and credit.granted_at <= it.at < credit.expires
+    :expired(name, at) => has.lesson_called(name) is some(lesson)
+      and map_get(has.credits, lesson) is some(credit)
+      and credit.state is not :live
+      and at >= credit.expires
+    else => true
+  }
+}
+
+proof fn decisions_stay_borne_out(had: Holdings, next: Decision, past: Decision) {
+  claim if had.after(next) is some(has) {
+    if past == next or bears_out(had, past) { bears_out(has, past) }
   }
 
-  if log.size > 0 { holdings_keep_times(log[..log.size - 1], entry) }
+  if had.after(next) is some(has) and past is :spent(_, name, _) | :expired(name, _) {
+    prove if had.lesson_called(name) is some(lesson) { has.lesson_called(name) == lesson }
+  }
+}
+
+proof fn holdings_keep_times(log: [Entry], entry: Entry) {
+  claim if log.has(entry) and holdings_in(log, entry.student) is some(has) {
+    bears_out(has, entry.decision)
+  }
+
+  if log.last() is some(last) and holdings_in(log[..log.size - 1], entry.student) is some(had) {
+    holdings_keep_times(log[..log.size - 1], entry)
+    decisions_stay_borne_out(had, last.decision, entry.decision)
+  }
 }
 
 spec fn overdue_count(has: Holdings, at: Int) -> Int {
