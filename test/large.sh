@@ -37,6 +37,17 @@ cmp balances out1
 test "$(wc -l < found)" -eq 111
 grep -q 'm60 .*paid by the credit from l39 at 1479,' found
 
+# A late batch has, for each student, a booking that was made in time and a second lesson called l0.
+# When every batch is run again, that lesson's credit pays for the first of their refused bookings.
+awk 'BEGIN {
+  print "event,student,lesson,at,starts,expires"
+  for (s = 0; s < 2000; s++) print "makeup,s" s ",m60,8995,9100,\ncancel,s" s ",l0,9000,20000,30000"
+}' > late
+"$PROGRAM" run --now 9500 late ./*.csv > out 2> err
+test "$(grep -cE '^s[0-9]+ +41 +32 +9 +0$' out)" = 2000
+test "$(grep -c booked_in_time makeups.jsonl)" = 2000
+test "$(wc -l < makeups.jsonl)" -eq 226000
+
 # A log that's named on the command line may be in another folder.
 mkdir office
 "$PROGRAM" --log office/log run --now 9500 0.csv > out 2> err
