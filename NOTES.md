@@ -1,22 +1,10 @@
 # Notes
 
 ## Open questions
-- **What is an expiry in a batch?** SPEC.md gives no lifetime for a credit, so each cancellation
-  says when its credit would expire. From that minute the credit can't be spent, and printed
-  balances count it as expired. An `expire` row writes off a student's overdue credits for good, and
-  puts that in the log. It never takes a credit early.
-- **Is a credit spent when the makeup is booked, or when it's taught?** We take the booking, so the
-  makeup lesson itself may fall after the credit's expiry.
-- **What do the minutes count from?** SPEC.md only says that they're whole. The program takes any
-  number from 0 up and reads no clock, so the school has to count from one origin throughout.
 - **How should the office correct a mistake?** Today it can't, except by editing or restoring the
   log. A credit keeps its first expiry, even one that was mistyped, or lost digits when a batch was
   cut short. A time far in the future that's run with a `--now` to match blocks every earlier
   `--now`. The alternative is a row that reverses a decision.
-- **Is there a list of students?** We have none, so `Ann`, `ann` and `anne` each get an account, and
-  an `expire` row for an unknown name does nothing, with no warning. A list would catch those.
-- **Should the log show that it's complete?** One that has lost its last lines, or all of them, is
-  taken as it is, so spent credits can come back. Noticing that needs a count that's kept elsewhere.
 
 ## What must always hold
 1. Each of my lessons that I cancel at least 1440 minutes ahead earns exactly one credit, whatever
@@ -32,11 +20,17 @@
 7. An evening's run is recorded whole or not at all, even in a crash or beside another run.
 
 ## Other rules
+- Each cancellation gives its credit's expiry. From that minute no booking can spend the credit, and
+  printed balances count it as expired.
+- A credit is spent at booking, so the makeup may start after the expiry.
+- Minutes count from the school's own origin, from 0 up. `--now` is given by hand.
+- There's no list of students, and no check that the log is complete. README.md gives both limits.
 - Names of students and lessons match whatever spaces are around them, whichever kind of space or
   form of an accent they use, and whatever invisible characters they hold. Every other difference
   counts, so `Ann` isn't `ann`. A name can't be blank or hold a control character.
 - A name keeps the spelling that it first has in the log. If an older log spells one name in two
-  ways, each keeps its own credits, any third spelling goes to the first, and a search finds both.
+  ways, each keeps its own credits and makeups, any third spelling goes to the first, and a search
+  finds both.
 - A student's lesson is known by its name and start together, with whichever teacher. Only a match
   of both is refused as `already_credited`.
 - A `makeup` row may fill `starts`, which its log line keeps. That only tells makeups apart:
@@ -47,9 +41,10 @@
 - A refused cancellation or booking that's run again is judged again, at its own time and in its
   usual order. If it now succeeds, that's logged, and the refusal stays above it. Otherwise it's
   skipped, even if the reason has changed. A row with any other time is a new row.
-- Nothing is judged again unless its row is run. Grants and spends stand, and their rows are skipped.
-- An `expire` row is never skipped. If it's run again after a late batch, it writes off that batch's
-  credits that were overdue at its time.
+- Nothing is judged again unless its row is run. Grants and spends stand, and their rows are
+  skipped.
+- An `expire` row writes off only overdue credits, and is never skipped. If it's run again after a
+  late batch, it writes off that batch's credits that were overdue at its time.
 - Within a minute, cancellations come first, then bookings, then `expire` rows. Rows of one kind go
   by student, lesson, start and expiry. Of two credits with the same expiry and age, the one that's
   first in the log is spent.
@@ -62,8 +57,7 @@
   cancellation arrived, or if it fills a column that its event doesn't use.
 - Extra columns and blank rows in a batch are ignored. Any other row needs as many cells as the
   header, which has to name each of the six columns once.
-- `--now` can't be earlier than the log's latest decision. It's never saved, and expires nothing for
-  good.
+- `--now` can't be earlier than the log's latest decision. It's never saved, and writes nothing off.
 - Only `run` starts a missing log, and it says so. A damaged log stops every command, and is left as
   it is.
 - Balances list every student who is in the log, even if only for a refusal.

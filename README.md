@@ -29,11 +29,12 @@ A batch is a CSV file with these six columns, in any order. Times are whole minu
 | `expire` | when to write off the student's overdue credits | none |
 
 A student's lesson is known by its name and its start, so two lessons may share a name. A mistyped
-start counts as another lesson, so it can earn or cost another credit. So does a makeup's start that's
+start counts as another lesson, and can earn or cost another credit. So can a makeup whose start is
 blank in one row and filled in another.
 
-`--now` is the current minute. A batch is safe to run again. Its refused rows are then judged again,
-so after a late cancellation, run the batch with the refused booking again to have it paid.
+`--now` is the current minute. A batch is safe to run again, and its refused rows are then judged
+again. So if a late batch brings the credit for a refused booking, run that booking's batch again. A
+late booking can spend any unspent credit that was good at its time, even one that's written off.
 
     $ tmp/main run --now 500 piano.csv cello.csv
     student  granted  spent  expired  balance
@@ -54,39 +55,53 @@ it's the one file to back up.
 The exit code is 1 if a search finds nothing, 2 for a bad batch or command line, and 3 if the log
 can't be read or saved, or the output can't be written.
 
+There are two limits to know of:
+- There's no list of students. A mistyped name opens an account, and an `expire` row for an unknown
+  name does nothing, with no warning.
+- There's no check that the log is complete. One that has lost its last lines, or all of them, is
+  taken as it is, so spent credits can come back.
+
 ## What's proved
 src/rules.stet states the rules apart from the code, and src/promises.stet says what a log can never
 show.
 
-For a student's account, where a lesson is known by its name and start, and a credit is unused until it's
-spent or written off:
+For a student's account, where a lesson or a makeup is known by its name and start:
 - A cancellation earns a credit exactly when it's at least 1440 minutes ahead and its lesson hasn't
   earned one already.
 - A makeup that isn't yet paid for spends the credit with the earliest expiry, of those that are
-  unused, granted by then and unexpired. A tie goes to the older one, and then to the first in the
-  log. It's refused if there's none. A makeup that's already paid for costs nothing more.
-- An `expire` row writes off, and names, exactly the unused credits that are overdue.
-- The balance is the number of unused, unexpired credits. It equals those granted, minus those spent
-  and those expired, and is never below zero.
+  unspent, granted by then and unexpired then, written off or not. A tie goes to the older one, and
+  then to the first in the log. It's refused if there's none. A makeup that's already paid for costs
+  nothing more.
+- An `expire` row writes off, and names, exactly the overdue credits that aren't yet spent or
+  written off.
+- The balance is the number of unexpired credits that aren't spent or written off. It equals those
+  granted, minus those spent and those expired, and is never below zero.
 
 For names that look alike but were typed differently:
-- A student never gets a second account that way, and matching a row's names to the log changes only
-  their spelling. Telling which names look alike is only tested.
+- Each student and lesson keeps a spelling that the log has, even on a refusal. Any other spelling
+  becomes the first in the log, or else in the run. Nothing else about a row changes, and a student
+  never gets a second account that way. Telling which names look alike is only tested.
 
-For a run, once its rows have been read and their names matched:
+For a run, once its rows have been read:
 - The rows are decided in time order, with ties as NOTES.md gives them, each from its own student's
   account.
-- Each cancellation and booking ends up with exactly one decision in the log, and no decision is
-  made that no row asked for. One that was run before changes nothing.
-- A run that's repeated at once adds nothing, even by its `expire` rows.
+- Each cancellation and booking ends up with a decision in the log, and no decision is made that no
+  row asked for. One that succeeded before adds nothing. One that was refused is judged again, and
+  only a success is added.
+- Whatever was refused or written off before, each of its timely cancellations has exactly one
+  credit for its lesson. A booking is left unpaid only if every credit that was good at its time has
+  been spent.
+- A run that's repeated at once adds nothing, even by its `expire` rows, and however its names were
+  typed.
 - The new log is the old one, followed by one line for each decision.
 - No decision or balance is shown until the save has succeeded, and only `run` changes a file.
 
 From one evening to the next:
 - A log that the program wrote is never taken for damaged, and it gives back the same decisions,
   credits and paid makeups.
-- In any log that's accepted, no lesson earns two credits and no makeup costs two. No credit is used
-  twice, spent at or after its expiry, or written off before it.
+- In any log that's accepted, no lesson earns two credits and no makeup costs two. No credit pays
+  twice, is spent at or after its expiry, or is written off before it. None is both spent and
+  written off, unless the spend says that it undoes the write-off.
 - The standings have each student in the log once, with as many grants and spends as the log has.
 - The check of `--now` refuses it exactly when some decision in the log is later.
 - Looking up a name finds all of that student's records, and nobody else's.
@@ -99,8 +114,10 @@ The proofs start at parsed rows, and stop at the bytes to save and the figures t
 are only tested:
 - Reading the batches and the command line, and passing on what they say, such as the name to search
   for. Generated batches are read back, and run through the commands for two evenings.
-- Which names look alike, that a lesson keeps one spelling, and that a repeated run spells its names
-  as before. Generated rows are typed in eight ways, and have to give the same balances and search.
+- Which names look alike. Generated rows are typed in eight ways, and have to give the same balances
+  and search.
+- That older logs, whose spends and write-offs give no start, still open, with the same accounts and
+  wording.
 - That each command hands the saved log to the proved code, and saves or prints just its answer.
 - The names of a log line's fields and reasons. The proof only shows that a line reads back as the
   decision that it was written for.
@@ -114,8 +131,8 @@ the program or its rules.
 
 ## What's checked as it runs
 - A batch is refused if a row is later than `--now`, or its credit would expire no later than the
-  cancellation arrived. The proof about a repeated run relies on the second check.
+  cancellation arrived. The proofs about a repeated run, and about the credits and makeups that a
+  run leaves, rely on the second check.
 - Each time the log is read, its lines are checked against those before them, so one that repeats a
-  row, or spends a missing, used or expired credit, stops the command. Old decisions aren't judged
-  again, so an added grant or a deleted spend goes unnoticed, and so does a log that's emptied or
-  cut off at the end of a line.
+  decision, or spends a missing, spent or expired credit, stops the command. Reading doesn't judge
+  old decisions again, so an added grant or a deleted spend goes unnoticed.

@@ -41,8 +41,7 @@ pub type Account {
   pub readonly written_off: Size = 0,
   pub readonly balance: Size = 0,
 
-  // For each name, the start of the first lesson that earned a credit, to read an older log
-  // quickly.
+  // For each name, the start of the first lesson that earned a credit, for older logs.
   first_starts: Map<Text, Minute> = Map(),
 }
   claim every name: Text {
@@ -59,7 +58,7 @@ pub type Account {
       :expired(at) => at >= credit.expires
     }
   }
-  // No credit vanishes or has its expiry moved, and none comes back once it's spent or written off.
+  // No credit vanishes or has its expiry moved, and one that's written off can only be spent.
   claim every method {
     every lesson, was in old @credits {
       @credits.get(lesson) is some(now)

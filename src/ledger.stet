@@ -15,8 +15,7 @@ pub data Outcome { entries: List<Entry> = [], repeats: Size = 0 }
 pub type Ledger {
   pub readonly accounts: Map<Text, Account> = Map(),
 
-  // The cancellations and bookings that have a decision, so that no refusal is logged for them
-  // again.
+  // The cancellations and bookings that have a decision, after which no refusal is logged.
   pub readonly decided: Set<Event> = Set(),
 
   // Every entry so far, whether it was decided here or restored.
@@ -85,8 +84,8 @@ pub fn Ledger.process(edit self, rows: [Event]) -> Outcome {
   outcome
 }
 
-// Returns the decisions to log. A row that has one already is judged again, and only a success is
-// news. If it succeeded before, its account refuses it now.
+// Returns the decisions to log. A row that was decided before is judged again, and only a success
+// is logged. One that has already succeeded is refused by its account, so it can't count twice.
 fn Ledger.decide(edit self, event: Event) -> List<Decision> {
   claim entries_of(event.student, result) == entries_for(old @log, event)
   claim @log == old @log + entries_of(event.student, result)

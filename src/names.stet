@@ -61,8 +61,7 @@ pub fn respelled(rows: [Event], log: [Record]) -> List<Event> {
   // No row is lost, given to someone else or changed in any other way.
   claim result.size == rows.size and every i, row in rows { is_same_row(result[i], row) }
 
-  // Every name is spelled by the rule, so a row that's in the log is recognized, even a refused
-  // one.
+  // Every name is spelled by the rule, so even a refused row is recognized when it comes again.
   claim in_rows(result) == respelling(in_rows(rows), in_log(log))
 
   // No student gets a second account, whether their first is in the log or is opened by these rows.
@@ -181,8 +180,7 @@ spec fn first_with(its_key: Text, names: [Text]) -> Text? {
   names[index]
 }
 
-// `key`, made total: a proof's texts have no limit, and it can't suppose that a call in `map`
-// returns.
+// This is `key` wherever that returns, which a proof can't suppose of a call in a closure.
 spec fn key_of(name: Text) -> Text {
   if name.size <= Size.max_items() and key(name) returns _ { key(name) } else { name }
 }
