@@ -54,15 +54,7 @@ proof fn later_rows_are_ignored(typed: [Names], logged: [Names], index: Int) {
   }
 
   prove students_in(typed) == students_in(typed[..index + 1]) + students_in(typed[index + 1..])
-  later_names_are_ignored(
-    typed[index].student,
-    students_in(logged),
-    students_in(typed[..index + 1]),
-    students_in(typed[index + 1..]),
-  )
   prove owned == owned[..index + 1] + owned[index + 1..]
-  prove lessons_in(owned, student)
-    == lessons_in(owned[..index + 1], student) + lessons_in(owned[index + 1..], student)
   if typed[index].lesson is some(name) {
     later_names_are_ignored(
       name,
