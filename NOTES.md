@@ -1,27 +1,28 @@
 # Notes
 
 ## Open questions
-- **How should the office correct a mistake?** Today it can't, except by editing or restoring the
-  log. A credit keeps its first expiry, even one that was mistyped, or lost digits when a batch was
-  cut short. A time far in the future that's run with a `--now` to match blocks every earlier
-  `--now`. The alternative is a row that reverses a decision.
+None.
 
 ## What must always hold
 1. Each of my lessons that I cancel at least 1440 minutes ahead earns exactly one credit, whatever
-   it's called. No other lesson earns one.
+   it's called. No other lesson earns one. Awards and revokes are the only exceptions.
 2. My makeup is paid by the unspent credit that expires first of those that were good when I booked,
-   even if it has since been written off. A tie goes to the older one.
-3. None of my credits is spent at or after its expiry, or taken away before it.
+   even if it has since been written off, but never by one that's revoked. A tie goes to the older.
+3. None of my credits is spent at or after its expiry, or taken away before it, except by a revoke.
+   A refund never lengthens my credit's life.
 4. My balance is my credits granted, minus those spent and those expired, and never below zero.
-5. However often batches are run, no makeup costs me two credits, and no credit pays twice or counts
-   as both spent and expired.
-6. Every grant, refusal and spend is in the log with my name, the lesson and the reason, and stays
-   there.
+5. However often batches are run, at any time my lesson holds at most one credit, my makeup costs at
+   most one, and a credit pays for at most one makeup. Only a refund lets a credit pay again, and
+   none counts as both spent and expired.
+6. Every grant, refusal, spend and correction is in the log with my name, the lesson and the reason,
+   and stays there.
 7. An evening's run is recorded whole or not at all, even in a crash or beside another run.
+8. A correction counts once, and no row dated before it undoes it, however batches are delayed or
+   rerun.
 
 ## Other rules
-- Each cancellation gives its credit's expiry. From that minute no booking can spend the credit, and
-  printed balances count it as expired.
+- Each cancellation or award gives its credit's expiry. From that minute no booking can spend the
+  credit, and printed balances count it as expired.
 - A credit is spent at booking, so the makeup may start after the expiry.
 - Minutes count from the school's own origin, from 0 up. `--now` is given by hand.
 - There's no list of students, and no check that the log is complete. README.md gives both limits.
@@ -38,23 +39,44 @@
 - A spend's log line gives its credit's lesson's start as `credit_starts`, and a write-off's as
   `starts`, and a search shows it. An older line has neither. It means the student's first credit
   with that name, and a search words it without a start.
-- A refused cancellation or booking that's run again is judged again, at its own time and in its
-  usual order. If it now succeeds, that's logged, and the refusal stays above it. Otherwise it's
-  skipped, even if the reason has changed. A row with any other time is a new row.
-- Nothing is judged again unless its row is run. Grants and spends stand, and their rows are
-  skipped.
+- A refused cancellation, booking or correction that's run again is judged again, at its own time
+  and in its usual order. If it now succeeds, that's logged, and the refusal stays above it.
+  Otherwise it's skipped, even if the reason has changed. A row with any other time is a new row,
+  and so is a correction with any other note.
+- Nothing is judged again unless its row is run. A row that succeeded is skipped, even if a
+  correction has since reversed it.
 - An `expire` row writes off only overdue credits, and is never skipped. If it's run again after a
   late batch, it writes off that batch's credits that were overdue at its time.
-- Within a minute, cancellations come first, then bookings, then `expire` rows. Rows of one kind go
-  by student, lesson, start and expiry. Of two credits with the same expiry and age, the one that's
-  first in the log is spent.
+- Within a minute the order is `refund`, `revoke`, `cancel`, `award`, `makeup`, `expire`. Rows of
+  one kind go by student, lesson, start, expiry and note. Of two credits with the same expiry and
+  age, the one that was granted first in the log is spent.
 - A late batch's rows are judged by their own times. A booking chooses among all the unspent credits
-  that were granted by its time and unexpired then, written off or not.
+  that were granted by its time and unexpired then, written off or not, unless they're revoked.
 - Spending a written-off credit is logged as `spent`, with the reason `booked_in_time`, and a search
   says that its write-off is undone. It then counts as spent, and not as expired.
+- An `award` grants an ordinary credit whatever the notice, as `awarded`, or is refused as
+  `already_credited`.
+- A `refund` returns the credit that paid, with its old expiry and age, even if it's overdue. It's
+  refused as `not_paid` unless the makeup stands paid by a booking from an earlier minute. A
+  write-off that the booking undid stays undone, so an `expire` row can write the credit off again.
+- A `revoke` takes back a lesson's credit, live or written off, which is then never spent or written
+  off, even by a late batch. It's refused as `not_credited` unless the lesson holds a credit from an
+  earlier minute, and else as `credit_spent` if that's spent.
+- From a correction's minute on, a refunded makeup can be booked again, and a revoked lesson can
+  earn a new credit, which has its own age and place in the log.
+- To a booking, revoke or `expire` row dated before a refund, the makeup is still paid and its
+  credit still spent. To a cancellation or award dated before a revoke, the lesson is still
+  credited. A second refund or revoke that's dated before the first finds nothing to reverse.
+- In balances, `granted` includes awards. It and `expired` leave out revoked credits, and `spent`
+  leaves out refunded makeups.
+- A correction's log line has its row's fields and `note`, and a successful refund's adds `credit`
+  and `credit_starts`. A search ends each with `; note: ` and the note. No other line has a note.
+- A correction is a bad row unless its batch has exactly one `note` column. A note is trimmed, and
+  like a name, can't be blank or hold a control character. Otherwise notes are compared exactly.
+  Other rows ignore that column.
 - One bad row stops the whole run, and nothing is saved. The first bad row of each batch is
   reported. A row is bad if it's later than `--now`, if its credit would expire no later than the
-  cancellation arrived, or if it fills a column that its event doesn't use.
+  row's own time, or if it fills a column that its event doesn't use.
 - Extra columns and blank rows in a batch are ignored. Any other row needs as many cells as the
   header, which has to name each of the six columns once.
 - `--now` can't be earlier than the log's latest decision. It's never saved, and writes nothing off.
