@@ -29,8 +29,12 @@ pub type Decision =
   | spent(Booking, credit: CreditName, SpendReason)
   | not_spent(Booking, SpendRefusal)
   | expired(credit: CreditName, at: Minute)
+  | awarded(Cancellation, note: Text)
+  | not_awarded(Cancellation, note: Text)
 
-pub fn Decision.is_refusal(self) -> Bool { self is :not_granted(_, _) | :not_spent(_, _) }
+pub fn Decision.is_refusal(self) -> Bool {
+  self is :not_granted(_, _) | :not_spent(_, _) | :not_awarded(_, _)
+}
 
 pub data Standing { granted: Int, spent: Int, expired: Int, balance: Int }
 
@@ -136,6 +140,17 @@ pub fn Account.cancel(edit self, cancellation: Cancellation) -> Decision {
 
   @grant(cancellation)
   :granted(cancellation)
+}
+
+// Grants a credit whatever the notice.
+pub fn Account.award(edit self, cancellation: Cancellation, note: Text) -> Decision {
+  claim [result] == (old self).holdings().decisions(:award(cancellation, note))
+  claim @holdings() == (old self).holdings().after(result)
+  claim result is :awarded(_, _) or identical(self, old self)
+
+  if @credits.has(cancellation.id()) { return :not_awarded(cancellation, note) }
+  @grant(cancellation)
+  :awarded(cancellation, note)
 }
 
 fn Account.grant(edit self, cancellation: Cancellation) {
@@ -284,7 +299,7 @@ pub fn Account.expire(edit self, at: Minute) -> List<Decision> {
 // Takes over a decision from an earlier run without judging it again, since it stands even if the
 // rules have changed. Returns false if it would break the account, as an edited log's might.
 pub fn Account.restore(edit self, decision: Decision) -> Bool {
-  // `cancel`, `book` and `expire` claim the same step, so restoring a decision does what making it
+  // The methods that decide a row claim the same step, so restoring a decision does what making it
   // did, and never refuses one that they made.
   claim if (old self).holdings().after(decision) is some(next) {
     result and @holdings() == next
@@ -293,7 +308,7 @@ pub fn Account.restore(edit self, decision: Decision) -> Bool {
   }
 
   match decision {
-    :granted(cancellation) => {
+    :granted(cancellation) | :awarded(cancellation, _) => {
       if @credits.has(cancellation.id()) { return false }
       @grant(cancellation)
     }
@@ -312,7 +327,7 @@ pub fn Account.restore(edit self, decision: Decision) -> Bool {
       @written_off += 1
       @balance -= 1
     }
-    :not_granted(_, _) | :not_spent(_, _) => {}
+    :not_granted(_, _) | :not_spent(_, _) | :not_awarded(_, _) => {}
   }
 
   true

@@ -123,3 +123,13 @@ test "a decision that can't follow isn't restored, and changes nothing" {
   expect not account.restore(decision)
   expect account == before
 }
+
+test "an award ignores the notice, and its lesson still earns just one credit" {
+  var account = Account.new()
+  late = Cancellation { lesson: "a", at: 5000, starts: 2000, expires: 9000 }
+  expect account.award(late, "ill") == :awarded(late, "ill")
+  expect account.award(late, "again") == :not_awarded(late, "again")
+  expect account.cancel(Cancellation { ..late, at: 0 }) is :not_granted(_, :already_credited)
+  expect account.pay("too early", 4999) is none
+  expect account.pay("m", 5000) == "a"
+}

@@ -68,12 +68,8 @@ fn next_row(edit reader: csv.Reader) -> Bool {
 fn action(row: Row) -> Action {
   at = minute(row, "at")
   match cell(row, "event") {
-    "cancel" => {
-      lesson = name(row, "lesson")
-      (starts, expires) = (minute(row, "starts"), minute(row, "expires"))
-      if expires <= at { fail bad_row(row, "expires must be later than at") }
-      :cancel(Cancellation { lesson, at, starts, expires })
-    }
+    "cancel" => :cancel(cancellation(row, at))
+    "award" => :award(cancellation(row, at), note(row))
     "makeup" => {
       check_empty(row, ["expires"])
       lesson = name(row, "lesson")
@@ -84,7 +80,23 @@ fn action(row: Row) -> Action {
       check_empty(row, ["lesson", "starts", "expires"])
       :expire(at)
     }
-    else => fail bad_row(row, "event must be cancel, makeup or expire")
+    else => fail bad_row(row, "event must be cancel, makeup or expire, or else award")
+  }
+}
+
+fn cancellation(row: Row, at: Minute) -> Cancellation {
+  lesson = name(row, "lesson")
+  (starts, expires) = (minute(row, "starts"), minute(row, "expires"))
+  if expires <= at { fail bad_row(row, "expires must be later than at") }
+  Cancellation { lesson, at, starts, expires }
+}
+
+// Only a correction needs this column, so the header may have any number of them until one comes.
+fn note(row: Row) -> Text {
+  match row.header.count(heading => heading == "note") {
+    0 => fail bad_row(row, "a correction needs a column called note")
+    1 => name(row, "note")
+    else => fail bad_row(row, "a correction needs just one column called note")
   }
 }
 

@@ -65,7 +65,7 @@ test "a file without the header isn't taken for an empty batch" {
 
 test "a bad row is reported with its line" {
   (row, problem) = each(
-    ("skip,ann,a,1,,", "event must be cancel, makeup or expire"),
+    ("skip,ann,a,1,,", "event must be cancel, makeup or expire, or else award"),
     ("makeup, ,m,1,,", "student is empty"),
     ("makeup,ann,,1,,", "lesson is empty"),
     ("makeup,\u{200b},m,1,,", "student is empty"),
@@ -110,4 +110,42 @@ test "damaged input is read or refused, and never panics" (position: u16, new_by
   if new_byte is some(byte) { input[index] = byte } else { input.truncate(index) }
   rows = parse(input.utf8_lossy(), 5) catch _ { return }
   expect rows.all(row => row.action.at() <= 5 and not row.student.is_empty())
+}
+
+const noted = "event,student,lesson,at,starts,expires,note\n"
+const corrections: List<Text> = ["award,ann,a,1,2,3"]
+
+test "a note is trimmed, and other rows ignore it" {
+  cancellation = Cancellation { lesson: "a", at: 1, starts: 2, expires: 3 }
+  expect parse("{noted}award,ann,a,1,2,3,\" ill, so\u{a0}\"\ncancel,ann,a,1,2,3,\u{1b}", 9) == [
+    Event { student: "ann", action: :award(cancellation, "ill, so") },
+    Event { student: "ann", action: :cancel(cancellation) },
+  ]
+}
+
+test "a correction needs one note that can be read" {
+  (headings, cells, problem) = each(
+    ("", "", "a correction needs a column called note"),
+    (",note, Note", ",ill,ill", "a correction needs just one column called note"),
+    (",note", ",", "note is empty"),
+    (",note", ", \u{200b}", "note is empty"),
+    (",note", ",\"very\nill\"", "note has a control character"),
+  )
+
+  row = corrections[each(0..corrections.size)]
+  expect parse("{header.trim()}{headings}\nexpire,ann,,1,,{cells}\n{row}{cells}", 9) fails BadRow {
+    problem: found,
+    ..,
+  } and found == problem
+}
+
+test "a correction's other cells are checked too" {
+  (row, problem) = each(
+    ("award,ann,,1,2,3", "lesson is empty"),
+    ("award,ann,a,1,,3", "starts must be a whole number of minutes, from 0 up"),
+    ("award,ann,a,3,2,3", "expires must be later than at"),
+    ("award,ann,a,10,2,30", "at is later than --now"),
+  )
+
+  expect parse("{noted}{row},ill", 9) fails BadRow { line: 2, problem: found } and found == problem
 }

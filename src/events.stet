@@ -1,4 +1,4 @@
-// What the teachers' batches report.
+// What the batches report.
 
 // A time, in whole minutes from an origin that the school chooses.
 pub type Minute = Int where it >= 0, "must be 0 or more"
@@ -15,7 +15,12 @@ pub data Booking { lesson: Text, at: Minute, starts: Minute? = none }
 
 pub data Makeup { name: Text, starts: Minute? }
 
-pub type Action = cancel(Cancellation) | book(Booking) | expire(at: Minute)
+// The rows with a note are the office's corrections, and the note says why.
+pub type Action =
+  | cancel(Cancellation)
+  | book(Booking)
+  | expire(at: Minute)
+  | award(Cancellation, note: Text)
 
 // One row of a batch.
 pub data Event { student: Text, action: Action }
@@ -26,19 +31,20 @@ pub fn Booking.id(self) -> Makeup { Makeup { name: @lesson, starts: @starts } }
 
 pub fn Action.at(self) -> Minute {
   match self {
-    :cancel(cancellation) => cancellation.at
+    :cancel(cancellation) | :award(cancellation, _) => cancellation.at
     :book(booking) => booking.at
     :expire(at) => at
   }
 }
 
-// Within a minute, cancellations come first, so that their credits can pay for its bookings. The
-// rest of the key breaks every tie, so it never matters which batch was named or read first.
-fn Event.order(self) -> (Int, Int, Text, Text, Int, Int) {
+// Within a minute, credits are granted before its bookings, so that they can pay for them. The rest
+// of the key breaks every tie, so it never matters which batch was named or read first.
+fn Event.order(self) -> (Int, Int, Text, Text, Int, Int, Text) {
   match @action {
-    :cancel(it) => (it.at, 0, @student, it.lesson, it.starts, it.expires)
-    :book(it) => (it.at, 1, @student, it.lesson, it.starts else -1, 0)
-    :expire(at) => (at, 2, @student, "", 0, 0)
+    :cancel(it) => (it.at, 0, @student, it.lesson, it.starts, it.expires, "")
+    :award(it, note) => (it.at, 1, @student, it.lesson, it.starts, it.expires, note)
+    :book(it) => (it.at, 2, @student, it.lesson, it.starts else -1, 0, "")
+    :expire(at) => (at, 3, @student, "", 0, 0, "")
   }
 }
 
@@ -62,17 +68,24 @@ pub spec fn may_precede(first: Event, second: Event) -> Bool {
   match (first.action, second.action) {
     (:cancel(a), :cancel(b)) =>
       (a.at, one, a.lesson, a.starts, a.expires) <= (b.at, other, b.lesson, b.starts, b.expires)
+    (:award(a, x), :award(b, y)) => (a.at, one, a.lesson, a.starts, a.expires, x)
+      <= (b.at, other, b.lesson, b.starts, b.expires, y)
     (:book(a), :book(b)) => if (a.at, one, a.lesson) == (b.at, other, b.lesson) {
       if a.starts is some(earlier) { b.starts is some(later) and earlier <= later }
     } else {
       (a.at, one, a.lesson) < (b.at, other, b.lesson)
     }
     (:expire(a), :expire(b)) => (a, one) <= (b, other)
-    (:cancel(a), :book(b)) => a.at <= b.at
-    (:cancel(a), :expire(b)) => a.at <= b
-    (:book(a), :expire(b)) => a.at <= b
-    (:book(a), :cancel(b)) => a.at < b.at
-    (:expire(a), :cancel(b)) => a < b.at
-    (:expire(a), :book(b)) => a < b.at
+    else => turn(first.action) < turn(second.action)
+  }
+}
+
+// A row's minute, and where its kind comes within that.
+spec fn turn(action: Action) -> (Int, Int) {
+  match action {
+    :cancel(it) => (it.at, 1)
+    :award(it, _) => (it.at, 2)
+    :book(it) => (it.at, 3)
+    :expire(at) => (at, 4)
   }
 }

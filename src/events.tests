@@ -8,6 +8,12 @@ const in_order: List<Row> = [
   :cancel(:bo, :b, 1, 1440, 2),
   :cancel(:bo, :b, 1, 1441, 1),
   :cancel(:bo, :b, 1, 1441, 2),
+  :award(:ann, :b, 1, 1441, 4, :mistake),
+  :award(:bo, :a, 1, 1441, 3, :mistake),
+  :award(:bo, :b, 1, 1440, 2, :mistake),
+  :award(:bo, :b, 1, 1441, 1, :mistake),
+  :award(:bo, :b, 1, 1441, 2, :agreed),
+  :award(:bo, :b, 1, 1441, 2, :mistake),
   :book(:ann, :b, 1, 1),
   :book(:bo, :a, 1, 1),
   :book(:bo, :b, 1, none),
@@ -18,7 +24,7 @@ const in_order: List<Row> = [
   :cancel(:ann, :a, 2, 1439, 1),
 ]
 
-test "rows go by minute, kind, student, lesson, start and expiry" {
+test "rows go by minute, kind, student, lesson, start, expiry and note" {
   rows = in_order.map(event_of)
   expect in_time_order(rows) == rows
   expect in_time_order(rows.reversed()) == rows

@@ -15,7 +15,7 @@ pub data Outcome { entries: List<Entry> = [], repeats: Size = 0 }
 pub type Ledger {
   pub readonly accounts: Map<Text, Account> = Map(),
 
-  // The cancellations and bookings that have a decision, after which no refusal is logged.
+  // The rows that have a decision, after which no refusal is logged. `expire` rows aren't kept.
   pub readonly decided: Set<Event> = Set(),
 
   // Every entry so far, whether it was decided here or restored.
@@ -48,14 +48,14 @@ pub fn Ledger.process(edit self, rows: [Event]) -> Outcome {
   claim @log == old @log + result.entries
   claim @log == log_after(old @log, events.in_time_order(rows))
 
-  // No cancellation or booking goes unanswered, and no decision is made that nobody asked for.
+  // Only an `expire` row can go unanswered, and no decision is made that nobody asked for.
   claim every row in rows { row.action is :expire(_) or is_decided(@log, row) }
 
   claim every entry in result.entries {
     any row in rows { answers(entry, row) }
   }
 
-  // Cancellations and bookings that were run before change nothing, unless one now succeeds.
+  // Rows that were decided before change nothing, unless one now succeeds.
   spec all_stand = every row in rows { is_decided(old @log, row) and is_settled(old @log, row) }
   claim if all_stand {
     result == Outcome { repeats: rows.size } and identical(self, old self)
@@ -97,10 +97,9 @@ fn Ledger.decide(edit self, event: Event) -> List<Decision> {
   }
 
   decisions: List<Decision> = match event.action {
-    :cancel(cancellation) => [
-      @accounts.get_or_insert(event.student, Account.new()).cancel(cancellation),
-    ]
-    :book(booking) => [@accounts.get_or_insert(event.student, Account.new()).book(booking)]
+    :cancel(it) => [open(edit @accounts, event.student).cancel(it)]
+    :book(it) => [open(edit @accounts, event.student).book(it)]
+    :award(it, note) => [open(edit @accounts, event.student).award(it, note)]
     :expire(at) => if edit @accounts.get(event.student) is some(known) {
       known.expire(at)
     } else {
@@ -116,6 +115,10 @@ fn Ledger.decide(edit self, event: Event) -> List<Decision> {
   decisions
 }
 
+fn open(edit accounts: Map<Text, Account>, student: Text) -> edit Account {
+  accounts.get_or_insert(student, Account.new())
+}
+
 // Takes over an entry from an earlier run. Returns false if it contradicts those before it.
 pub fn Ledger.restore(edit self, entry: Entry) -> Bool {
   claim result == can_follow(old @log, entry)
@@ -126,6 +129,7 @@ pub fn Ledger.restore(edit self, entry: Entry) -> Bool {
     :granted(it) | :not_granted(it, _) => Event { student, action: :cancel(it) }
     :spent(it, _, _) | :not_spent(it, _) => Event { student, action: :book(it) }
     :expired(_, _) => none
+    :awarded(it, note) | :not_awarded(it, note) => Event { student, action: :award(it, note) }
   }
 
   if row is some(event) and entry.decision.is_refusal() and @decided.has(event) { return false }

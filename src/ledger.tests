@@ -1,6 +1,6 @@
 import ./account { CreditName }
 import ./events { Booking, Cancellation }
-import ./samples { Lesson, Row, Student, event_of, last_tick }
+import ./samples { Lesson, Row, Student, batch_of, event_of, last_tick }
 
 // A slow model of SPEC.md and NOTES.md. Its only state is the log, which it searches each time.
 type Model { log: List<Entry> = [] }
@@ -14,7 +14,11 @@ fn Model.decisions(self, student: Str) -> List<Decision> {
 }
 
 fn Model.grants(self, student: Str) -> List<Cancellation> {
-  @decisions(student).filter_map(decision => if decision is :granted(grant) { grant } else { none })
+  @decisions(student).filter_map(decision => if decision is :granted(grant) | :awarded(grant, _) {
+    grant
+  } else {
+    none
+  })
 }
 
 fn Model.unused(self, student: Str) -> List<Cancellation> {
@@ -23,14 +27,25 @@ fn Model.unused(self, student: Str) -> List<Cancellation> {
   }))
 }
 
+fn Model.is_credited(self, student: Str, row: Cancellation) -> Bool {
+  @grants(student).any(grant => grant.lesson == row.lesson and grant.starts == row.starts)
+}
+
 fn Model.cancel(self, student: Str, row: Cancellation) -> List<Decision> {
   history = @decisions(student)
   if history.has(:granted(row)) { return [] }
-  is_credited =
-    @grants(student).any(grant => grant.lesson == row.lesson and grant.starts == row.starts)
+  is_credited = @is_credited(student, row)
   if not is_credited and row.at + 24 * 60 <= row.starts { return [:granted(row)] }
   if history.any(past => past is :not_granted(seen, _) and seen == row) { return [] }
   [:not_granted(row, if is_credited { :already_credited } else { :short_notice })]
+}
+
+fn Model.award(self, student: Str, row: Cancellation, note: Text) -> List<Decision> {
+  history = @decisions(student)
+  if history.has(:awarded(row, note)) { return [] }
+  if not @is_credited(student, row) { return [:awarded(row, note)] }
+  if history.has(:not_awarded(row, note)) { return [] }
+  [:not_awarded(row, note)]
 }
 
 fn Model.book(self, student: Str, row: Booking) -> List<Decision> {
@@ -62,27 +77,20 @@ fn Model.book(self, student: Str, row: Booking) -> List<Decision> {
   [:not_spent(row, if is_paid { :already_paid } else { :no_credit })]
 }
 
-// Sorts without the program's help. Each sort is stable, so the last one counts most.
+// Sorts without the program's help, by the cells of the batch. Each sort is stable, so the last one
+// counts most.
 fn in_model_order(rows: [Event]) -> List<Event> {
-  var cancellations = List<(Text, Cancellation)>(), bookings = List<(Text, Booking)>()
-  var expiries = List<(Text, Minute)>()
-  for row in rows {
-    match row.action {
-      :cancel(it) => cancellations.push((row.student, it))
-      :book(it) => bookings.push((row.student, it))
-      :expire(at) => expiries.push((row.student, at))
-    }
+  kinds = ["cancel", "award", "makeup", "expire"]
+  var table = rows.map(row => (row, batch_of([row]).lines()[1].split(',').map(cell => "{cell}")))
+  table.sort_by(((_, cells)) => cells[6])
+  for column in [5, 4] {
+    table.sort_by(((_, cells)) => (not cells[column].is_empty(), cells[column].to_int() else 0))
   }
 
-  cancellations.sort_by(((student, it)) => (student, it.lesson, it.starts, it.expires))
-  bookings.sort_by(((student, it)) => (student, it.lesson, it.starts is not none, it.starts else 0))
-  expiries.sort()
-
-  var timed = List<(Minute, Event)>()
-  for (student, it) in cancellations { timed.push((it.at, Event { student, action: :cancel(it) })) }
-  for (student, it) in bookings { timed.push((it.at, Event { student, action: :book(it) })) }
-  for (student, at) in expiries { timed.push((at, Event { student, action: :expire(at) })) }
-  timed.sorted_by(((at, _)) => at).map(((_, event)) => event)
+  for column in [2, 1] { table.sort_by(((_, cells)) => cells[column]) }
+  table.sort_by(((_, cells)) => kinds.find(cells[0]) else panic("every kind is listed"))
+  table.sort_by(((_, cells)) => cells[3].to_int() else panic("every row has a time"))
+  table.map(((row, _)) => row)
 }
 
 fn Model.process(edit self, rows: [Event]) {
@@ -94,6 +102,7 @@ fn Model.process(edit self, rows: [Event]) {
       :expire(at) => @unused(student)
         .filter(grant => grant.expires <= at)
         .map(grant => Decision.expired(earned_by(grant), at))
+      :award(row, note) => @award(student, row, note)
     }
 
     for decision in decisions { @log.push(Entry { student, decision }) }
@@ -123,7 +132,9 @@ test "several evenings agree with the model, even when rows come late or again" 
   }
 }
 
-test "each lesson that's cancelled in time earns exactly one credit" (evenings: [List<Row>; 3]) {
+test "each lesson that's cancelled in time or awarded earns exactly one credit" (
+  evenings: [List<Row>; 3],
+) {
   var ledger = Ledger.new()
   var timely = Set<(Text, Text, Minute)>(), credited = List<(Text, Text, Minute)>()
   for rows in evenings {
@@ -131,10 +142,14 @@ test "each lesson that's cancelled in time earns exactly one credit" (evenings: 
       if row.action is :cancel(it) and it.starts - it.at >= 1440 {
         timely.add((row.student, it.lesson, it.starts))
       }
+
+      if row.action is :award(it, _) { timely.add((row.student, it.lesson, it.starts)) }
     }
 
     for entry in ledger.process(rows.map(event_of)).entries {
-      if entry.decision is :granted(it) { credited.push((entry.student, it.lesson, it.starts)) }
+      if entry.decision is :granted(it) | :awarded(it, _) {
+        credited.push((entry.student, it.lesson, it.starts))
+      }
     }
 
     expect credited.sorted() == timely.keys().sorted()
@@ -142,7 +157,9 @@ test "each lesson that's cancelled in time earns exactly one credit" (evenings: 
 }
 
 fn without_refusals(entries: [Entry]) -> List<Entry> {
-  entries.filter(entry => entry.decision is not :not_granted(_, _) | :not_spent(_, _))
+  entries.filter(
+    entry => entry.decision is not :not_granted(_, _) | :not_spent(_, _) | :not_awarded(_, _)
+  )
 }
 
 test "an earlier refusal never costs a student a grant or a spend" (evenings: [List<Row>; 3]) {

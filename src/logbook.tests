@@ -65,6 +65,7 @@ test "a log that was edited into nonsense is refused at that line" {
     (`,"credit":"b"`, "", 3),
     (`"refused"`, `"granted"`, 4),
     (`"at":2,`, `"at":2,"note":1,`, 4),
+    (`"at":2,`, `"at":2,"note":"ill",`, 4),
     (`"at":4,`, `"at":3,`, 5),                          // a credit is written off early
     (`"lesson":"a","at":4`, `"lesson":"b","at":4`, 5),  // a spent credit is written off
   )
@@ -110,4 +111,29 @@ test "a repeated line is refused" {
   log = each(saved, older)
   line = log.lines()[each(0..5)]
   expect Logbook.read("{log}{line}\n") fails Damaged { line: 6, .. }
+}
+
+const corrected = """
+  \{"student":"ann","lesson":"a","at":0,"decision":"granted","reason":"awarded","starts":1439,"expires":4,"note":"agreed"}
+  \{"student":"ann","lesson":"a","at":0,"decision":"refused","reason":"already_credited","starts":1439,"expires":4,"note":"mistake"}
+
+  """
+
+test "a correction's line has its row's fields and its note" {
+  rows: List<Row> = [:award(:ann, :a, 0, 1439, 4, :agreed), :award(:ann, :a, 0, 1439, 4, :mistake)]
+  var school = Ledger.new()
+  expect extended([], school.process(rows.map(event_of)).entries).utf8() == corrected
+}
+
+test "a correction's line can't be repeated" {
+  lines = corrected.lines()
+  expect Logbook.read("{corrected}{lines[each(0..lines.size)]}\n") fails Damaged { line, .. }
+    and line == lines.size + 1
+}
+
+test "a correction that was edited into nonsense is refused at that line" {
+  (before, after, bad_line) = each((`,"note":"agreed"`, "", 1), (`"awarded"`, `"enough_notice"`, 1))
+
+  expect Logbook.read(corrected.replace(before, after)) fails Damaged { line, .. }
+    and line == bad_line
 }

@@ -407,7 +407,7 @@ fn typed(row: Row, student: Typing, lesson: Typing) -> Event {
   var event = event_of(row)
   event.student.add(student.ending)
   match edit event.action {
-    :cancel(it) => it.lesson.add(lesson.ending)
+    :cancel(it) | :award(it, _) => it.lesson.add(lesson.ending)
     :book(it) => it.lesson.add(lesson.ending)
     :expire(_) => {}
   }
@@ -626,5 +626,17 @@ test "a refused row keeps its spelling, so it isn't logged again" with scenarios
       makeups: skipped 1 row that the log already has
 
       """
+  })
+}
+
+test "a correction in a batch with no note column stops the run" with scenarios {
+  with_tool(() => {
+    write_file("a.csv", "{header}cancel,ann,p1,101,1540,9000\naward,ann,p1,500,1540,9000\n")
+    expect run_command("run --now 1000 a.csv") == CommandResult {
+      exit_code: 2,
+      stderr: "makeups: a.csv:3: a correction needs a column called note\n",
+    }
+
+    expect read_file("makeups.jsonl") is none
   })
 }

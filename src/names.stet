@@ -116,7 +116,7 @@ pub fn respelled(rows: [Event], log: [Record]) -> List<Event> {
     prove theirs.from_log == lessons_in(logged, row.student)
       and theirs.from_rows == lessons_in(owned[..index], row.student)
     match edit row.action {
-      :cancel(it) => it.lesson = theirs.choose(it.lesson)
+      :cancel(it) | :award(it, _) => it.lesson = theirs.choose(it.lesson)
       :book(it) => it.lesson = theirs.choose(it.lesson)
       :expire(_) => {}
     }
@@ -134,7 +134,7 @@ pub spec data Names { student: Text, lesson: Text? }
 
 pub spec fn in_row(row: Event) -> Names {
   match row.action {
-    :cancel(it) => Names { student: row.student, lesson: it.lesson }
+    :cancel(it) | :award(it, _) => Names { student: row.student, lesson: it.lesson }
     :book(it) => Names { student: row.student, lesson: it.lesson }
     :expire(_) => Names { student: row.student, lesson: none }
   }
@@ -208,6 +208,8 @@ spec fn is_same_row(one: Event, other: Event) -> Bool {
       key(a.lesson) == key(b.lesson) and (a.at, a.starts, a.expires) == (b.at, b.starts, b.expires)
     (:book(a), :book(b)) => key(a.lesson) == key(b.lesson) and (a.at, a.starts) == (b.at, b.starts)
     (:expire(a), :expire(b)) => a == b
+    (:award(a, x), :award(b, y)) => key(a.lesson) == key(b.lesson)
+      and (a.at, a.starts, a.expires, x) == (b.at, b.starts, b.expires, y)
     else => false
   }
 }

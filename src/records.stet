@@ -16,11 +16,12 @@ pub table Reason   | verdict: Verdict {
   already_paid     | :refused
   overdue          | :expired
   booked_in_time   | :spent
+  awarded          | :granted
 }
 
 // `starts` is the start of `lesson`, and `credit_starts` is that of `credit`. An older log has
-// neither on a write-off or a spend. Only a cancellation has `expires`, and only a spend has
-// `credit`.
+// neither on a write-off or a spend. Only a cancellation or an award has `expires`, only a spend
+// has `credit`, and only a correction has `note`.
 pub data Record {
   student: Text,
   lesson: Text,
@@ -31,6 +32,7 @@ pub data Record {
   expires: Minute? = none,
   credit: Text? = none,
   credit_starts: Minute? = none,
+  note: Text? = none,
 }
 
 pub Record is Json { is_saved = true }
@@ -42,12 +44,13 @@ pub fn Record.of(entry: Entry) -> Record {
   reason: Reason = match entry.decision {
     :granted(_) => :enough_notice
     :not_granted(_, :short_notice) => :short_notice
-    :not_granted(_, :already_credited) => :already_credited
+    :not_granted(_, :already_credited) | :not_awarded(_, _) => :already_credited
     :spent(_, _, :earliest_expiry) => :earliest_expiry
     :spent(_, _, :booked_in_time) => :booked_in_time
     :not_spent(_, :no_credit) => :no_credit
     :not_spent(_, :already_paid) => :already_paid
     :expired(_, _) => :overdue
+    :awarded(_, _) => :awarded
   }
 
   (student, decision) = (entry.student, reason.verdict)
@@ -87,26 +90,50 @@ pub fn Record.of(entry: Entry) -> Record {
       reason,
       starts: credit.starts,
     }
+    :awarded(it, note) | :not_awarded(it, note) => Record {
+      student,
+      lesson: it.lesson,
+      at: it.at,
+      decision,
+      reason,
+      starts: it.starts,
+      expires: it.expires,
+      note,
+    }
   }
 }
 
 // Returns none if a field that the reason calls for is missing, or the decision doesn't match it.
 pub fn Record.to_entry(self) -> Entry? {
   if @decision != @reason.verdict { return none }
-  booking = Booking { lesson: @lesson, at: @at, starts: @starts }
-  decision: Decision = match @reason {
+  decision = try (if @note is some(note) { @correction(note) } else { @ordinary_decision() })
+  Entry { student: @student, decision }
+}
+
+fn Record.ordinary_decision(self) -> Decision? {
+  match @reason {
     :enough_notice => :granted(try @cancellation())
     :short_notice => :not_granted(try @cancellation(), :short_notice)
     :already_credited => :not_granted(try @cancellation(), :already_credited)
-    :earliest_expiry => :spent(booking, try @spent_credit(), :earliest_expiry)
-    :booked_in_time => :spent(booking, try @spent_credit(), :booked_in_time)
-    :no_credit => :not_spent(booking, :no_credit)
-    :already_paid => :not_spent(booking, :already_paid)
+    :earliest_expiry => :spent(@booking(), try @spent_credit(), :earliest_expiry)
+    :booked_in_time => :spent(@booking(), try @spent_credit(), :booked_in_time)
+    :no_credit => :not_spent(@booking(), :no_credit)
+    :already_paid => :not_spent(@booking(), :already_paid)
     :overdue => :expired(CreditName { lesson: @lesson, starts: @starts }, @at)
+    else => none
   }
-
-  Entry { student: @student, decision }
 }
+
+// The note is all that tells a refused award from a refused cancellation.
+fn Record.correction(self, note: Text) -> Decision? {
+  match @reason {
+    :awarded => :awarded(try @cancellation(), note)
+    :already_credited => :not_awarded(try @cancellation(), note)
+    else => none
+  }
+}
+
+fn Record.booking(self) -> Booking { Booking { lesson: @lesson, at: @at, starts: @starts } }
 
 fn Record.cancellation(self) -> Cancellation? {
   Cancellation { lesson: @lesson, at: @at, starts: try @starts, expires: try @expires }

@@ -17,7 +17,9 @@ pub fn history(found: [Record]) -> Text {
   var rows: List<List<Text>> = [["at", "lesson", "decision", "reason"]]
   for record in found {
     entry = record.to_entry() else panic("records are checked as the log is read")
-    rows.push(["{record.at}", record.lesson, record.decision.name, explain(entry.decision)])
+    var reason = explain(entry.decision)
+    if record.note is some(note) { reason.add("; note: {note}") }
+    rows.push(["{record.at}", record.lesson, record.decision.name, reason])
   }
 
   unicode.format_table(rows, [:right])
@@ -29,7 +31,8 @@ fn explain(decision: Decision) -> Text {
     :granted(it) => "{notice(it)}; the credit expires at {it.expires}"
     :not_granted(it, :short_notice) =>
       "{notice(it)}; a credit needs {notice_minutes} minutes' notice"
-    :not_granted(_, :already_credited) => "this lesson has already earned a credit"
+    :not_granted(_, :already_credited) | :not_awarded(_, _) =>
+      "this lesson has already earned a credit"
     :spent(_, credit, :earliest_expiry) =>
       "makeup paid by the credit from {source(credit)}, which was next to expire"
     :spent(_, credit, :booked_in_time) =>
@@ -41,6 +44,7 @@ fn explain(decision: Decision) -> Text {
     } else {
       "the credit wasn't spent before its expiry"
     }
+    :awarded(it, _) => "awarded for the lesson at {it.starts}; the credit expires at {it.expires}"
   }
 }
 

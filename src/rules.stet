@@ -36,7 +36,7 @@ spec fn Holdings.with_credit(self, lesson: Lesson, credit: Credit) -> Holdings {
 // Returns none if the decision can't follow, as when it spends a credit that's gone.
 pub spec fn Holdings.after(self, decision: Decision) -> Holdings? {
   match decision {
-    :granted(it) => {
+    :granted(it) | :awarded(it, _) => {
       if map_get(@credits, lesson_of(it)) is not none { return none }
       @with_credit(lesson_of(it), Credit { granted_at: it.at, expires: it.expires })
     }
@@ -54,7 +54,7 @@ pub spec fn Holdings.after(self, decision: Decision) -> Holdings? {
       if credit.state is not :live or at < credit.expires { return none }
       @with_credit(lesson, Credit { ..credit, state: :expired(at) })
     }
-    :not_granted(_, _) | :not_spent(_, _) => self
+    :not_granted(_, _) | :not_spent(_, _) | :not_awarded(_, _) => self
   }
 }
 
@@ -82,6 +82,11 @@ pub spec fn Holdings.decisions(self, action: Action) -> [Decision] {
       [:not_spent(it, :no_credit)]
     }
     :expire(at) => write_offs(@credits, at)
+    :award(it, note) => if map_get(@credits, lesson_of(it)) is not none {
+      [:not_awarded(it, note)]
+    } else {
+      [:awarded(it, note)]
+    }
   }
 }
 
@@ -123,12 +128,13 @@ pub spec fn holdings_in(log: [Entry], student: Text) -> Holdings? {
   if last.student == student { before.after(last.decision) } else { before }
 }
 
-// Whether the entry is a decision on that cancellation or booking.
+// Whether the entry is a decision on that cancellation, booking or correction.
 pub spec fn decides(entry: Entry, row: Event) -> Bool {
   entry.student == row.student and match entry.decision {
     :granted(it) | :not_granted(it, _) => row.action == :cancel(it)
     :spent(it, _, _) | :not_spent(it, _) => row.action == :book(it)
     :expired(_, _) => false
+    :awarded(it, note) | :not_awarded(it, note) => row.action == :award(it, note)
   }
 }
 
@@ -146,7 +152,7 @@ pub spec fn is_decided(log: [Entry], row: Event) -> Bool {
 }
 
 pub spec fn refuses(decision: Decision) -> Bool {
-  decision is :not_granted(_, _) | :not_spent(_, _)
+  decision is :not_granted(_, _) | :not_spent(_, _) | :not_awarded(_, _)
 }
 
 // Whether the entry may be the log's next.
@@ -180,7 +186,7 @@ pub spec fn log_after(log: [Entry], rows: [Event]) -> [Entry] {
 
 // True of every row that a batch may have.
 pub spec fn expires_later(row: Event) -> Bool {
-  if row.action is :cancel(it) { it.at < it.expires }
+  if row.action is :cancel(it) | :award(it, _) { it.at < it.expires }
 }
 
 // A student's decisions leave everyone else's holdings alone.

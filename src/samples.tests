@@ -8,45 +8,52 @@ pub type Tick = Int where 0 <= it <= 4
 pub type Notice = Int where 1439 <= it <= 1441
 pub type Start = Int where 0 <= it <= 1
 pub type Lifetime = Int where 1 <= it <= 4
+pub type Note = agreed | mistake
 
 pub type Row =
   | cancel(Student, Lesson, Tick, Notice, Lifetime)
   | book(Student, Lesson, Tick, Start?)
   | expire(Student, Tick)
+  | award(Student, Lesson, Tick, Notice, Lifetime, Note)
 
 // No row is later than this.
 pub const last_tick = 4
 
 pub fn event_of(row: Row) -> Event {
-  match row {
-    :cancel(student, lesson, at, notice, lifetime) => Event {
-      student: student.name,
-      action: :cancel(Cancellation {
-        lesson: lesson.name,
-        at,
-        starts: at + notice,
-        expires: at + lifetime,
-      }),
-    }
-    :book(student, lesson, at, starts) => Event {
-      student: student.name,
-      action: :book(Booking { lesson: lesson.name, at, starts }),
-    }
-    :expire(student, at) => Event { student: student.name, action: :expire(at) }
+  (student, action): (Student, Action) = match row {
+    :cancel(student, lesson, at, notice, lifetime) =>
+      (student, :cancel(cancellation(lesson, at, notice, lifetime)))
+    :book(student, lesson, at, starts) =>
+      (student, :book(Booking { lesson: lesson.name, at, starts }))
+    :expire(student, at) => (student, :expire(at))
+    :award(student, lesson, at, notice, lifetime, note) =>
+      (student, :award(cancellation(lesson, at, notice, lifetime), note.name))
   }
+
+  Event { student: student.name, action }
+}
+
+fn cancellation(lesson: Lesson, at: Tick, notice: Notice, lifetime: Lifetime) -> Cancellation {
+  Cancellation { lesson: lesson.name, at, starts: at + notice, expires: at + lifetime }
 }
 
 // Writes the rows as a teacher would. Their names mustn't need quotes.
 pub fn batch_of(rows: [Event]) -> Text {
-  var text = "event,student,lesson,at,starts,expires\n"
+  var text = "event,student,lesson,at,starts,expires,note\n"
   for row in rows {
     text.add(match row.action {
-      :cancel(it) => "cancel,{row.student},{it.lesson},{it.at},{it.starts},{it.expires}\n"
-      :book(it) =>
-        "makeup,{row.student},{it.lesson},{it.at},{it.starts.map(starts => "{starts}") else ""},\n"
-      :expire(at) => "expire,{row.student},,{at},,\n"
+      :cancel(it) => "cancel,{row.student},{cancellation_cells(it)},\n"
+      :book(it) => "makeup,{row.student},{booking_cells(it)},\n"
+      :expire(at) => "expire,{row.student},,{at},,,\n"
+      :award(it, note) => "award,{row.student},{cancellation_cells(it)},{note}\n"
     })
   }
 
   text
+}
+
+fn cancellation_cells(it: Cancellation) -> Text { "{it.lesson},{it.at},{it.starts},{it.expires}" }
+
+fn booking_cells(it: Booking) -> Text {
+  "{it.lesson},{it.at},{it.starts.map(starts => "{starts}") else ""},"
 }

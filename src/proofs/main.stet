@@ -3,7 +3,10 @@ part of main
 
 spec fn names_in(entry: Entry) -> names.Names {
   match entry.decision {
-    :granted(it) | :not_granted(it, _) => names.Names { student: entry.student, lesson: it.lesson }
+    :granted(it) | :not_granted(it, _) | :awarded(it, _) | :not_awarded(it, _) => names.Names {
+      student: entry.student,
+      lesson: it.lesson,
+    }
     :spent(it, _, _) | :not_spent(it, _) => names.Names {
       student: entry.student,
       lesson: it.lesson,

@@ -121,6 +121,7 @@ spec fn is_barred(has: Holdings, action: Action) -> Bool {
     :book(it) => has.paid_makeups.has(rules.makeup_of(it))
       or every credit in has.credits { not rules.is_usable(credit.value, it.at) }
     :expire(_) => false
+    :award(it, _) => map_get(has.credits, rules.lesson_of(it)) is not none
   }
 }
 
