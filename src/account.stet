@@ -8,7 +8,18 @@ pub const notice_minutes = 1440
 // A credit stays live until it's spent or written off, even once it's overdue. A booking that was
 // made in time, but came in a late batch, can still spend one that's written off.
 pub type CreditState = live | spent(at: Minute) | expired(at: Minute)
-pub data Credit { granted_at: Minute, expires: Minute, state: CreditState = :live }
+
+pub data Credit {
+  granted_at: Minute,
+  expires: Minute,
+  state: CreditState = :live,
+
+  // The minute of its latest refund. To a row that's dated before that, it's still spent.
+  returned_at: Minute = 0,
+}
+
+// How a makeup stands, once it has been paid for.
+pub type Payment = paid(at: Minute, credit: Lesson) | refunded(at: Minute)
 
 // Why a cancellation earned no credit.
 pub type GrantRefusal = short_notice | already_credited
@@ -31,9 +42,11 @@ pub type Decision =
   | expired(credit: CreditName, at: Minute)
   | awarded(Cancellation, note: Text)
   | not_awarded(Cancellation, note: Text)
+  | refunded(Booking, note: Text, credit: Lesson)
+  | not_refunded(Booking, note: Text)
 
 pub fn Decision.is_refusal(self) -> Bool {
-  self is :not_granted(_, _) | :not_spent(_, _) | :not_awarded(_, _)
+  self is :not_granted(_, _) | :not_spent(_, _) | :not_awarded(_, _) | :not_refunded(_, _)
 }
 
 pub data Standing { granted: Int, spent: Int, expired: Int, balance: Int }
@@ -41,7 +54,8 @@ pub data Standing { granted: Int, spent: Int, expired: Int, balance: Int }
 pub type Account {
   // Every credit that was ever granted, by its lesson, in the order of granting.
   pub readonly credits: Map<Lesson, Credit> = Map(),
-  pub readonly paid_makeups: Set<Makeup> = Set(),
+  pub readonly payments: Map<Makeup, Payment> = Map(),
+  pub readonly spent: Size = 0,
   pub readonly written_off: Size = 0,
   pub readonly balance: Size = 0,
 
@@ -52,9 +66,10 @@ pub type Account {
     @first_starts.get(name) == rules.first_start(@credits.entry_list(), name)
   }
   claim @balance == maps.sum(@credits, credit => if credit.state is :live { 1 } else { 0 })
-  claim @paid_makeups.size == maps.count(@credits, credit => credit.state is :spent(_))
+  claim @spent == maps.count(@credits, credit => credit.state is :spent(_))
+  claim @spent == maps.count(@payments, payment => payment is :paid(_, _))
   claim @written_off == maps.count(@credits, credit => credit.state is :expired(_))
-  claim @balance == @credits.size - @paid_makeups.size - @written_off
+  claim @balance == @credits.size - @spent - @written_off
   claim every _, credit in @credits {
     match credit.state {
       :live => true
@@ -62,14 +77,25 @@ pub type Account {
       :expired(at) => at >= credit.expires
     }
   }
-  // No credit vanishes or has its expiry moved, and one that's written off can only be spent.
+  // Each paid makeup has a spent credit of its own.
+  claim every makeup, payment in @payments {
+    if payment is :paid(at, lesson) {
+      @credits.get(lesson)?.state == :spent(at) and every other, its in @payments {
+        if its is :paid(_, same) and same == lesson { other == makeup }
+      }
+    }
+  }
+  // No credit vanishes or has its expiry or age moved. One that's written off can only be spent,
+  // and one that's spent can only be returned, in a later minute.
   claim every method {
     every lesson, was in old @credits {
       @credits.get(lesson) is some(now)
-        and now.expires == was.expires
-        and (was.state is :live
-          or now == was
-          or (was.state is :expired(_) and now.state is :spent(_)))
+        and (now.granted_at, now.expires) == (was.granted_at, was.expires)
+        and (now == was or match was.state {
+          :live => true
+          :expired(_) => now.state is :spent(_)
+          :spent(at) => now.state is :live and at < now.returned_at
+        })
     }
   }
 
@@ -80,13 +106,13 @@ pub fn Account.new() -> Account {
 }
 
 pub spec fn Account.holdings(self) -> Holdings {
-  Holdings { credits: @credits.entry_list(), paid_makeups: @paid_makeups.keys() }
+  Holdings { credits: @credits.entry_list(), payments: @payments.entry_list() }
 }
 
+fn Credit.is_spent(self, at: Minute) -> Bool { @state is :spent(_) or at < @returned_at }
+
 // A batch can come in late, so a credit may have been granted after the time that's asked about.
-fn Credit.can_pay(self, at: Minute) -> Bool {
-  @state is not :spent(_) and @granted_at <= at < @expires
-}
+fn Credit.can_pay(self, at: Minute) -> Bool { not @is_spent(at) and @granted_at <= at < @expires }
 
 fn Credit.spend_reason(self) -> SpendReason {
   if @state is :expired(_) { :booked_in_time } else { :earliest_expiry }
@@ -97,6 +123,8 @@ fn Credit.goes_before(self, other: Credit) -> Bool {
 }
 
 fn Credit.is_overdue(self, at: Minute) -> Bool { @state is :live and @expires <= at }
+
+fn Credit.can_write_off(self, at: Minute) -> Bool { @is_overdue(at) and not @is_spent(at) }
 
 fn credit_from(lesson: Lesson) -> CreditName {
   CreditName { lesson: lesson.name, starts: lesson.starts }
@@ -129,7 +157,7 @@ pub fn Account.cancel(edit self, cancellation: Cancellation) -> Decision {
     other == lesson or @credits.get(other) == (old @credits).get(other)
   }
 
-  claim @paid_makeups == old @paid_makeups
+  claim @payments == old @payments
   claim [result] == (old self).holdings().decisions(:cancel(cancellation))
   claim @holdings() == (old self).holdings().after(result)
 
@@ -206,14 +234,24 @@ fn Account.next_to_spend(self, at: Minute) -> Lesson? {
   lesson
 }
 
+// To a booking that's dated before its refund, a makeup is still paid.
+fn Account.is_paid(self, booking: Booking) -> Bool {
+  payment = @payments.get(booking.id()) else return false
+  match payment {
+    :paid(_, _) => true
+    :refunded(at) => booking.at < at
+  }
+}
+
 pub fn Account.book(edit self, booking: Booking) -> Decision {
   spec makeup = makeup_of(booking)
+  spec was_paid = (old self).holdings().is_paid(booking)
   claim match result {
     :spent(paid, name, _) => paid == booking
-      and not (old @paid_makeups).has(makeup)
+      and not was_paid
       and name.starts is some(starts)
       and is_first_to_spend(old @credits, Lesson { name: name.lesson, starts }, booking.at)
-    :not_spent(refused, :already_paid) => refused == booking and (old @paid_makeups).has(makeup)
+    :not_spent(refused, :already_paid) => refused == booking and was_paid
     :not_spent(refused, :no_credit) => refused == booking
       and every _, credit in old @credits { not is_usable(credit, booking.at) }
     else => false
@@ -225,8 +263,10 @@ pub fn Account.book(edit self, booking: Booking) -> Decision {
       and every other: Lesson {
         other == lesson or @credits.get(other) == (old @credits).get(other)
       }
-      and @paid_makeups.has(makeup)
-      and @paid_makeups.has_all(old @paid_makeups)
+      and @payments.get(makeup) == :paid(booking.at, lesson)
+      and every other: Makeup {
+        other == makeup or @payments.get(other) == (old @payments).get(other)
+      }
       and (reason is :booked_in_time) == ((old @credits)[lesson].state is :expired(_))
       and @balance == old @balance - Int(reason is :earliest_expiry)
   } else {
@@ -236,7 +276,7 @@ pub fn Account.book(edit self, booking: Booking) -> Decision {
   claim [result] == (old self).holdings().decisions(:book(booking))
   claim @holdings() == (old self).holdings().after(result)
 
-  if @paid_makeups.has(booking.id()) { return :not_spent(booking, :already_paid) }
+  if @is_paid(booking) { return :not_spent(booking, :already_paid) }
   lesson = @next_to_spend(booking.at) else return :not_spent(booking, :no_credit)
   reason = @credits[lesson].spend_reason()
   @spend(lesson, booking)
@@ -245,20 +285,50 @@ pub fn Account.book(edit self, booking: Booking) -> Decision {
 
 fn Account.spend(edit self, lesson: Lesson, booking: Booking) {
   proved require @credits.get(lesson) is some(credit) and credit.can_pay(booking.at)
-  proved require not @paid_makeups.has(booking.id())
+  proved require not @is_paid(booking)
 
   edit credit = @credits[lesson]
   if credit.state is :live { @balance -= 1 } else { @written_off -= 1 }
   credit.state = :spent(booking.at)
-  @paid_makeups.add(booking.id())
+  @payments[booking.id()] = :paid(booking.at, lesson)
+  @spent += 1
+}
+
+// Returns the lesson whose credit a refund would return. A booking from the refund's own minute
+// comes after it, so a refund that's run again can't call that off too.
+fn Account.refundable(self, refund: Booking) -> Lesson? {
+  :paid(at, lesson) = try @payments.get(refund.id()) else return none
+  if at < refund.at { lesson } else { none }
+}
+
+// Calls off a makeup, and returns the credit that paid for it.
+pub fn Account.refund(edit self, refund: Booking, note: Text) -> Decision {
+  claim [result] == (old self).holdings().decisions(:refund(refund, note))
+  claim @holdings() == (old self).holdings().after(result)
+  claim result is :refunded(_, _, _) or identical(self, old self)
+
+  lesson = @refundable(refund) else return :not_refunded(refund, note)
+  @give_back(lesson, refund)
+  :refunded(refund, note, lesson)
+}
+
+fn Account.give_back(edit self, lesson: Lesson, refund: Booking) {
+  proved require @refundable(refund) == lesson
+
+  edit credit = @credits[lesson]
+  credit.state = :live
+  credit.returned_at = refund.at
+  @payments[refund.id()] = :refunded(refund.at)
+  @spent -= 1
+  @balance += 1
 }
 
 // Writes off the credits that are overdue at that time.
 pub fn Account.expire(edit self, at: Minute) -> List<Decision> {
-  claim @credits.size == (old @credits).size and @paid_makeups == old @paid_makeups
+  claim @credits.size == (old @credits).size and @payments == old @payments
   claim every lesson, credit in old @credits {
     @credits.get(lesson)
-      == if credit.state is :live and at >= credit.expires {
+      == if credit.state is :live and at >= credit.expires and at >= credit.returned_at {
         Credit { ..credit, state: :expired(at) }
       } else {
         credit
@@ -284,9 +354,9 @@ pub fn Account.expire(edit self, at: Minute) -> List<Decision> {
       == write_offs((old @credits).entry_list()[..@credits.size - _rest.size()], at)
 
     invariant (old self).holdings().after_all(decisions)
-      == Holdings { credits: @credits.entry_list(), paid_makeups: @paid_makeups.keys() }
+      == Holdings { credits: @credits.entry_list(), payments: @payments.entry_list() }
 
-    if not credit.is_overdue(at) { continue }
+    if not credit.can_write_off(at) { continue }
     credit.state = :expired(at)
     @written_off += 1
     @balance -= 1
@@ -315,19 +385,23 @@ pub fn Account.restore(edit self, decision: Decision) -> Bool {
     :spent(booking, name, reason) => {
       lesson = @lesson_called(name) else return false
       credit = @credits.get(lesson) else return false
-      if not credit.can_pay(booking.at) or @paid_makeups.has(booking.id()) { return false }
+      if not credit.can_pay(booking.at) or @is_paid(booking) { return false }
       if reason != credit.spend_reason() { return false }
       @spend(lesson, booking)
     }
     :expired(name, at) => {
       lesson = @lesson_called(name) else return false
       edit credit = @credits.get(lesson) else return false
-      if not credit.is_overdue(at) { return false }
+      if not credit.can_write_off(at) { return false }
       credit.state = :expired(at)
       @written_off += 1
       @balance -= 1
     }
-    :not_granted(_, _) | :not_spent(_, _) | :not_awarded(_, _) => {}
+    :refunded(refund, _, lesson) => {
+      if @refundable(refund) != lesson { return false }
+      @give_back(lesson, refund)
+    }
+    :not_granted(_, _) | :not_spent(_, _) | :not_awarded(_, _) | :not_refunded(_, _) => {}
   }
 
   true
@@ -335,7 +409,7 @@ pub fn Account.restore(edit self, decision: Decision) -> Bool {
 
 // An overdue credit counts as expired here, whether or not it has been written off.
 pub fn Account.standing(self, now: Minute) -> Standing {
-  claim result.granted == @credits.size and result.spent == @paid_makeups.size
+  claim result.granted == @credits.size and result.spent == @spent
   claim result.balance
     == maps.sum(@credits, credit => if credit.state is :live and now < credit.expires {
       1
@@ -349,7 +423,7 @@ pub fn Account.standing(self, now: Minute) -> Standing {
   overdue = Int(maps.count(@credits, credit => credit.is_overdue(now)))
   Standing {
     granted: @credits.size,
-    spent: @paid_makeups.size,
+    spent: @spent,
     expired: @written_off + overdue,
     balance: @balance - overdue,
   }

@@ -133,3 +133,48 @@ test "an award ignores the notice, and its lesson still earns just one credit" {
   expect account.pay("too early", 4999) is none
   expect account.pay("m", 5000) == "a"
 }
+
+fn Account.call_off(edit self, lesson: Str, at: Minute) -> Text? {
+  if @refund(Booking { lesson, at }, "ill") is :refunded(_, _, credit) { credit.name } else { none }
+}
+
+test "a refund needs a booking from an earlier minute, and counts once" {
+  var account = account_with([cancelled("a", 0, 100)])
+  expect account.call_off("m", 5) is none
+  expect account.pay("m", 10) == "a"
+  expect account.call_off("m", each(9, 10)) is none
+  expect account.call_off("m", 11) == "a"
+  expect account.call_off("m", 12) is none
+  expect account.pay("m", 11) == "a"
+  expect account.call_off("m", 11) is none
+}
+
+test "a returned credit keeps its expiry, its age and its place" {
+  var account =
+    account_with([cancelled("z", 1, 100), cancelled("y", 1, 100), cancelled("newer", 2, 100)])
+  expect account.pay("m", 10) == "z"
+  expect account.call_off("m", 20) == "z"
+  expect account.pay("too late", 100) is none
+  expect account.pay("n", 20) == "z"
+}
+
+test "to a row dated before a refund, the makeup is still paid and its credit still spent" {
+  var account = account_with([cancelled("a", 0, 100)])
+  expect account.pay("m", 10) == "a"
+  expect account.call_off("m", 50) == "a"
+  expect account.book(Booking { lesson: "m", at: 49 }) is :not_spent(_, :already_paid)
+  expect account.book(Booking { lesson: "n", at: 49 }) is :not_spent(_, :no_credit)
+  expect account.pay("n", 50) == "a"
+  expect account.call_off("n", 200) == "a"
+  expect account.standing(200) == Standing { granted: 1, spent: 0, expired: 1, balance: 0 }
+  expect account.expire(199) == []
+  expect account.expire(200) == [:expired(earned("a", 0), 200)]
+}
+
+test "a write-off that a booking undid stays undone after a refund" {
+  var account = account_with([cancelled("a", 0, 100)])
+  expect account.expire(100).size == 1
+  expect account.pay("m", 10) == "a"
+  expect account.call_off("m", 50) == "a"
+  expect account.expire(100) == [:expired(earned("a", 0), 100)]
+}

@@ -70,17 +70,13 @@ fn action(row: Row) -> Action {
   match cell(row, "event") {
     "cancel" => :cancel(cancellation(row, at))
     "award" => :award(cancellation(row, at), note(row))
-    "makeup" => {
-      check_empty(row, ["expires"])
-      lesson = name(row, "lesson")
-      starts: Minute? = if cell(row, "starts").is_empty() { none } else { minute(row, "starts") }
-      :book(Booking { lesson, at, starts })
-    }
+    "makeup" => :book(booking(row, at))
+    "refund" => :refund(booking(row, at), note(row))
     "expire" => {
       check_empty(row, ["lesson", "starts", "expires"])
       :expire(at)
     }
-    else => fail bad_row(row, "event must be cancel, makeup or expire, or else award")
+    else => fail bad_row(row, "event must be cancel, makeup or expire, or else award or refund")
   }
 }
 
@@ -89,6 +85,13 @@ fn cancellation(row: Row, at: Minute) -> Cancellation {
   (starts, expires) = (minute(row, "starts"), minute(row, "expires"))
   if expires <= at { fail bad_row(row, "expires must be later than at") }
   Cancellation { lesson, at, starts, expires }
+}
+
+fn booking(row: Row, at: Minute) -> Booking {
+  check_empty(row, ["expires"])
+  lesson = name(row, "lesson")
+  starts: Minute? = if cell(row, "starts").is_empty() { none } else { minute(row, "starts") }
+  Booking { lesson, at, starts }
 }
 
 // Only a correction needs this column, so the header may have any number of them until one comes.

@@ -10,7 +10,8 @@ pub data Cancellation { lesson: Text, at: Minute, starts: Minute, expires: Minut
 // Two teachers may give their lessons one name, so a lesson is known by its start as well.
 pub data Lesson { name: Text, starts: Minute }
 
-// A makeup lesson that was booked at `at`. Its start only tells it from others with its name.
+// A makeup lesson that was booked at `at`, or in a refund, called off then. Its start only tells it
+// from others with its name.
 pub data Booking { lesson: Text, at: Minute, starts: Minute? = none }
 
 pub data Makeup { name: Text, starts: Minute? }
@@ -21,6 +22,7 @@ pub type Action =
   | book(Booking)
   | expire(at: Minute)
   | award(Cancellation, note: Text)
+  | refund(Booking, note: Text)
 
 // One row of a batch.
 pub data Event { student: Text, action: Action }
@@ -32,19 +34,21 @@ pub fn Booking.id(self) -> Makeup { Makeup { name: @lesson, starts: @starts } }
 pub fn Action.at(self) -> Minute {
   match self {
     :cancel(cancellation) | :award(cancellation, _) => cancellation.at
-    :book(booking) => booking.at
+    :book(booking) | :refund(booking, _) => booking.at
     :expire(at) => at
   }
 }
 
-// Within a minute, credits are granted before its bookings, so that they can pay for them. The rest
-// of the key breaks every tie, so it never matters which batch was named or read first.
+// Within a minute, a refund comes first, so that its makeup can be booked again, and credits are
+// granted before the bookings that they can pay for. The rest of the key breaks every tie, so it
+// never matters which batch was named or read first.
 fn Event.order(self) -> (Int, Int, Text, Text, Int, Int, Text) {
   match @action {
-    :cancel(it) => (it.at, 0, @student, it.lesson, it.starts, it.expires, "")
-    :award(it, note) => (it.at, 1, @student, it.lesson, it.starts, it.expires, note)
-    :book(it) => (it.at, 2, @student, it.lesson, it.starts else -1, 0, "")
-    :expire(at) => (at, 3, @student, "", 0, 0, "")
+    :refund(it, note) => (it.at, 0, @student, it.lesson, it.starts else -1, 0, note)
+    :cancel(it) => (it.at, 1, @student, it.lesson, it.starts, it.expires, "")
+    :award(it, note) => (it.at, 2, @student, it.lesson, it.starts, it.expires, note)
+    :book(it) => (it.at, 3, @student, it.lesson, it.starts else -1, 0, "")
+    :expire(at) => (at, 4, @student, "", 0, 0, "")
   }
 }
 
@@ -75,6 +79,13 @@ pub spec fn may_precede(first: Event, second: Event) -> Bool {
     } else {
       (a.at, one, a.lesson) < (b.at, other, b.lesson)
     }
+    (:refund(a, x), :refund(b, y)) => if a == b and one == other {
+      x <= y
+    } else if (a.at, one, a.lesson) == (b.at, other, b.lesson) {
+      if a.starts is some(earlier) { b.starts is some(later) and earlier <= later }
+    } else {
+      (a.at, one, a.lesson) < (b.at, other, b.lesson)
+    }
     (:expire(a), :expire(b)) => (a, one) <= (b, other)
     else => turn(first.action) < turn(second.action)
   }
@@ -83,9 +94,10 @@ pub spec fn may_precede(first: Event, second: Event) -> Bool {
 // A row's minute, and where its kind comes within that.
 spec fn turn(action: Action) -> (Int, Int) {
   match action {
-    :cancel(it) => (it.at, 1)
-    :award(it, _) => (it.at, 2)
-    :book(it) => (it.at, 3)
-    :expire(at) => (at, 4)
+    :refund(it, _) => (it.at, 1)
+    :cancel(it) => (it.at, 2)
+    :award(it, _) => (it.at, 3)
+    :book(it) => (it.at, 4)
+    :expire(at) => (at, 5)
   }
 }

@@ -3,6 +3,11 @@ import ./samples { Row, event_of }
 // Each row wins on one part of the order, and loses on the parts after it where it can.
 const in_order: List<Row> = [
   :expire(:bo, 0),
+  :refund(:ann, :b, 1, 1, :mistake),
+  :refund(:bo, :a, 1, 1, :mistake),
+  :refund(:bo, :b, 1, none, :mistake),
+  :refund(:bo, :b, 1, 0, :agreed),
+  :refund(:bo, :b, 1, 0, :mistake),
   :cancel(:ann, :b, 1, 1441, 4),
   :cancel(:bo, :a, 1, 1441, 3),
   :cancel(:bo, :b, 1, 1440, 2),

@@ -100,6 +100,7 @@ fn Ledger.decide(edit self, event: Event) -> List<Decision> {
     :cancel(it) => [open(edit @accounts, event.student).cancel(it)]
     :book(it) => [open(edit @accounts, event.student).book(it)]
     :award(it, note) => [open(edit @accounts, event.student).award(it, note)]
+    :refund(it, note) => [open(edit @accounts, event.student).refund(it, note)]
     :expire(at) => if edit @accounts.get(event.student) is some(known) {
       known.expire(at)
     } else {
@@ -130,6 +131,7 @@ pub fn Ledger.restore(edit self, entry: Entry) -> Bool {
     :spent(it, _, _) | :not_spent(it, _) => Event { student, action: :book(it) }
     :expired(_, _) => none
     :awarded(it, note) | :not_awarded(it, note) => Event { student, action: :award(it, note) }
+    :refunded(it, note, _) | :not_refunded(it, note) => Event { student, action: :refund(it, note) }
   }
 
   if row is some(event) and entry.decision.is_refusal() and @decided.has(event) { return false }

@@ -1,6 +1,6 @@
 import ./account { CreditName }
 import ./events { Booking, Cancellation }
-import ./samples { Lesson, Row, Student, batch_of, event_of, last_tick }
+import ./samples { Lesson, Row, Student, batch_of, event_of, events_of, last_tick }
 
 // A slow model of SPEC.md and NOTES.md. Its only state is the log, which it searches each time.
 type Model { log: List<Entry> = [] }
@@ -21,10 +21,31 @@ fn Model.grants(self, student: Str) -> List<Cancellation> {
   })
 }
 
+// The spends, write-offs and refunds of a grant's credit.
+fn Model.uses(self, student: Str, grant: Cancellation) -> List<Decision> {
+  @decisions(student).filter(decision => match decision {
+    :spent(_, credit, _) | :expired(credit, _) => credit == earned_by(grant)
+    :refunded(_, _, credit) => (credit.name, credit.starts) == (grant.lesson, grant.starts)
+    else => false
+  })
+}
+
 fn Model.unused(self, student: Str) -> List<Cancellation> {
-  @grants(student).filter(grant => not @decisions(student).any(decision => {
-    decision is :spent(_, credit, _) | :expired(credit, _) and credit == earned_by(grant)
-  }))
+  @grants(student).filter(grant => @uses(student, grant).last() is none | some(:refunded(_, _, _)))
+}
+
+// Whether a row with that time finds it spent or paid, given a credit's uses or a makeup's.
+fn is_taken(uses: [Decision], at: Minute) -> Bool {
+  uses.last() is some(:spent(_, _, _))
+    or uses.any(past => past is :refunded(refund, _, _) and at < refund.at)
+}
+
+// A makeup's spends and refunds.
+fn Model.payments(self, student: Str, row: Booking) -> List<Decision> {
+  @decisions(student).filter(past => {
+    past is :spent(seen, _, _) | :refunded(seen, _, _)
+      and (seen.lesson, seen.starts) == (row.lesson, row.starts)
+  })
 }
 
 fn Model.is_credited(self, student: Str, row: Cancellation) -> Bool {
@@ -51,19 +72,14 @@ fn Model.award(self, student: Str, row: Cancellation, note: Text) -> List<Decisi
 fn Model.book(self, student: Str, row: Booking) -> List<Decision> {
   history = @decisions(student)
   if history.any(past => past is :spent(seen, _, _) and seen == row) { return [] }
-  is_paid = history.any(
-    past => past is :spent(seen, _, _) and (seen.lesson, seen.starts) == (row.lesson, row.starts)
-  )
+  is_paid = is_taken(@payments(student, row), row.at)
 
   var usable = @grants(student).filter(grant => grant.at <= row.at and row.at < grant.expires)
-  usable.retain(
-    grant => not history.any(past => past is :spent(_, credit, _) and credit == earned_by(grant))
-  )
+  usable.retain(grant => not is_taken(@uses(student, grant), row.at))
   usable.sort_by(grant => grant.at)
   usable.sort_by(grant => grant.expires)
   if not is_paid and usable.first() is some(grant) {
-    was_written_off =
-      history.any(past => past is :expired(credit, _) and credit == earned_by(grant))
+    was_written_off = @uses(student, grant).last() is some(:expired(_, _))
     return [
       :spent(
         row,
@@ -77,10 +93,25 @@ fn Model.book(self, student: Str, row: Booking) -> List<Decision> {
   [:not_spent(row, if is_paid { :already_paid } else { :no_credit })]
 }
 
+fn Model.refund(self, student: Str, row: Booking, note: Text) -> List<Decision> {
+  history = @decisions(student)
+  if history.any(past => past is :refunded(seen, why, _) and (seen, why) == (row, note)) {
+    return []
+  }
+
+  if @payments(student, row).last() is some(:spent(paid, credit, _)) and paid.at < row.at {
+    starts = credit.starts else panic("the model always gives a start")
+    return [:refunded(row, note, events.Lesson { name: credit.lesson, starts })]
+  }
+
+  if history.has(:not_refunded(row, note)) { return [] }
+  [:not_refunded(row, note)]
+}
+
 // Sorts without the program's help, by the cells of the batch. Each sort is stable, so the last one
 // counts most.
 fn in_model_order(rows: [Event]) -> List<Event> {
-  kinds = ["cancel", "award", "makeup", "expire"]
+  kinds = ["refund", "cancel", "award", "makeup", "expire"]
   var table = rows.map(row => (row, batch_of([row]).lines()[1].split(',').map(cell => "{cell}")))
   table.sort_by(((_, cells)) => cells[6])
   for column in [5, 4] {
@@ -100,9 +131,10 @@ fn Model.process(edit self, rows: [Event]) {
       :cancel(row) => @cancel(student, row)
       :book(row) => @book(student, row)
       :expire(at) => @unused(student)
-        .filter(grant => grant.expires <= at)
+        .filter(grant => grant.expires <= at and not is_taken(@uses(student, grant), at))
         .map(grant => Decision.expired(earned_by(grant), at))
       :award(row, note) => @award(student, row, note)
+      :refund(row, note) => @refund(student, row, note)
     }
 
     for decision in decisions { @log.push(Entry { student, decision }) }
@@ -113,7 +145,7 @@ fn Model.standings(self, now: Int) -> List<(Text, Standing)> {
   students = Student.all.map(student => "{student.name}").filter(name => @decisions(name).size > 0)
   students.map(student => {
     granted = @grants(student).size
-    spent = @decisions(student).count(decision => decision is :spent(_, _, _))
+    spent = @grants(student).count(grant => @uses(student, grant).last() is some(:spent(_, _, _)))
     balance = @unused(student).count(grant => now < grant.expires)
     (student, Standing { granted, spent, expired: granted - spent - balance, balance })
   })
@@ -121,12 +153,13 @@ fn Model.standings(self, now: Int) -> List<(Text, Standing)> {
 
 test "several evenings agree with the model, even when rows come late or again" (
   evenings: [List<Row>; 3],
+  is_crowded: Bool,
 ) {
   var ledger = Ledger.new(), model = Model {}, log = List<Entry>()
   for evening in [0, 1, 2, 0, 1] {
-    rows = evenings[evening]
-    log.append(ledger.process(rows.map(event_of)).entries)
-    model.process(rows.map(event_of))
+    rows = events_of(evenings[evening], is_crowded)
+    log.append(ledger.process(rows).entries)
+    model.process(rows)
     expect log == model.log
     for now in last_tick..last_tick + 5 { expect ledger.standings(now) == model.standings(now) }
   }
@@ -158,17 +191,23 @@ test "each lesson that's cancelled in time or awarded earns exactly one credit" 
 
 fn without_refusals(entries: [Entry]) -> List<Entry> {
   entries.filter(
-    entry => entry.decision is not :not_granted(_, _) | :not_spent(_, _) | :not_awarded(_, _)
+    entry => entry.decision is not :not_granted(_, _)
+      | :not_spent(_, _)
+      | :not_awarded(_, _)
+      | :not_refunded(_, _)
   )
 }
 
-test "an earlier refusal never costs a student a grant or a spend" (evenings: [List<Row>; 3]) {
+test "an earlier refusal never costs a student a grant or a spend" (
+  evenings: [List<Row>; 3],
+  is_crowded: Bool,
+) {
   var ledger = Ledger.new(), log = List<Entry>()
   for evening in [0, 1, 0, 2, 1, 0] {
     var never_refused = Ledger.new()
     for entry in without_refusals(log) { expect never_refused.restore(entry) }
 
-    rows = evenings[evening].map(event_of)
+    rows = events_of(evenings[evening], is_crowded)
     entries = ledger.process(rows).entries
     expect without_refusals(entries) == without_refusals(never_refused.process(rows).entries)
     log.append(entries)
@@ -182,10 +221,11 @@ fn spend_of(entry: Entry) -> (Text, Booking, CreditName)? {
 
 test "a write-off never changes which credit pays for a makeup, or any standing" (
   evenings: [List<Row>; 3],
+  is_crowded: Bool,
 ) {
   var ledger = Ledger.new(), never_expired = Ledger.new()
   for evening in [0, 1, 2, 0] {
-    rows = evenings[evening].map(event_of)
+    rows = events_of(evenings[evening], is_crowded)
     entries = ledger.process(rows).entries
     expected = never_expired.process(rows.filter(row => row.action is not :expire(_))).entries
     expect entries.filter_map(spend_of) == expected.filter_map(spend_of)
@@ -198,12 +238,16 @@ test "the order of the rows doesn't matter" (rows: List<Row>) {
   expect forward.process(rows.map(event_of)) == backward.process(rows.reversed().map(event_of))
 }
 
-test "running the same rows again changes nothing" (earlier: List<Row>, rows: List<Row>) {
+test "running the same rows again changes nothing" (
+  earlier: List<Row>,
+  rows: List<Row>,
+  is_crowded: Bool,
+) {
   var ledger = Ledger.new()
-  _ = ledger.process(earlier.map(event_of))
-  _ = ledger.process(rows.map(event_of))
+  _ = ledger.process(events_of(earlier, is_crowded))
+  _ = ledger.process(events_of(rows, is_crowded))
   before = ledger
-  expect ledger.process(rows.map(event_of))
+  expect ledger.process(events_of(rows, is_crowded))
     == Outcome { repeats: rows.count(row => row is not :expire(_, _)) }
   expect ledger.accounts == before.accounts and ledger.decided == before.decided
 }

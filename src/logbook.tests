@@ -1,5 +1,5 @@
 import ./events
-import ./samples { Row, event_of }
+import ./samples { Row, event_of, events_of }
 
 // Logs that were saved in this form have to stay readable.
 const saved = """
@@ -43,10 +43,13 @@ test "an older log gives the same accounts" {
     and Logbook.read(older).ledger.accounts == Logbook.read(saved).ledger.accounts
 }
 
-test "the ledger that's read from a log is the one that wrote it" (evenings: [List<Row>; 3]) {
+test "the ledger that's read from a log is the one that wrote it" (
+  evenings: [List<Row>; 3],
+  is_crowded: Bool,
+) {
   var school = Ledger.new(), contents = List<u8>()
   for evening in [0, 1, 2, 0, 1] {
-    contents = extended(contents, school.process(evenings[evening].map(event_of)).entries)
+    contents = extended(contents, school.process(events_of(evenings[evening], is_crowded)).entries)
     restored = Logbook.read(contents).ledger
     expect restored.accounts == school.accounts and restored.decided == school.decided
   }
@@ -116,11 +119,21 @@ test "a repeated line is refused" {
 const corrected = """
   \{"student":"ann","lesson":"a","at":0,"decision":"granted","reason":"awarded","starts":1439,"expires":4,"note":"agreed"}
   \{"student":"ann","lesson":"a","at":0,"decision":"refused","reason":"already_credited","starts":1439,"expires":4,"note":"mistake"}
+  \{"student":"ann","lesson":"b","at":1,"decision":"refused","reason":"not_paid","starts":0,"note":"agreed"}
+  \{"student":"ann","lesson":"b","at":1,"decision":"spent","reason":"earliest_expiry","starts":0,"credit":"a","credit_starts":1439}
+  \{"student":"ann","lesson":"b","at":2,"decision":"refunded","reason":"called_off","starts":0,"credit":"a","credit_starts":1439,"note":"mistake"}
 
   """
 
 test "a correction's line has its row's fields and its note" {
-  rows: List<Row> = [:award(:ann, :a, 0, 1439, 4, :agreed), :award(:ann, :a, 0, 1439, 4, :mistake)]
+  rows: List<Row> = [
+    :award(:ann, :a, 0, 1439, 4, :agreed),
+    :award(:ann, :a, 0, 1439, 4, :mistake),
+    :refund(:ann, :b, 1, 0, :agreed),
+    :book(:ann, :b, 1, 0),
+    :refund(:ann, :b, 2, 0, :mistake),
+  ]
+
   var school = Ledger.new()
   expect extended([], school.process(rows.map(event_of)).entries).utf8() == corrected
 }
@@ -132,7 +145,14 @@ test "a correction's line can't be repeated" {
 }
 
 test "a correction that was edited into nonsense is refused at that line" {
-  (before, after, bad_line) = each((`,"note":"agreed"`, "", 1), (`"awarded"`, `"enough_notice"`, 1))
+  (before, after, bad_line) = each(
+    (`,"note":"agreed"`, "", 1),
+    (`"awarded"`, `"enough_notice"`, 1),
+    (`"b","at":2`, `"b","at":1`, 5),  // a refund isn't later than its booking
+    (`"b","at":2`, `"c","at":2`, 5),  // a makeup that was never paid is refunded
+    (`1439,"note":"mistake"`, `1440,"note":"mistake"`, 5),  // another credit is returned
+    (`,"credit_starts":1439,"note"`, `,"note"`, 5),
+  )
 
   expect Logbook.read(corrected.replace(before, after)) fails Damaged { line, .. }
     and line == bad_line

@@ -6,6 +6,7 @@ import server/scenarios {
 import ./samples { Row, batch_of, event_of, last_tick }
 
 const header = "event,student,lesson,at,starts,expires\n"
+const noted = "event,student,lesson,at,starts,expires,note\n"
 
 // Ann's makeup with one teacher is paid by a cancellation with the other.
 const piano = header + """
@@ -408,7 +409,7 @@ fn typed(row: Row, student: Typing, lesson: Typing) -> Event {
   event.student.add(student.ending)
   match edit event.action {
     :cancel(it) | :award(it, _) => it.lesson.add(lesson.ending)
-    :book(it) => it.lesson.add(lesson.ending)
+    :book(it) | :refund(it, _) => it.lesson.add(lesson.ending)
     :expire(_) => {}
   }
 
@@ -638,5 +639,13 @@ test "a correction in a batch with no note column stops the run" with scenarios 
     }
 
     expect read_file("makeups.jsonl") is none
+  })
+}
+
+test "two runs at once can't both refund a makeup" with scenarios {
+  after_first_evening(() => {
+    write_file("one", "{noted}refund,ann,piano-extra,600,,,ill\nmakeup,ann,piano-extra,600,,,")
+    write_file("two", "{noted}refund,ann,piano-extra,600,,,away")
+    check_concurrent("run --now 700 one", "run --now 700 two")
   })
 }

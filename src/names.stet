@@ -117,7 +117,7 @@ pub fn respelled(rows: [Event], log: [Record]) -> List<Event> {
       and theirs.from_rows == lessons_in(owned[..index], row.student)
     match edit row.action {
       :cancel(it) | :award(it, _) => it.lesson = theirs.choose(it.lesson)
-      :book(it) => it.lesson = theirs.choose(it.lesson)
+      :book(it) | :refund(it, _) => it.lesson = theirs.choose(it.lesson)
       :expire(_) => {}
     }
 
@@ -135,7 +135,7 @@ pub spec data Names { student: Text, lesson: Text? }
 pub spec fn in_row(row: Event) -> Names {
   match row.action {
     :cancel(it) | :award(it, _) => Names { student: row.student, lesson: it.lesson }
-    :book(it) => Names { student: row.student, lesson: it.lesson }
+    :book(it) | :refund(it, _) => Names { student: row.student, lesson: it.lesson }
     :expire(_) => Names { student: row.student, lesson: none }
   }
 }
@@ -210,6 +210,8 @@ spec fn is_same_row(one: Event, other: Event) -> Bool {
     (:expire(a), :expire(b)) => a == b
     (:award(a, x), :award(b, y)) => key(a.lesson) == key(b.lesson)
       and (a.at, a.starts, a.expires, x) == (b.at, b.starts, b.expires, y)
+    (:refund(a, x), :refund(b, y)) =>
+      key(a.lesson) == key(b.lesson) and (a.at, a.starts, x) == (b.at, b.starts, y)
     else => false
   }
 }

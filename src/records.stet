@@ -2,10 +2,10 @@
 import json { Json }
 import logging
 import ./account { CreditName, Decision }
-import ./events { Booking, Cancellation, Minute }
+import ./events { Booking, Cancellation, Lesson, Minute }
 import ./ledger { Entry }
 
-pub type Verdict = granted | refused | spent | expired
+pub type Verdict = granted | refused | spent | expired | refunded
 
 pub table Reason   | verdict: Verdict {
   enough_notice    | :granted
@@ -17,11 +17,13 @@ pub table Reason   | verdict: Verdict {
   overdue          | :expired
   booked_in_time   | :spent
   awarded          | :granted
+  called_off       | :refunded
+  not_paid         | :refused
 }
 
 // `starts` is the start of `lesson`, and `credit_starts` is that of `credit`. An older log has
 // neither on a write-off or a spend. Only a cancellation or an award has `expires`, only a spend
-// has `credit`, and only a correction has `note`.
+// or a refund has `credit`, and only a correction has `note`.
 pub data Record {
   student: Text,
   lesson: Text,
@@ -51,6 +53,8 @@ pub fn Record.of(entry: Entry) -> Record {
     :not_spent(_, :already_paid) => :already_paid
     :expired(_, _) => :overdue
     :awarded(_, _) => :awarded
+    :refunded(_, _, _) => :called_off
+    :not_refunded(_, _) => :not_paid
   }
 
   (student, decision) = (entry.student, reason.verdict)
@@ -100,6 +104,26 @@ pub fn Record.of(entry: Entry) -> Record {
       expires: it.expires,
       note,
     }
+    :refunded(it, note, credit) => Record {
+      student,
+      lesson: it.lesson,
+      at: it.at,
+      decision,
+      reason,
+      starts: it.starts,
+      credit: credit.name,
+      credit_starts: credit.starts,
+      note,
+    }
+    :not_refunded(it, note) => Record {
+      student,
+      lesson: it.lesson,
+      at: it.at,
+      decision,
+      reason,
+      starts: it.starts,
+      note,
+    }
   }
 }
 
@@ -129,6 +153,9 @@ fn Record.correction(self, note: Text) -> Decision? {
   match @reason {
     :awarded => :awarded(try @cancellation(), note)
     :already_credited => :not_awarded(try @cancellation(), note)
+    :called_off =>
+      :refunded(@booking(), note, Lesson { name: try @credit, starts: try @credit_starts })
+    :not_paid => :not_refunded(@booking(), note)
     else => none
   }
 }

@@ -45,6 +45,8 @@ fn explain(decision: Decision) -> Text {
       "the credit wasn't spent before its expiry"
     }
     :awarded(it, _) => "awarded for the lesson at {it.starts}; the credit expires at {it.expires}"
+    :refunded(_, _, credit) => "the credit from {credit.name} at {credit.starts} is returned"
+    :not_refunded(_, _) => "no earlier payment to refund"
   }
 }
 

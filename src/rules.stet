@@ -1,11 +1,14 @@
 // The ledger's rules, for claims to use. The program never runs them, and they call none of its
 // code, so that one slip can't change both.
-import ./account { Credit, CreditName, Decision, SpendReason }
+import ./account { Credit, CreditName, Decision, Payment, SpendReason }
 import ./events { Action, Booking, Cancellation, Event, Lesson, Makeup, Minute }
 import ./ledger { Entry }
 
 // What a student has. The credits are in the order of granting, which settles the last tie.
-pub spec data Holdings { credits: [MapEntry<Lesson, Credit>] = [], paid_makeups: [Makeup] = [] }
+pub spec data Holdings {
+  credits: [MapEntry<Lesson, Credit>] = [],
+  payments: [MapEntry<Makeup, Payment>] = [],
+}
 
 pub spec fn lesson_of(cancellation: Cancellation) -> Lesson {
   Lesson { name: cancellation.lesson, starts: cancellation.starts }
@@ -33,6 +36,16 @@ spec fn Holdings.with_credit(self, lesson: Lesson, credit: Credit) -> Holdings {
   Holdings { ..self, credits: map_with_entry(@credits, lesson, credit) }
 }
 
+spec fn Holdings.with_payment(self, makeup: Makeup, payment: Payment) -> Holdings {
+  Holdings { ..self, payments: map_with_entry(@payments, makeup, payment) }
+}
+
+// Whether the booking finds its makeup paid, as it does if it's dated before a refund.
+pub spec fn Holdings.is_paid(self, booking: Booking) -> Bool {
+  payment = map_get(@payments, makeup_of(booking))
+  payment is some(:paid(_, _)) or (payment is some(:refunded(at)) and at > booking.at)
+}
+
 // Returns none if the decision can't follow, as when it spends a credit that's gone.
 pub spec fn Holdings.after(self, decision: Decision) -> Holdings? {
   match decision {
@@ -43,18 +56,25 @@ pub spec fn Holdings.after(self, decision: Decision) -> Holdings? {
     :spent(it, name, reason) => {
       lesson = try @lesson_called(name)
       credit = try map_get(@credits, lesson)
-      if not is_usable(credit, it.at) or @paid_makeups.has(makeup_of(it)) { return none }
+      if not is_usable(credit, it.at) or @is_paid(it) { return none }
       if reason != @reason_to_spend(lesson) { return none }
-      paid = Holdings { ..self, paid_makeups: @paid_makeups + [makeup_of(it)] }
+      paid = @with_payment(makeup_of(it), :paid(it.at, lesson))
       paid.with_credit(lesson, Credit { ..credit, state: :spent(it.at) })
     }
     :expired(name, at) => {
       lesson = try @lesson_called(name)
       credit = try map_get(@credits, lesson)
-      if credit.state is not :live or at < credit.expires { return none }
+      if not lapses(credit, at) { return none }
       @with_credit(lesson, Credit { ..credit, state: :expired(at) })
     }
-    :not_granted(_, _) | :not_spent(_, _) | :not_awarded(_, _) => self
+    :refunded(it, _, lesson) => {
+      credit = try map_get(@credits, lesson)
+      :spent(at) = credit.state else return none
+      if map_get(@payments, makeup_of(it)) != :paid(at, lesson) or at >= it.at { return none }
+      unpaid = @with_payment(makeup_of(it), :refunded(it.at))
+      unpaid.with_credit(lesson, Credit { ..credit, state: :live, returned_at: it.at })
+    }
+    :not_granted(_, _) | :not_spent(_, _) | :not_awarded(_, _) | :not_refunded(_, _) => self
   }
 }
 
@@ -74,7 +94,7 @@ pub spec fn Holdings.decisions(self, action: Action) -> [Decision] {
     } else {
       [:not_granted(it, :short_notice)]
     }
-    :book(it) => if @paid_makeups.has(makeup_of(it)) {
+    :book(it) => if @is_paid(it) {
       [:not_spent(it, :already_paid)]
     } else if @next_to_spend(it.at) is some(lesson) {
       [:spent(it, name_of(lesson), @reason_to_spend(lesson))]
@@ -86,6 +106,12 @@ pub spec fn Holdings.decisions(self, action: Action) -> [Decision] {
       [:not_awarded(it, note)]
     } else {
       [:awarded(it, note)]
+    }
+    :refund(it, note) => if map_get(@payments, makeup_of(it)) is some(:paid(at, lesson))
+        and at < it.at {
+      [:refunded(it, note, lesson)]
+    } else {
+      [:not_refunded(it, note)]
     }
   }
 }
@@ -112,13 +138,19 @@ pub spec fn is_unbeaten(credit: Credit, credits: [MapEntry<Lesson, Credit>], at:
 
 // A decision for each credit that's overdue, in the order of granting.
 pub spec fn write_offs(credits: [MapEntry<Lesson, Credit>], at: Minute) -> [Decision] {
-  credits
-    .filter(it => it.value.state is :live and at >= it.value.expires)
-    .map(it => Decision.expired(name_of(it.key), at))
+  credits.filter(it => lapses(it.value, at)).map(it => Decision.expired(name_of(it.key), at))
+}
+
+// Whether an `expire` row writes the credit off.
+pub spec fn lapses(credit: Credit, at: Int) -> Bool {
+  credit.state is :live and at >= credit.expires and at >= credit.returned_at
 }
 
 pub spec fn is_usable(credit: Credit, at: Int) -> Bool {
-  credit.state is :live | :expired(_) and credit.granted_at <= at and not (at >= credit.expires)
+  credit.state is :live | :expired(_)
+    and credit.granted_at <= at
+    and credit.returned_at <= at
+    and not (at >= credit.expires)
 }
 
 // What the log leaves a student with, or none if it contradicts itself about them.
@@ -135,6 +167,7 @@ pub spec fn decides(entry: Entry, row: Event) -> Bool {
     :spent(it, _, _) | :not_spent(it, _) => row.action == :book(it)
     :expired(_, _) => false
     :awarded(it, note) | :not_awarded(it, note) => row.action == :award(it, note)
+    :refunded(it, note, _) | :not_refunded(it, note) => row.action == :refund(it, note)
   }
 }
 
@@ -152,7 +185,7 @@ pub spec fn is_decided(log: [Entry], row: Event) -> Bool {
 }
 
 pub spec fn refuses(decision: Decision) -> Bool {
-  decision is :not_granted(_, _) | :not_spent(_, _) | :not_awarded(_, _)
+  decision is :not_granted(_, _) | :not_spent(_, _) | :not_awarded(_, _) | :not_refunded(_, _)
 }
 
 // Whether the entry may be the log's next.

@@ -15,6 +15,7 @@ pub type Row =
   | book(Student, Lesson, Tick, Start?)
   | expire(Student, Tick)
   | award(Student, Lesson, Tick, Notice, Lifetime, Note)
+  | refund(Student, Lesson, Tick, Start?, Note)
 
 // No row is later than this.
 pub const last_tick = 4
@@ -28,6 +29,8 @@ pub fn event_of(row: Row) -> Event {
     :expire(student, at) => (student, :expire(at))
     :award(student, lesson, at, notice, lifetime, note) =>
       (student, :award(cancellation(lesson, at, notice, lifetime), note.name))
+    :refund(student, lesson, at, starts, note) =>
+      (student, :refund(Booking { lesson: lesson.name, at, starts }, note.name))
   }
 
   Event { student: student.name, action }
@@ -35,6 +38,27 @@ pub fn event_of(row: Row) -> Event {
 
 fn cancellation(lesson: Lesson, at: Tick, notice: Notice, lifetime: Lifetime) -> Cancellation {
   Cancellation { lesson: lesson.name, at, starts: at + notice, expires: at + lifetime }
+}
+
+// A correction seldom finds anything to reverse among so many names. So the rows of a crowded
+// evening are all about one student's two lessons and two makeups.
+pub fn events_of(rows: [Row], is_crowded: Bool) -> List<Event> {
+  rows.map(row => if is_crowded { crowded(event_of(row)) } else { event_of(row) })
+}
+
+fn crowded(take event: Event) -> Event {
+  event.student = "ann"
+  match edit event.action {
+    :cancel(it) | :award(it, _) => (it.lesson, it.starts) = (one_of_two(it.lesson), 1443)
+    :book(it) | :refund(it, _) => (it.lesson, it.starts) = (one_of_two(it.lesson), none)
+    :expire(_) => {}
+  }
+
+  event
+}
+
+fn one_of_two(lesson: Str) -> Text {
+  if lesson is "a" | "c" { "a" } else { "b" }
 }
 
 // Writes the rows as a teacher would. Their names mustn't need quotes.
@@ -46,6 +70,7 @@ pub fn batch_of(rows: [Event]) -> Text {
       :book(it) => "makeup,{row.student},{booking_cells(it)},\n"
       :expire(at) => "expire,{row.student},,{at},,,\n"
       :award(it, note) => "award,{row.student},{cancellation_cells(it)},{note}\n"
+      :refund(it, note) => "refund,{row.student},{booking_cells(it)},{note}\n"
     })
   }
 

@@ -7,10 +7,10 @@ spec fn names_in(entry: Entry) -> names.Names {
       student: entry.student,
       lesson: it.lesson,
     }
-    :spent(it, _, _) | :not_spent(it, _) => names.Names {
-      student: entry.student,
-      lesson: it.lesson,
-    }
+    :spent(it, _, _)
+      | :not_spent(it, _)
+      | :refunded(it, _, _)
+      | :not_refunded(it, _) => names.Names { student: entry.student, lesson: it.lesson }
     :expired(_, _) => names.Names { student: entry.student, lesson: none }
   }
 }

@@ -4,7 +4,7 @@ part of promises
 proof fn holdings_have_totals(log: [Entry], student: Text) {
   claim if holdings_in(log, student) is some(has) {
     has.credits.size == grant_count(log, student)
-      and has.paid_makeups.size == spend_count(log, student)
+      and has.payments.count(it => it.value is :paid(_, _)) == spend_count(log, student)
   }
 
   if log.size > 0 { holdings_have_totals(log[..log.size - 1], student) }
@@ -14,7 +14,8 @@ proof fn holdings_count_entries(log: [Entry], student: Text, lesson: Lesson, mak
   claim if holdings_in(log, student) is some(has) {
     log.count(entry => grants(entry, student, lesson))
         == Int(map_get(has.credits, lesson) is not none)
-      and log.count(entry => pays_for(entry, student, makeup)) == Int(has.paid_makeups.has(makeup))
+      and log.count(entry => pays_for(entry, student, makeup))
+        == Int(map_get(has.payments, makeup) is some(:paid(_, _)))
   }
 
   if log.size > 0 {
@@ -52,7 +53,7 @@ spec fn bears_out(has: Holdings, decision: Decision) -> Bool {
     :granted(it) => map_get(has.credits, rules.lesson_of(it)) is some(credit)
       and credit.granted_at == it.at
       and credit.expires == it.expires
-    :spent(it, name, _) => has.paid_makeups.has(rules.makeup_of(it))
+    :spent(it, name, _) => has.is_paid(it)
       and has.lesson_called(name) is some(lesson)
       and map_get(has.credits, lesson) is some(credit)
       and credit.state is not :live
@@ -87,7 +88,7 @@ proof fn holdings_keep_times(log: [Entry], entry: Entry) {
 }
 
 spec fn overdue_count(has: Holdings, at: Int) -> Int {
-  has.credits.count(it => it.value.state is :live and at >= it.value.expires)
+  has.credits.count(it => rules.lapses(it.value, at))
 }
 
 proof fn write_offs_lower_the_count(had: Holdings, decisions: [Decision], at: Minute) {
@@ -118,9 +119,11 @@ proof fn none_becomes_overdue(had: Holdings, decisions: [Decision], at: Minute) 
 spec fn is_barred(has: Holdings, action: Action) -> Bool {
   match action {
     :cancel(it) => map_get(has.credits, rules.lesson_of(it)) is not none or it.starts < it.at + 1440
-    :book(it) => has.paid_makeups.has(rules.makeup_of(it))
+    :book(it) => has.is_paid(it)
       or every credit in has.credits { not rules.is_usable(credit.value, it.at) }
     :expire(_) => false
+    :refund(it, _) =>
+      not (map_get(has.payments, rules.makeup_of(it)) is some(:paid(at, _)) and at < it.at)
     :award(it, _) => map_get(has.credits, rules.lesson_of(it)) is not none
   }
 }
