@@ -1,13 +1,13 @@
 // One student's credits, and the rules for earning and spending them.
 import maps
-import ./events { Booking, Cancellation, Lesson, Makeup, Minute }
+import ./events { Booking, Cancellation, Lesson, Makeup, Minute, Revocation }
 import ./rules { Holdings, is_usable, lesson_of, makeup_of, write_offs }
 
 pub const notice_minutes = 1440
 
-// A credit stays live until it's spent or written off, even once it's overdue. A booking that was
-// made in time, but came in a late batch, can still spend one that's written off.
-pub type CreditState = live | spent(at: Minute) | expired(at: Minute)
+// A credit stays live until it's spent, written off or revoked, even once it's overdue. A booking
+// that was made in time, but came in a late batch, can still spend one that's written off.
+pub type CreditState = live | spent(at: Minute) | expired(at: Minute) | revoked
 
 pub data Credit {
   granted_at: Minute,
@@ -17,6 +17,10 @@ pub data Credit {
   // The minute of its latest refund. To a row that's dated before that, it's still spent.
   returned_at: Minute = 0,
 }
+
+// A lesson can earn another credit once its last is revoked. `since` is the minute of that revoke,
+// or 0 for the lesson's first credit.
+pub data CreditId { lesson: Lesson, since: Minute }
 
 // How a makeup stands, once it has been paid for.
 pub type Payment = paid(at: Minute, credit: Lesson) | refunded(at: Minute)
@@ -29,6 +33,9 @@ pub type SpendReason = earliest_expiry | booked_in_time
 
 // Why a makeup wasn't paid for.
 pub type SpendRefusal = no_credit | already_paid
+
+// Why a credit wasn't taken back.
+pub type RevokeRefusal = not_credited | credit_spent
 
 // A credit is named after the cancelled lesson that earned it. An older log gives no start, since a
 // name could only earn one credit then. That means the first credit with the name.
@@ -44,19 +51,31 @@ pub type Decision =
   | not_awarded(Cancellation, note: Text)
   | refunded(Booking, note: Text, credit: Lesson)
   | not_refunded(Booking, note: Text)
+  | revoked(Revocation, note: Text)
+  | not_revoked(Revocation, note: Text, RevokeRefusal)
 
 pub fn Decision.is_refusal(self) -> Bool {
-  self is :not_granted(_, _) | :not_spent(_, _) | :not_awarded(_, _) | :not_refunded(_, _)
+  self is :not_granted(_, _)
+    | :not_spent(_, _)
+    | :not_awarded(_, _)
+    | :not_refunded(_, _)
+    | :not_revoked(_, _, _)
 }
 
 pub data Standing { granted: Int, spent: Int, expired: Int, balance: Int }
 
 pub type Account {
-  // Every credit that was ever granted, by its lesson, in the order of granting.
-  pub readonly credits: Map<Lesson, Credit> = Map(),
+  // Every credit that was ever granted, in the order of granting.
+  pub readonly credits: Map<CreditId, Credit> = Map(),
   pub readonly payments: Map<Makeup, Payment> = Map(),
+
+  // The minute of each lesson's latest revoke.
+  pub readonly revokes: Map<Lesson, Minute> = Map(),
+
+  // How many of the credits are in each state.
   pub readonly spent: Size = 0,
   pub readonly written_off: Size = 0,
+  pub readonly revoked: Size = 0,
   pub readonly balance: Size = 0,
 
   // For each name, the start of the first lesson that earned a credit, for older logs.
@@ -69,32 +88,41 @@ pub type Account {
   claim @spent == maps.count(@credits, credit => credit.state is :spent(_))
   claim @spent == maps.count(@payments, payment => payment is :paid(_, _))
   claim @written_off == maps.count(@credits, credit => credit.state is :expired(_))
-  claim @balance == @credits.size - @spent - @written_off
+  claim @revoked == maps.count(@credits, credit => credit.state is :revoked)
+  claim @balance == @credits.size - @revoked - @spent - @written_off
   claim every _, credit in @credits {
     match credit.state {
-      :live => true
+      :live | :revoked => true
       :spent(at) => credit.granted_at <= at < credit.expires
       :expired(at) => at >= credit.expires
     }
   }
+  // A lesson's credits are all revoked, except for any that it has earned since its latest revoke.
+  claim every id, credit in @credits {
+    latest = @revokes.get(id.lesson) else 0
+    id.since <= credit.granted_at
+      and if credit.state is :revoked { id.since < latest } else { id.since == latest }
+  }
   // Each paid makeup has a spent credit of its own.
   claim every makeup, payment in @payments {
     if payment is :paid(at, lesson) {
-      @credits.get(lesson)?.state == :spent(at) and every other, its in @payments {
-        if its is :paid(_, same) and same == lesson { other == makeup }
-      }
+      @credits.get(CreditId { lesson, since: @revokes.get(lesson) else 0 })?.state == :spent(at)
+        and every other, its in @payments {
+          if its is :paid(_, same) and same == lesson { other == makeup }
+        }
     }
   }
-  // No credit vanishes or has its expiry or age moved. One that's written off can only be spent,
-  // and one that's spent can only be returned, in a later minute.
+  // No credit vanishes or has its expiry or age moved. One that's written off can only be spent or
+  // revoked, one that's spent can only be returned, in a later minute, and a revoke is final.
   claim every method {
-    every lesson, was in old @credits {
-      @credits.get(lesson) is some(now)
+    every id, was in old @credits {
+      @credits.get(id) is some(now)
         and (now.granted_at, now.expires) == (was.granted_at, was.expires)
         and (now == was or match was.state {
           :live => true
-          :expired(_) => now.state is :spent(_)
+          :expired(_) => now.state is :spent(_) | :revoked
           :spent(at) => now.state is :live and at < now.returned_at
+          :revoked => false
         })
     }
   }
@@ -106,13 +134,19 @@ pub fn Account.new() -> Account {
 }
 
 pub spec fn Account.holdings(self) -> Holdings {
-  Holdings { credits: @credits.entry_list(), payments: @payments.entry_list() }
+  Holdings {
+    credits: @credits.entry_list(),
+    payments: @payments.entry_list(),
+    revokes: @revokes.entry_list(),
+  }
 }
 
 fn Credit.is_spent(self, at: Minute) -> Bool { @state is :spent(_) or at < @returned_at }
 
 // A batch can come in late, so a credit may have been granted after the time that's asked about.
-fn Credit.can_pay(self, at: Minute) -> Bool { not @is_spent(at) and @granted_at <= at < @expires }
+fn Credit.can_pay(self, at: Minute) -> Bool {
+  @state is not :revoked and not @is_spent(at) and @granted_at <= at < @expires
+}
 
 fn Credit.spend_reason(self) -> SpendReason {
   if @state is :expired(_) { :booked_in_time } else { :earliest_expiry }
@@ -134,9 +168,20 @@ fn Account.lesson_called(self, name: CreditName) -> Lesson? {
   Lesson { name: name.lesson, starts: try (name.starts else @first_starts.get(name.lesson)) }
 }
 
+// The id of the credit that the lesson holds, or else of the next that it earns.
+fn Account.credit_id(self, lesson: Lesson) -> CreditId {
+  CreditId { lesson, since: @revokes.get(lesson) else 0 }
+}
+
+// To a row that's dated before its revoke, a lesson is still credited.
+fn Account.is_credited(self, cancellation: Cancellation) -> Bool {
+  id = @credit_id(cancellation.id())
+  @credits.has(id) or cancellation.at < id.since
+}
+
 pub fn Account.cancel(edit self, cancellation: Cancellation) -> Decision {
-  spec lesson = lesson_of(cancellation)
-  spec is_new = not (old @credits).has(lesson)
+  spec id = (old self).holdings().id_for(lesson_of(cancellation))
+  spec is_new = not (old @credits).has(id) and id.since <= cancellation.at
   claim result
     == if not is_new {
       :not_granted(cancellation, :already_credited)
@@ -147,21 +192,21 @@ pub fn Account.cancel(edit self, cancellation: Cancellation) -> Decision {
     }
 
   claim if result is :granted(_) {
-    @credits.get(lesson) == Credit { granted_at: cancellation.at, expires: cancellation.expires }
+    @credits.get(id) == Credit { granted_at: cancellation.at, expires: cancellation.expires }
       and @balance == old @balance + 1
   } else {
     identical(self, old self)
   }
 
-  claim every other: Lesson {
-    other == lesson or @credits.get(other) == (old @credits).get(other)
+  claim every other: CreditId {
+    other == id or @credits.get(other) == (old @credits).get(other)
   }
 
   claim @payments == old @payments
   claim [result] == (old self).holdings().decisions(:cancel(cancellation))
   claim @holdings() == (old self).holdings().after(result)
 
-  if @credits.has(cancellation.id()) { return :not_granted(cancellation, :already_credited) }
+  if @is_credited(cancellation) { return :not_granted(cancellation, :already_credited) }
   if cancellation.starts - cancellation.at < notice_minutes {
     return :not_granted(cancellation, :short_notice)
   }
@@ -176,35 +221,62 @@ pub fn Account.award(edit self, cancellation: Cancellation, note: Text) -> Decis
   claim @holdings() == (old self).holdings().after(result)
   claim result is :awarded(_, _) or identical(self, old self)
 
-  if @credits.has(cancellation.id()) { return :not_awarded(cancellation, note) }
+  if @is_credited(cancellation) { return :not_awarded(cancellation, note) }
   @grant(cancellation)
   :awarded(cancellation, note)
 }
 
 fn Account.grant(edit self, cancellation: Cancellation) {
-  proved require not @credits.has(cancellation.id())
+  proved require not @is_credited(cancellation)
 
-  @credits[cancellation.id()] = Credit {
-    granted_at: cancellation.at,
-    expires: cancellation.expires,
-  }
-
+  id = @credit_id(cancellation.id())
+  @credits[id] = Credit { granted_at: cancellation.at, expires: cancellation.expires }
   _ = @first_starts.get_or_insert(cancellation.lesson, cancellation.starts)
   @balance += 1
 }
 
+// A credit from the revoke's own minute comes after it, so a revoke that's run again can't take
+// back the credit's replacement too.
+fn Account.revoke_refusal(self, revocation: Revocation) -> RevokeRefusal? {
+  credit = @credits.get(@credit_id(revocation.id())) else return :not_credited
+  if credit.granted_at >= revocation.at { return :not_credited }
+  if credit.is_spent(revocation.at) { :credit_spent } else { none }
+}
+
+// Takes back a lesson's credit, whether it's live or written off.
+pub fn Account.revoke(edit self, revocation: Revocation, note: Text) -> Decision {
+  claim [result] == (old self).holdings().decisions(:revoke(revocation, note))
+  claim @holdings() == (old self).holdings().after(result)
+  claim result is :revoked(_, _) or identical(self, old self)
+
+  if @revoke_refusal(revocation) is some(reason) { return :not_revoked(revocation, note, reason) }
+  @take_back(revocation)
+  :revoked(revocation, note)
+}
+
+fn Account.take_back(edit self, revocation: Revocation) {
+  proved require @revoke_refusal(revocation) is none
+
+  id = @credit_id(revocation.id())
+  edit credit = @credits[id]
+  if credit.state is :live { @balance -= 1 } else { @written_off -= 1 }
+  credit.state = :revoked
+  @revokes[revocation.id()] = revocation.at
+  @revoked += 1
+}
+
 // Of credits that tie on both times, this picks the one that was entered first.
-fn Account.next_to_spend(self, at: Minute) -> Lesson? {
-  claim if result is some(lesson) {
-    is_first_to_spend(@credits, lesson, at)
+fn Account.next_to_spend(self, at: Minute) -> CreditId? {
+  claim if result is some(id) {
+    is_first_to_spend(@credits, id, at)
   } else {
     every _, credit in @credits { not is_usable(credit, at) }
   }
 
   claim result == @holdings().next_to_spend(at)
 
-  var best: (read Lesson, Credit)? = none
-  for lesson, credit in @credits {
+  var best: (read CreditId, Credit)? = none
+  for id, credit in @credits {
     invariant if best is some((name, chosen)) {
       every other in @credits.entry_list()[..map_index(@credits.entry_list(), name)] {
         not other.value.can_pay(at) or chosen.goes_before(other.value)
@@ -227,11 +299,11 @@ fn Account.next_to_spend(self, at: Minute) -> Lesson? {
 
     if not credit.can_pay(at) { continue }
     if best is some((_, rival)) and not credit.goes_before(rival) { continue }
-    best = (lesson, credit)
+    best = (id, credit)
   }
 
-  (lesson, _) = try best
-  lesson
+  (id, _) = try best
+  id
 }
 
 // To a booking that's dated before its refund, a makeup is still paid.
@@ -245,12 +317,17 @@ fn Account.is_paid(self, booking: Booking) -> Bool {
 
 pub fn Account.book(edit self, booking: Booking) -> Decision {
   spec makeup = makeup_of(booking)
-  spec was_paid = (old self).holdings().is_paid(booking)
+  spec had = (old self).holdings()
+  spec was_paid = had.is_paid(booking)
   claim match result {
     :spent(paid, name, _) => paid == booking
       and not was_paid
       and name.starts is some(starts)
-      and is_first_to_spend(old @credits, Lesson { name: name.lesson, starts }, booking.at)
+      and is_first_to_spend(
+        old @credits,
+        had.id_for(Lesson { name: name.lesson, starts }),
+        booking.at,
+      )
     :not_spent(refused, :already_paid) => refused == booking and was_paid
     :not_spent(refused, :no_credit) => refused == booking
       and every _, credit in old @credits { not is_usable(credit, booking.at) }
@@ -259,15 +336,16 @@ pub fn Account.book(edit self, booking: Booking) -> Decision {
 
   claim if result is :spent(_, CreditName { lesson: name, starts: some(starts) }, reason) {
     lesson = Lesson { name, starts }
-    @credits.get(lesson) == Credit { ..(old @credits)[lesson], state: :spent(booking.at) }
-      and every other: Lesson {
-        other == lesson or @credits.get(other) == (old @credits).get(other)
+    id = had.id_for(lesson)
+    @credits.get(id) == Credit { ..(old @credits)[id], state: :spent(booking.at) }
+      and every other: CreditId {
+        other == id or @credits.get(other) == (old @credits).get(other)
       }
       and @payments.get(makeup) == :paid(booking.at, lesson)
       and every other: Makeup {
         other == makeup or @payments.get(other) == (old @payments).get(other)
       }
-      and (reason is :booked_in_time) == ((old @credits)[lesson].state is :expired(_))
+      and (reason is :booked_in_time) == ((old @credits)[id].state is :expired(_))
       and @balance == old @balance - Int(reason is :earliest_expiry)
   } else {
     identical(self, old self)
@@ -277,20 +355,20 @@ pub fn Account.book(edit self, booking: Booking) -> Decision {
   claim @holdings() == (old self).holdings().after(result)
 
   if @is_paid(booking) { return :not_spent(booking, :already_paid) }
-  lesson = @next_to_spend(booking.at) else return :not_spent(booking, :no_credit)
-  reason = @credits[lesson].spend_reason()
-  @spend(lesson, booking)
-  :spent(booking, credit_from(lesson), reason)
+  id = @next_to_spend(booking.at) else return :not_spent(booking, :no_credit)
+  reason = @credits[id].spend_reason()
+  @spend(id, booking)
+  :spent(booking, credit_from(id.lesson), reason)
 }
 
-fn Account.spend(edit self, lesson: Lesson, booking: Booking) {
-  proved require @credits.get(lesson) is some(credit) and credit.can_pay(booking.at)
+fn Account.spend(edit self, id: CreditId, booking: Booking) {
+  proved require @credits.get(id) is some(credit) and credit.can_pay(booking.at)
   proved require not @is_paid(booking)
 
-  edit credit = @credits[lesson]
+  edit credit = @credits[id]
   if credit.state is :live { @balance -= 1 } else { @written_off -= 1 }
   credit.state = :spent(booking.at)
-  @payments[booking.id()] = :paid(booking.at, lesson)
+  @payments[booking.id()] = :paid(booking.at, id.lesson)
   @spent += 1
 }
 
@@ -315,7 +393,8 @@ pub fn Account.refund(edit self, refund: Booking, note: Text) -> Decision {
 fn Account.give_back(edit self, lesson: Lesson, refund: Booking) {
   proved require @refundable(refund) == lesson
 
-  edit credit = @credits[lesson]
+  id = @credit_id(lesson)
+  edit credit = @credits[id]
   credit.state = :live
   credit.returned_at = refund.at
   @payments[refund.id()] = :refunded(refund.at)
@@ -326,8 +405,8 @@ fn Account.give_back(edit self, lesson: Lesson, refund: Booking) {
 // Writes off the credits that are overdue at that time.
 pub fn Account.expire(edit self, at: Minute) -> List<Decision> {
   claim @credits.size == (old @credits).size and @payments == old @payments
-  claim every lesson, credit in old @credits {
-    @credits.get(lesson)
+  claim every id, credit in old @credits {
+    @credits.get(id)
       == if credit.state is :live and at >= credit.expires and at >= credit.returned_at {
         Credit { ..credit, state: :expired(at) }
       } else {
@@ -341,7 +420,7 @@ pub fn Account.expire(edit self, at: Minute) -> List<Decision> {
   // The log never says that a credit lapsed while it was good, or after it was used.
   claim every decision in result {
     decision is :expired(CreditName { lesson: name, starts: some(starts) }, _)
-      and (old @credits).get(Lesson { name, starts }) is some(credit)
+      and (old @credits).get((old self).holdings().id_for(Lesson { name, starts })) is some(credit)
       and credit.state is :live
       and at >= credit.expires
   }
@@ -349,18 +428,21 @@ pub fn Account.expire(edit self, at: Minute) -> List<Decision> {
   claim @holdings() == (old self).holdings().after_all(result)
 
   var decisions = List<Decision>()
-  for lesson, edit credit in @credits {
+  for id, edit credit in @credits {
     invariant decisions
       == write_offs((old @credits).entry_list()[..@credits.size - _rest.size()], at)
 
-    invariant (old self).holdings().after_all(decisions)
-      == Holdings { credits: @credits.entry_list(), payments: @payments.entry_list() }
+    invariant (old self).holdings().after_all(decisions) == Holdings {
+      credits: @credits.entry_list(),
+      payments: @payments.entry_list(),
+      revokes: @revokes.entry_list(),
+    }
 
     if not credit.can_write_off(at) { continue }
     credit.state = :expired(at)
     @written_off += 1
     @balance -= 1
-    decisions.push(:expired(credit_from(lesson), at))
+    decisions.push(:expired(credit_from(id.lesson), at))
   }
 
   decisions
@@ -379,19 +461,19 @@ pub fn Account.restore(edit self, decision: Decision) -> Bool {
 
   match decision {
     :granted(cancellation) | :awarded(cancellation, _) => {
-      if @credits.has(cancellation.id()) { return false }
+      if @is_credited(cancellation) { return false }
       @grant(cancellation)
     }
     :spent(booking, name, reason) => {
-      lesson = @lesson_called(name) else return false
-      credit = @credits.get(lesson) else return false
+      id = @credit_id(@lesson_called(name) else return false)
+      credit = @credits.get(id) else return false
       if not credit.can_pay(booking.at) or @is_paid(booking) { return false }
       if reason != credit.spend_reason() { return false }
-      @spend(lesson, booking)
+      @spend(id, booking)
     }
     :expired(name, at) => {
-      lesson = @lesson_called(name) else return false
-      edit credit = @credits.get(lesson) else return false
+      id = @credit_id(@lesson_called(name) else return false)
+      edit credit = @credits.get(id) else return false
       if not credit.can_write_off(at) { return false }
       credit.state = :expired(at)
       @written_off += 1
@@ -401,7 +483,15 @@ pub fn Account.restore(edit self, decision: Decision) -> Bool {
       if @refundable(refund) != lesson { return false }
       @give_back(lesson, refund)
     }
-    :not_granted(_, _) | :not_spent(_, _) | :not_awarded(_, _) | :not_refunded(_, _) => {}
+    :revoked(revocation, _) => {
+      if @revoke_refusal(revocation) is not none { return false }
+      @take_back(revocation)
+    }
+    :not_granted(_, _)
+      | :not_spent(_, _)
+      | :not_awarded(_, _)
+      | :not_refunded(_, _)
+      | :not_revoked(_, _, _) => {}
   }
 
   true
@@ -409,7 +499,7 @@ pub fn Account.restore(edit self, decision: Decision) -> Bool {
 
 // An overdue credit counts as expired here, whether or not it has been written off.
 pub fn Account.standing(self, now: Minute) -> Standing {
-  claim result.granted == @credits.size and result.spent == @spent
+  claim result.granted == @credits.size - @revoked and result.spent == @spent
   claim result.balance
     == maps.sum(@credits, credit => if credit.state is :live and now < credit.expires {
       1
@@ -422,7 +512,7 @@ pub fn Account.standing(self, now: Minute) -> Standing {
 
   overdue = Int(maps.count(@credits, credit => credit.is_overdue(now)))
   Standing {
-    granted: @credits.size,
+    granted: @credits.size - @revoked,
     spent: @spent,
     expired: @written_off + overdue,
     balance: @balance - overdue,
@@ -430,8 +520,8 @@ pub fn Account.standing(self, now: Minute) -> Standing {
 }
 
 // The spending rule in SPEC.md's words, which the code above doesn't use.
-spec fn is_first_to_spend(credits: Map<Lesson, Credit>, lesson: Lesson, at: Int) -> Bool {
-  chosen = credits.get(lesson) else return false
+spec fn is_first_to_spend(credits: Map<CreditId, Credit>, id: CreditId, at: Int) -> Bool {
+  chosen = credits.get(id) else return false
   is_usable(chosen, at) and every _, other in credits {
     if is_usable(other, at) {
       chosen.expires < other.expires

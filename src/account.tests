@@ -178,3 +178,43 @@ test "a write-off that a booking undid stays undone after a refund" {
   expect account.call_off("m", 50) == "a"
   expect account.expire(100) == [:expired(earned("a", 0), 100)]
 }
+
+// Revokes the credit from `cancelled(lesson, 10, _)`, and returns any reason for refusing.
+fn Account.try_revoke(edit self, lesson: Str, at: Minute) -> RevokeRefusal? {
+  decision = @revoke(Revocation { lesson, at, starts: 1450 }, "mistake")
+  if decision is :not_revoked(_, _, reason) { reason } else { none }
+}
+
+test "a revoke needs a credit from an earlier minute that isn't spent at its time" {
+  var account = account_with([cancelled("a", 10, 100)])
+  expect account.try_revoke("b", 20) == :not_credited
+  expect account.pay("m", 10) == "a"
+  expect account.try_revoke("a", each(9, 10)) == :not_credited
+  expect account.try_revoke("a", 11) == :credit_spent
+  expect account.call_off("m", 50) == "a"
+  expect account.try_revoke("a", 49) == :credit_spent
+  expect account.try_revoke("a", 50) is none
+  expect account.try_revoke("a", each(49, 51)) == :not_credited
+}
+
+test "a revoked credit is never spent, written off or counted, even by a late row" {
+  var account = account_with([cancelled("a", 10, 100)])
+  _ = account.expire(each(99, 100))
+  expect account.try_revoke("a", 200) is none
+  expect account.pay("m", 20) is none
+  expect account.expire(each(100, 300)) == []
+  expect account.standing(300) == Standing { granted: 0, spent: 0, expired: 0, balance: 0 }
+}
+
+test "a revoked lesson can earn a credit from that minute on, which goes after the others" {
+  first = cancelled("a", 10, 900)
+  var account = account_with([first, cancelled("b", 20, 100)])
+  expect account.try_revoke("a", 20) is none
+  expect account.award(Cancellation { ..first, at: 19 }, "ill") is :not_awarded(_, _)
+  expect account.cancel(first) is :not_granted(_, :already_credited)
+  expect account.award(Cancellation { ..first, at: 20, expires: 100 }, "ill") is :awarded(_, _)
+  expect account.try_revoke("a", 20) == :not_credited
+  expect account.expire(100) == [:expired(earned("b", 20), 100), :expired(earned("a", 10), 100)]
+  expect account.pay("m", 30) == "b"
+  expect account.pay("n", 30) == "a"
+}

@@ -1,7 +1,7 @@
 // Reads a teacher's batch, which is CSV.
 import csv
 import unicode
-import ./events { Action, Booking, Cancellation, Event, Minute }
+import ./events { Action, Booking, Cancellation, Event, Minute, Revocation }
 import ./names
 import ./rules
 
@@ -72,11 +72,17 @@ fn action(row: Row) -> Action {
     "award" => :award(cancellation(row, at), note(row))
     "makeup" => :book(booking(row, at))
     "refund" => :refund(booking(row, at), note(row))
+    "revoke" => {
+      check_empty(row, ["expires"])
+      lesson = name(row, "lesson")
+      :revoke(Revocation { lesson, at, starts: minute(row, "starts") }, note(row))
+    }
     "expire" => {
       check_empty(row, ["lesson", "starts", "expires"])
       :expire(at)
     }
-    else => fail bad_row(row, "event must be cancel, makeup or expire, or else award or refund")
+    else =>
+      fail bad_row(row, "event must be cancel, makeup or expire, or else award, refund or revoke")
   }
 }
 

@@ -65,7 +65,7 @@ test "a file without the header isn't taken for an empty batch" {
 
 test "a bad row is reported with its line" {
   (row, problem) = each(
-    ("skip,ann,a,1,,", "event must be cancel, makeup or expire, or else award or refund"),
+    ("skip,ann,a,1,,", "event must be cancel, makeup or expire, or else award, refund or revoke"),
     ("makeup, ,m,1,,", "student is empty"),
     ("makeup,ann,,1,,", "lesson is empty"),
     ("makeup,\u{200b},m,1,,", "student is empty"),
@@ -113,7 +113,7 @@ test "damaged input is read or refused, and never panics" (position: u16, new_by
 }
 
 const noted = "event,student,lesson,at,starts,expires,note\n"
-const corrections: List<Text> = ["award,ann,a,1,2,3", "refund,ann,m,1,,"]
+const corrections: List<Text> = ["award,ann,a,1,2,3", "refund,ann,m,1,,", "revoke,ann,a,1,2,"]
 
 test "a note is trimmed, and other rows ignore it" {
   cancellation = Cancellation { lesson: "a", at: 1, starts: 2, expires: 3 }
@@ -147,6 +147,9 @@ test "a correction's other cells are checked too" {
     ("award,ann,a,10,2,30", "at is later than --now"),
     ("refund,ann,,1,,", "lesson is empty"),
     ("refund,ann,m,1,,7", "expires must be empty when the event is refund"),
+    ("revoke,ann,,1,2,", "lesson is empty"),
+    ("revoke,ann,a,1,,", "starts must be a whole number of minutes, from 0 up"),
+    ("revoke,ann,a,1,2,3", "expires must be empty when the event is revoke"),
   )
 
   expect parse("{noted}{row},ill", 9) fails BadRow { line: 2, problem: found } and found == problem

@@ -16,6 +16,9 @@ pub data Booking { lesson: Text, at: Minute, starts: Minute? = none }
 
 pub data Makeup { name: Text, starts: Minute? }
 
+// The office's word, at `at`, that a lesson's credit is taken back.
+pub data Revocation { lesson: Text, at: Minute, starts: Minute }
+
 // The rows with a note are the office's corrections, and the note says why.
 pub type Action =
   | cancel(Cancellation)
@@ -23,6 +26,7 @@ pub type Action =
   | expire(at: Minute)
   | award(Cancellation, note: Text)
   | refund(Booking, note: Text)
+  | revoke(Revocation, note: Text)
 
 // One row of a batch.
 pub data Event { student: Text, action: Action }
@@ -31,24 +35,28 @@ pub fn Cancellation.id(self) -> Lesson { Lesson { name: @lesson, starts: @starts
 
 pub fn Booking.id(self) -> Makeup { Makeup { name: @lesson, starts: @starts } }
 
+pub fn Revocation.id(self) -> Lesson { Lesson { name: @lesson, starts: @starts } }
+
 pub fn Action.at(self) -> Minute {
   match self {
     :cancel(cancellation) | :award(cancellation, _) => cancellation.at
     :book(booking) | :refund(booking, _) => booking.at
     :expire(at) => at
+    :revoke(revocation, _) => revocation.at
   }
 }
 
-// Within a minute, a refund comes first, so that its makeup can be booked again, and credits are
-// granted before the bookings that they can pay for. The rest of the key breaks every tie, so it
-// never matters which batch was named or read first.
+// Within a minute, refunds and revokes come first, so that it can move a makeup or replace a
+// credit, and credits are granted before the bookings that they can pay for. The rest of the key
+// breaks every tie, so it never matters which batch was named or read first.
 fn Event.order(self) -> (Int, Int, Text, Text, Int, Int, Text) {
   match @action {
     :refund(it, note) => (it.at, 0, @student, it.lesson, it.starts else -1, 0, note)
-    :cancel(it) => (it.at, 1, @student, it.lesson, it.starts, it.expires, "")
-    :award(it, note) => (it.at, 2, @student, it.lesson, it.starts, it.expires, note)
-    :book(it) => (it.at, 3, @student, it.lesson, it.starts else -1, 0, "")
-    :expire(at) => (at, 4, @student, "", 0, 0, "")
+    :revoke(it, note) => (it.at, 1, @student, it.lesson, it.starts, 0, note)
+    :cancel(it) => (it.at, 2, @student, it.lesson, it.starts, it.expires, "")
+    :award(it, note) => (it.at, 3, @student, it.lesson, it.starts, it.expires, note)
+    :book(it) => (it.at, 4, @student, it.lesson, it.starts else -1, 0, "")
+    :expire(at) => (at, 5, @student, "", 0, 0, "")
   }
 }
 
@@ -86,6 +94,8 @@ pub spec fn may_precede(first: Event, second: Event) -> Bool {
     } else {
       (a.at, one, a.lesson) < (b.at, other, b.lesson)
     }
+    (:revoke(a, x), :revoke(b, y)) =>
+      (a.at, one, a.lesson, a.starts, x) <= (b.at, other, b.lesson, b.starts, y)
     (:expire(a), :expire(b)) => (a, one) <= (b, other)
     else => turn(first.action) < turn(second.action)
   }
@@ -95,9 +105,10 @@ pub spec fn may_precede(first: Event, second: Event) -> Bool {
 spec fn turn(action: Action) -> (Int, Int) {
   match action {
     :refund(it, _) => (it.at, 1)
-    :cancel(it) => (it.at, 2)
-    :award(it, _) => (it.at, 3)
-    :book(it) => (it.at, 4)
-    :expire(at) => (at, 5)
+    :revoke(it, _) => (it.at, 2)
+    :cancel(it) => (it.at, 3)
+    :award(it, _) => (it.at, 4)
+    :book(it) => (it.at, 5)
+    :expire(at) => (at, 6)
   }
 }

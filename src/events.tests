@@ -8,6 +8,11 @@ const in_order: List<Row> = [
   :refund(:bo, :b, 1, none, :mistake),
   :refund(:bo, :b, 1, 0, :agreed),
   :refund(:bo, :b, 1, 0, :mistake),
+  :revoke(:ann, :b, 1, 1441, :mistake),
+  :revoke(:bo, :a, 1, 1441, :mistake),
+  :revoke(:bo, :b, 1, 1440, :mistake),
+  :revoke(:bo, :b, 1, 1441, :agreed),
+  :revoke(:bo, :b, 1, 1441, :mistake),
   :cancel(:ann, :b, 1, 1441, 4),
   :cancel(:bo, :a, 1, 1441, 3),
   :cancel(:bo, :b, 1, 1440, 2),

@@ -101,6 +101,7 @@ fn Ledger.decide(edit self, event: Event) -> List<Decision> {
     :book(it) => [open(edit @accounts, event.student).book(it)]
     :award(it, note) => [open(edit @accounts, event.student).award(it, note)]
     :refund(it, note) => [open(edit @accounts, event.student).refund(it, note)]
+    :revoke(it, note) => [open(edit @accounts, event.student).revoke(it, note)]
     :expire(at) => if edit @accounts.get(event.student) is some(known) {
       known.expire(at)
     } else {
@@ -132,6 +133,7 @@ pub fn Ledger.restore(edit self, entry: Entry) -> Bool {
     :expired(_, _) => none
     :awarded(it, note) | :not_awarded(it, note) => Event { student, action: :award(it, note) }
     :refunded(it, note, _) | :not_refunded(it, note) => Event { student, action: :refund(it, note) }
+    :revoked(it, note) | :not_revoked(it, note, _) => Event { student, action: :revoke(it, note) }
   }
 
   if row is some(event) and entry.decision.is_refusal() and @decided.has(event) { return false }

@@ -1,5 +1,5 @@
 import ./account { CreditName }
-import ./events { Booking, Cancellation }
+import ./events { Booking, Cancellation, Revocation }
 import ./samples { Lesson, Row, Student, batch_of, event_of, events_of, last_tick }
 
 // A slow model of SPEC.md and NOTES.md. Its only state is the log, which it searches each time.
@@ -13,17 +13,27 @@ fn Model.decisions(self, student: Str) -> List<Decision> {
   @log.filter(entry => entry.student == student).map(entry => entry.decision)
 }
 
+// The decisions that come after a grant.
+fn Model.since(self, student: Str, grant: Cancellation) -> List<Decision> {
+  history = @decisions(student)
+  index = history.find_last_where(past => past is :granted(it) | :awarded(it, _) and it == grant)
+  copy history[(index else panic("the grant is in the log")) + 1..]
+}
+
+fn revokes(decision: Decision, row: Cancellation) -> Bool {
+  decision is :revoked(it, _) and (it.lesson, it.starts) == (row.lesson, row.starts)
+}
+
+// The grants that haven't been revoked.
 fn Model.grants(self, student: Str) -> List<Cancellation> {
-  @decisions(student).filter_map(decision => if decision is :granted(grant) | :awarded(grant, _) {
-    grant
-  } else {
-    none
-  })
+  @decisions(student)
+    .filter_map(decision => if decision is :granted(it) | :awarded(it, _) { it } else { none })
+    .filter(grant => not @since(student, grant).any(later => revokes(later, grant)))
 }
 
 // The spends, write-offs and refunds of a grant's credit.
 fn Model.uses(self, student: Str, grant: Cancellation) -> List<Decision> {
-  @decisions(student).filter(decision => match decision {
+  @since(student, grant).filter(decision => match decision {
     :spent(_, credit, _) | :expired(credit, _) => credit == earned_by(grant)
     :refunded(_, _, credit) => (credit.name, credit.starts) == (grant.lesson, grant.starts)
     else => false
@@ -50,6 +60,8 @@ fn Model.payments(self, student: Str, row: Booking) -> List<Decision> {
 
 fn Model.is_credited(self, student: Str, row: Cancellation) -> Bool {
   @grants(student).any(grant => grant.lesson == row.lesson and grant.starts == row.starts)
+    or @decisions(student)
+      .any(past => revokes(past, row) and past is :revoked(it, _) and row.at < it.at)
 }
 
 fn Model.cancel(self, student: Str, row: Cancellation) -> List<Decision> {
@@ -108,10 +120,25 @@ fn Model.refund(self, student: Str, row: Booking, note: Text) -> List<Decision> 
   [:not_refunded(row, note)]
 }
 
+fn Model.revoke(self, student: Str, row: Revocation, note: Text) -> List<Decision> {
+  history = @decisions(student)
+  if history.has(:revoked(row, note)) { return [] }
+  held = @grants(student).filter(grant => {
+    (grant.lesson, grant.starts) == (row.lesson, row.starts) and grant.at < row.at
+  })
+
+  if held.any(grant => not is_taken(@uses(student, grant), row.at)) { return [:revoked(row, note)] }
+  if history.any(past => past is :not_revoked(seen, why, _) and (seen, why) == (row, note)) {
+    return []
+  }
+
+  [:not_revoked(row, note, if held.is_empty() { :not_credited } else { :credit_spent })]
+}
+
 // Sorts without the program's help, by the cells of the batch. Each sort is stable, so the last one
 // counts most.
 fn in_model_order(rows: [Event]) -> List<Event> {
-  kinds = ["refund", "cancel", "award", "makeup", "expire"]
+  kinds = ["refund", "revoke", "cancel", "award", "makeup", "expire"]
   var table = rows.map(row => (row, batch_of([row]).lines()[1].split(',').map(cell => "{cell}")))
   table.sort_by(((_, cells)) => cells[6])
   for column in [5, 4] {
@@ -135,6 +162,7 @@ fn Model.process(edit self, rows: [Event]) {
         .map(grant => Decision.expired(earned_by(grant), at))
       :award(row, note) => @award(student, row, note)
       :refund(row, note) => @refund(student, row, note)
+      :revoke(row, note) => @revoke(student, row, note)
     }
 
     for decision in decisions { @log.push(Entry { student, decision }) }
@@ -165,12 +193,13 @@ test "several evenings agree with the model, even when rows come late or again" 
   }
 }
 
-test "each lesson that's cancelled in time or awarded earns exactly one credit" (
+test "without revokes, each lesson that's cancelled in time or awarded earns exactly one credit" (
   evenings: [List<Row>; 3],
 ) {
   var ledger = Ledger.new()
   var timely = Set<(Text, Text, Minute)>(), credited = List<(Text, Text, Minute)>()
-  for rows in evenings {
+  for evening in evenings {
+    rows = evening.filter(row => row is not :revoke(_, _, _, _, _))
     for row in rows.map(event_of) {
       if row.action is :cancel(it) and it.starts - it.at >= 1440 {
         timely.add((row.student, it.lesson, it.starts))
@@ -195,6 +224,7 @@ fn without_refusals(entries: [Entry]) -> List<Entry> {
       | :not_spent(_, _)
       | :not_awarded(_, _)
       | :not_refunded(_, _)
+      | :not_revoked(_, _, _)
   )
 }
 

@@ -122,6 +122,8 @@ const corrected = """
   \{"student":"ann","lesson":"b","at":1,"decision":"refused","reason":"not_paid","starts":0,"note":"agreed"}
   \{"student":"ann","lesson":"b","at":1,"decision":"spent","reason":"earliest_expiry","starts":0,"credit":"a","credit_starts":1439}
   \{"student":"ann","lesson":"b","at":2,"decision":"refunded","reason":"called_off","starts":0,"credit":"a","credit_starts":1439,"note":"mistake"}
+  \{"student":"ann","lesson":"a","at":3,"decision":"revoked","reason":"taken_back","starts":1439,"note":"agreed"}
+  \{"student":"ann","lesson":"a","at":3,"decision":"refused","reason":"not_credited","starts":1439,"note":"mistake"}
 
   """
 
@@ -132,6 +134,8 @@ test "a correction's line has its row's fields and its note" {
     :refund(:ann, :b, 1, 0, :agreed),
     :book(:ann, :b, 1, 0),
     :refund(:ann, :b, 2, 0, :mistake),
+    :revoke(:ann, :a, 3, 1439, :agreed),
+    :revoke(:ann, :a, 3, 1439, :mistake),
   ]
 
   var school = Ledger.new()
@@ -152,6 +156,9 @@ test "a correction that was edited into nonsense is refused at that line" {
     (`"b","at":2`, `"c","at":2`, 5),  // a makeup that was never paid is refunded
     (`1439,"note":"mistake"`, `1440,"note":"mistake"`, 5),  // another credit is returned
     (`,"credit_starts":1439,"note"`, `,"note"`, 5),
+    (`"a","at":3`, `"a","at":1`, 6),  // a credit is revoked before its refund
+    (`"a","at":3`, `"b","at":3`, 6),  // a lesson with no credit is revoked
+    (`"taken_back","starts":1439`, `"taken_back"`, 6),
   )
 
   expect Logbook.read(corrected.replace(before, after)) fails Damaged { line, .. }

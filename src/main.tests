@@ -410,6 +410,7 @@ fn typed(row: Row, student: Typing, lesson: Typing) -> Event {
   match edit event.action {
     :cancel(it) | :award(it, _) => it.lesson.add(lesson.ending)
     :book(it) | :refund(it, _) => it.lesson.add(lesson.ending)
+    :revoke(it, _) => it.lesson.add(lesson.ending)
     :expire(_) => {}
   }
 
@@ -646,6 +647,14 @@ test "two runs at once can't both refund a makeup" with scenarios {
   after_first_evening(() => {
     write_file("one", "{noted}refund,ann,piano-extra,600,,,ill\nmakeup,ann,piano-extra,600,,,")
     write_file("two", "{noted}refund,ann,piano-extra,600,,,away")
+    check_concurrent("run --now 700 one", "run --now 700 two")
+  })
+}
+
+test "of two runs at once, one spends a credit or the other revokes it" with scenarios {
+  after_first_evening(() => {
+    write_file("one", "{header}makeup,ann,one,600,,")
+    write_file("two", "{noted}revoke,ann,piano-1,600,1540,,not her lesson")
     check_concurrent("run --now 700 one", "run --now 700 two")
   })
 }

@@ -118,6 +118,7 @@ pub fn respelled(rows: [Event], log: [Record]) -> List<Event> {
     match edit row.action {
       :cancel(it) | :award(it, _) => it.lesson = theirs.choose(it.lesson)
       :book(it) | :refund(it, _) => it.lesson = theirs.choose(it.lesson)
+      :revoke(it, _) => it.lesson = theirs.choose(it.lesson)
       :expire(_) => {}
     }
 
@@ -136,6 +137,7 @@ pub spec fn in_row(row: Event) -> Names {
   match row.action {
     :cancel(it) | :award(it, _) => Names { student: row.student, lesson: it.lesson }
     :book(it) | :refund(it, _) => Names { student: row.student, lesson: it.lesson }
+    :revoke(it, _) => Names { student: row.student, lesson: it.lesson }
     :expire(_) => Names { student: row.student, lesson: none }
   }
 }
@@ -211,6 +213,8 @@ spec fn is_same_row(one: Event, other: Event) -> Bool {
     (:award(a, x), :award(b, y)) => key(a.lesson) == key(b.lesson)
       and (a.at, a.starts, a.expires, x) == (b.at, b.starts, b.expires, y)
     (:refund(a, x), :refund(b, y)) =>
+      key(a.lesson) == key(b.lesson) and (a.at, a.starts, x) == (b.at, b.starts, y)
+    (:revoke(a, x), :revoke(b, y)) =>
       key(a.lesson) == key(b.lesson) and (a.at, a.starts, x) == (b.at, b.starts, y)
     else => false
   }

@@ -2,7 +2,7 @@
 // rules' help, and hold for the log of every Ledger.
 part proofs/promises
 
-import ./account { Credit, CreditName, Decision }
+import ./account { Credit, CreditId, CreditName, Decision }
 import ./events {
   Action, Booking, Cancellation, Event, Lesson, Makeup, Minute, in_time_order, is_in_order,
   may_precede,

@@ -2,10 +2,10 @@
 import json { Json }
 import logging
 import ./account { CreditName, Decision }
-import ./events { Booking, Cancellation, Lesson, Minute }
+import ./events { Booking, Cancellation, Lesson, Minute, Revocation }
 import ./ledger { Entry }
 
-pub type Verdict = granted | refused | spent | expired | refunded
+pub type Verdict = granted | refused | spent | expired | refunded | revoked
 
 pub table Reason   | verdict: Verdict {
   enough_notice    | :granted
@@ -19,6 +19,9 @@ pub table Reason   | verdict: Verdict {
   awarded          | :granted
   called_off       | :refunded
   not_paid         | :refused
+  taken_back       | :revoked
+  not_credited     | :refused
+  credit_spent     | :refused
 }
 
 // `starts` is the start of `lesson`, and `credit_starts` is that of `credit`. An older log has
@@ -55,6 +58,9 @@ pub fn Record.of(entry: Entry) -> Record {
     :awarded(_, _) => :awarded
     :refunded(_, _, _) => :called_off
     :not_refunded(_, _) => :not_paid
+    :revoked(_, _) => :taken_back
+    :not_revoked(_, _, :not_credited) => :not_credited
+    :not_revoked(_, _, :credit_spent) => :credit_spent
   }
 
   (student, decision) = (entry.student, reason.verdict)
@@ -124,6 +130,15 @@ pub fn Record.of(entry: Entry) -> Record {
       starts: it.starts,
       note,
     }
+    :revoked(it, note) | :not_revoked(it, note, _) => Record {
+      student,
+      lesson: it.lesson,
+      at: it.at,
+      decision,
+      reason,
+      starts: it.starts,
+      note,
+    }
   }
 }
 
@@ -156,6 +171,9 @@ fn Record.correction(self, note: Text) -> Decision? {
     :called_off =>
       :refunded(@booking(), note, Lesson { name: try @credit, starts: try @credit_starts })
     :not_paid => :not_refunded(@booking(), note)
+    :taken_back => :revoked(try @revocation(), note)
+    :not_credited => :not_revoked(try @revocation(), note, :not_credited)
+    :credit_spent => :not_revoked(try @revocation(), note, :credit_spent)
     else => none
   }
 }
@@ -164,6 +182,10 @@ fn Record.booking(self) -> Booking { Booking { lesson: @lesson, at: @at, starts:
 
 fn Record.cancellation(self) -> Cancellation? {
   Cancellation { lesson: @lesson, at: @at, starts: try @starts, expires: try @expires }
+}
+
+fn Record.revocation(self) -> Revocation? {
+  Revocation { lesson: @lesson, at: @at, starts: try @starts }
 }
 
 fn Record.spent_credit(self) -> CreditName? {

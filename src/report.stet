@@ -47,6 +47,9 @@ fn explain(decision: Decision) -> Text {
     :awarded(it, _) => "awarded for the lesson at {it.starts}; the credit expires at {it.expires}"
     :refunded(_, _, credit) => "the credit from {credit.name} at {credit.starts} is returned"
     :not_refunded(_, _) => "no earlier payment to refund"
+    :revoked(it, _) => "the credit from the lesson at {it.starts} is taken back"
+    :not_revoked(_, _, :not_credited) => "no earlier credit to revoke"
+    :not_revoked(_, _, :credit_spent) => "the credit is spent; refund its makeup first"
   }
 }
 

@@ -1,17 +1,22 @@
 // The ledger's rules, for claims to use. The program never runs them, and they call none of its
 // code, so that one slip can't change both.
-import ./account { Credit, CreditName, Decision, Payment, SpendReason }
-import ./events { Action, Booking, Cancellation, Event, Lesson, Makeup, Minute }
+import ./account { Credit, CreditId, CreditName, Decision, Payment, SpendReason }
+import ./events { Action, Booking, Cancellation, Event, Lesson, Makeup, Minute, Revocation }
 import ./ledger { Entry }
 
 // What a student has. The credits are in the order of granting, which settles the last tie.
 pub spec data Holdings {
-  credits: [MapEntry<Lesson, Credit>] = [],
+  credits: [MapEntry<CreditId, Credit>] = [],
   payments: [MapEntry<Makeup, Payment>] = [],
+  revokes: [MapEntry<Lesson, Minute>] = [],
 }
 
 pub spec fn lesson_of(cancellation: Cancellation) -> Lesson {
   Lesson { name: cancellation.lesson, starts: cancellation.starts }
+}
+
+pub spec fn lesson_in(revocation: Revocation) -> Lesson {
+  Lesson { name: revocation.lesson, starts: revocation.starts }
 }
 
 pub spec fn makeup_of(booking: Booking) -> Makeup {
@@ -27,13 +32,30 @@ pub spec fn Holdings.lesson_called(self, name: CreditName) -> Lesson? {
   Lesson { name: name.lesson, starts: try (name.starts else first_start(@credits, name.lesson)) }
 }
 
-pub spec fn first_start(credits: [MapEntry<Lesson, Credit>], name: Text) -> Minute? {
-  index = try credits.find_where(it => it.key.name == name)
-  credits[index].key.starts
+pub spec fn first_start(credits: [MapEntry<CreditId, Credit>], name: Text) -> Minute? {
+  index = try credits.find_where(it => it.key.lesson.name == name)
+  credits[index].key.lesson.starts
+}
+
+// The minute of the lesson's latest revoke, or 0 if it has had none.
+pub spec fn Holdings.revoked_at(self, lesson: Lesson) -> Minute { map_get(@revokes, lesson) else 0 }
+
+pub spec fn Holdings.id_for(self, lesson: Lesson) -> CreditId {
+  CreditId { lesson, since: @revoked_at(lesson) }
+}
+
+// The credit that the lesson holds.
+pub spec fn Holdings.credit_of(self, lesson: Lesson) -> Credit? {
+  map_get(@credits, @id_for(lesson))
+}
+
+// Whether the row finds its lesson credited, as it does if it's dated before a revoke.
+pub spec fn Holdings.is_credited(self, row: Cancellation) -> Bool {
+  @credit_of(lesson_of(row)) is not none or @revoked_at(lesson_of(row)) > row.at
 }
 
 spec fn Holdings.with_credit(self, lesson: Lesson, credit: Credit) -> Holdings {
-  Holdings { ..self, credits: map_with_entry(@credits, lesson, credit) }
+  Holdings { ..self, credits: map_with_entry(@credits, @id_for(lesson), credit) }
 }
 
 spec fn Holdings.with_payment(self, makeup: Makeup, payment: Payment) -> Holdings {
@@ -50,12 +72,12 @@ pub spec fn Holdings.is_paid(self, booking: Booking) -> Bool {
 pub spec fn Holdings.after(self, decision: Decision) -> Holdings? {
   match decision {
     :granted(it) | :awarded(it, _) => {
-      if map_get(@credits, lesson_of(it)) is not none { return none }
+      if @is_credited(it) { return none }
       @with_credit(lesson_of(it), Credit { granted_at: it.at, expires: it.expires })
     }
     :spent(it, name, reason) => {
       lesson = try @lesson_called(name)
-      credit = try map_get(@credits, lesson)
+      credit = try @credit_of(lesson)
       if not is_usable(credit, it.at) or @is_paid(it) { return none }
       if reason != @reason_to_spend(lesson) { return none }
       paid = @with_payment(makeup_of(it), :paid(it.at, lesson))
@@ -63,18 +85,28 @@ pub spec fn Holdings.after(self, decision: Decision) -> Holdings? {
     }
     :expired(name, at) => {
       lesson = try @lesson_called(name)
-      credit = try map_get(@credits, lesson)
+      credit = try @credit_of(lesson)
       if not lapses(credit, at) { return none }
       @with_credit(lesson, Credit { ..credit, state: :expired(at) })
     }
     :refunded(it, _, lesson) => {
-      credit = try map_get(@credits, lesson)
+      credit = try @credit_of(lesson)
       :spent(at) = credit.state else return none
       if map_get(@payments, makeup_of(it)) != :paid(at, lesson) or at >= it.at { return none }
       unpaid = @with_payment(makeup_of(it), :refunded(it.at))
       unpaid.with_credit(lesson, Credit { ..credit, state: :live, returned_at: it.at })
     }
-    :not_granted(_, _) | :not_spent(_, _) | :not_awarded(_, _) | :not_refunded(_, _) => self
+    :revoked(it, _) => {
+      credit = try @credit_of(lesson_in(it))
+      if credit.granted_at >= it.at or not is_unspent(credit, it.at) { return none }
+      taken = @with_credit(lesson_in(it), Credit { ..credit, state: :revoked })
+      Holdings { ..taken, revokes: map_with_entry(@revokes, lesson_in(it), it.at) }
+    }
+    :not_granted(_, _)
+      | :not_spent(_, _)
+      | :not_awarded(_, _)
+      | :not_refunded(_, _)
+      | :not_revoked(_, _, _) => self
   }
 }
 
@@ -87,7 +119,7 @@ pub spec fn Holdings.after_all(self, decisions: [Decision]) -> Holdings? {
 // What a new row comes to.
 pub spec fn Holdings.decisions(self, action: Action) -> [Decision] {
   match action {
-    :cancel(it) => if map_get(@credits, lesson_of(it)) is not none {
+    :cancel(it) => if @is_credited(it) {
       [:not_granted(it, :already_credited)]
     } else if it.at + 1440 <= it.starts {
       [:granted(it)]
@@ -96,13 +128,13 @@ pub spec fn Holdings.decisions(self, action: Action) -> [Decision] {
     }
     :book(it) => if @is_paid(it) {
       [:not_spent(it, :already_paid)]
-    } else if @next_to_spend(it.at) is some(lesson) {
-      [:spent(it, name_of(lesson), @reason_to_spend(lesson))]
+    } else if @next_to_spend(it.at) is some(id) {
+      [:spent(it, name_of(id.lesson), @reason_to_spend(id.lesson))]
     } else {
       [:not_spent(it, :no_credit)]
     }
     :expire(at) => write_offs(@credits, at)
-    :award(it, note) => if map_get(@credits, lesson_of(it)) is not none {
+    :award(it, note) => if @is_credited(it) {
       [:not_awarded(it, note)]
     } else {
       [:awarded(it, note)]
@@ -113,21 +145,31 @@ pub spec fn Holdings.decisions(self, action: Action) -> [Decision] {
     } else {
       [:not_refunded(it, note)]
     }
+    :revoke(it, note) => if @credit_of(lesson_in(it)) is some(credit)
+        and credit.granted_at < it.at {
+      if is_unspent(credit, it.at) {
+        [:revoked(it, note)]
+      } else {
+        [:not_revoked(it, note, :credit_spent)]
+      }
+    } else {
+      [:not_revoked(it, note, :not_credited)]
+    }
   }
 }
 
 spec fn Holdings.reason_to_spend(self, lesson: Lesson) -> SpendReason {
-  if map_get(@credits, lesson)?.state is some(:live) { :earliest_expiry } else { :booked_in_time }
+  if @credit_of(lesson)?.state is some(:live) { :earliest_expiry } else { :booked_in_time }
 }
 
 // The first usable credit that no other beats, by an earlier expiry or else by being older.
-pub spec fn Holdings.next_to_spend(self, at: Minute) -> Lesson? {
+pub spec fn Holdings.next_to_spend(self, at: Minute) -> CreditId? {
   index =
     try @credits.find_where(it => is_usable(it.value, at) and is_unbeaten(it.value, @credits, at))
   @credits[index].key
 }
 
-pub spec fn is_unbeaten(credit: Credit, credits: [MapEntry<Lesson, Credit>], at: Minute) -> Bool {
+pub spec fn is_unbeaten(credit: Credit, credits: [MapEntry<CreditId, Credit>], at: Minute) -> Bool {
   every other in credits {
     if is_usable(other.value, at) {
       credit.expires < other.value.expires
@@ -137,8 +179,8 @@ pub spec fn is_unbeaten(credit: Credit, credits: [MapEntry<Lesson, Credit>], at:
 }
 
 // A decision for each credit that's overdue, in the order of granting.
-pub spec fn write_offs(credits: [MapEntry<Lesson, Credit>], at: Minute) -> [Decision] {
-  credits.filter(it => lapses(it.value, at)).map(it => Decision.expired(name_of(it.key), at))
+pub spec fn write_offs(credits: [MapEntry<CreditId, Credit>], at: Minute) -> [Decision] {
+  credits.filter(it => lapses(it.value, at)).map(it => Decision.expired(name_of(it.key.lesson), at))
 }
 
 // Whether an `expire` row writes the credit off.
@@ -146,11 +188,13 @@ pub spec fn lapses(credit: Credit, at: Int) -> Bool {
   credit.state is :live and at >= credit.expires and at >= credit.returned_at
 }
 
+// To a row that's dated before its refund, a credit is still spent.
+pub spec fn is_unspent(credit: Credit, at: Int) -> Bool {
+  credit.state is :live | :expired(_) and credit.returned_at <= at
+}
+
 pub spec fn is_usable(credit: Credit, at: Int) -> Bool {
-  credit.state is :live | :expired(_)
-    and credit.granted_at <= at
-    and credit.returned_at <= at
-    and not (at >= credit.expires)
+  is_unspent(credit, at) and credit.granted_at <= at and not (at >= credit.expires)
 }
 
 // What the log leaves a student with, or none if it contradicts itself about them.
@@ -168,6 +212,7 @@ pub spec fn decides(entry: Entry, row: Event) -> Bool {
     :expired(_, _) => false
     :awarded(it, note) | :not_awarded(it, note) => row.action == :award(it, note)
     :refunded(it, note, _) | :not_refunded(it, note) => row.action == :refund(it, note)
+    :revoked(it, note) | :not_revoked(it, note, _) => row.action == :revoke(it, note)
   }
 }
 
@@ -185,7 +230,11 @@ pub spec fn is_decided(log: [Entry], row: Event) -> Bool {
 }
 
 pub spec fn refuses(decision: Decision) -> Bool {
-  decision is :not_granted(_, _) | :not_spent(_, _) | :not_awarded(_, _) | :not_refunded(_, _)
+  decision is :not_granted(_, _)
+    | :not_spent(_, _)
+    | :not_awarded(_, _)
+    | :not_refunded(_, _)
+    | :not_revoked(_, _, _)
 }
 
 // Whether the entry may be the log's next.

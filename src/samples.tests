@@ -1,12 +1,13 @@
 // Generated rows for the tests. They use few names and times, so that ties, repeats and exact
 // boundaries are common.
-import ./events { Action, Booking, Cancellation, Event }
+import ./events { Action, Booking, Cancellation, Event, Revocation }
 
 pub type Student = ann | bo
 pub type Lesson = a | b | c | d
 pub type Tick = Int where 0 <= it <= 4
 pub type Notice = Int where 1439 <= it <= 1441
 pub type Start = Int where 0 <= it <= 1
+pub type LessonStart = Int where 1439 <= it <= 1445
 pub type Lifetime = Int where 1 <= it <= 4
 pub type Note = agreed | mistake
 
@@ -16,6 +17,7 @@ pub type Row =
   | expire(Student, Tick)
   | award(Student, Lesson, Tick, Notice, Lifetime, Note)
   | refund(Student, Lesson, Tick, Start?, Note)
+  | revoke(Student, Lesson, Tick, starts: LessonStart, Note)
 
 // No row is later than this.
 pub const last_tick = 4
@@ -31,6 +33,8 @@ pub fn event_of(row: Row) -> Event {
       (student, :award(cancellation(lesson, at, notice, lifetime), note.name))
     :refund(student, lesson, at, starts, note) =>
       (student, :refund(Booking { lesson: lesson.name, at, starts }, note.name))
+    :revoke(student, lesson, at, starts, note) =>
+      (student, :revoke(Revocation { lesson: lesson.name, at, starts }, note.name))
   }
 
   Event { student: student.name, action }
@@ -51,6 +55,7 @@ fn crowded(take event: Event) -> Event {
   match edit event.action {
     :cancel(it) | :award(it, _) => (it.lesson, it.starts) = (one_of_two(it.lesson), 1443)
     :book(it) | :refund(it, _) => (it.lesson, it.starts) = (one_of_two(it.lesson), none)
+    :revoke(it, _) => (it.lesson, it.starts) = (one_of_two(it.lesson), 1443)
     :expire(_) => {}
   }
 
@@ -71,6 +76,7 @@ pub fn batch_of(rows: [Event]) -> Text {
       :expire(at) => "expire,{row.student},,{at},,,\n"
       :award(it, note) => "award,{row.student},{cancellation_cells(it)},{note}\n"
       :refund(it, note) => "refund,{row.student},{booking_cells(it)},{note}\n"
+      :revoke(it, note) => "revoke,{row.student},{it.lesson},{it.at},{it.starts},,{note}\n"
     })
   }
 

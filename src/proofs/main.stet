@@ -11,6 +11,10 @@ spec fn names_in(entry: Entry) -> names.Names {
       | :not_spent(it, _)
       | :refunded(it, _, _)
       | :not_refunded(it, _) => names.Names { student: entry.student, lesson: it.lesson }
+    :revoked(it, _) | :not_revoked(it, _, _) => names.Names {
+      student: entry.student,
+      lesson: it.lesson,
+    }
     :expired(_, _) => names.Names { student: entry.student, lesson: none }
   }
 }

@@ -12,8 +12,7 @@ proof fn holdings_have_totals(log: [Entry], student: Text) {
 
 proof fn holdings_count_entries(log: [Entry], student: Text, lesson: Lesson, makeup: Makeup) {
   claim if holdings_in(log, student) is some(has) {
-    log.count(entry => grants(entry, student, lesson))
-        == Int(map_get(has.credits, lesson) is not none)
+    log.count(entry => grants(entry, student, lesson)) == Int(has.credit_of(lesson) is not none)
       and log.count(entry => pays_for(entry, student, makeup))
         == Int(map_get(has.payments, makeup) is some(:paid(_, _)))
   }
@@ -34,7 +33,7 @@ proof fn holdings_know_first(log: [Entry], student: Text, name: Text) {
 proof fn holdings_count_uses(log: [Entry], student: Text, lesson: Lesson, first: Minute?) {
   require if first_credited(log, student, lesson.name) is some(starts) { first == starts }
   claim if holdings_in(log, student) is some(has) {
-    state = map_get(has.credits, lesson)?.state
+    state = has.credit_of(lesson)?.state
     log.count(entry => spends(entry, student, lesson, first)) == Int(state is some(:spent(_)))
       and log.count(entry => writes_off(entry, student, lesson, first))
         == log.count(entry => undoes_write_off(entry, student, lesson, first))
@@ -50,16 +49,16 @@ proof fn holdings_count_uses(log: [Entry], student: Text, lesson: Lesson, first:
 // Whether the holdings still show that decision, with its times.
 spec fn bears_out(has: Holdings, decision: Decision) -> Bool {
   match decision {
-    :granted(it) => map_get(has.credits, rules.lesson_of(it)) is some(credit)
+    :granted(it) => has.credit_of(rules.lesson_of(it)) is some(credit)
       and credit.granted_at == it.at
       and credit.expires == it.expires
     :spent(it, name, _) => has.is_paid(it)
       and has.lesson_called(name) is some(lesson)
-      and map_get(has.credits, lesson) is some(credit)
+      and has.credit_of(lesson) is some(credit)
       and credit.state is not :live
       and credit.granted_at <= it.at < credit.expires
     :expired(name, at) => has.lesson_called(name) is some(lesson)
-      and map_get(has.credits, lesson) is some(credit)
+      and has.credit_of(lesson) is some(credit)
       and credit.state is not :live
       and at >= credit.expires
     else => true
@@ -118,13 +117,16 @@ proof fn none_becomes_overdue(had: Holdings, decisions: [Decision], at: Minute) 
 // Whether judging the row would refuse it.
 spec fn is_barred(has: Holdings, action: Action) -> Bool {
   match action {
-    :cancel(it) => map_get(has.credits, rules.lesson_of(it)) is not none or it.starts < it.at + 1440
+    :cancel(it) => has.is_credited(it) or it.starts < it.at + 1440
     :book(it) => has.is_paid(it)
       or every credit in has.credits { not rules.is_usable(credit.value, it.at) }
     :expire(_) => false
+    :revoke(it, _) => not (has.credit_of(rules.lesson_in(it)) is some(credit)
+      and credit.granted_at < it.at
+      and rules.is_unspent(credit, it.at))
     :refund(it, _) =>
       not (map_get(has.payments, rules.makeup_of(it)) is some(:paid(at, _)) and at < it.at)
-    :award(it, _) => map_get(has.credits, rules.lesson_of(it)) is not none
+    :award(it, _) => has.is_credited(it)
   }
 }
 
@@ -136,7 +138,7 @@ proof fn barred_rows_are_refused(has: Holdings, action: Action) {
   if action is :book(it) { some_credit_is_unbeaten(has.credits, it.at) }
 }
 
-proof fn some_credit_is_unbeaten(credits: [MapEntry<Lesson, Credit>], at: Minute) {
+proof fn some_credit_is_unbeaten(credits: [MapEntry<CreditId, Credit>], at: Minute) {
   claim if any it in credits { rules.is_usable(it.value, at) } {
     any it in credits {
       rules.is_usable(it.value, at) and rules.is_unbeaten(it.value, credits, at)
