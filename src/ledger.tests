@@ -263,6 +263,46 @@ test "a write-off never changes which credit pays for a makeup, or any standing"
   }
 }
 
+// A decision that takes something (+1) or frees it (-1): a lesson's place for a credit, a makeup or
+// a credit.
+data Change { what: Text, at: Minute, step: Int }
+
+fn changes(entry: Entry) -> List<Change> {
+  match entry.decision {
+    :granted(it) | :awarded(it, _) => [Change { what: "lesson {it.lesson}", at: it.at, step: 1 }]
+    :revoked(it, _) => [Change { what: "lesson {it.lesson}", at: it.at, step: -1 }]
+    :spent(it, credit, _) => [
+      Change { what: "makeup {it.lesson}", at: it.at, step: 1 },
+      Change { what: "credit {credit.lesson}", at: it.at, step: 1 },
+    ]
+    :refunded(it, _, credit) => [
+      Change { what: "makeup {it.lesson}", at: it.at, step: -1 },
+      Change { what: "credit {credit.name}", at: it.at, step: -1 },
+    ]
+    else => []
+  }
+}
+
+test "however rows are delayed or rerun, each thing is taken and freed by turns, in time order" (
+  evenings: [List<Row>; 4],
+) {
+  var ledger = Ledger.new(), successes = List<Entry>()
+  for evening in [0, 1, 2, 3, 0, 2, 1, 3, 0] {
+    successes.append(without_refusals(ledger.process(events_of(evenings[evening], true)).entries))
+  }
+
+  for entry in successes {
+    expect entry.decision is :expired(_, _) or successes.count(other => other == entry) == 1
+  }
+
+  for _, history in successes.flat_map(changes).group_by(change => change.what) {
+    expect history.map(change => change.at).is_sorted()
+    for index, change in history {
+      expect change.step == if index % 2 == 0 { 1 } else { -1 }
+    }
+  }
+}
+
 test "the order of the rows doesn't matter" (rows: List<Row>) {
   var forward = Ledger.new(), backward = Ledger.new()
   expect forward.process(rows.map(event_of)) == backward.process(rows.reversed().map(event_of))

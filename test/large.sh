@@ -48,6 +48,24 @@ test "$(grep -cE '^s[0-9]+ +41 +32 +9 +0$' out)" = 2000
 test "$(grep -c booked_in_time makeups.jsonl)" = 2000
 test "$(wc -l < makeups.jsonl)" -eq 226000
 
+# The office calls off 30 of each student's makeups, and replaces the credits that paid for them.
+# Running that again, with every other batch, adds nothing.
+awk 'BEGIN {
+  print "event,student,lesson,at,starts,expires,note"
+  for (s = 0; s < 2000; s++) {
+    for (n = 10; n < 40; n++) {
+      print "refund,s" s ",m" (n + 50) ",9500,,,teacher ill"
+      print "revoke,s" s ",l" n ",9500," (n + 1440) ",,too short"
+      print "award,s" s ",l" n ",9500," (n + 1440) ",20000,longer"
+    }
+  }
+}' > corrections
+"$PROGRAM" run --now 9500 corrections > out 2> err
+test "$(grep -cE '^s[0-9]+ +41 +2 +9 +30$' out)" = 2000
+"$PROGRAM" run --now 9500 corrections late ./*.csv > again 2> err
+cmp out again
+test "$(wc -l < makeups.jsonl)" -eq 406000
+
 # A log that's named on the command line may be in another folder.
 mkdir office
 "$PROGRAM" --log office/log run --now 9500 0.csv > out 2> err
