@@ -145,7 +145,7 @@ fn Credit.is_spent(self, at: Minute) -> Bool { @state is :spent(_) or at < @retu
 
 // A batch can come in late, so a credit may have been granted after the time that's asked about.
 fn Credit.can_pay(self, at: Minute) -> Bool {
-  @state is not :revoked and not @is_spent(at) and @granted_at <= at < @expires
+  @state is :live | :expired(_) and max(@granted_at, @returned_at) <= at < @expires
 }
 
 fn Credit.spend_reason(self) -> SpendReason {

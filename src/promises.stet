@@ -12,11 +12,35 @@ import ./rules {
   Holdings, entries_for, expires_later, holdings_in, is_decided, is_settled, log_after,
 }
 
+spec fn time_of(entry: Entry) -> Int {
+  match entry.decision {
+    :granted(it) | :not_granted(it, _) | :awarded(it, _) | :not_awarded(it, _) => it.at
+    :spent(it, _, _) | :not_spent(it, _) | :refunded(it, _, _) | :not_refunded(it, _) => it.at
+    :revoked(it, _) | :not_revoked(it, _, _) => it.at
+    :expired(_, at) => at
+  }
+}
+
 spec fn grants(entry: Entry, student: Text, lesson: Lesson) -> Bool {
   entry.student == student
-    and entry.decision is :granted(it)
+    and entry.decision is :granted(it) | :awarded(it, _)
     and it.lesson == lesson.name
     and it.starts == lesson.starts
+}
+
+spec fn revokes(entry: Entry, student: Text, lesson: Lesson) -> Bool {
+  entry.student == student
+    and entry.decision is :revoked(it, _)
+    and it.lesson == lesson.name
+    and it.starts == lesson.starts
+}
+
+// The lesson's latest grant, unless a revoke comes after it.
+spec fn held_grant(log: [Entry], student: Text, lesson: Lesson) -> Cancellation? {
+  last = try log.last()
+  if revokes(last, student, lesson) { return none }
+  if grants(last, student, lesson) and last.decision is :granted(it) | :awarded(it, _) { return it }
+  held_grant(log[..log.size - 1], student, lesson)
 }
 
 spec fn pays_for(entry: Entry, student: Text, makeup: Makeup) -> Bool {
@@ -26,11 +50,20 @@ spec fn pays_for(entry: Entry, student: Text, makeup: Makeup) -> Bool {
     and it.starts == makeup.starts
 }
 
+spec fn calls_off(entry: Entry, student: Text, makeup: Makeup) -> Bool {
+  entry.student == student
+    and entry.decision is :refunded(it, _, _)
+    and it.lesson == makeup.name
+    and it.starts == makeup.starts
+}
+
 // The start of the first lesson with that name that earned the student a credit.
 spec fn first_credited(log: [Entry], student: Text, name: Text) -> Minute? {
   last = try log.last()
   if first_credited(log[..log.size - 1], student, name) is some(starts) { return starts }
-  if last.student == student and last.decision is :granted(it) and it.lesson == name {
+  if last.student == student
+      and last.decision is :granted(it) | :awarded(it, _)
+      and it.lesson == name {
     it.starts
   } else {
     none
@@ -48,6 +81,10 @@ spec fn spends(entry: Entry, student: Text, lesson: Lesson, first: Minute?) -> B
     and is_from(credit, lesson, first)
 }
 
+spec fn gives_back(entry: Entry, student: Text, lesson: Lesson) -> Bool {
+  entry.student == student and entry.decision is :refunded(_, _, credit) and credit == lesson
+}
+
 spec fn writes_off(entry: Entry, student: Text, lesson: Lesson, first: Minute?) -> Bool {
   entry.student == student
     and entry.decision is :expired(credit, _)
@@ -58,16 +95,34 @@ spec fn undoes_write_off(entry: Entry, student: Text, lesson: Lesson, first: Min
   spends(entry, student, lesson, first) and entry.decision is :spent(_, _, :booked_in_time)
 }
 
+// How many credits the lesson holds.
+spec fn credits_held(log: [Entry], student: Text, lesson: Lesson) -> Int {
+  log.count(entry => grants(entry, student, lesson))
+    - log.count(entry => revokes(entry, student, lesson))
+}
+
+// How many credits the makeup costs.
+spec fn credits_paid(log: [Entry], student: Text, makeup: Makeup) -> Int {
+  log.count(entry => pays_for(entry, student, makeup))
+    - log.count(entry => calls_off(entry, student, makeup))
+}
+
+// How many makeups the lesson's credit pays for.
+spec fn makeups_paid(log: [Entry], student: Text, lesson: Lesson, first: Minute?) -> Int {
+  log.count(entry => spends(entry, student, lesson, first))
+    - log.count(entry => gives_back(entry, student, lesson))
+}
+
 pub proof fn nothing_counts_twice(school: Ledger, student: Text, lesson: Lesson, makeup: Makeup) {
   spec first = first_credited(school.log, student, lesson.name)
 
-  // No lesson earns two credits, and no makeup costs two.
-  claim school.log.count(entry => grants(entry, student, lesson)) <= 1
-  claim school.log.count(entry => pays_for(entry, student, makeup)) <= 1
+  // No lesson holds two credits, no makeup costs two, and only a credit that's held pays for one.
+  spec spent = makeups_paid(school.log, student, lesson, first)
+  claim 0 <= spent <= credits_held(school.log, student, lesson) <= 1
+  claim 0 <= credits_paid(school.log, student, makeup) <= 1
 
-  // A credit is spent or written off at most once, and only if it was granted. The one exception is
-  // a spend which says that it undoes the write-off.
-  spec spent = school.log.count(entry => spends(entry, student, lesson, first))
+  // Each grant's credit ends up spent or written off at most once. A write-off only stops counting
+  // by a spend which says that it undoes it.
   spec written_off = school.log.count(entry => writes_off(entry, student, lesson, first))
   spec undone = school.log.count(entry => undoes_write_off(entry, student, lesson, first))
   claim undone <= written_off
@@ -77,42 +132,51 @@ pub proof fn nothing_counts_twice(school: Ledger, student: Text, lesson: Lesson,
   holdings_count_uses(school.log, student, lesson, first)
 }
 
-pub proof fn expiry_is_kept(school: Ledger, grant: Entry, use: Entry) {
-  require school.log.has(grant), school.log.has(use), grant.student == use.student
+// A credit is only spent or written off while its lesson holds it. It's never spent at or after the
+// expiry that it was granted with, even after a refund, or written off before that.
+pub proof fn expiry_is_kept(school: Ledger, index: Int, lesson: Lesson) {
+  require 0 <= index < school.log.size
 
-  // No credit is spent at or after its expiry, or written off before it.
-  claim if grant.decision is :granted(it) {
-    lesson = Lesson { name: it.lesson, starts: it.starts }
-    first = first_credited(school.log, use.student, it.lesson)
-    match use.decision {
-      :spent(booking, credit, _) =>
-        not is_from(credit, lesson, first) or it.at <= booking.at < it.expires
-      :expired(credit, at) => not is_from(credit, lesson, first) or at >= it.expires
-      else => true
-    }
+  spec use = school.log[index]
+  spec grant = held_grant(school.log[..index], use.student, lesson)
+  spec first = first_credited(school.log[..index], use.student, lesson.name)
+  claim if spends(use, use.student, lesson, first) {
+    grant is some(it) and it.at <= time_of(use) < it.expires
   }
 
-  holdings_keep_times(school.log, grant)
-  holdings_keep_times(school.log, use)
-  if grant.decision is :granted(it) { holdings_know_first(school.log, use.student, it.lesson) }
+  claim if writes_off(use, use.student, lesson, first) {
+    grant is some(it) and time_of(use) >= it.expires
+  }
+
+  an_entry_followed(school, index)
+  holdings_know_first(school.log[..index], use.student, lesson.name)
+  holdings_know_grant(school.log[..index], use.student, lesson)
 }
 
-// The table's grants and spends are those in the student's part of the log.
+// The table's grants and spends are those in the student's part of the log that still stand.
 pub proof fn standings_count_the_log(school: Ledger, now: Minute) {
   claim every (student, standing) in school.standings(now) {
-    standing.granted == grant_count(school.log, student)
-      and standing.spent == spend_count(school.log, student)
+    standing.granted == grant_count(school.log, student) - revoke_count(school.log, student)
+      and standing.spent == spend_count(school.log, student) - refund_count(school.log, student)
   } by {
     holdings_have_totals(school.log, student)
   }
 }
 
 spec fn grant_count(log: [Entry], student: Text) -> Int {
-  log.count(entry => entry.student == student and entry.decision is :granted(_))
+  log.count(entry => entry.student == student and entry.decision is :granted(_) | :awarded(_, _))
+}
+
+spec fn revoke_count(log: [Entry], student: Text) -> Int {
+  log.count(entry => entry.student == student and entry.decision is :revoked(_, _))
 }
 
 spec fn spend_count(log: [Entry], student: Text) -> Int {
   log.count(entry => entry.student == student and entry.decision is :spent(_, _, _))
+}
+
+spec fn refund_count(log: [Entry], student: Text) -> Int {
+  log.count(entry => entry.student == student and entry.decision is :refunded(_, _, _))
 }
 
 // Whether running the rows turns the log `was` into `now`.
@@ -120,63 +184,77 @@ spec fn is_run(was: [Entry], rows: [Event], now: [Entry]) -> Bool {
   is_in_order(rows) and now == log_after(was, rows) and every row in rows { expires_later(row) }
 }
 
-// Whatever the log held before, a cancellation that's run with enough notice has its one credit.
+// Whatever the log held before, an award or a timely cancellation that's run has its one credit,
+// unless a revoke with a later time took that back.
 pub proof fn a_timely_cancellation_is_credited(
   was: [Entry],
   rows: [Event],
   school: Ledger,
-  student: Text,
+  row: Event,
   it: Cancellation,
 ) {
-  require is_run(was, rows, school.log)
-  require rows.has(Event { student, action: :cancel(it) }), it.starts - it.at >= 1440
+  require is_run(was, rows, school.log), rows.has(row)
+  require (row.action == :cancel(it) and it.starts - it.at >= 1440)
+    or (row.action is :award(awarded, _) and awarded == it)
 
   spec log = school.log
   spec lesson = Lesson { name: it.lesson, starts: it.starts }
-  claim log.count(entry => grants(entry, student, lesson)) == 1
+  claim credits_held(log, row.student, lesson) == 1 or any entry in log {
+    revokes(entry, row.student, lesson) and time_of(entry) > it.at
+  }
 
-  a_run_bars(was, rows, school, Event { student, action: :cancel(it) })
-  holdings_count_entries(log, student, lesson, Makeup { name: "", starts: none })
+  a_run_bars(was, rows, school, row)
+  holdings_count_entries(log, row.student, lesson, Makeup { name: "", starts: none })
+  holdings_know_corrections(log, row.student, lesson, Makeup { name: "", starts: none })
 }
 
 // Whatever was refused or written off before, a booking that's run is only left unpaid if every
-// credit that was good at its time has been spent.
+// credit that's held and was good at its time has been spent. A refund with a later time may since
+// have freed the makeup or the credit.
 pub proof fn no_good_credit_is_passed_over(
   was: [Entry],
   rows: [Event],
   school: Ledger,
-  grant: Entry,
+  student: Text,
+  lesson: Lesson,
   booking: Booking,
 ) {
   require is_run(was, rows, school.log)
-  require rows.has(Event { student: grant.student, action: :book(booking) })
+  require rows.has(Event { student, action: :book(booking) })
 
   spec log = school.log
-  spec student = grant.student
   spec makeup = Makeup { name: booking.lesson, starts: booking.starts }
-  claim if log.has(grant) and grant.decision is :granted(it) and it.at <= booking.at < it.expires {
-    lesson = Lesson { name: it.lesson, starts: it.starts }
-    first = first_credited(log, student, it.lesson)
-    log.count(entry => pays_for(entry, student, makeup)) == 1
-      or log.count(entry => spends(entry, student, lesson, first)) == 1
+  spec first = first_credited(log, student, lesson.name)
+  claim if held_grant(log, student, lesson) is some(it) and it.at <= booking.at < it.expires {
+    credits_paid(log, student, makeup) == 1
+      or makeups_paid(log, student, lesson, first) == 1
+      or any entry in log {
+        (calls_off(entry, student, makeup) or gives_back(entry, student, lesson))
+          and time_of(entry) > booking.at
+      }
   }
 
   a_run_bars(was, rows, school, Event { student, action: :book(booking) })
-  holdings_keep_times(log, grant)
-  if grant.decision is :granted(it) {
-    holdings_count_entries(log, student, rules.lesson_of(it), makeup)
-    holdings_count_uses(log, student, rules.lesson_of(it), first_credited(log, student, it.lesson))
-  }
+  holdings_know_grant(log, student, lesson)
+  holdings_count_entries(log, student, lesson, makeup)
+  holdings_count_uses(log, student, lesson, first)
+  holdings_know_corrections(log, student, lesson, makeup)
 }
 
-// Grants and spends stand: running their rows again adds nothing, however much later.
+// A row that succeeded adds nothing when it's run again, however much later, and even if a
+// correction has reversed it.
 pub proof fn a_success_stands(school: Ledger, entry: Entry, row: Event) {
   require school.log.has(entry), rules.decides(entry, row)
-  claim if entry.decision is :granted(_) | :spent(_, _, _) {
+  claim if entry.decision is :granted(_)
+      | :spent(_, _, _)
+      | :awarded(_, _)
+      | :refunded(_, _, _)
+      | :revoked(_, _) {
     entries_for(school.log, row).is_empty()
   }
 
   holdings_keep_times(school.log, entry)
+  holdings_are_sound(school.log, entry.student)
 }
 
 // Deciding the same rows again adds nothing. main.stet extends this to the rows as they were read.

@@ -284,3 +284,10 @@ pub proof fn appending(log: [Entry], student: Text, decisions: [Decision]) {
       }
   }
 }
+
+pub proof fn prefix_is_sound(log: [Entry], size: Int, student: Text) {
+  require 0 <= size <= log.size, holdings_in(log, student) is not none
+  claim holdings_in(log[..size], student) is not none
+
+  if size < log.size { prefix_is_sound(log[..log.size - 1], size, student) }
+}

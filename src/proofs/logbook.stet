@@ -30,12 +30,7 @@ proof fn first_line(text: [u8], entries: [Entry]) {
 proof fn each_entry_followed(writer: Ledger, index: Int) {
   claim if 0 <= index < writer.log.size { rules.can_follow(writer.log[..index], writer.log[index]) }
 
-  if writer.log.get(index) is some(entry) { prefix_is_sound(writer.log, index + 1, entry.student) }
-}
-
-proof fn prefix_is_sound(log: [Entry], size: Int, student: Text) {
-  require 0 <= size <= log.size, rules.holdings_in(log, student) is not none
-  claim rules.holdings_in(log[..size], student) is not none
-
-  if size < log.size { prefix_is_sound(log[..log.size - 1], size, student) }
+  if writer.log.get(index) is some(entry) {
+    rules.prefix_is_sound(writer.log, index + 1, entry.student)
+  }
 }

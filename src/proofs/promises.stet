@@ -1,24 +1,150 @@
 // Lemmas for the promises.
 part of promises
 
+// What's true of any holdings that decisions have led to.
+spec fn is_sound(has: Holdings) -> Bool {
+  every id: CreditId {
+    if map_get(has.credits, id) is some(credit) {
+      id.since <= credit.granted_at
+        and id.since <= has.revoked_at(id.lesson)
+        and (credit.state is :revoked) == (id.since < has.revoked_at(id.lesson))
+        and if credit.state is :spent(at) { credit.granted_at <= at and credit.returned_at <= at }
+    }
+  }
+}
+
+proof fn stays_sound(had: Holdings, decision: Decision) {
+  require is_sound(had)
+  claim if had.after(decision) is some(has) { is_sound(has) }
+}
+
+proof fn holdings_are_sound(log: [Entry], student: Text) {
+  claim if holdings_in(log, student) is some(has) { is_sound(has) }
+
+  if log.last() is some(last) and holdings_in(log[..log.size - 1], student) is some(had) {
+    holdings_are_sound(log[..log.size - 1], student)
+    stays_sound(had, last.decision)
+  }
+}
+
+// What a decision does to one lesson's credit.
+proof fn credit_after(had: Holdings, decision: Decision, lesson: Lesson) {
+  require is_sound(had)
+  claim if had.after(decision) is some(has) {
+    was = had.credit_of(lesson)
+    now = has.credit_of(lesson)
+    match decision {
+      :granted(it) | :awarded(it, _) if rules.lesson_of(it) == lesson => was is none
+        and now == Credit { granted_at: it.at, expires: it.expires }
+      :spent(it, name, _) if had.lesson_called(name) == lesson => was is some(credit)
+        and now == Credit { ..credit, state: :spent(it.at) }
+      :expired(name, at) if had.lesson_called(name) == lesson => was is some(credit)
+        and now == Credit { ..credit, state: :expired(at) }
+      :refunded(it, _, returned) if returned == lesson => was is some(credit)
+        and now == Credit { ..credit, state: :live, returned_at: it.at }
+      :revoked(it, _) if rules.lesson_in(it) == lesson => was is not none and now is none
+      else => now == was
+    }
+  }
+}
+
+proof fn an_entry_followed(school: Ledger, index: Int) {
+  require 0 <= index < school.log.size
+
+  spec entry = school.log[index]
+  claim holdings_in(school.log[..index], entry.student) is some(had)
+    and had.after(entry.decision) is not none
+
+  rules.prefix_is_sound(school.log, index + 1, entry.student)
+}
+
+spec fn spent_count(has: Holdings) -> Int { has.credits.count(it => it.value.state is :spent(_)) }
+
+spec fn revoked_count(has: Holdings) -> Int { has.credits.count(it => it.value.state is :revoked) }
+
+proof fn totals_after(had: Holdings, decision: Decision) {
+  claim if had.after(decision) is some(has) {
+    has.credits.size == had.credits.size + Int(decision is :granted(_) | :awarded(_, _))
+  }
+
+  claim if had.after(decision) is some(has) {
+    revoked_count(has) == revoked_count(had) + Int(decision is :revoked(_, _))
+  }
+
+  claim if had.after(decision) is some(has) {
+    spent_count(has)
+      == spent_count(had) + Int(decision is :spent(_, _, _)) - Int(decision is :refunded(_, _, _))
+  }
+}
+
 proof fn holdings_have_totals(log: [Entry], student: Text) {
   claim if holdings_in(log, student) is some(has) {
     has.credits.size == grant_count(log, student)
-      and has.payments.count(it => it.value is :paid(_, _)) == spend_count(log, student)
+      and revoked_count(has) == revoke_count(log, student)
+      and spent_count(has) == spend_count(log, student) - refund_count(log, student)
   }
 
-  if log.size > 0 { holdings_have_totals(log[..log.size - 1], student) }
+  if log.last() is some(last) and holdings_in(log[..log.size - 1], student) is some(had) {
+    holdings_have_totals(log[..log.size - 1], student)
+    totals_after(had, last.decision)
+  }
 }
 
 proof fn holdings_count_entries(log: [Entry], student: Text, lesson: Lesson, makeup: Makeup) {
   claim if holdings_in(log, student) is some(has) {
-    log.count(entry => grants(entry, student, lesson)) == Int(has.credit_of(lesson) is not none)
-      and log.count(entry => pays_for(entry, student, makeup))
+    credits_held(log, student, lesson) == Int(has.credit_of(lesson) is not none)
+      and credits_paid(log, student, makeup)
         == Int(map_get(has.payments, makeup) is some(:paid(_, _)))
   }
 
-  if log.size > 0 {
+  if log.last() is some(last) and holdings_in(log[..log.size - 1], student) is some(had) {
     holdings_count_entries(log[..log.size - 1], student, lesson, makeup)
+    holdings_are_sound(log[..log.size - 1], student)
+    credit_after(had, last.decision, lesson)
+  }
+}
+
+proof fn holdings_know_grant(log: [Entry], student: Text, lesson: Lesson) {
+  claim if holdings_in(log, student) is some(has) {
+    if held_grant(log, student, lesson) is some(it) {
+      has.credit_of(lesson) is some(credit)
+        and (credit.granted_at, credit.expires) == (it.at, it.expires)
+    } else {
+      has.credit_of(lesson) is none
+    }
+  }
+
+  if log.last() is some(last) and holdings_in(log[..log.size - 1], student) is some(had) {
+    holdings_know_grant(log[..log.size - 1], student, lesson)
+    holdings_are_sound(log[..log.size - 1], student)
+    credit_after(had, last.decision, lesson)
+  }
+}
+
+proof fn holdings_know_corrections(log: [Entry], student: Text, lesson: Lesson, makeup: Makeup) {
+  claim if holdings_in(log, student) is some(has) and has.revoked_at(lesson) > 0 {
+    any entry in log {
+      revokes(entry, student, lesson) and time_of(entry) == has.revoked_at(lesson)
+    }
+  }
+
+  claim if holdings_in(log, student) is some(has)
+      and map_get(has.payments, makeup) is some(:refunded(at)) {
+    any entry in log { calls_off(entry, student, makeup) and time_of(entry) == at }
+  }
+
+  claim if holdings_in(log, student) is some(has)
+      and has.credit_of(lesson) is some(credit)
+      and credit.returned_at > 0 {
+    any entry in log {
+      gives_back(entry, student, lesson) and time_of(entry) == credit.returned_at
+    }
+  }
+
+  if log.last() is some(last) and holdings_in(log[..log.size - 1], student) is some(had) {
+    holdings_know_corrections(log[..log.size - 1], student, lesson, makeup)
+    holdings_are_sound(log[..log.size - 1], student)
+    credit_after(had, last.decision, lesson)
   }
 }
 
@@ -34,45 +160,45 @@ proof fn holdings_count_uses(log: [Entry], student: Text, lesson: Lesson, first:
   require if first_credited(log, student, lesson.name) is some(starts) { first == starts }
   claim if holdings_in(log, student) is some(has) {
     state = has.credit_of(lesson)?.state
-    log.count(entry => spends(entry, student, lesson, first)) == Int(state is some(:spent(_)))
-      and log.count(entry => writes_off(entry, student, lesson, first))
-        == log.count(entry => undoes_write_off(entry, student, lesson, first))
-          + Int(state is some(:expired(_)))
+    written_off_and_revoked = log.count(entry => writes_off(entry, student, lesson, first))
+      - log.count(entry => undoes_write_off(entry, student, lesson, first))
+      - Int(state is some(:expired(_)))
+    makeups_paid(log, student, lesson, first) == Int(state is some(:spent(_)))
+      and 0 <= written_off_and_revoked <= log.count(entry => revokes(entry, student, lesson))
   }
 
-  if log.size > 0 {
+  if log.last() is some(last) and holdings_in(log[..log.size - 1], student) is some(had) {
     holdings_count_uses(log[..log.size - 1], student, lesson, first)
     holdings_know_first(log[..log.size - 1], student, lesson.name)
+    holdings_are_sound(log[..log.size - 1], student)
+    credit_after(had, last.decision, lesson)
   }
 }
 
-// Whether the holdings still show that decision, with its times.
+// Whether the holdings still show that decision, or a later one that replaced it.
 spec fn bears_out(has: Holdings, decision: Decision) -> Bool {
   match decision {
-    :granted(it) => has.credit_of(rules.lesson_of(it)) is some(credit)
-      and credit.granted_at == it.at
-      and credit.expires == it.expires
-    :spent(it, name, _) => has.is_paid(it)
-      and has.lesson_called(name) is some(lesson)
-      and has.credit_of(lesson) is some(credit)
-      and credit.state is not :live
-      and credit.granted_at <= it.at < credit.expires
-    :expired(name, at) => has.lesson_called(name) is some(lesson)
-      and has.credit_of(lesson) is some(credit)
-      and credit.state is not :live
-      and at >= credit.expires
+    :granted(it) | :awarded(it, _) => it.at < has.revoked_at(rules.lesson_of(it))
+      or has.credit_of(rules.lesson_of(it))?.granted_at == it.at
+    :spent(it, _, _) => has.is_paid(it) and it.at <= last_payment(has, rules.makeup_of(it))
+    :refunded(it, _, _) => it.at <= last_payment(has, rules.makeup_of(it))
+    :revoked(it, _) => it.at <= has.revoked_at(rules.lesson_in(it))
     else => true
   }
 }
 
+// The minute in which the makeup was last paid for or refunded.
+spec fn last_payment(has: Holdings, makeup: Makeup) -> Int {
+  if map_get(has.payments, makeup) is some(:paid(at, _) | :refunded(at)) { at } else { 0 }
+}
+
 proof fn decisions_stay_borne_out(had: Holdings, next: Decision, past: Decision) {
+  require is_sound(had)
   claim if had.after(next) is some(has) {
     if past == next or bears_out(had, past) { bears_out(has, past) }
   }
 
-  if had.after(next) is some(has) and past is :spent(_, name, _) | :expired(name, _) {
-    prove if had.lesson_called(name) is some(lesson) { has.lesson_called(name) == lesson }
-  }
+  if past is :granted(it) | :awarded(it, _) { credit_after(had, next, rules.lesson_of(it)) }
 }
 
 proof fn holdings_keep_times(log: [Entry], entry: Entry) {
@@ -82,6 +208,7 @@ proof fn holdings_keep_times(log: [Entry], entry: Entry) {
 
   if log.last() is some(last) and holdings_in(log[..log.size - 1], entry.student) is some(had) {
     holdings_keep_times(log[..log.size - 1], entry)
+    holdings_are_sound(log[..log.size - 1], entry.student)
     decisions_stay_borne_out(had, last.decision, entry.decision)
   }
 }
@@ -104,7 +231,11 @@ proof fn write_offs_lower_the_count(had: Holdings, decisions: [Decision], at: Mi
 proof fn none_becomes_overdue(had: Holdings, decisions: [Decision], at: Minute) {
   require overdue_count(had, at) == 0
   require every decision in decisions {
-    if decision is :granted(it) { at < it.expires }
+    match decision {
+      :granted(it) | :awarded(it, _) => at < it.expires
+      :refunded(it, _, _) => at < it.at
+      else => true
+    }
   }
 
   claim if had.after_all(decisions) is some(has) { overdue_count(has, at) == 0 }
@@ -148,15 +279,50 @@ proof fn some_credit_is_unbeaten(credits: [MapEntry<CreditId, Credit>], at: Minu
   if credits.size > 0 { some_credit_is_unbeaten(credits[..credits.size - 1], at) }
 }
 
-proof fn stays_barred(had: Holdings, decisions: [Decision], action: Action) {
-  require is_barred(had, action)
-  require every decision in decisions {
-    if decision is :granted(it) and action is :book(booking) { booking.at < it.at }
+// Whether the decision comes too late to change what the row finds.
+spec fn is_too_late(decision: Decision, action: Action) -> Bool {
+  match (decision, action) {
+    (:granted(it) | :awarded(it, _), :book(row)) => row.at < it.at
+    (:granted(it) | :awarded(it, _), :revoke(row, _)) => row.at <= it.at
+    (:spent(it, _, _), :refund(row, _)) => row.at <= it.at
+    (:refunded(it, _, _), :book(row)) => row.at < it.at
+    (:refunded(it, _, _), :revoke(row, _)) => row.at < it.at
+    (:revoked(it, _), :cancel(row) | :award(row, _)) => row.at < it.at
+    else => true
   }
+}
 
-  claim if had.after_all(decisions) is some(has) { is_barred(has, action) }
+proof fn one_decision_keeps_barred(had: Holdings, decision: Decision, action: Action) {
+  require is_sound(had), is_barred(had, action), is_too_late(decision, action)
+  claim if had.after(decision) is some(has) { is_barred(has, action) }
 
-  if decisions.size > 0 { stays_barred(had, decisions[..decisions.size - 1], action) }
+  if action is :cancel(it) | :award(it, _) { credit_after(had, decision, rules.lesson_of(it)) }
+  if action is :revoke(it, _) { credit_after(had, decision, rules.lesson_in(it)) }
+}
+
+proof fn stays_barred(had: Holdings, decisions: [Decision], action: Action) {
+  require is_sound(had), is_barred(had, action)
+  require every decision in decisions { is_too_late(decision, action) }
+  claim if had.after_all(decisions) is some(has) { is_sound(has) and is_barred(has, action) }
+
+  if decisions.last() is some(last) {
+    stays_barred(had, decisions[..decisions.size - 1], action)
+    if had.after_all(decisions[..decisions.size - 1]) is some(before) {
+      stays_sound(before, last)
+      one_decision_keeps_barred(before, last, action)
+    }
+  }
+}
+
+proof fn deciding_bars(had: Holdings, action: Action) {
+  require is_sound(had), action is not :expire(_)
+  claim if had.after_all(had.decisions(action)) is some(has) { is_barred(has, action) }
+
+  barred_rows_are_refused(had, action)
+  decision = had.decisions(action)[0]
+  prove had.after_all(had.decisions(action)) == had.after(decision)
+  if action is :cancel(it) | :award(it, _) { credit_after(had, decision, rules.lesson_of(it)) }
+  if action is :revoke(it, _) { credit_after(had, decision, rules.lesson_in(it)) }
 }
 
 proof fn deciding_settles(log: [Entry], row: Event) {
@@ -173,6 +339,11 @@ proof fn deciding_settles(log: [Entry], row: Event) {
       }
     } else {
       barred_rows_are_refused(had, row.action)
+      holdings_are_sound(log, row.student)
+      deciding_bars(had, row.action)
+      prove rules.decides(Entry { student: row.student, decision: decisions[0] }, row)
+      prove is_decided(log + entries_for(log, row), row)
+      if had.after_all(decisions) is some(has) { barred_rows_are_refused(has, row.action) }
     }
   }
 }
@@ -188,6 +359,7 @@ proof fn stays_settled(log: [Entry], row: Event, later: Event) {
       none_becomes_overdue(had, decisions, at)
     } else if row.student == later.student {
       barred_rows_are_refused(had, row.action)
+      holdings_are_sound(log, row.student)
       stays_barred(had, decisions, row.action)
       prove is_decided(log + entries_for(log, later), row)
       if had.after_all(decisions) is some(has) { barred_rows_are_refused(has, row.action) }
