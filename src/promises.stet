@@ -132,6 +132,72 @@ pub proof fn nothing_counts_twice(school: Ledger, student: Text, lesson: Lesson,
   holdings_count_uses(school.log, student, lesson, first)
 }
 
+// The entries that are dated up to that minute, in whatever order they were decided.
+spec fn as_of(log: [Entry], minute: Int) -> [Entry] {
+  log.filter(entry => time_of(entry) <= minute)
+}
+
+// However late its batches came, the log shows no minute at which something counted twice.
+pub proof fn nothing_counts_twice_at_any_time(
+  school: Ledger,
+  student: Text,
+  lesson: Lesson,
+  makeup: Makeup,
+  minute: Int,
+) {
+  spec log = as_of(school.log, minute)
+  spec first = first_credited(school.log, student, lesson.name)
+  claim 0 <= makeups_paid(log, student, lesson, first) <= credits_held(log, student, lesson) <= 1
+  claim 0 <= credits_paid(log, student, makeup) <= 1
+
+  lessons_count_by_time(school.log, student, lesson, first, minute)
+  makeups_count_by_time(school.log, student, makeup, minute)
+}
+
+// Whether the entry gives the lesson a credit, takes that away or gives it back.
+spec fn changes_hands(entry: Entry, student: Text, lesson: Lesson) -> Bool {
+  grants(entry, student, lesson)
+    or revokes(entry, student, lesson)
+    or gives_back(entry, student, lesson)
+}
+
+// Once a correction is in the log, no row that's dated before it can change what it corrected.
+pub proof fn no_earlier_row_undoes_a_correction(
+  school: Ledger,
+  correction: Entry,
+  index: Int,
+  lesson: Lesson,
+  makeup: Makeup,
+) {
+  require 0 <= index < school.log.size, school.log[..index].has(correction)
+
+  spec (before, next, student) = (school.log[..index], school.log[index], correction.student)
+  spec first = first_credited(before, student, lesson.name)
+  claim if changes_hands(correction, student, lesson) and time_of(next) < time_of(correction) {
+    not changes_hands(next, student, lesson) and not spends(next, student, lesson, first)
+  }
+
+  // A batch can't have a credit that expires before it's granted, though an edited log can.
+  claim if changes_hands(correction, student, lesson) and writes_off(next, student, lesson, first) {
+    held_grant(before, student, lesson) is some(it)
+      and (time_of(next) >= time_of(correction) or it.expires < it.at)
+  }
+
+  claim if calls_off(correction, student, makeup) and time_of(next) < time_of(correction) {
+    not pays_for(next, student, makeup) and not calls_off(next, student, makeup)
+  }
+
+  an_entry_followed(school, index)
+  holdings_know_first(before, student, lesson.name)
+  holdings_know_grant(before, student, lesson)
+  holdings_keep_times(before, correction)
+  holdings_know_last_change(before, correction, lesson)
+  holdings_are_sound(before, student)
+  if next.student == student and holdings_in(before, student) is some(had) {
+    changes_go_forward(had, next, lesson, first)
+  }
+}
+
 // A credit is only spent or written off while its lesson holds it. It's never spent at or after the
 // expiry that it was granted with, even after a refund, or written off before that.
 pub proof fn expiry_is_kept(school: Ledger, index: Int, lesson: Lesson) {

@@ -213,6 +213,93 @@ proof fn holdings_keep_times(log: [Entry], entry: Entry) {
   }
 }
 
+// The minute in which the lesson's credit was last granted, spent, returned or revoked.
+spec fn last_change(has: Holdings, lesson: Lesson) -> Int {
+  credit = has.credit_of(lesson) else return has.revoked_at(lesson)
+  if credit.state is :spent(at) { at } else { max(credit.granted_at, credit.returned_at) }
+}
+
+proof fn changes_go_forward(had: Holdings, entry: Entry, lesson: Lesson, first: Minute?) {
+  require is_sound(had)
+  require if rules.first_start(had.credits, lesson.name) is some(starts) { first == starts }
+  claim if had.after(entry.decision) is some(has) {
+    if changes_hands(entry, entry.student, lesson) or spends(entry, entry.student, lesson, first) {
+      last_change(had, lesson) <= time_of(entry) and last_change(has, lesson) == time_of(entry)
+    } else {
+      last_change(has, lesson) == last_change(had, lesson)
+    }
+  }
+
+  credit_after(had, entry.decision, lesson)
+}
+
+proof fn holdings_know_last_change(log: [Entry], entry: Entry, lesson: Lesson) {
+  claim if log.has(entry) and holdings_in(log, entry.student) is some(has) {
+    if changes_hands(entry, entry.student, lesson) { time_of(entry) <= last_change(has, lesson) }
+  }
+
+  if log.last() is some(last) and holdings_in(log[..log.size - 1], entry.student) is some(had) {
+    holdings_know_last_change(log[..log.size - 1], entry, lesson)
+    holdings_are_sound(log[..log.size - 1], entry.student)
+    changes_go_forward(had, last, lesson, rules.first_start(had.credits, lesson.name))
+  }
+}
+
+proof fn as_of_one_more(log: [Entry], minute: Int) {
+  claim if log.last() is some(last) {
+    as_of(log, minute)
+      == as_of(log[..log.size - 1], minute) + if time_of(last) <= minute { [last] } else { [] }
+  }
+}
+
+// Until a lesson's next change, its entries up to a minute count as they did. From its last change
+// on, they count as the whole log does.
+proof fn lessons_count_by_time(
+  log: [Entry],
+  student: Text,
+  lesson: Lesson,
+  first: Minute?,
+  minute: Int,
+) {
+  require if first_credited(log, student, lesson.name) is some(starts) { first == starts }
+
+  spec held = credits_held(as_of(log, minute), student, lesson)
+  spec spent = makeups_paid(as_of(log, minute), student, lesson, first)
+  claim if holdings_in(log, student) is some(has) {
+    0 <= spent <= held <= 1
+      and if last_change(has, lesson) <= minute {
+        held == credits_held(log, student, lesson)
+          and spent == makeups_paid(log, student, lesson, first)
+      }
+  }
+
+  if log.last() is some(last) and holdings_in(log[..log.size - 1], student) is some(had) {
+    before = log[..log.size - 1]
+    lessons_count_by_time(before, student, lesson, first, minute)
+    as_of_one_more(log, minute)
+    holdings_count_entries(log, student, lesson, Makeup { name: "", starts: none })
+    holdings_count_uses(log, student, lesson, first)
+    holdings_know_first(before, student, lesson.name)
+    holdings_are_sound(before, student)
+    changes_go_forward(had, last, lesson, first)
+  }
+}
+
+proof fn makeups_count_by_time(log: [Entry], student: Text, makeup: Makeup, minute: Int) {
+  spec paid = credits_paid(as_of(log, minute), student, makeup)
+  claim if holdings_in(log, student) is some(has) {
+    0 <= paid <= 1
+      and if last_payment(has, makeup) <= minute {
+        paid == Int(map_get(has.payments, makeup) is some(:paid(_, _)))
+      }
+  }
+
+  if log.size > 0 {
+    makeups_count_by_time(log[..log.size - 1], student, makeup, minute)
+    as_of_one_more(log, minute)
+  }
+}
+
 spec fn overdue_count(has: Holdings, at: Int) -> Int {
   has.credits.count(it => rules.lapses(it.value, at))
 }
