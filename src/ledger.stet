@@ -64,6 +64,7 @@ pub fn Ledger.process(edit self, rows: [Event]) -> Outcome {
   var outcome = Outcome {}
   sorted = events.in_time_order(rows)
   for index, event in sorted {
+    // So far, the log is what the rules give for the rows before this one.
     invariant @log == log_after(old @log, sorted[..index])
     invariant every row in sorted[..index] { row.action is :expire(_) or is_decided(@log, row) }
 

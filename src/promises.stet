@@ -192,6 +192,8 @@ pub proof fn no_earlier_row_undoes_a_correction(
   holdings_know_grant(before, student, lesson)
   holdings_keep_times(before, correction)
   holdings_know_last_change(before, correction, lesson)
+
+  // The lesson's last change isn't before the correction, and its next isn't before its last.
   holdings_are_sound(before, student)
   if next.student == student and holdings_in(before, student) is some(had) {
     changes_go_forward(had, next, lesson, first)

@@ -5,10 +5,7 @@ proof fn add_line(text: [u8], entries: [Entry], line: [u8], entry: Entry) {
   require has_lines(text, entries), says(line, entry), not line.has('\n')
   claim has_lines(text + line + ['\n'], entries + [entry])
 
-  if text.size > 0 {
-    prove text[text.size - 1] == '\n'
-    parts_join(text[..text.size - 1], '\n', [])
-  }
+  if text.size > 0 { parts_join(text[..text.size - 1], '\n', []) }
 }
 
 proof fn join_lines(text: [u8], entries: [Entry], more_text: [u8], more: [Entry]) {

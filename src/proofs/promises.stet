@@ -197,8 +197,6 @@ proof fn decisions_stay_borne_out(had: Holdings, next: Decision, past: Decision)
   claim if had.after(next) is some(has) {
     if past == next or bears_out(had, past) { bears_out(has, past) }
   }
-
-  if past is :granted(it) | :awarded(it, _) { credit_after(had, next, rules.lesson_of(it)) }
 }
 
 proof fn holdings_keep_times(log: [Entry], entry: Entry) {
@@ -382,9 +380,6 @@ spec fn is_too_late(decision: Decision, action: Action) -> Bool {
 proof fn one_decision_keeps_barred(had: Holdings, decision: Decision, action: Action) {
   require is_sound(had), is_barred(had, action), is_too_late(decision, action)
   claim if had.after(decision) is some(has) { is_barred(has, action) }
-
-  if action is :cancel(it) | :award(it, _) { credit_after(had, decision, rules.lesson_of(it)) }
-  if action is :revoke(it, _) { credit_after(had, decision, rules.lesson_in(it)) }
 }
 
 proof fn stays_barred(had: Holdings, decisions: [Decision], action: Action) {
@@ -406,10 +401,6 @@ proof fn deciding_bars(had: Holdings, action: Action) {
   claim if had.after_all(had.decisions(action)) is some(has) { is_barred(has, action) }
 
   barred_rows_are_refused(had, action)
-  decision = had.decisions(action)[0]
-  prove had.after_all(had.decisions(action)) == had.after(decision)
-  if action is :cancel(it) | :award(it, _) { credit_after(had, decision, rules.lesson_of(it)) }
-  if action is :revoke(it, _) { credit_after(had, decision, rules.lesson_in(it)) }
 }
 
 proof fn deciding_settles(log: [Entry], row: Event) {
@@ -425,12 +416,8 @@ proof fn deciding_settles(log: [Entry], row: Event) {
         prove rules.write_offs(has.credits, at).is_empty()
       }
     } else {
-      barred_rows_are_refused(had, row.action)
       holdings_are_sound(log, row.student)
       deciding_bars(had, row.action)
-      prove rules.decides(Entry { student: row.student, decision: decisions[0] }, row)
-      prove is_decided(log + entries_for(log, row), row)
-      if had.after_all(decisions) is some(has) { barred_rows_are_refused(has, row.action) }
     }
   }
 }
