@@ -3,6 +3,7 @@
 Grants a makeup credit for each music lesson that's cancelled at least 1440 minutes ahead, and pays
 each makeup from the credit that expires first. Each evening it reads the teachers' batches at once,
 decides their rows together in time order, adds the decisions to a log, and prints the balances.
+The office corrects mistakes with rows of its own.
 
 ## Using it
 
@@ -55,7 +56,40 @@ it's the one file to back up.
 The exit code is 1 if a search finds nothing, 2 for a bad batch or command line, and 3 if the log
 can't be read or saved, or the output can't be written.
 
-There are two limits to know of:
+### Corrections
+Any batch may have these rows too. Each says why in a `note` column, which other rows ignore.
+
+| event | Columns | What it does | When it's refused |
+|-|-|-|-|
+| `award` | as `cancel` | grants the lesson a credit, whatever the notice | the lesson is already credited |
+| `refund` | as `makeup` | calls off the makeup, and returns its credit with the old expiry | no booking from an earlier minute stands paid |
+| `revoke` | `lesson` and `starts` | takes back the lesson's credit, even if it's written off | the lesson holds no credit from an earlier minute, or that's spent |
+
+Within a minute the order is refund, revoke, cancel, award, makeup, expire. So one minute can move a
+makeup, or replace a credit. This settles Bo's dispute, and shortens one of Ann's credits:
+
+    cat > office.csv <<END
+    event,student,lesson,at,starts,expires,note
+    award,bo,piano-2,600,1540,9000,our phone was down
+    revoke,ann,piano-1,600,1540,,the expiry was mistyped
+    award,ann,piano-1,600,1540,8000,the expiry is 8000
+    END
+
+    $ tmp/main run --now 600 office.csv
+    student  granted  spent  expired  balance
+    ann            2      1        0        1
+    bo             1      0        0        1
+
+`granted` includes awards. It and `expired` leave out revoked credits, and `spent` leaves out
+refunded makeups. A search shows each correction with its note.
+
+Corrections only work forward. To a row that's dated before a refund, the makeup is still paid and
+its credit still spent, and to one that's dated before a revoke, the lesson is still credited. A
+revoked credit is gone even for a late booking, and its replacement only pays from its own minute.
+
+### Limits
+- A time far in the future can't be undone. Once a row with one is run, with a `--now` to match,
+  every earlier `--now` is refused. Only restoring or editing the log mends that.
 - There's no list of students. A mistyped name opens an account, and an `expire` row for an unknown
   name does nothing, with no warning.
 - There's no check that the log is complete. One that has lost its last lines, or all of them, is
@@ -66,16 +100,22 @@ src/rules.stet states the rules apart from the code, and src/promises.stet says 
 show.
 
 For a student's account, where a lesson or a makeup is known by its name and start:
-- A cancellation earns a credit exactly when it's at least 1440 minutes ahead and its lesson hasn't
-  earned one already.
-- A makeup that isn't yet paid for spends the credit with the earliest expiry, of those that are
-  unspent, granted by then and unexpired then, written off or not. A tie goes to the older one, and
-  then to the first in the log. It's refused if there's none. A makeup that's already paid for costs
-  nothing more.
-- An `expire` row writes off, and names, exactly the overdue credits that aren't yet spent or
-  written off.
-- The balance is the number of unexpired credits that aren't spent or written off. It equals those
-  granted, minus those spent and those expired, and is never below zero.
+- A cancellation earns a credit exactly when it's at least 1440 minutes ahead and its lesson isn't
+  credited. An award only needs the second. A lesson is credited while it holds a credit, and to any
+  row that's dated before its revoke.
+- A makeup that isn't paid for spends the credit with the earliest expiry, of those that are
+  unspent, unrevoked, granted by then and unexpired then, written off or not. A tie goes to the
+  older one, and then to the first in the log. It's refused if there's none. A makeup that's already
+  paid for costs nothing more.
+- A refund succeeds exactly when the makeup stands paid by a booking from an earlier minute. It
+  returns the credit that paid, with its expiry, age and place. To a booking, revoke or `expire` row
+  that's dated before it, the makeup is still paid and the credit still spent.
+- A revoke succeeds exactly when the lesson holds an unspent credit from an earlier minute. That
+  credit never changes again.
+- An `expire` row writes off, and names, exactly the overdue credits that aren't spent, written off
+  or revoked.
+- The balance is the number of unexpired credits that aren't spent, written off or revoked. It
+  equals those granted, minus those spent and those expired, and is never below zero.
 
 For names that look alike but were typed differently:
 - Each student and lesson keeps a spelling that the log has, even on a refusal. Any other spelling
@@ -85,12 +125,13 @@ For names that look alike but were typed differently:
 For a run, once its rows have been read:
 - The rows are decided in time order, with ties as NOTES.md gives them, each from its own student's
   account.
-- Each cancellation and booking ends up with a decision in the log, and no decision is made that no
-  row asked for. One that succeeded before adds nothing. One that was refused is judged again, and
-  only a success is added.
-- Whatever was refused or written off before, each of its timely cancellations has exactly one
-  credit for its lesson. A booking is left unpaid only if every credit that was good at its time has
-  been spent.
+- Each cancellation, booking and correction ends up with a decision in the log, and no decision is
+  made that no row asked for. One that succeeded before adds nothing, even if it has since been
+  reversed. One that was refused is judged again, and only a success is added.
+- Whatever was refused or written off before, the lesson of each award and timely cancellation holds
+  exactly one credit, unless it has a revoke with a later time. A booking is left unpaid only if
+  every unrevoked credit that was good at its time is spent, or a refund with a later time freed
+  that credit or the makeup.
 - A run that's repeated at once adds nothing, even by its `expire` rows, and however its names were
   typed.
 - The new log is the old one, followed by one line for each decision.
@@ -99,10 +140,16 @@ For a run, once its rows have been read:
 From one evening to the next:
 - A log that the program wrote is never taken for damaged, and it gives back the same decisions,
   credits and paid makeups.
-- In any log that's accepted, no lesson earns two credits and no makeup costs two. No credit pays
-  twice, is spent at or after its expiry, or is written off before it. None is both spent and
-  written off, unless the spend says that it undoes the write-off.
-- The standings have each student in the log once, with as many grants and spends as the log has.
+- In any log that's accepted, a lesson holds at most one credit, a makeup costs at most one, and a
+  credit pays for at most one makeup. That's also true of the lines that are dated up to any minute,
+  however late they were decided.
+- A credit is only spent or written off while its lesson holds it. It's never spent at or after the
+  expiry that it was granted with, or written off before that. None is both spent and written off,
+  unless a spend says that it undoes the write-off.
+- Once a correction is in the log, no row that's dated before it grants, spends, returns, revokes or
+  writes off that lesson's credit, or pays for or refunds the makeup that it refunded.
+- The standings have each student in the log once, with the log's grants less its revokes, and its
+  spends less its refunds.
 - The check of `--now` refuses it exactly when some decision in the log is later.
 - Looking up a name finds all of that student's records, and nobody else's.
 
@@ -124,15 +171,17 @@ are only tested:
 - The tables, the messages and the exit codes.
 - That those bytes reach the disk whole or not at all, under kills, power cuts, disk faults and
   other runs.
-- Size: 202,000 rows for 2,000 students take about a second. Every command reads the whole log.
+- Size: 202,000 rows for 2,000 students take about a second, and so do 180,000 corrections. Every
+  command reads the whole log.
 
 Several evenings of generated rows are also compared with a plain model, which shares no logic with
 the program or its rules.
 
 ## What's checked as it runs
 - A batch is refused if a row is later than `--now`, or its credit would expire no later than the
-  cancellation arrived. The proofs about a repeated run, and about the credits and makeups that a
-  run leaves, rely on the second check.
+  row's own time. The proofs about a repeated run, about the credits and makeups that a run leaves,
+  and about write-offs after a correction rely on the second check.
 - Each time the log is read, its lines are checked against those before them, so one that repeats a
-  decision, or spends a missing, spent or expired credit, stops the command. Reading doesn't judge
-  old decisions again, so an added grant or a deleted spend goes unnoticed.
+  decision, spends a missing, spent, revoked or expired credit, or reverses what isn't there stops
+  the command. Reading doesn't judge old decisions again, so an added grant or a deleted spend goes
+  unnoticed.
