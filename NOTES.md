@@ -1,7 +1,11 @@
 # Notes
 
 ## Open questions
-None.
+- Is it right to skip a correction with a blank `at` once the same correction has succeeded? The
+  ticket has it judged at `--now`. But then a batch that's rerun with a later `--now` would refund a
+  rebooked makeup, revoke a replacement credit or award a revoked one, against rule 8. So rule 8 is
+  kept. The cost is that the log can't tell a rerun from a second correction in the same words,
+  which needs another note or a typed time.
 
 ## What must always hold
 1. Each of my lessons that I cancel at least 1440 minutes ahead earns exactly one credit, whatever
@@ -19,12 +23,21 @@ None.
 7. An evening's run is recorded whole or not at all, even in a crash or beside another run.
 8. A correction counts once, and no row dated before it undoes it, however batches are delayed or
    rerun.
+9. My cancellation or booking is only ever judged at the time that my teacher typed.
+10. Batches that give every time, and the logs that we already have, give the same answers as they
+    did before a time could be blank.
 
 ## Other rules
 - Each cancellation or award gives its credit's expiry. From that minute no booking can spend the
   credit, and printed balances count it as expired.
 - A credit is spent at booking, so the makeup may start after the expiry.
 - Minutes count from the school's own origin, from 0 up. `--now` is given by hand.
+- An `award`, `refund`, `revoke` or `expire` row may leave `at` blank, or fill it with spaces. It's
+  then checked, ordered, judged and logged as if it gave the run's `--now`. Any other row with a
+  blank `at` is bad.
+- A correction with a blank `at` is checked and then skipped if an earlier run logged a success, at
+  any minute, for the same event, student, lesson, start, expiry and note. It makes no difference
+  whether that one's time was typed. One that was only refused is a new row at each new `--now`.
 - There's no list of students, and no check that the log is complete. README.md gives both limits.
 - Names of students and lessons match whatever spaces are around them, whichever kind of space or
   form of an accent they use, and whatever invisible characters they hold. Every other difference
@@ -41,8 +54,8 @@ None.
   with that name, and a search words it without a start.
 - A refused cancellation, booking or correction that's run again is judged again, at its own time
   and in its usual order. If it now succeeds, that's logged, and the refusal stays above it.
-  Otherwise it's skipped, even if the reason has changed. A row with any other time is a new row,
-  and so is a correction with any other note.
+  Otherwise it's skipped, even if the reason has changed. A row that gives any other time is a new
+  row, and so is a correction with any other note.
 - Nothing is judged again unless its row is run. A row that succeeded is skipped, even if a
   correction has since reversed it.
 - An `expire` row writes off only overdue credits, and is never skipped. If it's run again after a
@@ -79,7 +92,8 @@ None.
   row's own time, or if it fills a column that its event doesn't use.
 - Extra columns and blank rows in a batch are ignored. Any other row needs as many cells as the
   header, which has to name each of the six columns once.
-- `--now` can't be earlier than the log's latest decision. It's never saved, and writes nothing off.
+- `--now` can't be earlier than the log's latest decision. It writes nothing off by itself, and is
+  only saved as the time of a decision on a row with a blank `at`.
 - Only `run` starts a missing log, and it says so. A damaged log stops every command, and is left as
   it is.
 - Balances list every student who is in the log, even if only for a refusal.
