@@ -32,7 +32,7 @@ fn read_rows(text: Str, now: Minute) -> List<Event> {
       fail bad_row(row, "a row has a different number of cells than the header")
     }
 
-    event = Event { student: name(row, "student"), action: action(row) }
+    event = Event { student: name(row, "student"), action: action(row, now) }
 
     // A mistyped time in the future would write off credits that are still good.
     if event.action.at() > now { fail bad_row(row, "at is later than --now") }
@@ -65,8 +65,13 @@ fn next_row(edit reader: csv.Reader) -> Bool {
   false
 }
 
-fn action(row: Row) -> Action {
-  at = minute(row, "at")
+// Only the office's rows may leave their time blank. A student's notice is never guessed.
+fn is_for_now(row: Row) -> Bool {
+  cell(row, "at").is_empty() and cell(row, "event") is "award" | "refund" | "revoke" | "expire"
+}
+
+fn action(row: Row, now: Minute) -> Action {
+  at = if is_for_now(row) { now } else { minute(row, "at") }
   match cell(row, "event") {
     "cancel" => :cancel(cancellation(row, at))
     "award" => :award(cancellation(row, at), note(row))

@@ -154,3 +154,33 @@ test "a correction's other cells are checked too" {
 
   expect parse("{noted}{row},ill", 9) fails BadRow { line: 2, problem: found } and found == problem
 }
+
+test "the office's rows may leave the time blank, which stands for now" {
+  blank = each("", "  ", "\t", "\u{a0}")
+  now = each(0, 7, Int.max_value() - 1)
+  rows = "{noted}award,ann,a,AT,2,{now + 1},ill\nrefund,ann,m,AT,,,ill\n"
+    + "revoke,ann,a,AT,2,,ill\nexpire,ann,,AT,,,\n"
+  expect parse(rows.replace("AT", blank), now) == parse(rows.replace("AT", "{now}"), now)
+}
+
+test "no other row may leave the time blank" {
+  blank = each("", "  ")
+  row = each("cancel,ann,a,{blank},2000,9000", "makeup,ann,m,{blank},,", "skip,ann,a,{blank},,")
+  expect parse("{noted}{row},ill", 9) fails BadRow {
+    line: 2,
+    problem: "at must be a whole number of minutes, from 0 up",
+  }
+}
+
+test "a row with a blank time is checked like any other" {
+  (row, problem) = each(
+    ("award,ann,a,,2,9,ill", "expires must be later than at"),
+    ("award,ann,a,,,10,ill", "starts must be a whole number of minutes, from 0 up"),
+    ("refund,ann,m,,,,", "note is empty"),
+    ("expire,,,,,,", "student is empty"),
+    ("expire,ann,,,9,,", "starts must be empty when the event is expire"),
+    ("expire,ann,,now,,,", "at must be a whole number of minutes, from 0 up"),
+  )
+
+  expect parse("{noted}{row}", 9) fails BadRow { line: 2, problem: found } and found == problem
+}

@@ -820,3 +820,126 @@ test "one minute's corrections replace a credit, even in an older log" with scen
       """
   })
 }
+
+// Runs a command that has to succeed.
+fn output_of(command: Str) -> Text {
+  result = run_command(command)
+  expect result.exit_code == 0
+  result.stdout
+}
+
+test "a correction with a blank time is made at --now, among the other rows" with scenarios {
+  with_tool(() => {
+    teacher = header + """
+      cancel,ann,p1,100,2000,9000
+      cancel,ann,p2,150,3000,90000
+      makeup,ann,m1,200,4000,
+      cancel,bo,p3,101,1540,9000
+      """
+    write_file("piano.csv", teacher)
+    write_file("office1.csv", "{noted}award,bo,p3,,1540,9000,our phone was down")
+    expect output_of("run --now 500 piano.csv office1.csv") == """
+      student  granted  spent  expired  balance
+      ann            2      1        0        1
+      bo             1      0        0        1
+
+      """
+
+    office2 = noted + """
+      award,ann,p2,,3000,9500,the expiry is 9500
+      revoke,ann,p2,  ,3000,,the expiry was mistyped
+      refund,ann,m1,,4000,,the teacher is ill
+      award,cy,v1,650,600,9000,snow
+      """
+    write_file("office2.csv", office2)
+    piano2 = header + """
+      makeup,ann,m1,700,5000,
+      makeup,bo,m2,499,,
+      """
+    write_file("piano2.csv", piano2)
+    expect output_of("run --now 700 office2.csv piano2.csv") == """
+      student  granted  spent  expired  balance
+      ann            2      1        0        1
+      bo             1      0        0        1
+      cy             1      0        0        1
+
+      """
+
+    expect output_of("search ann") == """
+       at  lesson  decision  reason
+      100  p1      granted   cancelled 1900 minutes before the start at 2000; the credit expires at 9000
+      150  p2      granted   cancelled 2850 minutes before the start at 3000; the credit expires at 90000
+      200  m1      spent     makeup paid by the credit from p1 at 2000, which was next to expire
+      700  m1      refunded  the credit from p1 at 2000 is returned; note: the teacher is ill
+      700  p2      revoked   the credit from the lesson at 3000 is taken back; note: the expiry was mistyped
+      700  p2      granted   awarded for the lesson at 3000; the credit expires at 9500; note: the expiry is 9500
+      700  m1      spent     makeup paid by the credit from p1 at 2000, which was next to expire
+
+      """
+  })
+}
+
+test "a blank time reverses nothing from its own minute, and writes off at each --now"
+    with scenarios {
+  with_tool(() => {
+    teacher = header + """
+      cancel,di,c1,10,2000,600
+      cancel,di,c2,20,3000,601
+      cancel,di,c3,30,4000,700
+      cancel,di,c4,600,5000,650
+      makeup,di,m1,600,,
+      """
+    write_file("cello.csv", teacher)
+    office = noted + """
+      refund,di,m1,,,,called off
+      revoke,di,c4,,5000,,wrong student
+      """
+    write_file("office.csv", office)
+    write_file("overdue.csv", "{header}expire,di,,,,")
+    expect output_of("run --now 600 cello.csv office.csv overdue.csv") == """
+      student  granted  spent  expired  balance
+      di             4      1        1        2
+
+      """
+
+    expect output_of("run --now 650 overdue.csv") == """
+      student  granted  spent  expired  balance
+      di             4      1        2        1
+
+      """
+
+    expect output_of("search di") == """
+       at  lesson  decision  reason
+       10  c1      granted   cancelled 1990 minutes before the start at 2000; the credit expires at 600
+       20  c2      granted   cancelled 2980 minutes before the start at 3000; the credit expires at 601
+       30  c3      granted   cancelled 3970 minutes before the start at 4000; the credit expires at 700
+      600  m1      refused   no earlier payment to refund; note: called off
+      600  c4      refused   no earlier credit to revoke; note: wrong student
+      600  c4      granted   cancelled 4400 minutes before the start at 5000; the credit expires at 650
+      600  m1      spent     makeup paid by the credit from c2 at 3000, which was next to expire
+      600  c1      expired   the credit from the lesson at 2000 wasn't spent before its expiry
+      650  c4      expired   the credit from the lesson at 5000 wasn't spent before its expiry
+
+      """
+  })
+}
+
+test "a blank time stops the run on a cancellation, or an award that has expired" with scenarios {
+  (rows, problem) = each(
+    (
+      "{header}expire,ann,,,,\ncancel,ann,p1,,5000,9000\n",
+      "at must be a whole number of minutes, from 0 up",
+    ),
+    (
+      "{noted}award,ann,p1,,500,601,snow\naward,bo,p2,,500,600,snow\n",
+      "expires must be later than at",
+    ),
+  )
+
+  with_tool(() => {
+    write_file("a.csv", rows)
+    expect run_command("run --now 600 a.csv")
+      == CommandResult { exit_code: 2, stderr: "makeups: a.csv:3: {problem}\n" }
+    expect read_file("makeups.jsonl") is none
+  })
+}
