@@ -9,12 +9,15 @@ const columns = ["event", "student", "lesson", "at", "starts", "expires"]
 
 pub data BadRow { line: Int, problem: Text }
 
+// The rows that give their time, and those that left it blank and were given the run's.
+pub data Rows { typed: List<Event> = [], blank: List<Event> = [] }
+
 data Row { line: Int, header: [Text], cells: [Text] }
 
 // Fails at the first row that's malformed or is later than `now`.
-pub fn parse(text: Str, now: Minute) -> List<Event> {
+pub fn parse(text: Str, now: Minute) -> Rows {
   claim if succeeds {
-    every row in result { row.action.at() <= now and rules.expires_later(row) }
+    every row in result.typed + result.blank { row.action.at() <= now and rules.expires_later(row) }
   }
 
   read_rows(text, now) catch csv.ParseError(e) {
@@ -22,9 +25,9 @@ pub fn parse(text: Str, now: Minute) -> List<Event> {
   }
 }
 
-fn read_rows(text: Str, now: Minute) -> List<Event> {
+fn read_rows(text: Str, now: Minute) -> Rows {
   // A named reader would refuse a short blank row, and two extra columns with the same name.
-  var reader = csv.reader(text, ','), rows = List<Event>()
+  var reader = csv.reader(text, ','), rows = Rows {}
   header = read_header(edit reader)
   while next_row(edit reader) {
     row = Row { line: reader.line, header, cells: reader.row }
@@ -36,7 +39,7 @@ fn read_rows(text: Str, now: Minute) -> List<Event> {
 
     // A mistyped time in the future would write off credits that are still good.
     if event.action.at() > now { fail bad_row(row, "at is later than --now") }
-    rows.push(event)
+    if is_for_now(row) { rows.blank.push(event) } else { rows.typed.push(event) }
   }
 
   rows

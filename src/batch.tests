@@ -2,8 +2,15 @@ import ./samples { batch_of, event_of, last_tick }
 
 const header = "event,student,lesson,at,starts,expires\n"
 
+// Reads a batch whose rows all give their times.
+fn parse_typed(text: Str, now: Minute) -> List<Event> {
+  rows = parse(text, now)
+  expect rows.blank.is_empty()
+  rows.typed
+}
+
 test "each kind of row is read" {
-  expect parse("{header}cancel,ann,a,1,2,3\nmakeup,bo,m,4,,\nexpire,cy,,5,,\n", 5) == [
+  expect parse_typed("{header}cancel,ann,a,1,2,3\nmakeup,bo,m,4,,\nexpire,cy,,5,,\n", 5) == [
     Event {
       student: "ann",
       action: :cancel(Cancellation { lesson: "a", at: 1, starts: 2, expires: 3 }),
@@ -12,12 +19,12 @@ test "each kind of row is read" {
     Event { student: "cy", action: :expire(5) },
   ]
 
-  expect parse(header, 0) == []
+  expect parse_typed(header, 0) == []
 }
 
 test "every good row is read, in order and even if it's repeated" (drawn: List<samples.Row>) {
   rows = drawn.map(event_of)
-  expect parse(batch_of(rows + rows.reversed()), last_tick) == rows + rows.reversed()
+  expect parse_typed(batch_of(rows + rows.reversed()), last_tick) == rows + rows.reversed()
 }
 
 test "the largest times are read" {
@@ -27,25 +34,25 @@ test "the largest times are read" {
     Event { student: "ann", action: :cancel(cancellation) },
     Event { student: "ann", action: :expire(last) },
   ]
-  expect parse(batch_of(rows), last) == rows
+  expect parse_typed(batch_of(rows), last) == rows
 }
 
 test "a spreadsheet's file is read" {
   text = "\u{feff}Note,At, Student ,Event,Lesson,Starts,Expires\r\n"
     + "ill, 4 ,\"Ngô, Bảo\u{a0}\",makeup,m,,\r\n,,,,,,\r\n"
-  expect parse(text, 4)
+  expect parse_typed(text, 4)
     == [Event { student: "Ngô, Bảo", action: :book(Booking { lesson: "m", at: 4 }) }]
 }
 
 test "a blank row is ignored, wherever it is and however many cells it has" {
   blank = each("", "  ", "\t", ",", ",,,,,", " ,,,,,,,")
-  expect parse("{blank}\n{header}{blank}\nexpire,cy,,5,,\n{blank}", 5)
+  expect parse_typed("{blank}\n{header}{blank}\nexpire,cy,,5,,\n{blank}", 5)
     == [Event { student: "cy", action: :expire(5) }]
   expect parse("{header}{blank}\nexpire,cy,,6,,", 5) fails BadRow { line: 3, .. }
 }
 
 test "extra columns are ignored even if they share a name, but ours can't be repeated" {
-  expect parse("note,Note,,,{header}a,b,c,d,expire,cy,,5,,", 5)
+  expect parse_typed("note,Note,,,{header}a,b,c,d,expire,cy,,5,,", 5)
     == [Event { student: "cy", action: :expire(5) }]
   expect parse("{each("at", " AT")},{header}4,expire,cy,,5,,", 5) fails BadRow {
     line: 1,
@@ -109,7 +116,7 @@ test "damaged input is read or refused, and never panics" (position: u16, new_by
   index = Int(position) % input.size
   if new_byte is some(byte) { input[index] = byte } else { input.truncate(index) }
   rows = parse(input.utf8_lossy(), 5) catch _ { return }
-  expect rows.all(row => row.action.at() <= 5 and not row.student.is_empty())
+  expect (rows.typed + rows.blank).all(row => row.action.at() <= 5 and not row.student.is_empty())
 }
 
 const noted = "event,student,lesson,at,starts,expires,note\n"
@@ -117,10 +124,11 @@ const corrections: List<Text> = ["award,ann,a,1,2,3", "refund,ann,m,1,,", "revok
 
 test "a note is trimmed, and other rows ignore it" {
   cancellation = Cancellation { lesson: "a", at: 1, starts: 2, expires: 3 }
-  expect parse("{noted}award,ann,a,1,2,3,\" ill, so\u{a0}\"\ncancel,ann,a,1,2,3,\u{1b}", 9) == [
-    Event { student: "ann", action: :award(cancellation, "ill, so") },
-    Event { student: "ann", action: :cancel(cancellation) },
-  ]
+  expect parse_typed("{noted}award,ann,a,1,2,3,\" ill, so\u{a0}\"\ncancel,ann,a,1,2,3,\u{1b}", 9)
+    == [
+      Event { student: "ann", action: :award(cancellation, "ill, so") },
+      Event { student: "ann", action: :cancel(cancellation) },
+    ]
 }
 
 test "a correction needs one note that can be read" {
@@ -160,7 +168,8 @@ test "the office's rows may leave the time blank, which stands for now" {
   now = each(0, 7, Int.max_value() - 1)
   rows = "{noted}award,ann,a,AT,2,{now + 1},ill\nrefund,ann,m,AT,,,ill\n"
     + "revoke,ann,a,AT,2,,ill\nexpire,ann,,AT,,,\n"
-  expect parse(rows.replace("AT", blank), now) == parse(rows.replace("AT", "{now}"), now)
+  expect parse(rows.replace("AT", blank), now)
+    == Rows { blank: parse_typed(rows.replace("AT", "{now}"), now) }
 }
 
 test "no other row may leave the time blank" {

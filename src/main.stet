@@ -4,7 +4,7 @@ import cli
 import cores
 import io
 import system
-import ./batch
+import ./batch { Rows }
 import ./events { Event, Minute }
 import ./ledger { Entry, Ledger, Outcome }
 import ./logbook { Logbook }
@@ -12,6 +12,7 @@ import ./names
 import ./promises
 import ./records { Record }
 import ./report
+import ./reruns
 import ./rules
 
 // Only `run` changes a file.
@@ -46,7 +47,7 @@ type Failure =
 
 data Summary { outcome: Outcome = Outcome {}, balances: Text = "" }
 
-type BatchResult = rows(List<Event>) | problem(Text)
+type BatchResult = rows(Rows) | problem(Text)
 
 fn read_batch(file: cli.File, now: Minute) -> BatchResult {
   text = io.read_text(file.path()) catch e { return :problem("{e.unquoted()}") }
@@ -55,11 +56,14 @@ fn read_batch(file: cli.File, now: Minute) -> BatchResult {
 
 // Reads the batches at the same time. One bad batch stops them all, since a cancellation that's
 // left out could cost its student a makeup in another batch.
-fn read_batches(files: [cli.File], now: Minute) -> List<Event> {
-  var rows = List<Event>(), problems = List<Text>()
+fn read_batches(files: [cli.File], now: Minute) -> Rows {
+  var rows = Rows {}, problems = List<Text>()
   for result in take cores.map(files, file => read_batch(file, now)) {
     match take result {
-      :rows(more) => rows.append(more)
+      :rows(Rows { typed, blank }) => {
+        rows.typed.append(typed)
+        rows.blank.append(blank)
+      }
       :problem(problem) => problems.push(problem)
     }
   }
@@ -85,7 +89,7 @@ fn check_time(book: Logbook, now: Minute) {
 }
 
 // Returns the log's new contents, and what to tell the office once they're saved.
-fn decide_rows(log: Path, contents: [u8], rows: [Event], now: Minute) -> (List<u8>, Summary) {
+fn decide_rows(log: Path, contents: [u8], rows: Rows, now: Minute) -> (List<u8>, Summary) {
   claim succeeds
     == (Logbook.read(contents) returns was and every record in was.records { record.at <= now })
 
@@ -93,8 +97,8 @@ fn decide_rows(log: Path, contents: [u8], rows: [Event], now: Minute) -> (List<u
   // a ledger's log, so the next command can read it, and the balances are that ledger's.
   claim if succeeds and Logbook.read(contents) returns was {
     (saved, summary) = result
-    respelled = names.respelled(events.in_time_order(rows), was.records)
-    expected = rules.log_after(was.ledger.log, events.in_time_order(respelled))
+    kept = reruns.rows_to_decide(rows, was.records)
+    expected = rules.log_after(was.ledger.log, events.in_time_order(kept))
     saved.starts_with(contents)
       and logbook.has_lines(saved, expected)
       and was.ledger.log + summary.outcome.entries == expected
@@ -108,8 +112,9 @@ fn decide_rows(log: Path, contents: [u8], rows: [Event], now: Minute) -> (List<u
   var book = open_logbook(log, contents)
   check_time(book, now)
 
-  // A new name is spelled as in its earliest row, whichever batch was named first.
-  outcome = book.ledger.process(names.respelled(events.in_time_order(rows), book.records))
+  kept = reruns.rows_to_decide(rows, book.records)
+  var outcome = book.ledger.process(kept)
+  outcome.repeats += rows.typed.size + rows.blank.size - kept.size
   balances = report.balances(book.ledger.standings(now))
   saved = logbook.extended(contents, outcome.entries)
   (saved, Summary { outcome, balances })
@@ -118,8 +123,8 @@ fn decide_rows(log: Path, contents: [u8], rows: [Event], now: Minute) -> (List<u
 // A run that's repeated at once, as after a crash, adds nothing, even by its `expire` rows. The
 // rows are as the batches spell them, and the second run starts from the bytes that the first one
 // saved.
-pub proof fn a_repeated_run_adds_nothing(log: Path, contents: [u8], rows: [Event], now: Minute) {
-  require every row in rows { rules.expires_later(row) }
+pub proof fn a_repeated_run_adds_nothing(log: Path, contents: [u8], rows: Rows, now: Minute) {
+  require every row in rows.typed + rows.blank { rules.expires_later(row) }
   claim if decide_rows(log, contents, rows, now) returns (saved, _) {
     if decide_rows(log, saved, rows, now) returns (again, summary) {
       again == saved and summary.outcome.entries.is_empty()
@@ -130,7 +135,7 @@ pub proof fn a_repeated_run_adds_nothing(log: Path, contents: [u8], rows: [Event
     if decide_rows(log, saved, rows, now) returns (_, _) {
       if Logbook.read(contents) returns was {
         if Logbook.read(saved) returns then {
-          sorted = events.in_time_order(rows)
+          sorted = events.in_time_order(rows.typed + rows.blank)
           first = names.respelled(sorted, was.records)
           second = names.respelled(sorted, then.records)
           rows_are_spelled_as_before(was, then, sorted, first, second, events.in_time_order(first))

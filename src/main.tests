@@ -943,3 +943,119 @@ test "a blank time stops the run on a cancellation, or an award that has expired
     expect read_file("makeups.jsonl") is none
   })
 }
+
+test "a correction with a blank time counts once, however late it's rerun" with scenarios {
+  // After each correction, a later row gives it something to do again.
+  (correction, later) = each(
+    ("refund,ann,piano-extra,,,,ill", "makeup,ann,piano-extra,700,,,"),
+    ("revoke,ann,piano-1,,1540,,mistyped", "award,ann,piano-1,700,1540,8000,replaced"),
+    ("award,bo,piano-2,,1540,9000,snow", "revoke,bo,piano-2,700,1540,,no snow"),
+  )
+
+  after_first_evening(() => {
+    write_file("office", noted + correction)
+    write_file("later", noted + later)
+    expect output_of("run --now 600 office") != first_balances
+    balances = output_of("run --now 700 later")
+    saved = read_file("makeups.jsonl")
+
+    write_file("retyped", noted + correction.replace("piano", "pi\u{ad}ano"))
+    expect run_command("run --now 800 office retyped") == CommandResult {
+      stdout: balances,
+      stderr: "makeups: skipped 2 rows that the log already has\n",
+    }
+
+    expect read_file("makeups.jsonl") == saved
+  })
+}
+
+test "a correction can be made again with another note, or with a typed time" with scenarios {
+  again = each(
+    "refund,ann,piano-extra,,,,ill again",
+    "refund,ann,piano-extra,700,,,ill",
+    "refund,ann,piano-extra,,,,ill\nrefund,ann,piano-extra,700,,,ill",
+  )
+
+  after_first_evening(() => {
+    write_file("office", "{noted}refund,ann,piano-extra,,,,ill\nmakeup,ann,piano-extra,600,,,")
+    expect output_of("run --now 600 office") == first_balances
+    write_file("again", noted + again)
+    expect output_of("run --now 700 again").lines()[1]
+      == "ann            2      0        0        2"
+  })
+}
+
+test "a refused correction with a blank time is judged at each --now, until it succeeds"
+    with scenarios {
+  with_tool(() => {
+    write_file("office", "{noted}refund,ann,m1,,,,ill")
+    write_file("late", "{header}cancel,ann,p1,100,2000,9000\nmakeup,ann,m1,200,,")
+    for arguments in ["500 office", "500 office", "600 office", "700 office late", "800 office"] {
+      _ = output_of("run --now {arguments}")
+    }
+
+    expect output_of("search ann") == """
+       at  lesson  decision  reason
+      500  m1      refused   no earlier payment to refund; note: ill
+      600  m1      refused   no earlier payment to refund; note: ill
+      100  p1      granted   cancelled 1900 minutes before the start at 2000; the credit expires at 9000
+      200  m1      spent     makeup paid by the credit from p1 at 2000, which was next to expire
+      700  m1      refunded  the credit from p1 at 2000 is returned; note: ill
+
+      """
+  })
+}
+
+test "two runs at once make a correction with a blank time just once" with scenarios {
+  after_first_evening(() => {
+    write_file("office", "{noted}refund,ann,piano-extra,,,,ill\nmakeup,ann,piano-extra,600,,,")
+    check_concurrent("run --now 600 office", "run --now 700 office")
+  })
+}
+
+// The row as a teacher would write it, with that in its `at` cell.
+fn cells_of(row: Event, at: Str) -> Text {
+  var cells = batch_of([row]).lines()[1].split(',').map(cell => "{cell}")
+  cells[3] = at
+  cells.join(",") + "\n"
+}
+
+// The model keeps a second log, for which it types each blank time and leaves out the reruns.
+test "a blank time is the same as typing --now, unless the correction has been made" (
+  evenings: [List<(Row, Bool)>; 2],
+) with scenarios {
+  with_tool(() => {
+    var school = Ledger.new(), entries = List<Entry>(), made = Set<Text>()
+    for turn, evening in [0, 1, 0, 1] {
+      now = last_tick + turn
+      var mixed = "{noted}", typed = "{noted}"
+      for (drawn, is_blank) in evenings[evening] {
+        var row = copy samples.events_of([drawn], is_crowded: true)[0]
+        if edit row.action is :award(it, _) { it.expires += 2 * last_tick }
+        if is_blank and row.action is not :cancel(_) | :book(_) {
+          mixed.add(cells_of(row, ""))
+          if not made.has(cells_of(row, "")) { typed.add(cells_of(row, "{now}")) }
+        } else {
+          mixed.add(cells_of(row, "{row.action.at()}"))
+          typed.add(cells_of(row, "{row.action.at()}"))
+        }
+      }
+
+      entries.append(school.process(batch.parse(typed, now).typed).entries)
+      for entry in entries {
+        action: events.Action = match entry.decision {
+          :awarded(it, note) => :award(it, note)
+          :refunded(it, note, _) => :refund(it, note)
+          :revoked(it, note) => :revoke(it, note)
+          else => continue
+        }
+
+        made.add(cells_of(Event { student: entry.student, action }, ""))
+      }
+
+      write_file("mixed", mixed)
+      expect output_of("run --now {now} mixed") == report.balances(school.standings(now))
+      expect read_file("makeups.jsonl") == logbook.extended([], entries).utf8()
+    }
+  })
+}
