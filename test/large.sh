@@ -66,6 +66,27 @@ test "$(grep -cE '^s[0-9]+ +41 +2 +9 +30$' out)" = 2000
 cmp out again
 test "$(wc -l < makeups.jsonl)" -eq 406000
 
+# With blank times, the office swaps those credits for shorter ones, and writes off what's overdue.
+# Run again once they have expired, the revokes take nothing more, and the `expire` rows catch up.
+awk 'BEGIN {
+  print "event,student,lesson,at,starts,expires,note" > "revokes"
+  print "event,student,lesson,at,starts,expires,note" > "awards"
+  for (s = 0; s < 2000; s++) {
+    for (n = 10; n < 40; n++) {
+      print "revoke,s" s ",l" n ",," (n + 1440) ",,too long" > "revokes"
+      print "award,s" s ",l" n ",," (n + 1440) ",9700,shorter" > "awards"
+    }
+    print "expire,s" s ",,,,," > "revokes"
+  }
+}'
+"$PROGRAM" run --now 9600 revokes awards > out 2> err
+cmp out again
+test "$(grep -c '"at":9600,' makeups.jsonl)" = 120000
+"$PROGRAM" run --now 9700 revokes > out 2> err
+test "$(grep -cE '^s[0-9]+ +41 +2 +39 +0$' out)" = 2000
+grep -q 'skipped 60,000 rows' err
+test "$(wc -l < makeups.jsonl)" -eq 586000
+
 # A log that's named on the command line may be in another folder.
 mkdir office
 "$PROGRAM" --log office/log run --now 9500 0.csv > out 2> err
