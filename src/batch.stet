@@ -12,12 +12,20 @@ pub data BadRow { line: Int, problem: Text }
 // The rows that give their time, and those that left it blank and were given the run's.
 pub data Rows { typed: List<Event> = [], blank: List<Event> = [] }
 
+pub fn Rows.in_time_order(self) -> List<Event> { events.in_time_order(@typed + @blank) }
+
 data Row { line: Int, header: [Text], cells: [Text] }
 
 // Fails at the first row that's malformed or is later than `now`.
 pub fn parse(text: Str, now: Minute) -> Rows {
   claim if succeeds {
     every row in result.typed + result.blank { row.action.at() <= now and rules.expires_later(row) }
+  }
+
+  claim if succeeds {
+    every row in result.blank {
+      row.action.at() == now and row.action is not :cancel(_) | :book(_)
+    }
   }
 
   read_rows(text, now) catch csv.ParseError(e) {
@@ -74,6 +82,15 @@ fn is_for_now(row: Row) -> Bool {
 }
 
 fn action(row: Row, now: Minute) -> Action {
+  // A row has the time that was typed, and only the office's can do without one.
+  claim if succeeds {
+    if cell(row, "at").is_empty() {
+      result.at() == now and result is not :cancel(_) | :book(_)
+    } else {
+      cell(row, "at").to_int() == result.at()
+    }
+  }
+
   at = if is_for_now(row) { now } else { minute(row, "at") }
   match cell(row, "event") {
     "cancel" => :cancel(cancellation(row, at))

@@ -135,12 +135,52 @@ pub proof fn a_repeated_run_adds_nothing(log: Path, contents: [u8], rows: Rows, 
     if decide_rows(log, saved, rows, now) returns (_, _) {
       if Logbook.read(contents) returns was {
         if Logbook.read(saved) returns then {
-          sorted = events.in_time_order(rows.typed + rows.blank)
+          sorted = rows.in_time_order()
           first = names.respelled(sorted, was.records)
           second = names.respelled(sorted, then.records)
-          rows_are_spelled_as_before(was, then, sorted, first, second, events.in_time_order(first))
-          promises.a_second_run_adds_nothing(was.ledger.log, first)
+          kept = reruns.rows_to_decide(rows, was.records)
+          kept_again = reruns.rows_to_decide(rows, then.records)
+          prove every row in sorted { rules.expires_later(row) }
+          prove every i, row in first { names.is_same_row(row, sorted[i]) }
+          prove every row in first { rules.expires_later(row) }
+          prove every row in kept { first.has(row) }
+          prove every row in events.in_time_order(kept) { first.has(row) }
+          prove then.ledger.log == rules.log_after(was.ledger.log, events.in_time_order(kept))
+          rows_are_spelled_as_before(was, then, sorted, first, second, events.in_time_order(kept))
+          corrections_stay_made(was, then)
+          prove every row in kept_again { kept.has(row) }
+          promises.a_second_run_adds_nothing(was.ledger.log, kept, events.in_time_order(kept_again))
         }
+      }
+    }
+  }
+}
+
+// Once a correction has succeeded, no later run decides it again, whatever its `--now`, unless the
+// office has typed a time for it.
+pub proof fn a_blank_correction_counts_once(
+  log: Path,
+  contents: [u8],
+  rows: Rows,
+  now: Minute,
+  correction: Event,
+) {
+  claim if decide_rows(log, contents, rows, now) returns (_, summary) {
+    if Logbook.read(contents) returns was {
+      if was.ledger.log.any(entry => rules.makes(entry, correction))
+          and rules.is_decided(summary.outcome.entries, correction) {
+        any row in rows.typed { names.is_same_row(correction, row) }
+      }
+    }
+  }
+
+  if decide_rows(log, contents, rows, now) returns (_, summary) {
+    if Logbook.read(contents) returns was {
+      kept = reruns.rows_to_decide(rows, was.records)
+      a_run_decides_its_rows(was.ledger.log, events.in_time_order(kept), correction)
+      prove if rules.is_decided(summary.outcome.entries, correction) { kept.has(correction) }
+      prove if was.ledger.log.any(entry => rules.makes(entry, correction)) {
+        reruns.was_made(was.records, correction)
       }
     }
   }

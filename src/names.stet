@@ -204,7 +204,7 @@ spec fn is_logged(log: [Record], student: Text) -> Bool {
   any record in log { record.student == student }
 }
 
-spec fn is_same_row(one: Event, other: Event) -> Bool {
+pub spec fn is_same_row(one: Event, other: Event) -> Bool {
   key(one.student) == key(other.student) and match (one.action, other.action) {
     (:cancel(a), :cancel(b)) =>
       key(a.lesson) == key(b.lesson) and (a.at, a.starts, a.expires) == (b.at, b.starts, b.expires)

@@ -325,15 +325,17 @@ pub proof fn a_success_stands(school: Ledger, entry: Entry, row: Event) {
   holdings_are_sound(school.log, entry.student)
 }
 
-// Deciding the same rows again adds nothing. main.stet extends this to the rows as they were read.
-pub proof fn a_second_run_adds_nothing(log: [Entry], rows: [Event]) {
+// Deciding the same rows again, or some of them, adds nothing. main.stet extends this to the rows
+// as they were read.
+pub proof fn a_second_run_adds_nothing(log: [Entry], rows: [Event], again: [Event]) {
   require every row in rows { expires_later(row) }
+  require every row in again { rows.has(row) }
   claim if in_time_order(rows) returns sorted {
-    log_after(log_after(log, sorted), sorted) == log_after(log, sorted)
+    log_after(log_after(log, sorted), again) == log_after(log, sorted)
   }
 
   if in_time_order(rows) returns sorted {
     a_run_settles(log, sorted)
-    settled_rows_add_nothing(log_after(log, sorted), sorted)
+    settled_rows_add_nothing(log_after(log, sorted), again)
   }
 }

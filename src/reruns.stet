@@ -4,23 +4,49 @@ import ./batch { Rows }
 import ./events { Action, Event }
 import ./names
 import ./records { Record }
+import ./rules
 
 // Returns the rows as the log spells them, less each correction with a blank time that has already
 // succeeded.
 pub fn rows_to_decide(rows: Rows, log: [Record]) -> List<Event> {
+  claim result == without_reruns(
+    rows.in_time_order(),
+    names.respelled(rows.in_time_order(), log),
+    rows.typed,
+    log,
+  )
+
+  // Batches that give every time lose no row.
+  claim if rows.blank.is_empty() {
+    result == names.respelled(events.in_time_order(rows.typed), log)
+  }
+
   // A new name is spelled as in its earliest row, whichever batch was named first.
-  sorted = events.in_time_order(rows.typed + rows.blank)
+  sorted = rows.in_time_order()
   spelled = names.respelled(sorted, log)
+  prove every row in sorted { rows.typed.has(row) or rows.blank.has(row) }
   if rows.blank.is_empty() { return spelled }
 
   // A row that gives its time is always judged, even beside a blank one that says the same.
   var only_blank = Set.of(rows.blank)
-  for row in rows.typed { _ = only_blank.swap_remove(row) }
+  for index, row in rows.typed {
+    invariant every it: Event {
+      only_blank.has(it) == (rows.blank.has(it) and not rows.typed[..index].has(it))
+    }
 
+    _ = only_blank.swap_remove(row)
+  }
+
+  prove every row in sorted { only_blank.has(row) == not rows.typed.has(row) }
   made = corrections_made(log)
+  spec every_row = spelled
   var kept = List<Event>()
   for index, row in take spelled {
+    invariant kept == without_reruns(sorted[..index], every_row[..index], rows.typed, log)
+
     is_rerun = only_blank.has(sorted[index]) and made.has(undated(row))
+    prove row == every_row[index]
+    prove is_rerun == (not rows.typed.has(sorted[index]) and was_made(log, row))
     if not is_rerun { kept.push(row) }
   }
 
@@ -29,8 +55,12 @@ pub fn rows_to_decide(rows: Rows, log: [Record]) -> List<Event> {
 
 // The corrections that have succeeded, without their times.
 fn corrections_made(log: [Record]) -> Set<Event> {
+  claim every row: Event { result.has(undated(row)) == was_made(log, row) }
+
   var made = Set<Event>()
-  for record in log {
+  for index, record in log {
+    invariant every row: Event { made.has(undated(row)) == was_made(log[..index], row) }
+
     entry = record.to_entry() else panic("the log was checked as it was read")
     action: Action = match entry.decision {
       :awarded(it, note) => :award(it, note)
@@ -55,4 +85,41 @@ fn undated(take row: Event) -> Event {
   }
 
   row
+}
+
+pub spec fn was_made(log: [Record], row: Event) -> Bool {
+  any record in log { record.to_entry() is some(entry) and rules.makes(entry, row) }
+}
+
+// The rule in NOTES.md's words. `spelled` has the rows of `read`, as the log spells them.
+pub spec fn without_reruns(
+  read: [Event],
+  spelled: [Event],
+  typed: [Event],
+  log: [Record],
+) -> [Event] {
+  claim every row in result {
+    any i in 0..read.size {
+      i < spelled.size and spelled[i] == row and (typed.has(read[i]) or not was_made(log, row))
+    }
+  }
+
+  claim if read.size == spelled.size {
+    every i, row in spelled {
+      if typed.has(read[i]) or not was_made(log, row) { result.has(row) }
+    }
+  }
+
+  claim if read.size == spelled.size and (every row in read { typed.has(row) }) {
+    result == spelled
+  }
+
+  if read.is_empty() or read.size != spelled.size { return [] }
+  last = read.size - 1
+  before = without_reruns(read[..last], spelled[..last], typed, log)
+  if typed.has(read[last]) or not was_made(log, spelled[last]) {
+    before + [spelled[last]]
+  } else {
+    before
+  }
 }

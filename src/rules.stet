@@ -229,6 +229,17 @@ pub spec fn is_decided(log: [Entry], row: Event) -> Bool {
   any entry in log { decides(entry, row) }
 }
 
+// Whether the entry is a success of that correction, at whatever minute.
+pub spec fn makes(entry: Entry, row: Event) -> Bool {
+  entry.student == row.student and match (entry.decision, row.action) {
+    (:awarded(a, x), :award(b, y)) =>
+      (a.lesson, a.starts, a.expires, x) == (b.lesson, b.starts, b.expires, y)
+    (:refunded(a, x, _), :refund(b, y)) => (a.lesson, a.starts, x) == (b.lesson, b.starts, y)
+    (:revoked(a, x), :revoke(b, y)) => (a.lesson, a.starts, x) == (b.lesson, b.starts, y)
+    else => false
+  }
+}
+
 pub spec fn refuses(decision: Decision) -> Bool {
   decision is :not_granted(_, _)
     | :not_spent(_, _)

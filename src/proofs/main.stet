@@ -1,4 +1,4 @@
-// Lemmas for the proof about a repeated run.
+// Lemmas for the proofs about repeated runs.
 part of main
 
 spec fn names_in(entry: Entry) -> names.Names {
@@ -46,8 +46,8 @@ proof fn rows_are_spelled_as_before(
     logbook.has_entries(then.records, then.ledger.log)
   require names.is_respelled(first, rows, was.records),
     names.is_respelled(second, rows, then.records)
-  require is_permutation(decided, first),
-    then.ledger.log == rules.log_after(was.ledger.log, decided)
+  require every row in decided { first.has(row) }
+  require then.ledger.log == rules.log_after(was.ledger.log, decided)
   claim second == first
 
   records_have_their_names(was.records, was.ledger.log)
@@ -57,4 +57,21 @@ proof fn rows_are_spelled_as_before(
   prove every row in decided { names.in_rows(first).has(names.in_row(row)) }
   names.logging_keeps_spellings(names.in_rows(rows), names.in_log(was.records), more)
   prove every i in 0..rows.size { names.in_row(second[i]) == names.in_row(first[i]) }
+}
+
+proof fn corrections_stay_made(was: Logbook, then: Logbook) {
+  require logbook.has_entries(was.records, was.ledger.log),
+    logbook.has_entries(then.records, then.ledger.log)
+  require was.ledger.log.is_prefix_of(then.ledger.log)
+  claim every row: Event {
+    if reruns.was_made(was.records, row) { reruns.was_made(then.records, row) }
+  }
+}
+
+proof fn a_run_decides_its_rows(log: [Entry], rows: [Event], row: Event) {
+  spec after = rules.log_after(log, rows)
+  claim log.is_prefix_of(after)
+  claim if rules.is_decided(after[log.size..], row) { rows.has(row) }
+
+  if rows.size > 0 { a_run_decides_its_rows(log, rows[..rows.size - 1], row) }
 }
