@@ -140,8 +140,6 @@ pub proof fn a_repeated_run_adds_nothing(log: Path, contents: [u8], rows: Rows, 
           second = names.respelled(sorted, then.records)
           kept = reruns.rows_to_decide(rows, was.records)
           kept_again = reruns.rows_to_decide(rows, then.records)
-          prove every row in sorted { rules.expires_later(row) }
-          prove every i, row in first { names.is_same_row(row, sorted[i]) }
           prove every row in first { rules.expires_later(row) }
           prove every row in kept { first.has(row) }
           prove every row in events.in_time_order(kept) { first.has(row) }

@@ -193,9 +193,9 @@ pub proof fn no_earlier_row_undoes_a_correction(
   holdings_keep_times(before, correction)
   holdings_know_last_change(before, correction, lesson)
 
-  // The lesson's last change isn't before the correction, and its next isn't before its last.
   holdings_are_sound(before, student)
   if next.student == student and holdings_in(before, student) is some(had) {
+    // The lesson's last change isn't before the correction, and its next isn't before its last.
     changes_go_forward(had, next, lesson, first)
   }
 }
@@ -336,6 +336,8 @@ pub proof fn a_second_run_adds_nothing(log: [Entry], rows: [Event], again: [Even
 
   if in_time_order(rows) returns sorted {
     a_run_settles(log, sorted)
+
+    // Each row is now settled, so the log never moves on from where the first run left it.
     settled_rows_add_nothing(log_after(log, sorted), again)
   }
 }

@@ -45,7 +45,6 @@ pub fn rows_to_decide(rows: Rows, log: [Record]) -> List<Event> {
     invariant kept == without_reruns(sorted[..index], every_row[..index], rows.typed, log)
 
     is_rerun = only_blank.has(sorted[index]) and made.has(undated(row))
-    prove row == every_row[index]
     prove is_rerun == (not rows.typed.has(sorted[index]) and was_made(log, row))
     if not is_rerun { kept.push(row) }
   }
