@@ -27,7 +27,7 @@ A batch is a CSV file with these six columns, in any order. Times are whole minu
 |-|-|-|
 | `cancel` | when the cancellation arrived | `lesson`, when it `starts`, and when its credit `expires` |
 | `makeup` | when the makeup was booked | `lesson` names the makeup, and `starts` may say when it starts |
-| `expire` | when to write off the student's overdue credits | none |
+| `expire` | when to write off the student's overdue credits, or blank for `--now` | none |
 
 A student's lesson is known by its name and its start, so two lessons may share a name. A mistyped
 start counts as another lesson, and can earn or cost another credit. So can a makeup whose start is
@@ -65,14 +65,18 @@ Any batch may have these rows too. Each says why in a `note` column, which other
 | `refund` | as `makeup` | calls off the makeup, and returns its credit with the old expiry | no booking from an earlier minute stands paid |
 | `revoke` | `lesson` and `starts` | takes back the lesson's credit, even if it's written off | the lesson holds no credit from an earlier minute, or that's spent |
 
+Leave a correction's `at` blank, and it's made at `--now`. Prefer that to back-dating it, since a
+back-dated refund or revoke is refused if it comes before its booking or credit. An award's
+`expires` then has to be later than `--now`. A `cancel` or `makeup` row always needs its time.
+
 Within a minute the order is refund, revoke, cancel, award, makeup, expire. So one minute can move a
 makeup, or replace a credit. This settles Bo's dispute, and shortens one of Ann's credits:
 
     cat > office.csv <<END
     event,student,lesson,at,starts,expires,note
-    award,bo,piano-2,600,1540,9000,our phone was down
-    revoke,ann,piano-1,600,1540,,the expiry was mistyped
-    award,ann,piano-1,600,1540,8000,the expiry is 8000
+    award,bo,piano-2,,1540,9000,our phone was down
+    revoke,ann,piano-1,,1540,,the expiry was mistyped
+    award,ann,piano-1,,1540,8000,the expiry is 8000
     END
 
     $ tmp/main run --now 600 office.csv
@@ -83,13 +87,20 @@ makeup, or replace a credit. This settles Bo's dispute, and shortens one of Ann'
 `granted` includes awards. It and `expired` leave out revoked credits, and `spent` leaves out
 refunded makeups. A search shows each correction with its note.
 
+A correction with a blank time is skipped if the log shows that it has succeeded, at any minute, so
+a rerun doesn't make it twice. To make the same correction a second time, give it another note or
+type its time. One that was refused is judged anew at each `--now`, and so is a blank `expire` row,
+so the same file can write off overdue credits every evening. A blank award is a bad row once its
+expiry has come, even if it was made, so take it out of a batch that you still run.
+
 Corrections only work forward. To a row that's dated before a refund, the makeup is still paid and
 its credit still spent, and to one that's dated before a revoke, the lesson is still credited. A
 revoked credit is gone even for a late booking, and its replacement only pays from its own minute.
 
 ### Limits
 - A time far in the future can't be undone. Once a row with one is run, with a `--now` to match,
-  every earlier `--now` is refused. Only restoring or editing the log mends that.
+  every earlier `--now` is refused. Only restoring or editing the log mends that. With a blank
+  time, a mistyped `--now` is enough, and an `expire` row then writes off credits as of that minute.
 - There's no list of students. A mistyped name opens an account, and an `expire` row for an unknown
   name does nothing, with no warning.
 - There's no check that the log is complete. One that has lost its last lines, or all of them, is
@@ -122,7 +133,16 @@ For names that look alike but were typed differently:
   becomes the first in the log, or else in the run. Nothing else about a row changes, and a student
   never gets a second account that way. Telling which names look alike is only tested.
 
+For a row's time:
+- A row is given the number in its `at` cell. If that's blank, it's given `--now`, and it's never a
+  cancellation or a booking. Finding and trimming the cell is only tested, and so is accepting the
+  office's blank rows and telling them from typed ones.
+
 For a run, once its rows have been read:
+- A row is left out exactly when it's a correction with a blank time that differs only in its time
+  from a success in the log. So no later run decides that correction again, whatever its `--now`,
+  unless its time is typed. The points below are about the other rows, which are all of them if
+  every time is typed.
 - The rows are decided in time order, with ties as NOTES.md gives them, each from its own student's
   account.
 - Each cancellation, booking and correction ends up with a decision in the log, and no decision is
@@ -132,8 +152,8 @@ For a run, once its rows have been read:
   exactly one credit, unless it has a revoke with a later time. A booking is left unpaid only if
   every unrevoked credit that was good at its time is spent, or a refund with a later time freed
   that credit or the makeup.
-- A run that's repeated at once adds nothing, even by its `expire` rows, and however its names were
-  typed.
+- A run that's repeated at once, with the same `--now`, adds nothing, even by its `expire` rows, and
+  however its names were typed.
 - The new log is the old one, followed by one line for each decision.
 - No decision or balance is shown until the save has succeeded, and only `run` changes a file.
 
@@ -157,10 +177,12 @@ The proofs are about calls that return, so they don't rule out a panic or runnin
 They rely on what Stet's libraries claim.
 
 ## What's only tested
-The proofs start at parsed rows, and stop at the bytes to save and the figures to print. So these
-are only tested:
+Apart from a row's time, the proofs start at parsed rows. They stop at the bytes to save and the
+figures to print. So these are only tested:
 - Reading the batches and the command line, and passing on what they say, such as the name to search
   for. Generated batches are read back, and run through the commands for two evenings.
+- That a blank time gives the same log and balances as typing `--now`. Generated batches mix the
+  two, and are rerun with a later `--now`.
 - Which names look alike. Generated rows are typed in eight ways, and have to give the same balances
   and search.
 - That older logs, whose spends and write-offs give no start, still open, with the same accounts and
