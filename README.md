@@ -108,12 +108,16 @@ revoked credit is gone even for a late booking, and its replacement only pays fr
 
 ## What's proved
 src/rules.stet states the rules apart from the code, and src/promises.stet says what a log can never
-show.
+show. A student is known only by name, so two with the same name share an account. Telling which
+names look alike is only tested.
+
+Each row is judged by what the log holds when it's run, and earlier spends stand. So a late batch
+can leave a student with less than if it had come on time, and no proof rules that out.
 
 For a student's account, where a lesson or a makeup is known by its name and start:
 - A cancellation earns a credit exactly when it's at least 1440 minutes ahead and its lesson isn't
-  credited. An award only needs the second. A lesson is credited while it holds a credit, and to any
-  row that's dated before its revoke.
+  credited. An award is the same, but needs no notice. A lesson is credited while it holds a credit.
+  To a row that's dated before its revoke, it's still credited.
 - A makeup that isn't paid for spends the credit with the earliest expiry, of those that are
   unspent, unrevoked, granted by then and unexpired then, written off or not. A tie goes to the
   older one, and then to the first in the log. It's refused if there's none. A makeup that's already
@@ -129,31 +133,32 @@ For a student's account, where a lesson or a makeup is known by its name and sta
   equals those granted, minus those spent and those expired, and is never below zero.
 
 For names that look alike but were typed differently:
-- Each student and lesson keeps a spelling that the log has, even on a refusal. Any other spelling
-  becomes the first in the log, or else in the run. Nothing else about a row changes, and a student
-  never gets a second account that way. Telling which names look alike is only tested.
+- A spelling that's already in the log is kept. Any other is changed to the first that looks like
+  it, in the log or else in the run. Nothing else about the row changes, and the student never gets
+  a second account.
 
 For a row's time:
-- A row is given the number in its `at` cell. If that's blank, it's given `--now`, and it's never a
-  cancellation or a booking. Finding and trimming the cell is only tested, and so is accepting the
-  office's blank rows and telling them from typed ones.
+- A row's time is the number in its `at` cell, or `--now` if that's blank. A cancellation or a
+  booking is never accepted with a blank time. Finding the cell, accepting the office's blank rows
+  and telling them from typed ones are only tested.
 
 For a run, once its rows have been read:
-- A row is left out exactly when it's a correction with a blank time that differs only in its time
-  from a success in the log. So no later run decides that correction again, whatever its `--now`,
-  unless its time is typed. The points below are about the other rows, which are all of them if
-  every time is typed.
+- A correction with a blank time is left out if the same correction has already succeeded, at any
+  minute. No other row is left out. The points below are about the rows that remain.
 - The rows are decided in time order, with ties as NOTES.md gives them, each from its own student's
   account.
 - Each cancellation, booking and correction ends up with a decision in the log, and no decision is
   made that no row asked for. One that succeeded before adds nothing, even if it has since been
-  reversed. One that was refused is judged again, and only a success is added.
+  reversed. One that was refused is judged again. A second refusal isn't logged unless the row's
+  time has changed, as a blank one does with `--now`.
 - Whatever was refused or written off before, the lesson of each award and timely cancellation holds
   exactly one credit, unless it has a revoke with a later time. A booking is left unpaid only if
-  every unrevoked credit that was good at its time is spent, or a refund with a later time freed
-  that credit or the makeup.
+  every unrevoked credit that was good at its time is spent, perhaps on a later booking, or a refund
+  with a later time freed that credit or the makeup.
 - A run that's repeated at once, with the same `--now`, adds nothing, even by its `expire` rows, and
-  however its names were typed.
+  however its names were typed. That doesn't hold for blank times and a later `--now`. A refused
+  correction is then a new row, and can undo a credit or a makeup that its own batch made, as
+  REVIEWS.md shows.
 - The new log is the old one, followed by one line for each decision.
 - No decision or balance is shown until the save has succeeded, and only `run` changes a file.
 
@@ -164,14 +169,14 @@ From one evening to the next:
   credit pays for at most one makeup. That's also true of the lines that are dated up to any minute,
   however late they were decided.
 - A credit is only spent or written off while its lesson holds it. It's never spent at or after the
-  expiry that it was granted with, or written off before that. None is both spent and written off,
-  unless a spend says that it undoes the write-off.
-- Once a correction is in the log, no row that's dated before it grants, spends, returns, revokes or
+  expiry that it was granted with, or written off before that. None counts as both spent and written
+  off.
+- Once a correction has succeeded, no row that's dated before it grants, spends, returns, revokes or
   writes off that lesson's credit, or pays for or refunds the makeup that it refunded.
-- The standings have each student in the log once, with the log's grants less its revokes, and its
-  spends less its refunds.
-- The check of `--now` refuses it exactly when some decision in the log is later.
-- Looking up a name finds all of that student's records, and nobody else's.
+- The balances have each student in the log once. `granted` is their grants and awards less their
+  revokes, and `spent` is their spends less their refunds.
+- `--now` is refused as too early exactly when some decision in the log is later.
+- Looking up a name finds every record with that name, and no others.
 
 The proofs are about calls that return, so they don't rule out a panic or running out of memory.
 They rely on what Stet's libraries claim.
