@@ -1059,3 +1059,21 @@ test "a blank time is the same as typing --now, unless the correction has been m
     }
   })
 }
+
+test "ditto marks stop the run, at the line where their row begins" with scenarios {
+  with_tool(() => {
+    rows = noted + """
+      cancel,cy,p3,100,1540,9000,snow
+      cancel,ann,p1,100,1540,9000,"
+      cancel,bo,p2,100,1540,9000,"
+
+      """
+    write_file("a.csv", rows)
+    expect run_command("run --now 600 a.csv") == CommandResult {
+      exit_code: 2,
+      stderr: "makeups: a.csv:3: a cell has a line break; look for a stray quote\n",
+    }
+
+    expect read_file("makeups.jsonl") is none
+  })
+}
