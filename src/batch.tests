@@ -193,3 +193,38 @@ test "a row with a blank time is checked like any other" {
 
   expect parse("{noted}{row}", 9) fails BadRow { line: 2, problem: found } and found == problem
 }
+
+// What a teacher might type in a column that's ignored.
+table Remark | cell: Str     | has_stray_quote: Bool {
+  nothing    | ""            | false
+  plain      | "ill"         | false
+  quoted     | "\"ill, so\"" | false
+  ditto      | "\""          | true
+  opened     | "\"ill"       | true
+  closed     | "ill\""       | true
+}
+
+test "each line is read as a row of its own, or else the batch is refused" (
+  heading: Remark,
+  drawn: List<(samples.Row, Remark)>,
+  is_first_column: Bool,
+  has_cr: Bool,
+) {
+  // A long batch seldom has its stray quotes in pairs, so each of its beginnings is tried too.
+  for size in 0..=drawn.size {
+    rows = drawn[..size].map(((row, _)) => event_of(row))
+    remarks = [heading] + drawn[..size].map(((_, remark)) => remark)
+    var text = ""
+    for index, line in batch_of(rows).lines() {
+      cell = remarks[index].cell
+      text.add(if is_first_column { "{cell},{line}" } else { "{line},{cell}" })
+      text.add(if has_cr { "\r\n" } else { "\n" })
+    }
+
+    if remarks.any(remark => remark.has_stray_quote) {
+      expect parse(text, last_tick) fails BadRow { .. }
+    } else {
+      expect parse_typed(text, last_tick) == rows
+    }
+  }
+}
