@@ -25,7 +25,8 @@
    rerun.
 9. My cancellation or booking is only ever judged at the time that my teacher typed.
 10. Batches that give every time, and the logs that we already have, give the same answers as they
-    did before a time could be blank.
+    did before a time could be blank, apart from cells with line breaks.
+11. My row is never read as part of another.
 
 ## Other rules
 - Each cancellation or award gives its credit's expiry. From that minute no booking can spend the
@@ -92,6 +93,10 @@
   row's own time, or if it fills a column that its event doesn't use.
 - Extra columns and blank rows in a batch are ignored. Any other row needs as many cells as the
   header, which has to name each of the six columns once.
+- A line break is an LF or a CR. A row that has one in any cell is bad, unless the row is wholly
+  blank, and that's reported before its other faults. A heading may have one. But the header is bad
+  in the same way if a line that begins inside it, after the six columns, looks like a row: it has
+  six or more cells, and one is an event's name.
 - `--now` can't be earlier than the log's latest decision. It writes nothing off by itself, and is
   only saved as the time of a decision on a row with a blank `at`.
 - Only `run` starts a missing log, and it says so. A damaged log stops every command, and is left as

@@ -98,6 +98,9 @@ its credit still spent, and to one that's dated before a revoke, the lesson is s
 revoked credit is gone even for a late booking, and its replacement only pays from its own minute.
 
 ### Limits
+- No cell below the header may have a line break, even in a column that's ignored. Two stray quotes,
+  such as ditto marks, would make one cell of all that's between them, so they stop the run. A
+  heading may be wrapped, unless it then seems to hold a row.
 - A time far in the future can't be undone. Once a row with one is run, with a `--now` to match,
   every earlier `--now` is refused. Only restoring or editing the log mends that. With a blank
   time, a mistyped `--now` is enough, and an `expire` row then writes off credits as of that minute.

@@ -6,6 +6,7 @@ import ./names
 import ./rules
 
 const columns = ["event", "student", "lesson", "at", "starts", "expires"]
+const stray_quote = "a cell has a line break; look for a stray quote"
 
 pub data BadRow { line: Int, problem: Text }
 
@@ -39,6 +40,9 @@ fn read_rows(text: Str, now: Minute) -> Rows {
   header = read_header(edit reader)
   while next_row(edit reader) {
     row = Row { line: reader.line, header, cells: reader.row }
+
+    // CSV takes all that's between two quotes for one cell, even other students' rows.
+    if row.cells.any(cell => cell.has('\n') or cell.has('\r')) { fail bad_row(row, stray_quote) }
     if row.cells.size != header.size {
       fail bad_row(row, "a row has a different number of cells than the header")
     }
@@ -64,7 +68,19 @@ fn read_header(edit reader: csv.Reader) -> List<Text> {
     }
   }
 
+  last = header.find_last_where(heading => columns.has(heading)) else panic("each was found")
+  if reader.row[last..].join(",").split('\n').list()[1..].any(line => looks_like_a_row(line)) {
+    fail BadRow { line: reader.line, problem: stray_quote }
+  }
+
   header
+}
+
+// Tells the rest of a wrapped heading from a row that a stray quote has drawn into the header.
+fn looks_like_a_row(line: Str) -> Bool {
+  cells = line.split(',').map(cell => unicode.trim(cell))
+  cells.size >= columns.size
+    and cells.any(cell => cell is "cancel" | "makeup" | "expire" | "award" | "refund" | "revoke")
 }
 
 // Moves to the next row that isn't blank, or returns false. Spreadsheets save blank ones.

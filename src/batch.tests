@@ -77,7 +77,7 @@ test "a bad row is reported with its line" {
     ("makeup,ann,,1,,", "lesson is empty"),
     ("makeup,\u{200b},m,1,,", "student is empty"),
     ("makeup,ann,\u{feff} \u{ad},1,,", "lesson is empty"),
-    ("makeup,\"a\nn\",m,1,,", "student has a control character"),
+    ("makeup,\"a\tn\",m,1,,", "student has a control character"),
     ("cancel,ann,,1,2000,3", "lesson is empty"),
     ("cancel,ann,\u{1b}[2J,1,2000,3", "lesson has a control character"),
     ("makeup,ann,\u{202e}m,1,,", "lesson has a control character"),
@@ -137,7 +137,7 @@ test "a correction needs one note that can be read" {
     (",note, Note", ",ill,ill", "a correction needs just one column called note"),
     (",note", ",", "note is empty"),
     (",note", ", \u{200b}", "note is empty"),
-    (",note", ",\"very\nill\"", "note has a control character"),
+    (",note", ",\"very\till\"", "note has a control character"),
   )
 
   row = corrections[each(0..corrections.size)]
@@ -227,4 +227,35 @@ test "each line is read as a row of its own, or else the batch is refused" (
       expect parse_typed(text, last_tick) == rows
     }
   }
+}
+
+test "a line break in any cell is reported at the line where its row begins" {
+  var cells: List<Text> = ["award", "ann", "a", "1", "2", "3", "ill", "ignored"]
+  index = each(0..cells.size)
+  line_break = each("\n", "\r\n", "\r")
+  cells[index] = "\"{cells[index]}{line_break}{each("", "more")}\""
+  expect parse("{noted.trim()},other\n\n{cells.join(",")}\n", 9) fails BadRow { line: 3, problem }
+    and problem == "a cell has a line break; look for a stray quote"
+}
+
+test "a blank row is ignored even if it has a line break" {
+  expect parse_typed("{header},\" \n\",,,,\nexpire,cy,,5,,", 5)
+    == [Event { student: "cy", action: :expire(5) }]
+}
+
+test "a heading may be wrapped" {
+  (first, last) = each(("\"kind of\nmakeup\"", "b"), ("a", "\"kind of\nmakeup\""))
+  expect parse_typed("{first},{header.trim()},{last}\n,expire,cy,,5,,,", 5)
+    == [Event { student: "cy", action: :expire(5) }]
+  expect parse_typed("{header.trim()},\"room\nnumber\",a,b,c,d,e\n", 5) == []
+}
+
+test "a stray quote in the header can't swallow a row" {
+  text = each(
+    "{header.trim()},\"\ncancel,ann,a,1,2,3,\"\ncancel,bo,b,1,2,3,\n",
+    "teacher,{header.trim()},\"\n\",cancel,ann,a,1,2,3,\n",
+  )
+
+  expect parse(text, 9) fails BadRow { line: 1, problem }
+    and problem == "a cell has a line break; look for a stray quote"
 }
