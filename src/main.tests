@@ -1077,3 +1077,35 @@ test "ditto marks stop the run, at the line where their row begins" with scenari
     expect read_file("makeups.jsonl") is none
   })
 }
+
+test "a refused blank revoke doesn't take its own replacement when it's run again" with scenarios {
+  with_tool(() => {
+    write_file("office", "{noted}revoke,ann,p1,,1540,,mistyped\naward,ann,p1,,1540,8000,shortened")
+    for now in [600, 700] {
+      expect output_of("run --now {now} office").lines()[1..]
+        == ["ann            1      0        0        1"]
+    }
+  })
+}
+
+test "a refused blank correction doesn't undo later work when it's run again" with scenarios {
+  // The last row of each is refused, and the later one gives it something to do.
+  (office, later) = each(
+    (
+      "refund,ann,piano-extra,,,,parent rang\nrefund,ann,piano-extra,,,,teacher ill",
+      "makeup,ann,piano-extra,650,,,",
+    ),
+    ("award,ann,piano-1,,1540,9000,agreed", "revoke,ann,piano-1,650,1540,,wrong student"),
+    ("revoke,bo,piano-2,,1540,,mistyped", "award,bo,piano-2,650,1540,9000,snow"),
+  )
+
+  after_first_evening(() => {
+    write_file("office", noted + office)
+    write_file("later", noted + later)
+    _ = output_of("run --now 600 office")
+    balances = output_of("run --now 650 later")
+    saved = read_file("makeups.jsonl")
+    expect output_of("run --now 700 office") == balances
+    expect read_file("makeups.jsonl") == saved
+  })
+}
