@@ -1109,3 +1109,50 @@ test "a refused blank correction doesn't undo later work when it's run again" wi
     expect read_file("makeups.jsonl") == saved
   })
 }
+
+// The correction that a decision is about.
+fn correction_in(entry: Entry) -> Event? {
+  action: events.Action = match entry.decision {
+    :awarded(it, note) | :not_awarded(it, note) => :award(it, note)
+    :refunded(it, note, _) | :not_refunded(it, note) => :refund(it, note)
+    :revoked(it, note) | :not_revoked(it, note, _) => :revoke(it, note)
+    else => return none
+  }
+
+  Event { student: entry.student, action }
+}
+
+fn saved_entries() -> List<Entry> {
+  saved = read_file("makeups.jsonl") else panic("a run saved the log")
+  Logbook.read(saved).records.filter_map(record => record.to_entry())
+}
+
+// A correction only reverses what's dated before it, so then it can't reverse later work.
+test "however it's rerun, a blank correction is never logged later than its first run" (
+  evenings: [List<Row>; 3],
+) with scenarios {
+  with_tool(() => {
+    var first_runs = Map<Text, Int>()
+    for turn, evening in [0, 1, 0, 2, 1, 0] {
+      now = last_tick + turn
+      var text = "{noted}"
+      var rows = samples.events_of(evenings[evening], is_crowded: true)
+      for edit row in rows {
+        if edit row.action is :award(it, _) { it.expires += 3 * last_tick }
+        if row.action is :cancel(_) | :book(_) {
+          text.add(cells_of(row, "{row.action.at()}"))
+        } else {
+          text.add(cells_of(row, ""))
+          _ = first_runs.get_or_insert(cells_of(row, ""), now)
+        }
+      }
+
+      write_file("office", text)
+      _ = output_of("run --now {now} office")
+    }
+
+    for row in saved_entries().filter_map(correction_in) {
+      expect row.action.at() == first_runs[cells_of(row, "")]
+    }
+  })
+}
