@@ -1,11 +1,7 @@
 # Notes
 
 ## Open questions
-- Is it right to skip a correction with a blank `at` once the same correction has succeeded? The
-  ticket has it judged at `--now`. But then a batch that's rerun with a later `--now` would refund a
-  rebooked makeup, revoke a replacement credit or award a revoked one, against rule 8. So rule 8 is
-  kept. The cost is that the log can't tell a rerun from a second correction in the same words,
-  which needs another note or a typed time.
+None.
 
 ## What must always hold
 1. Each of my lessons that I cancel at least 1440 minutes ahead earns exactly one credit, whatever
@@ -27,18 +23,20 @@
 10. Batches that give every time, and the logs that we already have, give the same answers as they
     did before a time could be blank, apart from cells with line breaks.
 11. My row is never read as part of another.
+12. Running a blank correction again never reverses a credit or booking of mine that's dated at or
+    after its first run.
 
 ## Other rules
 - Each cancellation or award gives its credit's expiry. From that minute no booking can spend the
   credit, and printed balances count it as expired.
 - A credit is spent at booking, so the makeup may start after the expiry.
 - Minutes count from the school's own origin, from 0 up. `--now` is given by hand.
-- An `award`, `refund`, `revoke` or `expire` row may leave `at` blank, or fill it with spaces. It's
-  then checked, ordered, judged and logged as if it gave the run's `--now`. Any other row with a
-  blank `at` is bad.
-- A correction with a blank `at` is checked and then skipped if an earlier run logged a success, at
-  any minute, for the same event, student, lesson, start, expiry and note. It makes no difference
-  whether that one's time was typed. One that was only refused is a new row at each new `--now`.
+- An `award`, `refund`, `revoke` or `expire` row may leave `at` blank, or fill it with spaces. Unless
+  it's a correction that the log has, it's then checked, ordered, judged and logged as if it gave
+  the run's `--now`. Any other row with a blank `at` is bad.
+- The log has a blank correction if an earlier run logged a decision, at any minute, typed or not,
+  for the same event, student, lesson, start, expiry and note. It's skipped if one of those is a
+  success. Otherwise it's the row of the refusal that comes first in the log, run again.
 - There's no list of students, and no check that the log is complete. README.md gives both limits.
 - Names of students and lessons match whatever spaces are around them, whichever kind of space or
   form of an accent they use, and whatever invisible characters they hold. Every other difference

@@ -88,16 +88,20 @@ makeup, or replace a credit. This settles Bo's dispute, and shortens one of Ann'
 refunded makeups. A search shows each correction with its note.
 
 A correction with a blank time is skipped if the log shows that it has succeeded, at any minute, so
-a rerun doesn't make it twice. To make the same correction a second time, give it another note or
-type its time. One that was refused is judged anew at each `--now`, and so is a blank `expire` row,
-so the same file can write off overdue credits every evening. A blank award is a bad row once its
-expiry has come, even if it was made, so take it out of a batch that you still run.
+a rerun doesn't make it twice. If the log has only refused it, it's judged again at the minute of its
+first refusal. So it succeeds if a late batch brings an earlier booking or credit, but it can't undo
+later work. A blank `expire` row is judged anew at each `--now`, so the same file can write off
+overdue credits every evening. A blank award is a bad row once its expiry has come, even if it was
+made, so take it out of a batch that you still run.
 
 Corrections only work forward. To a row that's dated before a refund, the makeup is still paid and
 its credit still spent, and to one that's dated before a revoke, the lesson is still credited. A
 revoked credit is gone even for a late booking, and its replacement only pays from its own minute.
 
 ### Limits
+- A blank correction can't be told from an earlier one in the same words, whether that was made or
+  refused, and whether or not its time was typed. To make a correction afresh, give it another note
+  or type its time.
 - No cell below the header may have a line break, even in a column that's ignored. Two stray quotes,
   such as ditto marks, would make one cell of all that's between them, so they stop the run. A
   heading may be wrapped, unless it then seems to hold a row.

@@ -10,22 +10,31 @@ const stray_quote = "a cell has a line break; look for a stray quote"
 
 pub data BadRow { line: Int, problem: Text }
 
-// The rows that give their time, and those that left it blank and were given the run's.
-pub data Rows { typed: List<Event> = [], blank: List<Event> = [] }
+// If the row left its time blank, the event has the run's.
+pub data BatchRow { event: Event, has_blank_time: Bool }
 
-pub fn Rows.in_time_order(self) -> List<Event> { events.in_time_order(@typed + @blank) }
+pub fn in_time_order(rows: [BatchRow]) -> List<BatchRow> {
+  claim is_permutation(result, rows)
+  claim events.is_in_order(result.map(row => row.event))
+
+  rows.sorted_by(row => row.event.order())
+}
 
 data Row { line: Int, header: [Text], cells: [Text] }
 
 // Fails at the first row that's malformed or is later than `now`.
-pub fn parse(text: Str, now: Minute) -> Rows {
+pub fn parse(text: Str, now: Minute) -> List<BatchRow> {
   claim if succeeds {
-    every row in result.typed + result.blank { row.action.at() <= now and rules.expires_later(row) }
+    every row in result {
+      row.event.action.at() <= now and rules.expires_later(row.event)
+    }
   }
 
   claim if succeeds {
-    every row in result.blank {
-      row.action.at() == now and row.action is not :cancel(_) | :book(_)
+    every row in result {
+      if row.has_blank_time {
+        row.event.action.at() == now and row.event.action is not :cancel(_) | :book(_)
+      }
     }
   }
 
@@ -34,9 +43,9 @@ pub fn parse(text: Str, now: Minute) -> Rows {
   }
 }
 
-fn read_rows(text: Str, now: Minute) -> Rows {
+fn read_rows(text: Str, now: Minute) -> List<BatchRow> {
   // A named reader would refuse a short blank row, and two extra columns with the same name.
-  var reader = csv.reader(text, ','), rows = Rows {}
+  var reader = csv.reader(text, ','), rows = List<BatchRow>()
   header = read_header(edit reader)
   while next_row(edit reader) {
     row = Row { line: reader.line, header, cells: reader.row }
@@ -51,7 +60,7 @@ fn read_rows(text: Str, now: Minute) -> Rows {
 
     // A mistyped time in the future would write off credits that are still good.
     if event.action.at() > now { fail bad_row(row, "at is later than --now") }
-    if is_for_now(row) { rows.blank.push(event) } else { rows.typed.push(event) }
+    rows.push(BatchRow { event, has_blank_time: is_for_now(row) })
   }
 
   rows

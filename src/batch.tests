@@ -5,8 +5,8 @@ const header = "event,student,lesson,at,starts,expires\n"
 // Reads a batch whose rows all give their times.
 fn parse_typed(text: Str, now: Minute) -> List<Event> {
   rows = parse(text, now)
-  expect rows.blank.is_empty()
-  rows.typed
+  expect not rows.any(row => row.has_blank_time)
+  rows.map(row => row.event)
 }
 
 test "each kind of row is read" {
@@ -116,7 +116,7 @@ test "damaged input is read or refused, and never panics" (position: u16, new_by
   index = Int(position) % input.size
   if new_byte is some(byte) { input[index] = byte } else { input.truncate(index) }
   rows = parse(input.utf8_lossy(), 5) catch _ { return }
-  expect (rows.typed + rows.blank).all(row => row.action.at() <= 5 and not row.student.is_empty())
+  expect rows.all(row => row.event.action.at() <= 5 and not row.event.student.is_empty())
 }
 
 const noted = "event,student,lesson,at,starts,expires,note\n"
@@ -168,8 +168,9 @@ test "the office's rows may leave the time blank, which stands for now" {
   now = each(0, 7, Int.max_value() - 1)
   rows = "{noted}award,ann,a,AT,2,{now + 1},ill\nrefund,ann,m,AT,,,ill\n"
     + "revoke,ann,a,AT,2,,ill\nexpire,ann,,AT,,,\n"
+  typed = parse_typed(rows.replace("AT", "{now}"), now)
   expect parse(rows.replace("AT", blank), now)
-    == Rows { blank: parse_typed(rows.replace("AT", "{now}"), now) }
+    == typed.map(event => BatchRow { event, has_blank_time: true })
 }
 
 test "no other row may leave the time blank" {

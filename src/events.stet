@@ -49,7 +49,7 @@ pub fn Action.at(self) -> Minute {
 // Within a minute, refunds and revokes come first, so that it can move a makeup or replace a
 // credit, and credits are granted before the bookings that they can pay for. The rest of the key
 // breaks every tie, so it never matters which batch was named or read first.
-fn Event.order(self) -> (Int, Int, Text, Text, Int, Int, Text) {
+pub fn Event.order(self) -> (Int, Int, Text, Text, Int, Int, Text) {
   match @action {
     :refund(it, note) => (it.at, 0, @student, it.lesson, it.starts else -1, 0, note)
     :revoke(it, note) => (it.at, 1, @student, it.lesson, it.starts, 0, note)

@@ -9,6 +9,20 @@ import ./rules {
 // One line of the log.
 pub data Entry { student: Text, decision: Decision }
 
+// The row that was decided. A write-off has none, since its `expire` row is never a repeat.
+pub fn Entry.row(self) -> Event? {
+  action: Action = match @decision {
+    :granted(it) | :not_granted(it, _) => :cancel(it)
+    :spent(it, _, _) | :not_spent(it, _) => :book(it)
+    :expired(_, _) => return none
+    :awarded(it, note) | :not_awarded(it, note) => :award(it, note)
+    :refunded(it, note, _) | :not_refunded(it, note) => :refund(it, note)
+    :revoked(it, note) | :not_revoked(it, note, _) => :revoke(it, note)
+  }
+
+  Event { student: @student, action }
+}
+
 // What a run decided, and how many rows it skipped because their earlier decisions stand.
 pub data Outcome { entries: List<Entry> = [], repeats: Size = 0 }
 
@@ -128,15 +142,7 @@ pub fn Ledger.restore(edit self, entry: Entry) -> Bool {
   claim @log == if result { old @log + [entry] } else { old @log }
 
   student = entry.student
-  row: Event? = match entry.decision {
-    :granted(it) | :not_granted(it, _) => Event { student, action: :cancel(it) }
-    :spent(it, _, _) | :not_spent(it, _) => Event { student, action: :book(it) }
-    :expired(_, _) => none
-    :awarded(it, note) | :not_awarded(it, note) => Event { student, action: :award(it, note) }
-    :refunded(it, note, _) | :not_refunded(it, note) => Event { student, action: :refund(it, note) }
-    :revoked(it, note) | :not_revoked(it, note, _) => Event { student, action: :revoke(it, note) }
-  }
-
+  row = entry.row()
   if row is some(event) and entry.decision.is_refusal() and @decided.has(event) { return false }
   if edit @accounts.get(student) is some(known) {
     if not known.restore(entry.decision) { return false }

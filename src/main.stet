@@ -4,7 +4,7 @@ import cli
 import cores
 import io
 import system
-import ./batch { Rows }
+import ./batch { BatchRow }
 import ./events { Event, Minute }
 import ./ledger { Entry, Ledger, Outcome }
 import ./logbook { Logbook }
@@ -47,7 +47,7 @@ type Failure =
 
 data Summary { outcome: Outcome = Outcome {}, balances: Text = "" }
 
-type BatchResult = rows(Rows) | problem(Text)
+type BatchResult = rows(List<BatchRow>) | problem(Text)
 
 fn read_batch(file: cli.File, now: Minute) -> BatchResult {
   text = io.read_text(file.path()) catch e { return :problem("{e.unquoted()}") }
@@ -56,14 +56,11 @@ fn read_batch(file: cli.File, now: Minute) -> BatchResult {
 
 // Reads the batches at the same time. One bad batch stops them all, since a cancellation that's
 // left out could cost its student a makeup in another batch.
-fn read_batches(files: [cli.File], now: Minute) -> Rows {
-  var rows = Rows {}, problems = List<Text>()
+fn read_batches(files: [cli.File], now: Minute) -> List<BatchRow> {
+  var rows = List<BatchRow>(), problems = List<Text>()
   for result in take cores.map(files, file => read_batch(file, now)) {
     match take result {
-      :rows(Rows { typed, blank }) => {
-        rows.typed.append(typed)
-        rows.blank.append(blank)
-      }
+      :rows(more) => rows.append(more)
       :problem(problem) => problems.push(problem)
     }
   }
@@ -89,7 +86,7 @@ fn check_time(book: Logbook, now: Minute) {
 }
 
 // Returns the log's new contents, and what to tell the office once they're saved.
-fn decide_rows(log: Path, contents: [u8], rows: Rows, now: Minute) -> (List<u8>, Summary) {
+fn decide_rows(log: Path, contents: [u8], rows: [BatchRow], now: Minute) -> (List<u8>, Summary) {
   claim succeeds
     == (Logbook.read(contents) returns was and every record in was.records { record.at <= now })
 
@@ -97,7 +94,7 @@ fn decide_rows(log: Path, contents: [u8], rows: Rows, now: Minute) -> (List<u8>,
   // a ledger's log, so the next command can read it, and the balances are that ledger's.
   claim if succeeds and Logbook.read(contents) returns was {
     (saved, summary) = result
-    kept = reruns.rows_to_decide(rows, was.records)
+    kept = reruns.rows_to_decide(rows, was)
     expected = rules.log_after(was.ledger.log, events.in_time_order(kept))
     saved.starts_with(contents)
       and logbook.has_lines(saved, expected)
@@ -112,9 +109,8 @@ fn decide_rows(log: Path, contents: [u8], rows: Rows, now: Minute) -> (List<u8>,
   var book = open_logbook(log, contents)
   check_time(book, now)
 
-  kept = reruns.rows_to_decide(rows, book.records)
-  var outcome = book.ledger.process(kept)
-  outcome.repeats += rows.typed.size + rows.blank.size - kept.size
+  kept = reruns.rows_to_decide(rows, book)
+  outcome = book.ledger.process(kept)
   balances = report.balances(book.ledger.standings(now))
   saved = logbook.extended(contents, outcome.entries)
   (saved, Summary { outcome, balances })
@@ -123,8 +119,8 @@ fn decide_rows(log: Path, contents: [u8], rows: Rows, now: Minute) -> (List<u8>,
 // A run that's repeated at once, as after a crash, adds nothing, even by its `expire` rows. The
 // rows are as the batches spell them, and the second run starts from the bytes that the first one
 // saved.
-pub proof fn a_repeated_run_adds_nothing(log: Path, contents: [u8], rows: Rows, now: Minute) {
-  require every row in rows.typed + rows.blank { rules.expires_later(row) }
+pub proof fn a_repeated_run_adds_nothing(log: Path, contents: [u8], rows: [BatchRow], now: Minute) {
+  require every row in rows { rules.expires_later(row.event) }
   claim if decide_rows(log, contents, rows, now) returns (saved, _) {
     if decide_rows(log, saved, rows, now) returns (again, summary) {
       again == saved and summary.outcome.entries.is_empty()
@@ -135,17 +131,16 @@ pub proof fn a_repeated_run_adds_nothing(log: Path, contents: [u8], rows: Rows, 
     if decide_rows(log, saved, rows, now) returns (_, _) {
       if Logbook.read(contents) returns was {
         if Logbook.read(saved) returns then {
-          sorted = rows.in_time_order()
+          sorted = batch.in_time_order(rows).map(row => row.event)
           first = names.respelled(sorted, was.records)
           second = names.respelled(sorted, then.records)
-          kept = reruns.rows_to_decide(rows, was.records)
-          kept_again = reruns.rows_to_decide(rows, then.records)
+          kept = reruns.rows_to_decide(rows, was)
+          kept_again = reruns.rows_to_decide(rows, then)
           prove every row in first { rules.expires_later(row) }
           prove every row in kept { first.has(row) }
           prove every row in events.in_time_order(kept) { first.has(row) }
           prove then.ledger.log == rules.log_after(was.ledger.log, events.in_time_order(kept))
           rows_are_spelled_as_before(was, then, sorted, first, second, events.in_time_order(kept))
-          corrections_stay_made(was, then)
           prove every row in kept_again { kept.has(row) }
           promises.a_second_run_adds_nothing(was.ledger.log, kept, events.in_time_order(kept_again))
         }
@@ -159,7 +154,7 @@ pub proof fn a_repeated_run_adds_nothing(log: Path, contents: [u8], rows: Rows, 
 pub proof fn a_blank_correction_counts_once(
   log: Path,
   contents: [u8],
-  rows: Rows,
+  rows: [BatchRow],
   now: Minute,
   correction: Event,
 ) {
@@ -167,19 +162,18 @@ pub proof fn a_blank_correction_counts_once(
     if Logbook.read(contents) returns was {
       if was.ledger.log.any(entry => rules.makes(entry, correction))
           and rules.is_decided(summary.outcome.entries, correction) {
-        any row in rows.typed { names.is_same_row(correction, row) }
+        any row in rows {
+          not row.has_blank_time and names.is_same_row(correction, row.event)
+        }
       }
     }
   }
 
   if decide_rows(log, contents, rows, now) returns (_, summary) {
     if Logbook.read(contents) returns was {
-      kept = reruns.rows_to_decide(rows, was.records)
+      kept = reruns.rows_to_decide(rows, was)
       a_run_decides_its_rows(was.ledger.log, events.in_time_order(kept), correction)
       prove if rules.is_decided(summary.outcome.entries, correction) { kept.has(correction) }
-      prove if was.ledger.log.any(entry => rules.makes(entry, correction)) {
-        reruns.was_made(was.records, correction)
-      }
     }
   }
 }

@@ -985,7 +985,7 @@ test "a correction can be made again with another note, or with a typed time" wi
   })
 }
 
-test "a refused correction with a blank time is judged at each --now, until it succeeds"
+test "a refused blank correction is judged again at its first minute, until it succeeds"
     with scenarios {
   with_tool(() => {
     write_file("office", "{noted}refund,ann,m1,,,,ill")
@@ -997,10 +997,34 @@ test "a refused correction with a blank time is judged at each --now, until it s
     expect output_of("search ann") == """
        at  lesson  decision  reason
       500  m1      refused   no earlier payment to refund; note: ill
-      600  m1      refused   no earlier payment to refund; note: ill
       100  p1      granted   cancelled 1900 minutes before the start at 2000; the credit expires at 9000
       200  m1      spent     makeup paid by the credit from p1 at 2000, which was next to expire
-      700  m1      refunded  the credit from p1 at 2000 is returned; note: ill
+      500  m1      refunded  the credit from p1 at 2000 is returned; note: ill
+
+      """
+  })
+}
+
+test "of several refusals, typed or not, the first in the log gives the minute" with scenarios {
+  with_tool(() => {
+    for at in [500, 400, 600] {
+      write_file("typed", "{noted}refund,ann,m1,{at},,,ill")
+      _ = output_of("run --now 600 typed")
+    }
+
+    // The booking at 500 is paid only if the refund takes its old place in the order.
+    office = noted + """
+      refund,ann,m1,,,,ill
+      cancel,ann,p1,100,2000,9000,
+      makeup,ann,m1,200,,,
+      makeup,ann,m2,500,,,
+      """
+    write_file("office", office)
+    expect run_command("run --now 700 office").stderr == """
+      info: granted student="ann" lesson="p1" reason="enough_notice" at=100
+      info: spent student="ann" lesson="m1" reason="earliest_expiry" at=200
+      info: refunded student="ann" lesson="m1" reason="called_off" at=500
+      info: spent student="ann" lesson="m2" reason="earliest_expiry" at=500
 
       """
   })
@@ -1020,12 +1044,13 @@ fn cells_of(row: Event, at: Str) -> Text {
   cells.join(",") + "\n"
 }
 
-// The model keeps a second log, for which it types each blank time and leaves out the reruns.
-test "a blank time is the same as typing --now, unless the correction has been made" (
+// The model keeps a second log, for which it types each blank time and leaves out what's been made.
+test "a blank time is the same as typing --now, unless the log has the correction" (
   evenings: [List<(Row, Bool)>; 2],
 ) with scenarios {
   with_tool(() => {
-    var school = Ledger.new(), entries = List<Entry>(), made = Set<Text>()
+    var school = Ledger.new(), entries = List<Entry>()
+    var made = Set<Text>(), first_refusals = Map<Text, Text>()
     for turn, evening in [0, 1, 0, 1] {
       now = last_tick + turn
       var mixed = "{noted}", typed = "{noted}"
@@ -1033,24 +1058,25 @@ test "a blank time is the same as typing --now, unless the correction has been m
         var row = copy samples.events_of([drawn], is_crowded: true)[0]
         if edit row.action is :award(it, _) { it.expires += 2 * last_tick }
         if is_blank and row.action is not :cancel(_) | :book(_) {
-          mixed.add(cells_of(row, ""))
-          if not made.has(cells_of(row, "")) { typed.add(cells_of(row, "{now}")) }
+          blank = cells_of(row, "")
+          mixed.add(blank)
+          if not made.has(blank) {
+            typed.add(first_refusals.get(blank) else cells_of(row, "{now}"))
+          }
         } else {
           mixed.add(cells_of(row, "{row.action.at()}"))
           typed.add(cells_of(row, "{row.action.at()}"))
         }
       }
 
-      entries.append(school.process(batch.parse(typed, now).typed).entries)
+      entries.append(school.process(batch.parse(typed, now).map(row => row.event)).entries)
       for entry in entries {
-        action: events.Action = match entry.decision {
-          :awarded(it, note) => :award(it, note)
-          :refunded(it, note, _) => :refund(it, note)
-          :revoked(it, note) => :revoke(it, note)
-          else => continue
+        row = correction_in(entry) else continue
+        if entry.decision.is_refusal() {
+          _ = first_refusals.get_or_insert(cells_of(row, ""), cells_of(row, "{row.action.at()}"))
+        } else {
+          made.add(cells_of(row, ""))
         }
-
-        made.add(cells_of(Event { student: entry.student, action }, ""))
       }
 
       write_file("mixed", mixed)

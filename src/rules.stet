@@ -229,15 +229,38 @@ pub spec fn is_decided(log: [Entry], row: Event) -> Bool {
   any entry in log { decides(entry, row) }
 }
 
-// Whether the entry is a success of that correction, at whatever minute.
-pub spec fn makes(entry: Entry, row: Event) -> Bool {
-  entry.student == row.student and match (entry.decision, row.action) {
-    (:awarded(a, x), :award(b, y)) =>
+// The correction that the entry is a decision on.
+pub spec fn correction_in(entry: Entry) -> Event? {
+  action: Action = match entry.decision {
+    :awarded(it, note) | :not_awarded(it, note) => :award(it, note)
+    :refunded(it, note, _) | :not_refunded(it, note) => :refund(it, note)
+    :revoked(it, note) | :not_revoked(it, note, _) => :revoke(it, note)
+    else => return none
+  }
+
+  Event { student: entry.student, action }
+}
+
+// Whether the entry is a decision on that correction, at whatever minute.
+pub spec fn is_about(entry: Entry, row: Event) -> Bool {
+  logged = correction_in(entry) else return false
+  logged.student == row.student and match (logged.action, row.action) {
+    (:award(a, x), :award(b, y)) =>
       (a.lesson, a.starts, a.expires, x) == (b.lesson, b.starts, b.expires, y)
-    (:refunded(a, x, _), :refund(b, y)) => (a.lesson, a.starts, x) == (b.lesson, b.starts, y)
-    (:revoked(a, x), :revoke(b, y)) => (a.lesson, a.starts, x) == (b.lesson, b.starts, y)
+    (:refund(a, x), :refund(b, y)) => (a.lesson, a.starts, x) == (b.lesson, b.starts, y)
+    (:revoke(a, x), :revoke(b, y)) => (a.lesson, a.starts, x) == (b.lesson, b.starts, y)
     else => false
   }
+}
+
+pub spec fn makes(entry: Entry, row: Event) -> Bool {
+  is_about(entry, row) and not refuses(entry.decision)
+}
+
+// The correction as it is in its first success, or else in its first refusal.
+pub spec fn as_logged(log: [Entry], row: Event) -> Event? {
+  index = try (log.find_where(it => makes(it, row)) else log.find_where(it => is_about(it, row)))
+  correction_in(log[index])
 }
 
 pub spec fn refuses(decision: Decision) -> Bool {

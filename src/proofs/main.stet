@@ -59,15 +59,6 @@ proof fn rows_are_spelled_as_before(
   prove every i in 0..rows.size { names.in_row(second[i]) == names.in_row(first[i]) }
 }
 
-proof fn corrections_stay_made(was: Logbook, then: Logbook) {
-  require logbook.has_entries(was.records, was.ledger.log),
-    logbook.has_entries(then.records, then.ledger.log)
-  require was.ledger.log.is_prefix_of(then.ledger.log)
-  claim every row: Event {
-    if reruns.was_made(was.records, row) { reruns.was_made(then.records, row) }
-  }
-}
-
 proof fn a_run_decides_its_rows(log: [Entry], rows: [Event], row: Event) {
   spec after = rules.log_after(log, rows)
   claim log.is_prefix_of(after)
