@@ -1182,3 +1182,15 @@ test "however it's rerun, a blank correction is never logged later than its firs
     }
   })
 }
+
+test "a blank refund isn't made again once a space in its note has changed" with scenarios {
+  after_first_evening(() => {
+    write_file("office", "{noted}refund,ann,piano-extra,,,,teacher ill")
+    _ = output_of("run --now 600 office")
+    write_file(
+      "office",
+      "{noted}refund,ann,piano-extra,,,,teacher\u{a0}ill\nmakeup,ann,piano-extra,650,,,",
+    )
+    expect output_of("run --now 700 office") == first_balances
+  })
+}
