@@ -404,8 +404,7 @@ table Typing   | ending: Str {
   marked       | " \u{feff}Le\u{2060}\u{323}\u{302}"
 }
 
-fn typed(row: Row, student: Typing, lesson: Typing) -> Event {
-  var event = event_of(row)
+fn typed(take event: Event, student: Typing, lesson: Typing) -> Event {
   event.student.add(student.ending)
   match edit event.action {
     :cancel(it) | :award(it, _) => it.lesson.add(lesson.ending)
@@ -435,9 +434,9 @@ test "how a name was typed never changes a balance or a search" (
     for rows in evenings {
       write_file(
         "mixed",
-        batch_of(rows.map(((row, student, lesson)) => typed(row, student, lesson))),
+        batch_of(rows.map(((row, student, lesson)) => typed(event_of(row), student, lesson))),
       )
-      write_file("usual", batch_of(rows.map(((row, _, _)) => typed(row, :usual, :usual))))
+      write_file("usual", batch_of(rows.map(((row, _, _)) => typed(event_of(row), :usual, :usual))))
       balances = seen("usual.log", "run --now {last_tick} usual")
       expect balances.0 == 0 and seen("mixed.log", "run --now {last_tick} mixed") == balances
 
@@ -1192,5 +1191,35 @@ test "a blank refund isn't made again once a space in its note has changed" with
       "{noted}refund,ann,piano-extra,,,,teacher\u{a0}ill\nmakeup,ann,piano-extra,650,,,",
     )
     expect output_of("run --now 700 office") == first_balances
+  })
+}
+
+fn with_note_typed(take row: Event, note: Typing) -> Event {
+  if edit row.action is :award(_, it) | :refund(_, it) | :revoke(_, it) { it.add(note.ending) }
+  row
+}
+
+test "however a blank correction is retyped, running it again does the same" (
+  evenings: [List<(Row, [Typing; 3])>; 2],
+) with scenarios {
+  with_tool(() => {
+    for turn, evening in [0, 1, 0, 1] {
+      var usual = "{noted}", retyped = "{noted}"
+      for (drawn, [student, lesson, note]) in evenings[evening] {
+        var row = copy samples.events_of([drawn], is_crowded: true)[0]
+        if edit row.action is :award(it, _) { it.expires += 2 * last_tick }
+        at = if row.action is :cancel(_) | :book(_) { "{row.action.at()}" } else { "" }
+        usual.add(cells_of(with_note_typed(typed(row, :usual, :usual), :usual), at))
+        retyped.add(cells_of(with_note_typed(typed(row, student, lesson), note), at))
+      }
+
+      write_file("usual", usual)
+      write_file("retyped", if turn < 2 { usual } else { retyped })
+      for name in ["usual", "retyped"] {
+        _ = output_of("--log {name}.log run --now {last_tick + turn} {name}")
+      }
+
+      expect read_file("retyped.log") == read_file("usual.log")
+    }
   })
 }
