@@ -35,12 +35,14 @@ None.
   it's a correction that the log has, it's then checked, ordered, judged and logged as if it gave
   the run's `--now`. Any other row with a blank `at` is bad.
 - The log has a blank correction if an earlier run logged a decision, at any minute, typed or not,
-  for the same event, student, lesson, start, expiry and note. It's skipped if one of those is a
-  success. Otherwise it's the row of the refusal that comes first in the log, run again.
+  for the same event, student, lesson, start, expiry and note, where notes match as names do. It's
+  skipped if one of those is a success. Otherwise it's the row of the refusal that comes first in
+  the log, run again with that minute and note.
 - There's no list of students, and no check that the log is complete. README.md gives both limits.
 - Names of students and lessons match whatever spaces are around them, whichever kind of space or
   form of an accent they use, and whatever invisible characters they hold. Every other difference
-  counts, so `Ann` isn't `ann`. A name can't be blank or hold a control character.
+  counts, so `Ann` isn't `ann`. A name can't be blank or hold a control character, and a direction
+  mark is one.
 - A name keeps the spelling that it first has in the log. If an older log spells one name in two
   ways, each keeps its own credits and makeups, any third spelling goes to the first, and a search
   finds both.
@@ -84,8 +86,8 @@ None.
 - A correction's log line has its row's fields and `note`, and a successful refund's adds `credit`
   and `credit_starts`. A search ends each with `; note: ` and the note. No other line has a note.
 - A correction is a bad row unless its batch has exactly one `note` column. A note is trimmed, and
-  like a name, can't be blank or hold a control character. Otherwise notes are compared exactly.
-  Other rows ignore that column.
+  like a name, can't be blank or hold a control character. Notes are compared exactly, except when
+  a blank correction is looked for in the log. Other rows ignore that column.
 - One bad row stops the whole run, and nothing is saved. The first bad row of each batch is
   reported. A row is bad if it's later than `--now`, if its credit would expire no later than the
   row's own time, or if it fills a column that its event doesn't use.

@@ -100,8 +100,8 @@ revoked credit is gone even for a late booking, and its replacement only pays fr
 
 ### Limits
 - A blank correction can't be told from an earlier one in the same words, whether that was made or
-  refused, and whether or not its time was typed. To make a correction afresh, give it another note
-  or type its time.
+  refused, and whether or not its time was typed. Notes that look alike count as the same. To make a
+  correction afresh, give it another note or type its time.
 - No cell below the header may have a line break, even in a column that's ignored. Two stray quotes,
   such as ditto marks, would make one cell of all that's between them, so they stop the run. A
   heading may be wrapped, unless it then seems to hold a row.

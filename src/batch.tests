@@ -81,6 +81,8 @@ test "a bad row is reported with its line" {
     ("cancel,ann,,1,2000,3", "lesson is empty"),
     ("cancel,ann,\u{1b}[2J,1,2000,3", "lesson has a control character"),
     ("makeup,ann,\u{202e}m,1,,", "lesson has a control character"),
+    ("makeup,ann\u{200e},m,1,,", "student has a control character"),
+    ("makeup,\u{200f}ann,m,1,,", "student has a control character"),
     ("makeup,ann,m,1.5,,", "at must be a whole number of minutes, from 0 up"),
     ("makeup,ann,m,-1,,", "at must be a whole number of minutes, from 0 up"),
     ("makeup,ann,m,9223372036854775808,,", "at must be a whole number of minutes, from 0 up"),

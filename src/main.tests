@@ -1223,3 +1223,27 @@ test "however a blank correction is retyped, running it again does the same" (
     }
   })
 }
+
+test "a refused blank correction keeps its logged note, and a typed one has its own"
+    with scenarios {
+  with_tool(() => {
+    write_file("office", "{noted}refund,ann,piano-extra,,,,teacher ill")
+    _ = output_of("run --now 500 office")
+
+    retyped = noted + """
+      refund,ann,piano-extra,,,,teacher\u{a0}ill
+      refund,ann,piano-extra,500,,,teacher\u{a0}ill
+      """
+    write_file("office", retyped)
+    _ = output_of("run --now 600 office piano")
+    expect output_of("search ann") == """
+       at  lesson       decision  reason
+      500  piano-extra  refused   no earlier payment to refund; note: teacher ill
+      100  piano-1      granted   cancelled 1440 minutes before the start at 1540; the credit expires at 9000
+      300  piano-extra  spent     makeup paid by the credit from piano-1 at 1540, which was next to expire
+      500  piano-extra  refunded  the credit from piano-1 at 1540 is returned; note: teacher ill
+      500  piano-extra  refused   no earlier payment to refund; note: teacher\u{a0}ill
+
+      """
+  })
+}

@@ -183,7 +183,7 @@ spec fn first_with(its_key: Text, names: [Text]) -> Text? {
 }
 
 // This is `key` wherever that returns, which a proof can't suppose of a call in a closure.
-spec fn key_of(name: Text) -> Text {
+pub spec fn key_of(name: Text) -> Text {
   if name.size <= Size.max_items() and key(name) returns _ { key(name) } else { name }
 }
 

@@ -55,12 +55,12 @@ fn row_of(correction: Record) -> Event {
   entry.row() else panic("a correction isn't a write-off")
 }
 
-// Corrections that differ only in their times come out equal.
+// Corrections that differ only in their times, or in how a note was typed, come out equal.
 fn identity(take row: Event) -> Event {
   match edit row.action {
-    :award(it, _) => it.at = 0
-    :refund(it, _) => it.at = 0
-    :revoke(it, _) => it.at = 0
+    :award(it, note) => (it.at, note) = (0, names.key(note))
+    :refund(it, note) => (it.at, note) = (0, names.key(note))
+    :revoke(it, note) => (it.at, note) = (0, names.key(note))
     :cancel(_) | :book(_) | :expire(_) => {}
   }
 

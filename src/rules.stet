@@ -1,8 +1,9 @@
 // The ledger's rules, for claims to use. The program never runs them, and they call none of its
-// code, so that one slip can't change both.
+// code, so that one slip can't change both. The exception is the key by which notes look alike.
 import ./account { Credit, CreditId, CreditName, Decision, Payment, SpendReason }
 import ./events { Action, Booking, Cancellation, Event, Lesson, Makeup, Minute, Revocation }
 import ./ledger { Entry }
+import ./names { key_of }
 
 // What a student has. The credits are in the order of granting, which settles the last tie.
 pub spec data Holdings {
@@ -246,9 +247,11 @@ pub spec fn is_about(entry: Entry, row: Event) -> Bool {
   logged = correction_in(entry) else return false
   logged.student == row.student and match (logged.action, row.action) {
     (:award(a, x), :award(b, y)) =>
-      (a.lesson, a.starts, a.expires, x) == (b.lesson, b.starts, b.expires, y)
-    (:refund(a, x), :refund(b, y)) => (a.lesson, a.starts, x) == (b.lesson, b.starts, y)
-    (:revoke(a, x), :revoke(b, y)) => (a.lesson, a.starts, x) == (b.lesson, b.starts, y)
+      (a.lesson, a.starts, a.expires, key_of(x)) == (b.lesson, b.starts, b.expires, key_of(y))
+    (:refund(a, x), :refund(b, y)) =>
+      (a.lesson, a.starts, key_of(x)) == (b.lesson, b.starts, key_of(y))
+    (:revoke(a, x), :revoke(b, y)) =>
+      (a.lesson, a.starts, key_of(x)) == (b.lesson, b.starts, key_of(y))
     else => false
   }
 }
