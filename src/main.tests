@@ -1247,3 +1247,23 @@ test "a refused blank correction keeps its logged note, and a typed one has its 
       """
   })
 }
+
+const skip_advice = "to make it again, give another note or type its time"
+
+test "the skipped half of a replacement is named" with scenarios {
+  with_tool(() => {
+    snow = "award,ann,p1,,1540,9000,snow"
+    write_file("snow", noted + snow)
+    write_file("replace", "{noted}revoke,ann,p1,,1540,,mistyped\naward,ann,p1,,1540,8000,shortened")
+    write_file("back", "{noted}revoke,ann,p1,,1540,,going back\n{snow}")
+    _ = output_of("run --now 500 snow")
+    _ = output_of("run --now 600 replace")
+    result = run_command("run --now 700 back")
+    expect result.exit_code == 0 and result.stderr == """
+      info: revoked student="ann" lesson="p1" reason="taken_back" at=700
+      makeups: skipped the award for ann, p1, which the log has from minute 500; {skip_advice}
+      makeups: skipped 1 row that the log already has
+
+      """
+  })
+}
