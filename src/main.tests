@@ -1267,3 +1267,47 @@ test "the skipped half of a replacement is named" with scenarios {
       """
   })
 }
+
+// The line that names a skipped correction, given a row that the log has for it.
+fn skip_line(row: Event) -> Text {
+  [event, student, lesson, at, ..] =
+    batch_of([row]).lines()[1].split(',').list() else panic("a row")
+  "makeups: skipped the {event} for {student}, {lesson}, which the log has from minute {at}; "
+    + skip_advice
+}
+
+test "a run names just the blank corrections that it skips for an earlier run's sake" (
+  evenings: [List<(Row, Bool)>; 2],
+) with scenarios {
+  with_tool(() => {
+    var before = List<Entry>()
+    for turn, evening in [0, 1, 0, 1] {
+      var text = "{noted}", blanks = List<Text>()
+      for (drawn, is_blank) in evenings[evening] {
+        var row = copy samples.events_of([drawn], is_crowded: true)[0]
+        if edit row.action is :award(it, _) { it.expires += 2 * last_tick }
+        if is_blank and row.action is not :cancel(_) | :book(_) {
+          blanks.push(cells_of(row, ""))
+          text.add(cells_of(row, ""))
+        } else {
+          text.add(cells_of(row, "{row.action.at()}"))
+        }
+      }
+
+      write_file("office", text)
+      result = run_command("run --now {last_tick + turn} office")
+      after = saved_entries()
+      added = after[before.size..].filter_map(correction_in)
+      successes_first = before.sorted_by(it => it.decision.is_refusal()).filter_map(correction_in)
+      var expected = List<Text>()
+      for blank in blanks {
+        logged = successes_first.first_where(row => cells_of(row, "") == blank) else continue
+        if not added.has(logged) { expected.push(skip_line(logged)) }
+      }
+
+      named = result.stderr.lines().filter(line => line.starts_with("makeups: skipped the "))
+      expect result.exit_code == 0 and named.sorted().join("\n") == expected.sorted().join("\n")
+      before = after
+    }
+  })
+}
