@@ -38,6 +38,9 @@ None.
   for the same event, student, lesson, start, expiry and note, where notes match as names do. It's
   skipped if one of those is a success. Otherwise it's the row of the refusal that comes first in
   the log, run again with that minute and note.
+- Each blank row that's skipped or refused again in that way has its own line on standard error,
+  after the decisions and before the count of skipped rows, which includes it. Its minute is from
+  the log as the run found it. A row that only repeats another in the same run isn't named.
 - There's no list of students, and no check that the log is complete. README.md gives both limits.
 - Names of students and lessons match whatever spaces are around them, whichever kind of space or
   form of an accent they use, and whatever invisible characters they hold. Every other difference

@@ -90,9 +90,14 @@ refunded makeups. A search shows each correction with its note.
 A correction with a blank time is skipped if the log shows that it has succeeded, at any minute, so
 a rerun doesn't make it twice. If the log has only refused it, it's judged again at the minute of its
 first refusal. So it succeeds if a late batch brings an earlier booking or credit, but it can't undo
-later work. A blank `expire` row is judged anew at each `--now`, so the same file can write off
-overdue credits every evening. A blank award is a bad row once its expiry has come, even if it was
-made, so take it out of a batch that you still run.
+later work. A blank award is a bad row once its expiry has come, even if it was made, so take it out
+of a batch that you still run. A run names each blank correction that adds nothing because the log
+has it, with the minute of its first success, or else its first refusal:
+
+    makeups: skipped the award for bo, piano-2, which the log has from minute 600; to make it again, give another note or type its time
+
+A blank `expire` row is judged anew at each `--now`, so the same file can write off overdue credits
+every evening.
 
 Corrections only work forward. To a row that's dated before a refund, the makeup is still paid and
 its credit still spent, and to one that's dated before a revoke, the lesson is still credited. A

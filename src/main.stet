@@ -45,7 +45,7 @@ type Failure =
   | bad_log(message: Text)
   | output_lost(message: Text)
 
-data Summary { outcome: Outcome = Outcome {}, balances: Text = "" }
+data Summary { outcome: Outcome = Outcome {}, skipped: List<Event> = [], balances: Text = "" }
 
 type BatchResult = rows(List<BatchRow>) | problem(Text)
 
@@ -94,7 +94,7 @@ fn decide_rows(log: Path, contents: [u8], rows: [BatchRow], now: Minute) -> (Lis
   // a ledger's log, so the next command can read it, and the balances are that ledger's.
   claim if succeeds and Logbook.read(contents) returns was {
     (saved, summary) = result
-    kept = reruns.rows_to_decide(rows, was)
+    kept = reruns.plan(rows, was).rows
     expected = rules.log_after(was.ledger.log, events.in_time_order(kept))
     saved.starts_with(contents)
       and logbook.has_lines(saved, expected)
@@ -109,11 +109,12 @@ fn decide_rows(log: Path, contents: [u8], rows: [BatchRow], now: Minute) -> (Lis
   var book = open_logbook(log, contents)
   check_time(book, now)
 
-  kept = reruns.rows_to_decide(rows, book)
-  outcome = book.ledger.process(kept)
+  plan = reruns.plan(rows, book)
+  outcome = book.ledger.process(plan.rows)
+  skipped = plan.skipped(outcome.entries)
   balances = report.balances(book.ledger.standings(now))
   saved = logbook.extended(contents, outcome.entries)
-  (saved, Summary { outcome, balances })
+  (saved, Summary { outcome, skipped, balances })
 }
 
 // A run that's repeated at once, as after a crash, adds nothing, even by its `expire` rows. The
@@ -134,8 +135,8 @@ pub proof fn a_repeated_run_adds_nothing(log: Path, contents: [u8], rows: [Batch
           sorted = batch.in_time_order(rows).map(row => row.event)
           first = names.respelled(sorted, was.records)
           second = names.respelled(sorted, then.records)
-          kept = reruns.rows_to_decide(rows, was)
-          kept_again = reruns.rows_to_decide(rows, then)
+          kept = reruns.plan(rows, was).rows
+          kept_again = reruns.plan(rows, then).rows
           prove every row in first { rules.expires_later(row) }
           prove every row in kept { first.has(row) }
           prove every row in events.in_time_order(kept) { first.has(row) }
@@ -171,7 +172,7 @@ pub proof fn a_blank_correction_counts_once(
 
   if decide_rows(log, contents, rows, now) returns (_, summary) {
     if Logbook.read(contents) returns was {
-      kept = reruns.rows_to_decide(rows, was)
+      kept = reruns.plan(rows, was).rows
       a_run_decides_its_rows(was.ledger.log, events.in_time_order(kept), correction)
       prove if rules.is_decided(summary.outcome.entries, correction) { kept.has(correction) }
     }
@@ -187,6 +188,7 @@ fn run(log: Path, files: [cli.File], now: Minute) {
   }
 
   claim before Record.announce(_) { io.update returned _ }
+  claim before tell(_) { io.update returned _ }
   claim before print(_) { io.update returned _ }
   claim if succeeds { io.update returned _ }
 
@@ -202,9 +204,10 @@ fn run(log: Path, files: [cli.File], now: Minute) {
     fail Failure.bad_log("couldn't update the log: {e.unquoted()}")
   }
 
-  Summary { outcome, balances } = summary
+  Summary { outcome, skipped, balances } = summary
   if is_new_log { tell("started a new log in {log}") }
   for entry in outcome.entries { Record.of(entry).announce() }
+  for row in skipped { tell(report.skipped(row)) }
   if outcome.repeats > 0 {
     tell("skipped {outcome.repeats.with_noun("row", "rows")} that the log already has")
   }

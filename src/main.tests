@@ -945,10 +945,22 @@ test "a blank time stops the run on a cancellation, or an award that has expired
 
 test "a correction with a blank time counts once, however late it's rerun" with scenarios {
   // After each correction, a later row gives it something to do again.
-  (correction, later) = each(
-    ("refund,ann,piano-extra,,,,ill", "makeup,ann,piano-extra,700,,,"),
-    ("revoke,ann,piano-1,,1540,,mistyped", "award,ann,piano-1,700,1540,8000,replaced"),
-    ("award,bo,piano-2,,1540,9000,snow", "revoke,bo,piano-2,700,1540,,no snow"),
+  (correction, later, named) = each(
+    (
+      "refund,ann,piano-extra,,,,ill",
+      "makeup,ann,piano-extra,700,,,",
+      "refund for ann, piano-extra",
+    ),
+    (
+      "revoke,ann,piano-1,,1540,,mistyped",
+      "award,ann,piano-1,700,1540,8000,replaced",
+      "revoke for ann, piano-1",
+    ),
+    (
+      "award,bo,piano-2,,1540,9000,snow",
+      "revoke,bo,piano-2,700,1540,,no snow",
+      "award for bo, piano-2",
+    ),
   )
 
   after_first_evening(() => {
@@ -959,9 +971,10 @@ test "a correction with a blank time counts once, however late it's rerun" with 
     saved = read_file("makeups.jsonl")
 
     write_file("retyped", noted + correction.replace("piano", "pi\u{ad}ano"))
+    notice = "makeups: skipped the {named}, which the log has from minute 600; {skip_advice}\n"
     expect run_command("run --now 800 office retyped") == CommandResult {
       stdout: balances,
-      stderr: "makeups: skipped 2 rows that the log already has\n",
+      stderr: "{notice}{notice}makeups: skipped 2 rows that the log already has\n",
     }
 
     expect read_file("makeups.jsonl") == saved

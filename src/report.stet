@@ -1,7 +1,7 @@
-// The tables that the office reads.
+// The tables and notices that the office reads.
 import unicode
 import ./account { CreditName, Decision, Standing, notice_minutes }
-import ./events { Cancellation }
+import ./events { Cancellation, Event }
 import ./records { Record }
 
 pub fn balances(standings: [(Text, Standing)]) -> Text {
@@ -23,6 +23,19 @@ pub fn history(found: [Record]) -> Text {
   }
 
   unicode.format_table(rows, [:right])
+}
+
+// Names a blank correction that added nothing, given the row that the log has for it.
+pub fn skipped(logged: Event) -> Text {
+  (kind, lesson) = match logged.action {
+    :award(it, _) => ("award", it.lesson)
+    :refund(it, _) => ("refund", it.lesson)
+    :revoke(it, _) => ("revoke", it.lesson)
+    :cancel(_) | :book(_) | :expire(_) => panic("only a correction is looked for in the log")
+  }
+
+  "skipped the {kind} for {logged.student}, {lesson}, which the log has from minute "
+    + "{logged.action.at()}; to make it again, give another note or type its time"
 }
 
 // Gives the reason in words that the office can pass on to a parent.

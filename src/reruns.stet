@@ -2,19 +2,28 @@
 // seen it. A correction would then count again, or undo what was done since it was refused.
 import ./batch { BatchRow }
 import ./events { Event }
+import ./ledger { Entry }
 import ./logbook { Logbook }
 import ./names
 import ./records { Record }
 import ./rules
 
-// Returns the rows as the log spells them. A correction with a blank time that the log has becomes
-// the row that was logged, which the ledger treats like any other that's run again.
-pub fn rows_to_decide(rows: [BatchRow], book: Logbook) -> List<Event> {
+pub data Plan {
+  // The rows to decide, as the log spells them.
+  rows: List<Event>,
+
+  // Those of them that stand for a correction with a blank time that the log has.
+  reruns: List<Event> = [],
+}
+
+// A correction with a blank time that the log has becomes the row that was logged, which the ledger
+// treats like any other that's run again.
+pub fn plan(rows: [BatchRow], book: Logbook) -> Plan {
   proved require logbook.has_entries(book.records, book.ledger.log)
 
   spec read = batch.in_time_order(rows)
   spec meant = names.respelled(read.map(row => row.event), book.records)
-  claim result.size == rows.size and every i, row in result {
+  claim result.rows.size == rows.size and every i, row in result.rows {
     row
       == if read[i].has_blank_time {
         rules.as_logged(book.ledger.log, meant[i]) else meant[i]
@@ -26,16 +35,25 @@ pub fn rows_to_decide(rows: [BatchRow], book: Logbook) -> List<Event> {
   // A new name is spelled as in its earliest row, whichever batch was named first.
   sorted = batch.in_time_order(rows)
   var spelled = names.respelled(sorted.map(row => row.event), book.records)
-  if not rows.any(row => row.has_blank_time) { return spelled }
+  if not rows.any(row => row.has_blank_time) { return Plan { rows: spelled } }
 
   logged = find_corrections(book.records)
+  var reruns = List<Event>()
   for index, edit row in spelled {
     if sorted[index].has_blank_time and logged.get(identity(row)) is some(place) {
       row = row_of(book.records[place])
+      reruns.push(row)
     }
   }
 
-  spelled
+  Plan { rows: spelled, reruns }
+}
+
+// Returns the reruns that added nothing, given the entries that the run added.
+pub fn Plan.skipped(self, added: [Entry]) -> List<Event> {
+  if @reruns.is_empty() { return [] }
+  decided = Set.of(added.filter_map(entry => entry.row()))
+  @reruns.filter(row => not decided.has(row))
 }
 
 // Where the log has each correction's first success, or else its first refusal.
