@@ -1324,3 +1324,28 @@ test "a run names just the blank corrections that it skips for an earlier run's 
     }
   })
 }
+
+test "a blank award that the log has is skipped, even once its expiry has come" with scenarios {
+  // Bo's award is made, and Ann's is refused.
+  (award, named) = each(
+    ("award,bo,piano-2,,1540,9000,snow", "bo, piano-2"),
+    ("award,ann,piano-1,,1540,9000,snow", "ann, piano-1"),
+  )
+
+  now = each(9000, 9001)
+  after_first_evening(() => {
+    write_file("office", noted + award)
+    _ = output_of("run --now 500 office")
+    saved = read_file("makeups.jsonl")
+    expect run_command("run --now {now} office") == CommandResult {
+      stdout: output_of("balances --now {now}"),
+      stderr: """
+        makeups: skipped the award for {named}, which the log has from minute 500; {skip_advice}
+        makeups: skipped 1 row that the log already has
+
+        """,
+    }
+
+    expect read_file("makeups.jsonl") == saved
+  })
+}
