@@ -1349,3 +1349,37 @@ test "a blank award that the log has is skipped, even once its expiry has come" 
     expect read_file("makeups.jsonl") == saved
   })
 }
+
+test "a batch that has been run is never bad, and a new blank award has to expire after --now" (
+  evenings: [List<Row>; 2],
+  delay: samples.Lifetime,
+) with scenarios {
+  with_tool(() => {
+    var awards_run = Set<Text>()
+    for turn, evening in [0, 1, 0, 1] {
+      now = last_tick + turn * delay
+      var lines = List<Text>(), bad_line: Int? = none
+      var rows = samples.events_of(evenings[evening], is_crowded: true)
+      for index, edit row in rows {
+        if edit row.action is :award(it, _) { it.expires += last_tick }
+        at = if row.action is :cancel(_) | :book(_) { "{row.action.at()}" } else { "" }
+        lines.push(cells_of(row, at))
+        if row.action is :award(it, _) and it.expires <= now and not awards_run.has(lines[index]) {
+          bad_line = bad_line else index + 2
+        }
+      }
+
+      saved = read_file("makeups.jsonl")
+      write_file("office", noted + lines.join(""))
+      result = run_command("run --now {now} office")
+      if bad_line is some(line) {
+        stderr = "makeups: office:{line}: expires must be later than at\n"
+        expect result == CommandResult { exit_code: 2, stderr }
+        expect read_file("makeups.jsonl") == saved
+      } else {
+        expect result.exit_code == 0
+        awards_run.extend(lines)
+      }
+    }
+  })
+}
