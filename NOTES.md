@@ -94,6 +94,8 @@ None.
 - One bad row stops the whole run, and nothing is saved. The first bad row of each batch is
   reported. A row is bad if it's later than `--now`, if its credit would expire no later than the
   row's own time, or if it fills a column that its event doesn't use.
+- A blank award that the log has is never bad for its expiry. So if a blank award's expiry has come,
+  a log that can't be read is reported in place of any bad rows.
 - Extra columns and blank rows in a batch are ignored. Any other row needs as many cells as the
   header, which has to name each of the six columns once.
 - A line break is an LF or a CR. A row that has one in any cell is bad, unless the row is wholly

@@ -67,7 +67,8 @@ Any batch may have these rows too. Each says why in a `note` column, which other
 
 Leave a correction's `at` blank, and it's made at `--now`. Prefer that to back-dating it, since a
 back-dated refund or revoke is refused if it comes before its booking or credit. An award's
-`expires` then has to be later than `--now`. A `cancel` or `makeup` row always needs its time.
+`expires` then has to be later than `--now`, unless the log already has that award, made or refused.
+A `cancel` or `makeup` row always needs its time.
 
 Within a minute the order is refund, revoke, cancel, award, makeup, expire. So one minute can move a
 makeup, or replace a credit. This settles Bo's dispute, and shortens one of Ann's credits:
@@ -90,9 +91,8 @@ refunded makeups. A search shows each correction with its note.
 A correction with a blank time is skipped if the log shows that it has succeeded, at any minute, so
 a rerun doesn't make it twice. If the log has only refused it, it's judged again at the minute of its
 first refusal. So it succeeds if a late batch brings an earlier booking or credit, but it can't undo
-later work. A blank award is a bad row once its expiry has come, even if it was made, so take it out
-of a batch that you still run. A run names each blank correction that adds nothing because the log
-has it, with the minute of its first success, or else its first refusal:
+later work. A run names each blank correction that adds nothing because the log has it, with the
+minute of its first success, or else its first refusal:
 
     makeups: skipped the award for bo, piano-2, which the log has from minute 600; to make it again, give another note or type its time
 

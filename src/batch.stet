@@ -6,46 +6,57 @@ import ./names
 import ./rules
 
 const columns = ["event", "student", "lesson", "at", "starts", "expires"]
+pub const early_expiry = "expires must be later than at"
 const stray_quote = "a cell has a line break; look for a stray quote"
 
 pub data BadRow { line: Int, problem: Text }
 
 // If the row left its time blank, the event has the run's.
-pub data BatchRow { event: Event, has_blank_time: Bool }
+pub data BatchRow { line: Int, event: Event, has_blank_time: Bool }
 
-pub fn in_time_order(rows: [BatchRow]) -> List<BatchRow> {
-  claim is_permutation(result, rows)
+// Whether it's a blank award whose expiry has come. That's a bad row unless the log has it.
+pub fn BatchRow.is_old_award(self) -> Bool {
+  @has_blank_time and @event.action is :award(it, _) and it.expires <= it.at
+}
+
+pub fn in_time_order(take rows: List<BatchRow>) -> List<BatchRow> {
+  claim is_permutation(result, old rows)
   claim events.is_in_order(result.map(row => row.event))
 
-  rows.sorted_by(row => row.event.order())
+  rows.sort_by(row => row.event.order())
+  rows
 }
 
 data Row { line: Int, header: [Text], cells: [Text] }
 
-// Fails at the first row that's malformed or is later than `now`.
-pub fn parse(text: Str, now: Minute) -> List<BatchRow> {
-  claim if succeeds {
-    every row in result {
-      row.event.action.at() <= now and rules.expires_later(row.event)
+// Returns the rows above the first that's malformed or is later than `now`, and that one's problem.
+pub fn read(text: Str, now: Minute) -> (List<BatchRow>, BadRow?) {
+  claim every row in result.0 { is_checked(row, now) }
+
+  var rows = List<BatchRow>()
+  read_rows(text, now, edit rows) catch e {
+    bad = match e {
+      BadRow(it) => it
+      csv.ParseError(it) => BadRow { line: it.line, problem: "{it.kind.message()}" }
     }
+
+    return (rows, bad)
   }
 
-  claim if succeeds {
-    every row in result {
-      if row.has_blank_time {
-        row.event.action.at() == now and row.event.action is not :cancel(_) | :book(_)
-      }
-    }
-  }
+  (rows, none)
+}
 
-  read_rows(text, now) catch csv.ParseError(e) {
-    fail BadRow { line: e.line, problem: "{e.kind.message()}" }
+spec fn is_checked(row: BatchRow, now: Minute) -> Bool {
+  if row.has_blank_time {
+    row.event.action.at() == now and row.event.action is not :cancel(_) | :book(_)
+  } else {
+    row.event.action.at() <= now and rules.expires_later(row.event)
   }
 }
 
-fn read_rows(text: Str, now: Minute) -> List<BatchRow> {
+fn read_rows(text: Str, now: Minute, edit rows: List<BatchRow>) {
   // A named reader would refuse a short blank row, and two extra columns with the same name.
-  var reader = csv.reader(text, ','), rows = List<BatchRow>()
+  var reader = csv.reader(text, ',')
   header = read_header(edit reader)
   while next_row(edit reader) {
     row = Row { line: reader.line, header, cells: reader.row }
@@ -60,10 +71,8 @@ fn read_rows(text: Str, now: Minute) -> List<BatchRow> {
 
     // A mistyped time in the future would write off credits that are still good.
     if event.action.at() > now { fail bad_row(row, "at is later than --now") }
-    rows.push(BatchRow { event, has_blank_time: is_for_now(row) })
+    rows.push(BatchRow { line: row.line, event, has_blank_time: is_for_now(row) })
   }
-
-  rows
 }
 
 fn read_header(edit reader: csv.Reader) -> List<Text> {
@@ -139,7 +148,7 @@ fn action(row: Row, now: Minute) -> Action {
 fn cancellation(row: Row, at: Minute) -> Cancellation {
   lesson = name(row, "lesson")
   (starts, expires) = (minute(row, "starts"), minute(row, "expires"))
-  if expires <= at { fail bad_row(row, "expires must be later than at") }
+  if expires <= at and not is_for_now(row) { fail bad_row(row, early_expiry) }
   Cancellation { lesson, at, starts, expires }
 }
 

@@ -2,6 +2,13 @@ import ./samples { batch_of, event_of, last_tick }
 
 const header = "event,student,lesson,at,starts,expires\n"
 
+// Fails if the batch has a bad row.
+fn parse(text: Str, now: Minute) -> List<BatchRow> {
+  (rows, problem) = read(text, now)
+  if problem is some(bad) { fail bad }
+  rows
+}
+
 // Reads a batch whose rows all give their times.
 fn parse_typed(text: Str, now: Minute) -> List<Event> {
   rows = parse(text, now)
@@ -170,9 +177,8 @@ test "the office's rows may leave the time blank, which stands for now" {
   now = each(0, 7, Int.max_value() - 1)
   rows = "{noted}award,ann,a,AT,2,{now + 1},ill\nrefund,ann,m,AT,,,ill\n"
     + "revoke,ann,a,AT,2,,ill\nexpire,ann,,AT,,,\n"
-  typed = parse_typed(rows.replace("AT", "{now}"), now)
   expect parse(rows.replace("AT", blank), now)
-    == typed.map(event => BatchRow { event, has_blank_time: true })
+    == parse(rows.replace("AT", "{now}"), now).map(row => BatchRow { ..row, has_blank_time: true })
 }
 
 test "no other row may leave the time blank" {
@@ -186,7 +192,6 @@ test "no other row may leave the time blank" {
 
 test "a row with a blank time is checked like any other" {
   (row, problem) = each(
-    ("award,ann,a,,2,9,ill", "expires must be later than at"),
     ("award,ann,a,,,10,ill", "starts must be a whole number of minutes, from 0 up"),
     ("refund,ann,m,,,,", "note is empty"),
     ("expire,,,,,,", "student is empty"),

@@ -47,27 +47,44 @@ type Failure =
 
 data Summary { outcome: Outcome = Outcome {}, skipped: List<Event> = [], balances: Text = "" }
 
-type BatchResult = rows(List<BatchRow>) | problem(Text)
+// A file's rows, as far as its first problem.
+data Batch { file: Text, rows: List<BatchRow> = [], problem: Text? = none }
 
-fn read_batch(file: cli.File, now: Minute) -> BatchResult {
-  text = io.read_text(file.path()) catch e { return :problem("{e.unquoted()}") }
-  :rows(batch.parse(text, now) catch e { return :problem("{file.text()}:{e.line}: {e.problem}") })
-}
-
-// Reads the batches at the same time. One bad batch stops them all, since a cancellation that's
-// left out could cost its student a makeup in another batch.
-fn read_batches(files: [cli.File], now: Minute) -> List<BatchRow> {
-  var rows = List<BatchRow>(), problems = List<Text>()
-  for result in take cores.map(files, file => read_batch(file, now)) {
-    match take result {
-      :rows(more) => rows.append(more)
-      :problem(problem) => problems.push(problem)
-    }
+fn read_batch(file: cli.File, now: Minute) -> Batch {
+  text = io.read_text(file.path()) catch e {
+    return Batch { file: file.text(), problem: "{e.unquoted()}" }
   }
 
-  if not problems.is_empty() { fail Failure.bad_input(problems) }
-  rows
+  (rows, bad_row) = batch.read(text, now)
+  Batch {
+    file: file.text(),
+    rows,
+    problem: bad_row.map(it => "{file.text()}:{it.line}: {it.problem}"),
+  }
 }
+
+// Reads the batches at the same time. They're checked at once, unless only the log can tell which
+// of their rows are bad.
+fn read_batches(files: [cli.File], now: Minute) -> List<Batch> {
+  batches = cores.map(files, file => read_batch(file, now))
+  if not batches.any(it => it.rows.any(row => row.is_old_award())) { check_batches(batches, Set()) }
+  batches
+}
+
+// One bad batch stops them all, since a cancellation that's left out could cost its student a
+// makeup in another batch.
+fn check_batches(batches: [Batch], bad_awards: Set<BatchRow>) {
+  problems = batches.filter_map(it => first_problem(it, bad_awards))
+  if not problems.is_empty() { fail Failure.bad_input(problems) }
+}
+
+fn first_problem(found: Batch, bad_awards: Set<BatchRow>) -> Text? {
+  award = found.rows.first_where(row => row.is_old_award() and bad_awards.has(row))
+    else return found.problem
+  "{found.file}:{award.line}: {batch.early_expiry}"
+}
+
+fn all_rows(batches: [Batch]) -> List<BatchRow> { batches.flat_map(it => it.rows) }
 
 fn open_logbook(log: Path, contents: [u8]) -> Logbook {
   Logbook.read(contents) catch e {
@@ -86,15 +103,18 @@ fn check_time(book: Logbook, now: Minute) {
 }
 
 // Returns the log's new contents, and what to tell the office once they're saved.
-fn decide_rows(log: Path, contents: [u8], rows: [BatchRow], now: Minute) -> (List<u8>, Summary) {
+fn decide_rows(log: Path, contents: [u8], batches: [Batch], now: Minute) -> (List<u8>, Summary) {
   claim succeeds
-    == (Logbook.read(contents) returns was and every record in was.records { record.at <= now })
+    == (Logbook.read(contents) returns was
+      and every record in was.records { record.at <= now }
+      and every it in batches { it.problem is none }
+      and reruns.plan(all_rows(batches), was).bad_awards.is_empty())
 
   // The log then has the old decisions, followed by just those that the rules give these rows. It's
   // a ledger's log, so the next command can read it, and the balances are that ledger's.
   claim if succeeds and Logbook.read(contents) returns was {
     (saved, summary) = result
-    kept = reruns.plan(rows, was).rows
+    kept = reruns.plan(all_rows(batches), was).rows
     expected = rules.log_after(was.ledger.log, events.in_time_order(kept))
     saved.starts_with(contents)
       and logbook.has_lines(saved, expected)
@@ -107,9 +127,10 @@ fn decide_rows(log: Path, contents: [u8], rows: [BatchRow], now: Minute) -> (Lis
   claim if succeeds and result.1.outcome.entries.is_empty() { result.0 == contents }
 
   var book = open_logbook(log, contents)
+  plan = reruns.plan(all_rows(batches), book)
+  check_batches(batches, plan.bad_awards)
   check_time(book, now)
 
-  plan = reruns.plan(rows, book)
   outcome = book.ledger.process(plan.rows)
   skipped = plan.skipped(outcome.entries)
   balances = report.balances(book.ledger.standings(now))
@@ -120,23 +141,23 @@ fn decide_rows(log: Path, contents: [u8], rows: [BatchRow], now: Minute) -> (Lis
 // A run that's repeated at once, as after a crash, adds nothing, even by its `expire` rows. The
 // rows are as the batches spell them, and the second run starts from the bytes that the first one
 // saved.
-pub proof fn a_repeated_run_adds_nothing(log: Path, contents: [u8], rows: [BatchRow], now: Minute) {
-  require every row in rows { rules.expires_later(row.event) }
-  claim if decide_rows(log, contents, rows, now) returns (saved, _) {
-    if decide_rows(log, saved, rows, now) returns (again, summary) {
+pub proof fn a_repeated_run_adds_nothing(log: Path, contents: [u8], batches: [Batch], now: Minute) {
+  require every row in all_rows(batches) { rules.expires_later(row.event) }
+  claim if decide_rows(log, contents, batches, now) returns (saved, _) {
+    if decide_rows(log, saved, batches, now) returns (again, summary) {
       again == saved and summary.outcome.entries.is_empty()
     }
   }
 
-  if decide_rows(log, contents, rows, now) returns (saved, _) {
-    if decide_rows(log, saved, rows, now) returns (_, _) {
+  if decide_rows(log, contents, batches, now) returns (saved, _) {
+    if decide_rows(log, saved, batches, now) returns (_, _) {
       if Logbook.read(contents) returns was {
         if Logbook.read(saved) returns then {
-          sorted = batch.in_time_order(rows).map(row => row.event)
+          sorted = batch.in_time_order(all_rows(batches)).map(row => row.event)
           first = names.respelled(sorted, was.records)
           second = names.respelled(sorted, then.records)
-          kept = reruns.plan(rows, was).rows
-          kept_again = reruns.plan(rows, then).rows
+          kept = reruns.plan(all_rows(batches), was).rows
+          kept_again = reruns.plan(all_rows(batches), then).rows
           prove every row in first { rules.expires_later(row) }
           prove every row in kept { first.has(row) }
           prove every row in events.in_time_order(kept) { first.has(row) }
@@ -155,24 +176,24 @@ pub proof fn a_repeated_run_adds_nothing(log: Path, contents: [u8], rows: [Batch
 pub proof fn a_blank_correction_counts_once(
   log: Path,
   contents: [u8],
-  rows: [BatchRow],
+  batches: [Batch],
   now: Minute,
   correction: Event,
 ) {
-  claim if decide_rows(log, contents, rows, now) returns (_, summary) {
+  claim if decide_rows(log, contents, batches, now) returns (_, summary) {
     if Logbook.read(contents) returns was {
       if was.ledger.log.any(entry => rules.makes(entry, correction))
           and rules.is_decided(summary.outcome.entries, correction) {
-        any row in rows {
+        any row in all_rows(batches) {
           not row.has_blank_time and names.is_same_row(correction, row.event)
         }
       }
     }
   }
 
-  if decide_rows(log, contents, rows, now) returns (_, summary) {
+  if decide_rows(log, contents, batches, now) returns (_, summary) {
     if Logbook.read(contents) returns was {
-      kept = reruns.plan(rows, was).rows
+      kept = reruns.plan(all_rows(batches), was).rows
       a_run_decides_its_rows(was.ledger.log, events.in_time_order(kept), correction)
       prove if rules.is_decided(summary.outcome.entries, correction) { kept.has(correction) }
     }
@@ -192,12 +213,12 @@ fn run(log: Path, files: [cli.File], now: Minute) {
   claim before print(_) { io.update returned _ }
   claim if succeeds { io.update returned _ }
 
-  rows = read_batches(files, now)
+  batches = read_batches(files, now)
   var summary = Summary {}, is_new_log = false
 
   // The log is replaced in one step while other runs wait, so a run is saved whole or not at all.
   io.update(log, saved => {
-    (contents, decided) = decide_rows(log, saved else [], rows, now)
+    (contents, decided) = decide_rows(log, saved else [], batches, now)
     (summary, is_new_log) = (decided, saved is none)
     contents
   }) catch io.Error(e) {

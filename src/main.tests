@@ -1081,7 +1081,7 @@ test "a blank time is the same as typing --now, unless the log has the correctio
         }
       }
 
-      entries.append(school.process(batch.parse(typed, now).map(row => row.event)).entries)
+      entries.append(school.process(batch.read(typed, now).0.map(row => row.event)).entries)
       for entry in entries {
         row = correction_in(entry) else continue
         if entry.decision.is_refusal() {
@@ -1381,5 +1381,51 @@ test "a batch that has been run is never bad, and a new blank award has to expir
         awards_run.extend(lines)
       }
     }
+  })
+}
+
+test "each batch's first bad row is reported, among old awards that the log has" with scenarios {
+  with_tool(() => {
+    (known, unknown) = ("award,ann,p1,,1540,9000,snow", "award,ann,p1,,1540,9000,ice")
+    write_file("snow", noted + known)
+    _ = output_of("run --now 500 snow")
+    saved = read_file("makeups.jsonl")
+
+    write_file("one", "{noted}{known}\n{unknown}\nmakeup,,m,1,,,")
+    write_file("two", "{noted}{known}\nmakeup,,m,1,,,\n{unknown}")
+    write_file("typed", "{noted}award,ann,p1,9000,1540,9000,snow")
+    expect run_command("run --now 9000 one snow two typed missing") == CommandResult {
+      exit_code: 2,
+      stderr: """
+        makeups: one:3: expires must be later than at
+        makeups: two:3: student is empty
+        makeups: typed:2: expires must be later than at
+        makeups: missing: no such file or folder
+
+        """,
+    }
+
+    expect read_file("makeups.jsonl") == saved
+  })
+}
+
+test "a bad batch is reported even if the log is damaged" with scenarios {
+  with_tool(() => {
+    expect run_command("--log piano run --now 350 cello")
+      == CommandResult { exit_code: 2, stderr: "makeups: cello:3: at is later than --now\n" }
+  })
+}
+
+test "a refused blank award can still be made at its first minute, after its expiry"
+    with scenarios {
+  after_first_evening(() => {
+    write_file("office", "{noted}award,ann,piano-1,,1540,8000,shortened")
+    write_file("late", "{noted}revoke,ann,piano-1,550,1540,,mistyped")
+    _ = output_of("run --now 600 office")
+    expect run_command("run --now 8000 office late").stderr == """
+      info: revoked student="ann" lesson="piano-1" reason="taken_back" at=550
+      info: granted student="ann" lesson="piano-1" reason="awarded" at=600
+
+      """
   })
 }

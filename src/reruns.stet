@@ -14,16 +14,19 @@ pub data Plan {
 
   // Those of them that stand for a correction with a blank time that the log has.
   reruns: List<Event> = [],
+
+  // The old awards that the log doesn't have.
+  bad_awards: Set<BatchRow> = Set(),
 }
 
 // A correction with a blank time that the log has becomes the row that was logged, which the ledger
 // treats like any other that's run again.
-pub fn plan(rows: [BatchRow], book: Logbook) -> Plan {
+pub fn plan(take rows: List<BatchRow>, book: Logbook) -> Plan {
   proved require logbook.has_entries(book.records, book.ledger.log)
 
-  spec read = batch.in_time_order(rows)
+  spec read = batch.in_time_order(old rows)
   spec meant = names.respelled(read.map(row => row.event), book.records)
-  claim result.rows.size == rows.size and every i, row in result.rows {
+  claim result.rows.size == read.size and every i, row in result.rows {
     row
       == if read[i].has_blank_time {
         rules.as_logged(book.ledger.log, meant[i]) else meant[i]
@@ -32,21 +35,30 @@ pub fn plan(rows: [BatchRow], book: Logbook) -> Plan {
       }
   }
 
+  claim result.bad_awards.is_empty() == every i, row in read {
+    if row.is_old_award() { rules.as_logged(book.ledger.log, meant[i]) is not none }
+  }
+
+  claim every row in result.bad_awards { row.is_old_award() and read.has(row) }
+
   // A new name is spelled as in its earliest row, whichever batch was named first.
   sorted = batch.in_time_order(rows)
   var spelled = names.respelled(sorted.map(row => row.event), book.records)
-  if not rows.any(row => row.has_blank_time) { return Plan { rows: spelled } }
+  if not sorted.any(row => row.has_blank_time) { return Plan { rows: spelled } }
 
   logged = find_corrections(book.records)
-  var reruns = List<Event>()
+  var reruns = List<Event>(), bad_awards = Set<BatchRow>()
   for index, edit row in spelled {
-    if sorted[index].has_blank_time and logged.get(identity(row)) is some(place) {
+    if not sorted[index].has_blank_time { continue }
+    if logged.get(identity(row)) is some(place) {
       row = row_of(book.records[place])
       reruns.push(row)
+    } else if sorted[index].is_old_award() {
+      bad_awards.add(sorted[index])
     }
   }
 
-  Plan { rows: spelled, reruns }
+  Plan { rows: spelled, reruns, bad_awards }
 }
 
 // Returns the reruns that added nothing, given the entries that the run added.
