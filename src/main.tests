@@ -1429,3 +1429,112 @@ test "a refused blank award can still be made at its first minute, after its exp
       """
   })
 }
+
+test "late batches complete a rerun's refused corrections, and it undoes nothing newer"
+    with scenarios {
+  with_tool(() => {
+    office = noted + """
+      revoke,ann,p1,,1540,,mistyped
+      award,ann,p1,,1540,8000,shortened
+      refund,bo,m1,,4000,,teacher ill
+      refund,bo,m1,,4000,,parent rang
+      refund,bo,m2,,,,called off
+      award,cy,c3,,2000,9000,agreed
+      """
+    teacher = noted + """
+      cancel,bo,c1,100,2000,8000,
+      cancel,bo,c2,110,3000,9000,
+      makeup,bo,m1,200,4000,,
+      cancel,cy,c3,100,2000,9000,
+      """
+    write_file("office.csv", office)
+    write_file("cello.csv", teacher)
+    expect output_of("run --now 600 office.csv cello.csv") == """
+      student  granted  spent  expired  balance
+      ann            1      0        0        1
+      bo             2      0        0        2
+      cy             1      0        0        1
+
+      """
+
+    write_file("piano.csv", "{noted}cancel,ann,p1,100,1540,9000,\nmakeup,bo,m2,599,,,\n")
+    write_file("next.csv", "{noted}makeup,bo,m1,650,4000,,\nrevoke,cy,c3,,2000,,wrong student\n")
+    result = run_command("run --now 700 office.csv piano.csv next.csv")
+    expect result.exit_code == 0
+    expect result.stderr.contains(
+      "skipped the revoke for ann, p1, which the log has from minute 600"
+    )
+    expect result.stdout == """
+      student  granted  spent  expired  balance
+      ann            1      0        0        1
+      bo             2      1        0        1
+      cy             0      0        0        0
+
+      """
+
+    expect output_of("search bo") == """
+       at  lesson  decision  reason
+      100  c1      granted   cancelled 1900 minutes before the start at 2000; the credit expires at 8000
+      110  c2      granted   cancelled 2890 minutes before the start at 3000; the credit expires at 9000
+      200  m1      spent     makeup paid by the credit from c1 at 2000, which was next to expire
+      600  m1      refunded  the credit from c1 at 2000 is returned; note: parent rang
+      600  m1      refused   no earlier payment to refund; note: teacher ill
+      600  m2      refused   no earlier payment to refund; note: called off
+      599  m2      spent     makeup paid by the credit from c2 at 3000, which was next to expire
+      600  m2      refunded  the credit from c2 at 3000 is returned; note: called off
+      650  m1      spent     makeup paid by the credit from c1 at 2000, which was next to expire
+
+      """
+  })
+}
+
+test "over four evenings, an award is replaced, skipped, and made afresh with another expiry"
+    with scenarios {
+  with_tool(() => {
+    first = noted + """
+      cancel,bo,p2,100,1540,9500,
+      makeup,bo,m1,200,,,
+      refund,bo,m1,,,,teacher ill
+      cancel,cy,p3,100,1540,9500,
+      award,cy,p3,,1540,8500,agreed
+      """
+    second = noted + """
+      revoke,ann,p1,,1540,,mistyped
+      award,ann,p1,,1540,8000,shortened
+      makeup,bo,m1,550,,,
+      refund,bo,m1,,,,teacher\u{a0}ill
+      """
+    write_file("snow", "{noted}award,ann,p1,,1540,9000,snow\n")
+    write_file("first", first)
+    write_file("second", second)
+    write_file("back", "{noted}revoke,ann,p1,,1540,,going back\n")
+    write_file("last", "{noted}award,ann,p1,,1540,9900,snow\n")
+    expect output_of("run --now 500 snow first") == """
+      student  granted  spent  expired  balance
+      ann            1      0        0        1
+      bo             1      0        0        1
+      cy             1      0        0        1
+
+      """
+
+    evenings = [
+      ("600 second", 1, "refund for bo, m1"),
+      ("700 back snow", 0, "award for ann, p1"),
+      ("9000 snow first last", 1, "award for cy, p3"),
+    ]
+    for (arguments, credits, named) in evenings {
+      result = run_command("run --now {arguments}")
+      expect result.exit_code == 0
+      expect result.stderr.contains(
+        "skipped the {named}, which the log has from minute 500; {skip_advice}"
+      )
+      expect result.stdout == """
+        student  granted  spent  expired  balance
+        ann            {credits}      0        0        {credits}
+        bo             1      1        0        0
+        cy             1      0        0        1
+
+        """
+    }
+  })
+}

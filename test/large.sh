@@ -67,7 +67,8 @@ cmp out again
 test "$(wc -l < makeups.jsonl)" -eq 406000
 
 # With blank times, the office swaps those credits for shorter ones, and writes off what's overdue.
-# Run again once they have expired, the revokes take nothing more, and the `expire` rows catch up.
+# Run again once they have expired, each correction is skipped by name, and the `expire` rows catch
+# up.
 awk 'BEGIN {
   print "event,student,lesson,at,starts,expires,note" > "revokes"
   print "event,student,lesson,at,starts,expires,note" > "awards"
@@ -82,9 +83,10 @@ awk 'BEGIN {
 "$PROGRAM" run --now 9600 revokes awards > out 2> err
 cmp out again
 test "$(grep -c '"at":9600,' makeups.jsonl)" = 120000
-"$PROGRAM" run --now 9700 revokes > out 2> err
+"$PROGRAM" run --now 9700 revokes awards > out 2> err
 test "$(grep -cE '^s[0-9]+ +41 +2 +39 +0$' out)" = 2000
-grep -q 'skipped 60,000 rows' err
+grep -q 'skipped 120,000 rows' err
+test "$(grep -c 'skipped the .* from minute 9600;' err)" = 120000
 test "$(wc -l < makeups.jsonl)" -eq 586000
 
 # A log that's named on the command line may be in another folder.
