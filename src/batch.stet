@@ -46,7 +46,7 @@ pub fn read(text: Str, now: Minute) -> (List<BatchRow>, BadRow?) {
   (rows, none)
 }
 
-spec fn is_checked(row: BatchRow, now: Minute) -> Bool {
+pub spec fn is_checked(row: BatchRow, now: Minute) -> Bool {
   if row.has_blank_time {
     row.event.action.at() == now and row.event.action is not :cancel(_) | :book(_)
   } else {

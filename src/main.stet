@@ -74,6 +74,10 @@ fn read_batches(files: [cli.File], now: Minute) -> List<Batch> {
 // One bad batch stops them all, since a cancellation that's left out could cost its student a
 // makeup in another batch.
 fn check_batches(batches: [Batch], bad_awards: Set<BatchRow>) {
+  claim succeeds == every it in batches {
+    it.problem is none and every row in it.rows { not (row.is_old_award() and bad_awards.has(row)) }
+  }
+
   problems = batches.filter_map(it => first_problem(it, bad_awards))
   if not problems.is_empty() { fail Failure.bad_input(problems) }
 }
@@ -84,7 +88,13 @@ fn first_problem(found: Batch, bad_awards: Set<BatchRow>) -> Text? {
   "{found.file}:{award.line}: {batch.early_expiry}"
 }
 
-fn all_rows(batches: [Batch]) -> List<BatchRow> { batches.flat_map(it => it.rows) }
+fn all_rows(batches: [Batch]) -> List<BatchRow> {
+  claim every row: BatchRow {
+    result.has(row) == any it in batches { it.rows.has(row) }
+  }
+
+  batches.flat_map(it => it.rows)
+}
 
 fn open_logbook(log: Path, contents: [u8]) -> Logbook {
   Logbook.read(contents) catch e {
@@ -129,6 +139,12 @@ fn decide_rows(log: Path, contents: [u8], batches: [Batch], now: Minute) -> (Lis
   var book = open_logbook(log, contents)
   plan = reruns.plan(all_rows(batches), book)
   check_batches(batches, plan.bad_awards)
+  prove every row in plan.bad_awards { all_rows(batches).has(row) }
+  prove every row in plan.bad_awards {
+    any it in batches { it.rows.has(row) }
+  }
+
+  prove plan.bad_awards.is_empty()
   check_time(book, now)
 
   outcome = book.ledger.process(plan.rows)
@@ -142,10 +158,16 @@ fn decide_rows(log: Path, contents: [u8], batches: [Batch], now: Minute) -> (Lis
 // rows are as the batches spell them, and the second run starts from the bytes that the first one
 // saved.
 pub proof fn a_repeated_run_adds_nothing(log: Path, contents: [u8], batches: [Batch], now: Minute) {
-  require every row in all_rows(batches) { rules.expires_later(row.event) }
-  claim if decide_rows(log, contents, batches, now) returns (saved, _) {
-    if decide_rows(log, saved, batches, now) returns (again, summary) {
-      again == saved and summary.outcome.entries.is_empty()
+  require every row in all_rows(batches) { batch.is_checked(row, now) }
+
+  // A blank award takes its minute from the log, where only an edit can put that after its expiry.
+  claim if Logbook.read(contents) returns was
+      and (awards_expire_later(was.ledger.log)
+        or every row in all_rows(batches) { not row.has_blank_time }) {
+    if decide_rows(log, contents, batches, now) returns (saved, _) {
+      if decide_rows(log, saved, batches, now) returns (again, summary) {
+        again == saved and summary.outcome.entries.is_empty()
+      }
     }
   }
 
@@ -153,21 +175,44 @@ pub proof fn a_repeated_run_adds_nothing(log: Path, contents: [u8], batches: [Ba
     if decide_rows(log, saved, batches, now) returns (_, _) {
       if Logbook.read(contents) returns was {
         if Logbook.read(saved) returns then {
-          sorted = batch.in_time_order(all_rows(batches)).map(row => row.event)
+          read = batch.in_time_order(all_rows(batches))
+          sorted = read.map(row => row.event)
           first = names.respelled(sorted, was.records)
           second = names.respelled(sorted, then.records)
           kept = reruns.plan(all_rows(batches), was).rows
           kept_again = reruns.plan(all_rows(batches), then).rows
-          prove every row in first { rules.expires_later(row) }
-          prove every row in kept { first.has(row) }
-          prove every row in events.in_time_order(kept) { first.has(row) }
-          prove then.ledger.log == rules.log_after(was.ledger.log, events.in_time_order(kept))
-          rows_are_spelled_as_before(was, then, sorted, first, second, events.in_time_order(kept))
-          prove every row in kept_again { kept.has(row) }
-          promises.a_second_run_adds_nothing(was.ledger.log, kept, events.in_time_order(kept_again))
+          decided = events.in_time_order(kept)
+          if awards_expire_later(was.ledger.log)
+              or every row in all_rows(batches) { not row.has_blank_time } {
+            prove every row in read { all_rows(batches).has(row) }
+            planned_rows_expire_later(kept, read, first, was.ledger.log)
+            planned_rows_keep_their_names(kept, read, first, was.ledger.log)
+            prove every row in decided { kept.has(row) }
+            prove then.ledger.log == rules.log_after(was.ledger.log, decided)
+            rows_are_spelled_as_before(was, then, sorted, first, second, decided)
+            a_second_plan_has_no_new_row(kept, kept_again, read, first, was.ledger.log, decided)
+            promises.a_second_run_adds_nothing(
+              was.ledger.log,
+              kept,
+              events.in_time_order(kept_again),
+            )
+          }
         }
       }
     }
+  }
+}
+
+spec fn awards_expire_later(log: [Entry]) -> Bool {
+  every entry in log {
+    if entry.decision is :awarded(it, _) | :not_awarded(it, _) { it.at < it.expires }
+  }
+}
+
+// Whether the office has typed a time for the correction, and so asked for it afresh.
+spec fn is_typed(rows: [BatchRow], correction: Event) -> Bool {
+  any row in rows {
+    not row.has_blank_time and names.is_same_row(correction, row.event)
   }
 }
 
@@ -184,18 +229,68 @@ pub proof fn a_blank_correction_counts_once(
     if Logbook.read(contents) returns was {
       if was.ledger.log.any(entry => rules.makes(entry, correction))
           and rules.is_decided(summary.outcome.entries, correction) {
-        any row in all_rows(batches) {
-          not row.has_blank_time and names.is_same_row(correction, row.event)
+        is_typed(all_rows(batches), correction)
+      }
+    }
+  }
+
+  if decide_rows(log, contents, batches, now) returns (_, _) {
+    if Logbook.read(contents) returns was {
+      a_decided_row_is_typed_or_as_logged(log, contents, batches, now, correction)
+      decided = events.in_time_order(reruns.plan(all_rows(batches), was).rows)
+      if rules.place_of(was.ledger.log, correction) is some(place) {
+        promises.no_run_repeats_a_success(
+          was.ledger.log,
+          decided,
+          was.ledger.log[place],
+          correction,
+        )
+      }
+    }
+  }
+}
+
+// Running a blank correction again never reverses a credit or booking that's dated at or after its
+// first run. That run left the log `first`, which has the correction, and nothing after its
+// `--now`.
+pub proof fn a_rerun_reverses_nothing_newer(
+  log: Path,
+  contents: [u8],
+  batches: [Batch],
+  now: Minute,
+  first: [Entry],
+  first_now: Minute,
+  correction: Event,
+  index: Int,
+) {
+  require first.any(entry => rules.is_about(entry, correction))
+  require every entry in first { promises.time_of(entry) <= first_now }
+  require not is_typed(all_rows(batches), correction)
+  claim if decide_rows(log, contents, batches, now) returns (_, summary) {
+    if Logbook.read(contents) returns was and first.is_prefix_of(was.ledger.log) {
+      added = summary.outcome.entries
+      if added.get(index) is some(entry) and rules.decides(entry, correction) {
+        every earlier in was.ledger.log + added[..index] {
+          if promises.reverses(entry, earlier) { promises.time_of(earlier) < first_now }
         }
       }
     }
   }
 
   if decide_rows(log, contents, batches, now) returns (_, summary) {
-    if Logbook.read(contents) returns was {
-      kept = reruns.plan(all_rows(batches), was).rows
-      a_run_decides_its_rows(was.ledger.log, events.in_time_order(kept), correction)
-      prove if rules.is_decided(summary.outcome.entries, correction) { kept.has(correction) }
+    if Logbook.read(contents) returns was and first.is_prefix_of(was.ledger.log) {
+      added = summary.outcome.entries
+      if added.get(index) is some(entry) and rules.decides(entry, correction) {
+        a_blank_correction_counts_once(log, contents, batches, now, correction)
+        a_decided_row_is_typed_or_as_logged(log, contents, batches, now, correction)
+        prove rules.is_decided(added, correction)
+        prove rules.place_of(was.ledger.log, correction) is some(place) and place < first.size
+        prove promises.time_of(entry) <= first_now
+        whole = was.ledger.log + added
+        prove rules.holdings_in(whole, entry.student) is not none
+        promises.only_the_past_is_reversed(whole, was.ledger.log.size + index)
+        prove whole[..was.ledger.log.size + index] == was.ledger.log + added[..index]
+      }
     }
   }
 }

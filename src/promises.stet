@@ -12,7 +12,7 @@ import ./rules {
   Holdings, entries_for, expires_later, holdings_in, is_decided, is_settled, log_after,
 }
 
-spec fn time_of(entry: Entry) -> Int {
+pub spec fn time_of(entry: Entry) -> Int {
   match entry.decision {
     :granted(it) | :not_granted(it, _) | :awarded(it, _) | :not_awarded(it, _) => it.at
     :spent(it, _, _) | :not_spent(it, _) | :refunded(it, _, _) | :not_refunded(it, _) => it.at
@@ -200,6 +200,30 @@ pub proof fn no_earlier_row_undoes_a_correction(
   }
 }
 
+// Whether the entry revokes the lesson that `earlier` credits, or refunds the makeup that it pays.
+pub spec fn reverses(entry: Entry, earlier: Entry) -> Bool {
+  match entry.decision {
+    :revoked(it, _) => grants(earlier, entry.student, Lesson { name: it.lesson, starts: it.starts })
+    :refunded(it, _, _) =>
+      pays_for(earlier, entry.student, Makeup { name: it.lesson, starts: it.starts })
+    else => false
+  }
+}
+
+// A correction never reverses a credit or booking from its own minute or a later one.
+pub proof fn only_the_past_is_reversed(log: [Entry], index: Int) {
+  require 0 <= index < log.size, holdings_in(log, log[index].student) is not none
+
+  spec entry = log[index]
+  claim every earlier in log[..index] {
+    if reverses(entry, earlier) { time_of(earlier) < time_of(entry) }
+  } by {
+    rules.prefix_is_sound(log, index + 1, entry.student)
+    holdings_keep_times(log[..index], earlier)
+    holdings_are_sound(log[..index], entry.student)
+  }
+}
+
 // A credit is only spent or written off while its lesson holds it. It's never spent at or after the
 // expiry that it was granted with, even after a refund, or written off before that.
 pub proof fn expiry_is_kept(school: Ledger, index: Int, lesson: Lesson) {
@@ -323,6 +347,27 @@ pub proof fn a_success_stands(school: Ledger, entry: Entry, row: Event) {
 
   holdings_keep_times(school.log, entry)
   holdings_are_sound(school.log, entry.student)
+}
+
+// Nor does it among the other rows of a run.
+pub proof fn no_run_repeats_a_success(log: [Entry], rows: [Event], entry: Entry, row: Event) {
+  spec after = log_after(log, rows)
+  claim log.is_prefix_of(after)
+  claim if log.has(entry) and rules.decides(entry, row) and not rules.refuses(entry.decision) {
+    not is_decided(after[log.size..], row)
+  }
+
+  if rows.last() is some(last) {
+    before = log_after(log, rows[..rows.size - 1])
+    no_run_repeats_a_success(log, rows[..rows.size - 1], entry, row)
+    holdings_keep_times(before, entry)
+    holdings_are_sound(before, entry.student)
+    if log.has(entry) and rules.decides(entry, row) and not rules.refuses(entry.decision) {
+      prove before.has(entry)
+      prove entries_for(before, row).is_empty()
+      prove not is_decided(entries_for(before, last), row)
+    }
+  }
 }
 
 // Deciding the same rows again, or some of them, adds nothing. main.stet extends this to the rows

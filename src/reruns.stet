@@ -1,7 +1,9 @@
 // A row with a blank time comes with a new minute in each run, so the ledger can't tell that it has
 // seen it. A correction would then count again, or undo what was done since it was refused.
+part proofs/reruns
+
 import ./batch { BatchRow }
-import ./events { Event }
+import ./events { Action, Booking, Cancellation, Event, Revocation }
 import ./ledger { Entry }
 import ./logbook { Logbook }
 import ./names
@@ -26,15 +28,7 @@ pub fn plan(take rows: List<BatchRow>, book: Logbook) -> Plan {
 
   spec read = batch.in_time_order(old rows)
   spec meant = names.respelled(read.map(row => row.event), book.records)
-  claim result.rows.size == read.size and every i, row in result.rows {
-    row
-      == if read[i].has_blank_time {
-        rules.as_logged(book.ledger.log, meant[i]) else meant[i]
-      } else {
-        meant[i]
-      }
-  }
-
+  claim is_planned(result.rows, read, meant, book.ledger.log)
   claim result.bad_awards.is_empty() == every i, row in read {
     if row.is_old_award() { rules.as_logged(book.ledger.log, meant[i]) is not none }
   }
@@ -46,9 +40,16 @@ pub fn plan(take rows: List<BatchRow>, book: Logbook) -> Plan {
   var spelled = names.respelled(sorted.map(row => row.event), book.records)
   if not sorted.any(row => row.has_blank_time) { return Plan { rows: spelled } }
 
-  logged = find_corrections(book.records)
+  logged = find_corrections(book)
   var reruns = List<Event>(), bad_awards = Set<BatchRow>()
   for index, edit row in spelled {
+    invariant every i in 0..index { spelled[i] == stands_for(read[i], meant[i], book.ledger.log) }
+    invariant every it in bad_awards { it.is_old_award() and read.has(it) }
+    invariant bad_awards.is_empty() == every i in 0..index {
+      if read[i].is_old_award() { rules.as_logged(book.ledger.log, meant[i]) is not none }
+    }
+
+    prove row == meant[index]
     if not sorted[index].has_blank_time { continue }
     if logged.get(identity(row)) is some(place) {
       row = row_of(book.records[place])
@@ -69,9 +70,21 @@ pub fn Plan.skipped(self, added: [Entry]) -> List<Event> {
 }
 
 // Where the log has each correction's first success, or else its first refusal.
-fn find_corrections(log: [Record]) -> Map<Event, Size> {
+fn find_corrections(book: Logbook) -> Map<Event, Size> {
+  proved require logbook.has_entries(book.records, book.ledger.log)
+  claim every row: Event {
+    result.get(identity_of(row)) == rules.place_of(book.ledger.log, row)
+  }
+
+  log = book.records
   var places = Map<Event, Size>()
   for index, record in log {
+    invariant every row: Event {
+      places.get(identity_of(row)) == rules.place_of(book.ledger.log[..index], row)
+    }
+
+    proof one_more_entry(book.ledger.log, index)
+    prove (record.note is none) == (rules.correction_in(book.ledger.log[index]) is none)
     if record.note is none { continue }
     edit place = places.get_or_insert(identity(row_of(record)), index)
     if log[place].decision is :refused and record.decision is not :refused { place = index }
@@ -87,6 +100,8 @@ fn row_of(correction: Record) -> Event {
 
 // Corrections that differ only in their times, or in how a note was typed, come out equal.
 fn identity(take row: Event) -> Event {
+  claim result == identity_of(old row)
+
   match edit row.action {
     :award(it, note) => (it.at, note) = (0, names.key(note))
     :refund(it, note) => (it.at, note) = (0, names.key(note))
@@ -95,4 +110,16 @@ fn identity(take row: Event) -> Event {
   }
 
   row
+}
+
+// Whether each planned row stands for its row in `read`. `spelled` has those as the log spells
+// them.
+pub spec fn is_planned(planned: [Event], read: [BatchRow], spelled: [Event], log: [Entry]) -> Bool {
+  planned.size == read.size == spelled.size
+    and every i, row in planned { row == stands_for(read[i], spelled[i], log) }
+}
+
+// The rule in NOTES.md's words.
+pub spec fn stands_for(row: BatchRow, spelled: Event, log: [Entry]) -> Event {
+  if row.has_blank_time { rules.as_logged(log, spelled) else spelled } else { spelled }
 }

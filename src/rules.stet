@@ -260,10 +260,14 @@ pub spec fn makes(entry: Entry, row: Event) -> Bool {
   is_about(entry, row) and not refuses(entry.decision)
 }
 
-// The correction as it is in its first success, or else in its first refusal.
+// Where the log has the correction's first success, or else its first refusal.
+pub spec fn place_of(log: [Entry], row: Event) -> Int? {
+  log.find_where(it => makes(it, row)) else log.find_where(it => is_about(it, row))
+}
+
+// The correction with the minute and note that it has there.
 pub spec fn as_logged(log: [Entry], row: Event) -> Event? {
-  index = try (log.find_where(it => makes(it, row)) else log.find_where(it => is_about(it, row)))
-  correction_in(log[index])
+  correction_in(log[try place_of(log, row)])
 }
 
 pub spec fn refuses(decision: Decision) -> Bool {

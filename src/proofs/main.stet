@@ -46,7 +46,7 @@ proof fn rows_are_spelled_as_before(
     logbook.has_entries(then.records, then.ledger.log)
   require names.is_respelled(first, rows, was.records),
     names.is_respelled(second, rows, then.records)
-  require every row in decided { first.has(row) }
+  require every row in decided { names.in_rows(first).has(names.in_row(row)) }
   require then.ledger.log == rules.log_after(was.ledger.log, decided)
   claim second == first
 
@@ -54,7 +54,6 @@ proof fn rows_are_spelled_as_before(
   a_run_logs_its_rows_names(was.ledger.log, decided)
   more = then.ledger.log[was.ledger.log.size..].map(entry => names_in(entry))
   prove names.in_log(then.records) == names.in_log(was.records) + more
-  prove every row in decided { names.in_rows(first).has(names.in_row(row)) }
   names.logging_keeps_spellings(names.in_rows(rows), names.in_log(was.records), more)
   prove every i in 0..rows.size { names.in_row(second[i]) == names.in_row(first[i]) }
 }
@@ -65,4 +64,99 @@ proof fn a_run_decides_its_rows(log: [Entry], rows: [Event], row: Event) {
   claim if rules.is_decided(after[log.size..], row) { rows.has(row) }
 
   if rows.size > 0 { a_run_decides_its_rows(log, rows[..rows.size - 1], row) }
+}
+
+proof fn planned_rows_expire_later(
+  planned: [Event],
+  read: [BatchRow],
+  spelled: [Event],
+  log: [Entry],
+) {
+  require reruns.is_planned(planned, read, spelled, log)
+  require every i, row in read { names.is_same_row(spelled[i], row.event) }
+  require every row in read { row.has_blank_time or rules.expires_later(row.event) }
+  require every row in read {
+    if row.has_blank_time { row.event.action is not :cancel(_) }
+  }
+
+  require every i, row in read {
+    if row.is_old_award() { rules.as_logged(log, spelled[i]) is not none }
+  }
+
+  require awards_expire_later(log) or every row in read { not row.has_blank_time }
+  claim every row in planned { rules.expires_later(row) }
+}
+
+proof fn planned_rows_keep_their_names(
+  planned: [Event],
+  read: [BatchRow],
+  spelled: [Event],
+  log: [Entry],
+) {
+  require reruns.is_planned(planned, read, spelled, log)
+  claim every row in planned { names.in_rows(spelled).has(names.in_row(row)) }
+
+  prove every i, row in planned { names.in_rows(spelled)[i] == names.in_row(row) }
+}
+
+proof fn a_second_plan_has_no_new_row(
+  first: [Event],
+  second: [Event],
+  read: [BatchRow],
+  spelled: [Event],
+  log: [Entry],
+  decided: [Event],
+) {
+  require reruns.is_planned(first, read, spelled, log)
+  require reruns.is_planned(second, read, spelled, rules.log_after(log, decided))
+  require every row in decided { first.has(row) }
+  claim every row in second { first.has(row) }
+
+  after = rules.log_after(log, decided)
+  prove every i, row in second { row == first[i] or decided.has(row) } by {
+    a_run_decides_its_rows(log, decided, row)
+    logged_before_or_since(log, after, spelled[i])
+  }
+}
+
+proof fn logged_before_or_since(log: [Entry], after: [Entry], row: Event) {
+  require log.is_prefix_of(after)
+  claim rules.as_logged(after, row) == rules.as_logged(log, row)
+    or (rules.as_logged(after, row) is some(it) and rules.is_decided(after[log.size..], it))
+}
+
+proof fn a_logged_row_stands_for_itself(log: [Entry], row: Event) {
+  claim if rules.as_logged(log, row) is some(it) { rules.as_logged(log, it) == it }
+
+  if rules.as_logged(log, row) is some(it) {
+    prove every entry in log { rules.is_about(entry, it) == rules.is_about(entry, row) }
+  }
+}
+
+proof fn a_decided_row_is_typed_or_as_logged(
+  log: Path,
+  contents: [u8],
+  batches: [Batch],
+  now: Minute,
+  row: Event,
+) {
+  claim if decide_rows(log, contents, batches, now) returns (_, summary) {
+    if Logbook.read(contents) returns was and rules.is_decided(summary.outcome.entries, row) {
+      is_typed(all_rows(batches), row) or (rules.as_logged(was.ledger.log, row) else row) == row
+    }
+  }
+
+  if decide_rows(log, contents, batches, now) returns (_, summary) {
+    if Logbook.read(contents) returns was and rules.is_decided(summary.outcome.entries, row) {
+      read = batch.in_time_order(all_rows(batches))
+      spelled = names.respelled(read.map(it => it.event), was.records)
+      planned = reruns.plan(all_rows(batches), was).rows
+      a_run_decides_its_rows(was.ledger.log, events.in_time_order(planned), row)
+      prove planned.has(row)
+      if planned.find(row) is some(index) {
+        prove all_rows(batches).has(read[index])
+        a_logged_row_stands_for_itself(was.ledger.log, spelled[index])
+      }
+    }
+  }
 }
