@@ -363,8 +363,6 @@ pub proof fn no_run_repeats_a_success(log: [Entry], rows: [Event], entry: Entry,
     holdings_keep_times(before, entry)
     holdings_are_sound(before, entry.student)
     if log.has(entry) and rules.decides(entry, row) and not rules.refuses(entry.decision) {
-      prove before.has(entry)
-      prove entries_for(before, row).is_empty()
       prove not is_decided(entries_for(before, last), row)
     }
   }

@@ -95,8 +95,6 @@ proof fn planned_rows_keep_their_names(
 ) {
   require reruns.is_planned(planned, read, spelled, log)
   claim every row in planned { names.in_rows(spelled).has(names.in_row(row)) }
-
-  prove every i, row in planned { names.in_rows(spelled)[i] == names.in_row(row) }
 }
 
 proof fn a_second_plan_has_no_new_row(
@@ -112,17 +110,9 @@ proof fn a_second_plan_has_no_new_row(
   require every row in decided { first.has(row) }
   claim every row in second { first.has(row) }
 
-  after = rules.log_after(log, decided)
   prove every i, row in second { row == first[i] or decided.has(row) } by {
     a_run_decides_its_rows(log, decided, row)
-    logged_before_or_since(log, after, spelled[i])
   }
-}
-
-proof fn logged_before_or_since(log: [Entry], after: [Entry], row: Event) {
-  require log.is_prefix_of(after)
-  claim rules.as_logged(after, row) == rules.as_logged(log, row)
-    or (rules.as_logged(after, row) is some(it) and rules.is_decided(after[log.size..], it))
 }
 
 proof fn a_logged_row_stands_for_itself(log: [Entry], row: Event) {
