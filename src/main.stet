@@ -238,6 +238,7 @@ pub proof fn a_blank_correction_counts_once(
     if Logbook.read(contents) returns was {
       a_decided_row_is_typed_or_as_logged(log, contents, batches, now, correction)
       decided = events.in_time_order(reruns.plan(all_rows(batches), was).rows)
+      where_it_is_logged(was.ledger.log, was.ledger.log, correction)
       if rules.place_of(was.ledger.log, correction) is some(place) {
         promises.no_run_repeats_a_success(
           was.ledger.log,
@@ -284,7 +285,8 @@ pub proof fn a_rerun_reverses_nothing_newer(
         a_blank_correction_counts_once(log, contents, batches, now, correction)
         a_decided_row_is_typed_or_as_logged(log, contents, batches, now, correction)
         prove rules.is_decided(added, correction)
-        prove rules.place_of(was.ledger.log, correction) is some(place) and place < first.size
+        where_it_is_logged(first, was.ledger.log, correction)
+        prove not was.ledger.log.any(it => rules.makes(it, correction))
         prove promises.time_of(entry) <= first_now
         whole = was.ledger.log + added
         prove rules.holdings_in(whole, entry.student) is not none

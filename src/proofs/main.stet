@@ -115,6 +115,17 @@ proof fn a_second_plan_has_no_new_row(
   }
 }
 
+proof fn where_it_is_logged(first: [Entry], log: [Entry], row: Event) {
+  require first.is_prefix_of(log)
+  claim if log.any(entry => rules.makes(entry, row)) {
+    rules.place_of(log, row) is some(place)
+      and not rules.refuses(log[place].decision)
+      and if rules.as_logged(log, row) == row { rules.decides(log[place], row) }
+  } else if first.any(entry => rules.is_about(entry, row)) {
+    rules.place_of(log, row) is some(place) and place < first.size
+  }
+}
+
 proof fn a_logged_row_stands_for_itself(log: [Entry], row: Event) {
   claim if rules.as_logged(log, row) is some(it) { rules.as_logged(log, it) == it }
 
