@@ -1,7 +1,9 @@
 # Notes
 
 ## Open questions
-None.
+- Should every line break in the header be refused? The ticket only refuses them below it, but a
+  stray quote in the header can swallow a row too, against rule 11. So the header is refused just
+  when it seems to hold a row, and any other wrapped heading is still accepted.
 
 ## What must always hold
 1. Each of my lessons that I cancel at least 1440 minutes ahead earns exactly one credit, whatever
@@ -31,9 +33,9 @@ None.
   credit, and printed balances count it as expired.
 - A credit is spent at booking, so the makeup may start after the expiry.
 - Minutes count from the school's own origin, from 0 up. `--now` is given by hand.
-- An `award`, `refund`, `revoke` or `expire` row may leave `at` blank, or fill it with spaces. Unless
-  it's a correction that the log has, it's then checked, ordered, judged and logged as if it gave
-  the run's `--now`. Any other row with a blank `at` is bad.
+- An `award`, `refund`, `revoke` or `expire` row may leave `at` blank, or fill it with spaces.
+  Unless it's a correction that the log has, it's then checked, ordered, judged and logged as if it
+  gave the run's `--now`. Any other row with a blank `at` is bad.
 - The log has a blank correction if an earlier run logged a decision, at any minute, typed or not,
   for the same event, student, lesson, start, expiry and note, where notes match as names do. It's
   skipped if one of those is a success. Otherwise it's the row of the refusal that comes first in
@@ -94,8 +96,8 @@ None.
 - One bad row stops the whole run, and nothing is saved. The first bad row of each batch is
   reported. A row is bad if it's later than `--now`, if its credit would expire no later than the
   row's own time, or if it fills a column that its event doesn't use.
-- A blank award that the log has is never bad for its expiry. So if a blank award's expiry has come,
-  a log that can't be read is reported in place of any bad rows.
+- A blank award that the log has is never bad for its expiry. So once a batch has been read as far
+  as a blank award whose expiry has come, an unreadable log is reported in place of any bad rows.
 - Extra columns and blank rows in a batch are ignored. Any other row needs as many cells as the
   header, which has to name each of the six columns once.
 - A line break is an LF or a CR. A row that has one in any cell is bad, unless the row is wholly

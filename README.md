@@ -89,10 +89,10 @@ makeup, or replace a credit. This settles Bo's dispute, and shortens one of Ann'
 refunded makeups. A search shows each correction with its note.
 
 A correction with a blank time is skipped if the log shows that it has succeeded, at any minute, so
-a rerun doesn't make it twice. If the log has only refused it, it's judged again at the minute of its
-first refusal. So it succeeds if a late batch brings an earlier booking or credit, but it can't undo
-later work. A run names each blank correction that adds nothing because the log has it, with the
-minute of its first success, or else its first refusal:
+a rerun doesn't make it twice. If the log has only refused it, it's judged again at the minute of
+its first refusal. So it succeeds if a late batch brings an earlier booking or credit, but it can't
+undo later work. A run names each blank correction that adds nothing because the log has it, with
+the minute of its first success, or else its first refusal:
 
     makeups: skipped the award for bo, piano-2, which the log has from minute 600; to make it again, give another note or type its time
 
@@ -121,7 +121,7 @@ revoked credit is gone even for a late booking, and its replacement only pays fr
 ## What's proved
 src/rules.stet states the rules apart from the code, and src/promises.stet says what a log can never
 show. A student is known only by name, so two with the same name share an account. Telling which
-names look alike is only tested.
+names and notes look alike is only tested.
 
 Each row is judged by what the log holds when it's run, and earlier spends stand. So a late batch
 can leave a student with less than if it had come on time, and no proof rules that out.
@@ -150,27 +150,30 @@ For names that look alike but were typed differently:
   a second account.
 
 For a row's time:
-- A row's time is the number in its `at` cell, or `--now` if that's blank. A cancellation or a
+- A row is read with the number in its `at` cell, or `--now` if that's blank. A cancellation or a
   booking is never accepted with a blank time. Finding the cell, accepting the office's blank rows
   and telling them from typed ones are only tested.
 
 For a run, once its rows have been read:
-- A correction with a blank time is left out if the same correction has already succeeded, at any
-  minute. No other row is left out. The points below are about the rows that remain.
+- A correction with a blank time that the log has takes the minute and note of its first success, or
+  else of its first refusal. No other row changes, apart from its spelling, and none is left out.
+  The points below are about the rows as they then are.
+- A blank correction that has succeeded is never decided again. Running a blank refund or revoke
+  again never reverses a booking or credit that's dated at or after its first run. Both suppose that
+  the run doesn't also have that correction with a typed time.
+- A blank award whose expiry has come stops the run if the log doesn't have it.
 - The rows are decided in time order, with ties as NOTES.md gives them, each from its own student's
   account.
 - Each cancellation, booking and correction ends up with a decision in the log, and no decision is
   made that no row asked for. One that succeeded before adds nothing, even if it has since been
-  reversed. One that was refused is judged again. A second refusal isn't logged unless the row's
-  time has changed, as a blank one does with `--now`.
+  reversed. One that was refused is judged again. A second refusal isn't logged.
 - Whatever was refused or written off before, the lesson of each award and timely cancellation holds
   exactly one credit, unless it has a revoke with a later time. A booking is left unpaid only if
   every unrevoked credit that was good at its time is spent, perhaps on a later booking, or a refund
   with a later time freed that credit or the makeup.
 - A run that's repeated at once, with the same `--now`, adds nothing, even by its `expire` rows, and
-  however its names were typed. That doesn't hold for blank times and a later `--now`. A refused
-  correction is then a new row, and can undo a credit or a makeup that its own batch made, as
-  REVIEWS.md shows.
+  however its names were typed. With blank times, that supposes that no award in the log has been
+  edited to expire by its own minute.
 - The new log is the old one, followed by one line for each decision.
 - No decision or balance is shown until the save has succeeded, and only `run` changes a file.
 
@@ -198,10 +201,13 @@ Apart from a row's time, the proofs start at parsed rows. They stop at the bytes
 figures to print. So these are only tested:
 - Reading the batches and the command line, and passing on what they say, such as the name to search
   for. Generated batches are read back, and run through the commands for two evenings.
-- That a blank time gives the same log and balances as typing `--now`. Generated batches mix the
+- That no row is read as part of another. Generated batches have stray quotes in any line.
+- That a new blank row gives the same log and balances as typing `--now`. Generated batches mix the
   two, and are rerun with a later `--now`.
-- Which names look alike. Generated rows are typed in eight ways, and have to give the same balances
-  and search.
+- Which skipped corrections are named, which bad row of a batch is reported, and that a blank award
+  that the log has never stops a run.
+- Which names and notes look alike. Generated rows are typed in eight ways, and have to give the
+  same balances and search, or the same log when blank corrections are rerun.
 - That older logs, whose spends and write-offs give no start, still open, with the same accounts and
   wording.
 - That each command hands the saved log to the proved code, and saves or prints just its answer.
@@ -218,8 +224,9 @@ the program or its rules.
 
 ## What's checked as it runs
 - A batch is refused if a row is later than `--now`, or its credit would expire no later than the
-  row's own time. The proofs about a repeated run, about the credits and makeups that a run leaves,
-  and about write-offs after a correction rely on the second check.
+  row's own time. A blank award that the log has was checked when it was logged. The proofs about a
+  repeated run, about the credits and makeups that a run leaves, and about write-offs after a
+  correction rely on the second check.
 - Each time the log is read, its lines are checked against those before them, so one that repeats a
   decision, spends a missing, spent, revoked or expired credit, or reverses what isn't there stops
   the command. Reading doesn't judge old decisions again, so an added grant or a deleted spend goes
