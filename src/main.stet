@@ -139,12 +139,7 @@ fn decide_rows(log: Path, contents: [u8], batches: [Batch], now: Minute) -> (Lis
   var book = open_logbook(log, contents)
   plan = reruns.plan(all_rows(batches), book)
   check_batches(batches, plan.bad_awards)
-  prove every row in plan.bad_awards { all_rows(batches).has(row) }
-  prove every row in plan.bad_awards {
-    any it in batches { it.rows.has(row) }
-  }
-
-  prove plan.bad_awards.is_empty()
+  proof no_bad_award_is_missed(batches, all_rows(batches), plan.bad_awards)
   check_time(book, now)
 
   outcome = book.ledger.process(plan.rows)

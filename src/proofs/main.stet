@@ -161,3 +161,18 @@ proof fn a_decided_row_is_typed_or_as_logged(
     }
   }
 }
+
+proof fn no_bad_award_is_missed(batches: [Batch], rows: [BatchRow], bad_awards: Set<BatchRow>) {
+  require every row: BatchRow {
+    rows.has(row) == any it in batches { it.rows.has(row) }
+  }
+
+  require every row in bad_awards { row.is_old_award() and rows.has(row) }
+  require every it in batches {
+    every row in it.rows { not (row.is_old_award() and bad_awards.has(row)) }
+  }
+
+  claim bad_awards.is_empty()
+
+  prove every row: BatchRow { not bad_awards.has(row) }
+}
