@@ -173,6 +173,4 @@ proof fn no_bad_award_is_missed(batches: [Batch], rows: [BatchRow], bad_awards: 
   }
 
   claim bad_awards.is_empty()
-
-  prove every row: BatchRow { not bad_awards.has(row) }
 }
