@@ -63,83 +63,36 @@ pub fn Record.of(entry: Entry) -> Record {
     :not_revoked(_, _, :credit_spent) => :credit_spent
   }
 
-  (student, decision) = (entry.student, reason.verdict)
-  match entry.decision {
-    :granted(it) | :not_granted(it, _) => Record {
-      student,
-      lesson: it.lesson,
-      at: it.at,
-      decision,
-      reason,
-      starts: it.starts,
-      expires: it.expires,
-    }
-    :spent(it, credit, _) => Record {
-      student,
-      lesson: it.lesson,
-      at: it.at,
-      decision,
-      reason,
-      starts: it.starts,
-      credit: credit.lesson,
-      credit_starts: credit.starts,
-    }
-    :not_spent(it, _) => Record {
-      student,
-      lesson: it.lesson,
-      at: it.at,
-      decision,
-      reason,
-      starts: it.starts,
-    }
-    :expired(credit, at) => Record {
-      student,
-      lesson: credit.lesson,
-      at,
-      decision,
-      reason,
-      starts: credit.starts,
-    }
-    :awarded(it, note) | :not_awarded(it, note) => Record {
-      student,
-      lesson: it.lesson,
-      at: it.at,
-      decision,
-      reason,
-      starts: it.starts,
-      expires: it.expires,
-      note,
-    }
-    :refunded(it, note, credit) => Record {
-      student,
-      lesson: it.lesson,
-      at: it.at,
-      decision,
-      reason,
-      starts: it.starts,
-      credit: credit.name,
-      credit_starts: credit.starts,
-      note,
-    }
-    :not_refunded(it, note) => Record {
-      student,
-      lesson: it.lesson,
-      at: it.at,
-      decision,
-      reason,
-      starts: it.starts,
-      note,
-    }
-    :revoked(it, note) | :not_revoked(it, note, _) => Record {
-      student,
-      lesson: it.lesson,
-      at: it.at,
-      decision,
-      reason,
-      starts: it.starts,
-      note,
-    }
+  (lesson, at, starts): (Str, Minute, Minute?) = match entry.decision {
+    :granted(it) | :not_granted(it, _) | :awarded(it, _) | :not_awarded(it, _) =>
+      (it.lesson, it.at, it.starts)
+    :spent(it, _, _) | :not_spent(it, _) | :refunded(it, _, _) | :not_refunded(it, _) =>
+      (it.lesson, it.at, it.starts)
+    :revoked(it, _) | :not_revoked(it, _, _) => (it.lesson, it.at, it.starts)
+    :expired(credit, time) => (credit.lesson, time, credit.starts)
   }
+
+  var record = Record {
+    student: entry.student,
+    lesson,
+    at,
+    decision: reason.verdict,
+    reason,
+    starts,
+  }
+
+  match entry.decision {
+    :granted(it) | :not_granted(it, _) => record.expires = it.expires
+    :awarded(it, note) | :not_awarded(it, note) =>
+      (record.expires, record.note) = (it.expires, note)
+    :spent(_, credit, _) => (record.credit, record.credit_starts) = (credit.lesson, credit.starts)
+    :refunded(_, note, credit) =>
+      (record.credit, record.credit_starts, record.note) = (credit.name, credit.starts, note)
+    :not_refunded(_, note) | :revoked(_, note) | :not_revoked(_, note, _) => record.note = note
+    :not_spent(_, _) | :expired(_, _) => {}
+  }
+
+  record
 }
 
 // Returns none if a field that the reason calls for is missing, or the decision doesn't match it.
