@@ -9,6 +9,9 @@ const columns = ["event", "student", "lesson", "at", "starts", "expires"]
 pub const early_expiry = "expires must be later than at"
 const stray_quote = "a cell has a line break; look for a stray quote"
 
+// What the `event` column may say.
+type Kind = cancel | makeup | expire | award | refund | revoke
+
 pub data BadRow { line: Int, problem: Text }
 
 // If the row left its time blank, the event has the run's.
@@ -86,19 +89,26 @@ fn read_header(edit reader: csv.Reader) -> List<Text> {
     }
   }
 
-  last = header.find_last_where(heading => columns.has(heading)) else panic("each was found")
-  if reader.row[last..].join(",").split('\n').list()[1..].any(line => looks_like_a_row(line)) {
+  // A stray quote can only draw in a row once all six columns have been named. A line that begins
+  // any sooner goes on to name some of them, so it's the rest of a wrapped heading.
+  last_column = header.find_last_where(heading => columns.has(heading)) else panic("each was found")
+  if hide_a_row(reader.row[last_column..]) {
     fail BadRow { line: reader.line, problem: stray_quote }
   }
 
   header
 }
 
-// Tells the rest of a wrapped heading from a row that a stray quote has drawn into the header.
+// Whether a line break in these headings is followed by a row, and not by the rest of a heading.
+fn hide_a_row(headings: [Text]) -> Bool {
+  text = headings.join(",")
+  (_, some(later_lines)) = text.cut('\n') else return false
+  later_lines.split('\n').any(line => looks_like_a_row(line))
+}
+
 fn looks_like_a_row(line: Str) -> Bool {
   cells = line.split(',').map(cell => unicode.trim(cell))
-  cells.size >= columns.size
-    and cells.any(cell => cell is "cancel" | "makeup" | "expire" | "award" | "refund" | "revoke")
+  cells.size >= columns.size and cells.any(cell => Kind.from_name(cell) is not none)
 }
 
 // Moves to the next row that isn't blank, or returns false. Spreadsheets save blank ones.
@@ -112,7 +122,8 @@ fn next_row(edit reader: csv.Reader) -> Bool {
 
 // Only the office's rows may leave their time blank. A student's notice is never guessed.
 fn is_for_now(row: Row) -> Bool {
-  cell(row, "at").is_empty() and cell(row, "event") is "award" | "refund" | "revoke" | "expire"
+  cell(row, "at").is_empty()
+    and Kind.from_name(cell(row, "event")) is some(:award | :refund | :revoke | :expire)
 }
 
 fn action(row: Row, now: Minute) -> Action {
@@ -126,22 +137,24 @@ fn action(row: Row, now: Minute) -> Action {
   }
 
   at = if is_for_now(row) { now } else { minute(row, "at") }
-  match cell(row, "event") {
-    "cancel" => :cancel(cancellation(row, at))
-    "award" => :award(cancellation(row, at), note(row))
-    "makeup" => :book(booking(row, at))
-    "refund" => :refund(booking(row, at), note(row))
-    "revoke" => {
+  kind = Kind.from_name(cell(row, "event")) else fail bad_row(
+    row,
+    "event must be cancel, makeup or expire, or else award, refund or revoke",
+  )
+  match kind {
+    :cancel => :cancel(cancellation(row, at))
+    :award => :award(cancellation(row, at), note(row))
+    :makeup => :book(booking(row, at))
+    :refund => :refund(booking(row, at), note(row))
+    :revoke => {
       check_empty(row, ["expires"])
       lesson = name(row, "lesson")
       :revoke(Revocation { lesson, at, starts: minute(row, "starts") }, note(row))
     }
-    "expire" => {
+    :expire => {
       check_empty(row, ["lesson", "starts", "expires"])
       :expire(at)
     }
-    else =>
-      fail bad_row(row, "event must be cancel, makeup or expire, or else award, refund or revoke")
   }
 }
 
