@@ -427,25 +427,28 @@ pub fn Account.expire(edit self, at: Minute) -> List<Decision> {
 
   claim @holdings() == (old self).holdings().after_all(result)
 
+  spec had = @credits.entry_list()
   var decisions = List<Decision>()
-  for id, edit credit in @credits {
-    invariant decisions
-      == write_offs((old @credits).entry_list()[..@credits.size - _rest.size()], at)
+  for index in 0..@credits.size {
+    invariant decisions == write_offs(had[..index], at)
+    invariant (old self).holdings().after_all(decisions) == @holdings()
+    invariant @credits.size == had.size and @credits.entry_list()[index..] == had[index..]
 
-    invariant (old self).holdings().after_all(decisions) == Holdings {
-      credits: @credits.entry_list(),
-      payments: @payments.entry_list(),
-      revokes: @revokes.entry_list(),
-    }
-
-    if not credit.can_write_off(at) { continue }
-    credit.state = :expired(at)
-    @written_off += 1
-    @balance -= 1
+    if not @credits.value_at(index).can_write_off(at) { continue }
+    id = @credits.key_at(index)
     decisions.push(:expired(credit_from(id.lesson), at))
+    @write_off(id, at)
   }
 
   decisions
+}
+
+fn Account.write_off(edit self, id: CreditId, at: Minute) {
+  proved require @credits.get(id) is some(credit) and credit.can_write_off(at)
+
+  @credits[id].state = :expired(at)
+  @written_off += 1
+  @balance -= 1
 }
 
 // Takes over a decision from an earlier run without judging it again, since it stands even if the
@@ -473,11 +476,9 @@ pub fn Account.restore(edit self, decision: Decision) -> Bool {
     }
     :expired(name, at) => {
       id = @credit_id(@lesson_called(name) else return false)
-      edit credit = @credits.get(id) else return false
+      credit = @credits.get(id) else return false
       if not credit.can_write_off(at) { return false }
-      credit.state = :expired(at)
-      @written_off += 1
-      @balance -= 1
+      @write_off(id, at)
     }
     :refunded(refund, _, lesson) => {
       if @refundable(refund) != lesson { return false }
