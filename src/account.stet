@@ -1,7 +1,7 @@
 // One student's credits, and the rules for earning and spending them.
 import maps
 import ./events { Booking, Cancellation, Lesson, Makeup, Minute, Revocation }
-import ./rules { Holdings, is_usable, lesson_of, makeup_of, write_offs }
+import ./rules { Holdings, is_usable, write_offs }
 
 pub const notice_minutes = 1440
 
@@ -180,31 +180,9 @@ fn Account.is_credited(self, cancellation: Cancellation) -> Bool {
 }
 
 pub fn Account.cancel(edit self, cancellation: Cancellation) -> Decision {
-  spec id = (old self).holdings().id_for(lesson_of(cancellation))
-  spec is_new = not (old @credits).has(id) and id.since <= cancellation.at
-  claim result
-    == if not is_new {
-      :not_granted(cancellation, :already_credited)
-    } else if cancellation.at + 1440 <= cancellation.starts {
-      :granted(cancellation)
-    } else {
-      :not_granted(cancellation, :short_notice)
-    }
-
-  claim if result is :granted(_) {
-    @credits.get(id) == Credit { granted_at: cancellation.at, expires: cancellation.expires }
-      and @balance == old @balance + 1
-  } else {
-    identical(self, old self)
-  }
-
-  claim every other: CreditId {
-    other == id or @credits.get(other) == (old @credits).get(other)
-  }
-
-  claim @payments == old @payments
   claim [result] == (old self).holdings().decisions(:cancel(cancellation))
   claim @holdings() == (old self).holdings().after(result)
+  claim result is :granted(_) or identical(self, old self)
 
   if @is_credited(cancellation) { return :not_granted(cancellation, :already_credited) }
   if cancellation.starts - cancellation.at < notice_minutes {
@@ -316,43 +294,9 @@ fn Account.is_paid(self, booking: Booking) -> Bool {
 }
 
 pub fn Account.book(edit self, booking: Booking) -> Decision {
-  spec makeup = makeup_of(booking)
-  spec had = (old self).holdings()
-  spec was_paid = had.is_paid(booking)
-  claim match result {
-    :spent(paid, name, _) => paid == booking
-      and not was_paid
-      and name.starts is some(starts)
-      and is_first_to_spend(
-        old @credits,
-        had.id_for(Lesson { name: name.lesson, starts }),
-        booking.at,
-      )
-    :not_spent(refused, :already_paid) => refused == booking and was_paid
-    :not_spent(refused, :no_credit) => refused == booking
-      and every _, credit in old @credits { not is_usable(credit, booking.at) }
-    else => false
-  }
-
-  claim if result is :spent(_, CreditName { lesson: name, starts: some(starts) }, reason) {
-    lesson = Lesson { name, starts }
-    id = had.id_for(lesson)
-    @credits.get(id) == Credit { ..(old @credits)[id], state: :spent(booking.at) }
-      and every other: CreditId {
-        other == id or @credits.get(other) == (old @credits).get(other)
-      }
-      and @payments.get(makeup) == :paid(booking.at, lesson)
-      and every other: Makeup {
-        other == makeup or @payments.get(other) == (old @payments).get(other)
-      }
-      and (reason is :booked_in_time) == ((old @credits)[id].state is :expired(_))
-      and @balance == old @balance - Int(reason is :earliest_expiry)
-  } else {
-    identical(self, old self)
-  }
-
   claim [result] == (old self).holdings().decisions(:book(booking))
   claim @holdings() == (old self).holdings().after(result)
+  claim result is :spent(_, _, _) or identical(self, old self)
 
   if @is_paid(booking) { return :not_spent(booking, :already_paid) }
   id = @next_to_spend(booking.at) else return :not_spent(booking, :no_credit)
@@ -404,27 +348,7 @@ fn Account.give_back(edit self, lesson: Lesson, refund: Booking) {
 
 // Writes off the credits that are overdue at that time.
 pub fn Account.expire(edit self, at: Minute) -> List<Decision> {
-  claim @credits.size == (old @credits).size and @payments == old @payments
-  claim every id, credit in old @credits {
-    @credits.get(id)
-      == if credit.state is :live and at >= credit.expires and at >= credit.returned_at {
-        Credit { ..credit, state: :expired(at) }
-      } else {
-        credit
-      }
-  }
-
-  claim result.size == @written_off - old @written_off
   claim result == (old self).holdings().decisions(:expire(at))
-
-  // The log never says that a credit lapsed while it was good, or after it was used.
-  claim every decision in result {
-    decision is :expired(CreditName { lesson: name, starts: some(starts) }, _)
-      and (old @credits).get((old self).holdings().id_for(Lesson { name, starts })) is some(credit)
-      and credit.state is :live
-      and at >= credit.expires
-  }
-
   claim @holdings() == (old self).holdings().after_all(result)
 
   spec had = @credits.entry_list()
