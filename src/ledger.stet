@@ -174,3 +174,12 @@ pub fn Ledger.standings(self, now: Minute) -> List<(Text, Standing)> {
   standings = students.map(student => (student, @accounts[student].standing(now)))
   standings
 }
+
+// Every entry in a ledger's log could follow the ones before it.
+pub proof fn each_entry_followed(writer: Ledger, index: Int) {
+  claim if 0 <= index < writer.log.size { can_follow(writer.log[..index], writer.log[index]) }
+
+  if writer.log.get(index) is some(entry) {
+    rules.prefix_is_sound(writer.log, index + 1, entry.student)
+  }
+}

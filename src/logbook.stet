@@ -47,7 +47,7 @@ pub fn Logbook.read(contents: [u8]) -> Logbook {
       }
     } by {
       first_line(rest, writer.log[book.records.size..])
-      each_entry_followed(writer, book.records.size)
+      ledger.each_entry_followed(writer, book.records.size)
     }
 
     line = book.records.size + 1

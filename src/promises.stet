@@ -187,7 +187,7 @@ pub proof fn no_earlier_row_undoes_a_correction(
     not pays_for(next, student, makeup) and not calls_off(next, student, makeup)
   }
 
-  an_entry_followed(school, index)
+  ledger.each_entry_followed(school, index)
   holdings_know_first(before, student, lesson.name)
   holdings_know_grant(before, student, lesson)
   holdings_keep_times(before, correction)
@@ -240,7 +240,7 @@ pub proof fn expiry_is_kept(school: Ledger, index: Int, lesson: Lesson) {
     grant is some(it) and time_of(use) >= it.expires
   }
 
-  an_entry_followed(school, index)
+  ledger.each_entry_followed(school, index)
   holdings_know_first(school.log[..index], use.student, lesson.name)
   holdings_know_grant(school.log[..index], use.student, lesson)
 }
@@ -333,23 +333,8 @@ pub proof fn no_good_credit_is_passed_over(
   holdings_know_corrections(log, student, lesson, makeup)
 }
 
-// A row that succeeded adds nothing when it's run again, however much later, and even if a
-// correction has reversed it.
-pub proof fn a_success_stands(school: Ledger, entry: Entry, row: Event) {
-  require school.log.has(entry), rules.decides(entry, row)
-  claim if entry.decision is :granted(_)
-      | :spent(_, _, _)
-      | :awarded(_, _)
-      | :refunded(_, _, _)
-      | :revoked(_, _) {
-    entries_for(school.log, row).is_empty()
-  }
-
-  holdings_keep_times(school.log, entry)
-  holdings_are_sound(school.log, entry.student)
-}
-
-// Nor does it among the other rows of a run.
+// A row that succeeded is never decided again, however much later it's run and among whatever other
+// rows, even if a correction has reversed it.
 pub proof fn no_run_repeats_a_success(log: [Entry], rows: [Event], entry: Entry, row: Event) {
   spec after = log_after(log, rows)
   claim log.is_prefix_of(after)

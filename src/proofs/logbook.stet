@@ -23,11 +23,3 @@ proof fn first_line(text: [u8], entries: [Entry]) {
       and has_lines(rest, entries[1..])
   }
 }
-
-proof fn each_entry_followed(writer: Ledger, index: Int) {
-  claim if 0 <= index < writer.log.size { rules.can_follow(writer.log[..index], writer.log[index]) }
-
-  if writer.log.get(index) is some(entry) {
-    rules.prefix_is_sound(writer.log, index + 1, entry.student)
-  }
-}

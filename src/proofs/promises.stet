@@ -48,16 +48,6 @@ proof fn credit_after(had: Holdings, decision: Decision, lesson: Lesson) {
   }
 }
 
-proof fn an_entry_followed(school: Ledger, index: Int) {
-  require 0 <= index < school.log.size
-
-  spec entry = school.log[index]
-  claim holdings_in(school.log[..index], entry.student) is some(had)
-    and had.after(entry.decision) is not none
-
-  rules.prefix_is_sound(school.log, index + 1, entry.student)
-}
-
 spec fn spent_count(has: Holdings) -> Int { has.credits.count(it => it.value.state is :spent(_)) }
 
 spec fn revoked_count(has: Holdings) -> Int { has.credits.count(it => it.value.state is :revoked) }
