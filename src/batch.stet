@@ -30,7 +30,8 @@ pub fn in_time_order(take rows: List<BatchRow>) -> List<BatchRow> {
   rows
 }
 
-data Row { line: Int, header: [Text], cells: [Text] }
+// A row as the file has it, before its cells are understood.
+data RawRow { line: Int, header: [Text], cells: [Text] }
 
 // Returns the rows above the first that's malformed or is later than `now`, and that one's problem.
 pub fn read(text: Str, now: Minute) -> (List<BatchRow>, BadRow?) {
@@ -62,7 +63,7 @@ fn read_rows(text: Str, now: Minute, edit rows: List<BatchRow>) {
   var reader = csv.reader(text, ',')
   header = read_header(edit reader)
   while next_row(edit reader) {
-    row = Row { line: reader.line, header, cells: reader.row }
+    row = RawRow { line: reader.line, header, cells: reader.row }
 
     // CSV takes all that's between two quotes for one cell, even other students' rows.
     if row.cells.any(cell => cell.has('\n') or cell.has('\r')) { fail bad_row(row, stray_quote) }
@@ -70,7 +71,7 @@ fn read_rows(text: Str, now: Minute, edit rows: List<BatchRow>) {
       fail bad_row(row, "a row has a different number of cells than the header")
     }
 
-    event = Event { student: name(row, "student"), action: action(row, now) }
+    event = Event { student: visible_text(row, "student"), action: action(row, now) }
 
     // A mistyped time in the future would write off credits that are still good.
     if event.action.at() > now { fail bad_row(row, "at is later than --now") }
@@ -121,12 +122,12 @@ fn next_row(edit reader: csv.Reader) -> Bool {
 }
 
 // Only the office's rows may leave their time blank. A student's notice is never guessed.
-fn is_for_now(row: Row) -> Bool {
+fn is_for_now(row: RawRow) -> Bool {
   cell(row, "at").is_empty()
     and Kind.from_name(cell(row, "event")) is some(:award | :refund | :revoke | :expire)
 }
 
-fn action(row: Row, now: Minute) -> Action {
+fn action(row: RawRow, now: Minute) -> Action {
   // A row has the time that was typed, and only the office's can do without one.
   claim if succeeds {
     if cell(row, "at").is_empty() {
@@ -148,7 +149,7 @@ fn action(row: Row, now: Minute) -> Action {
     :refund => :refund(booking(row, at), note(row))
     :revoke => {
       check_empty(row, ["expires"])
-      lesson = name(row, "lesson")
+      lesson = visible_text(row, "lesson")
       :revoke(Revocation { lesson, at, starts: minute(row, "starts") }, note(row))
     }
     :expire => {
@@ -158,36 +159,37 @@ fn action(row: Row, now: Minute) -> Action {
   }
 }
 
-fn cancellation(row: Row, at: Minute) -> Cancellation {
-  lesson = name(row, "lesson")
+fn cancellation(row: RawRow, at: Minute) -> Cancellation {
+  lesson = visible_text(row, "lesson")
   (starts, expires) = (minute(row, "starts"), minute(row, "expires"))
   if expires <= at and not is_for_now(row) { fail bad_row(row, early_expiry) }
   Cancellation { lesson, at, starts, expires }
 }
 
-fn booking(row: Row, at: Minute) -> Booking {
+fn booking(row: RawRow, at: Minute) -> Booking {
   check_empty(row, ["expires"])
-  lesson = name(row, "lesson")
+  lesson = visible_text(row, "lesson")
   starts: Minute? = if cell(row, "starts").is_empty() { none } else { minute(row, "starts") }
   Booking { lesson, at, starts }
 }
 
 // Only a correction needs this column, so the header may have any number of them until one comes.
-fn note(row: Row) -> Text {
+fn note(row: RawRow) -> Text {
   match row.header.count(heading => heading == "note") {
     0 => fail bad_row(row, "a correction needs a column called note")
-    1 => name(row, "note")
+    1 => visible_text(row, "note")
     else => fail bad_row(row, "a correction needs just one column called note")
   }
 }
 
-fn cell(row: Row, column: Str) -> Str {
+fn cell(row: RawRow, column: Str) -> Str {
   index =
     row.header.find_where(heading => heading == column) else panic("the header has every column")
   unicode.trim(row.cells[index])
 }
 
-fn name(row: Row, column: Str) -> Text {
+// Reads a name or a note.
+fn visible_text(row: RawRow, column: Str) -> Text {
   text = cell(row, column)
   if names.key(text).is_empty() { fail bad_row(row, "{column} is empty") }
   if text.chars.any(char => char.is_unsafe_to_print()) {
@@ -197,13 +199,13 @@ fn name(row: Row, column: Str) -> Text {
   text
 }
 
-fn minute(row: Row, column: Str) -> Minute {
+fn minute(row: RawRow, column: Str) -> Minute {
   if cell(row, column).to_int() is some(number) and Minute.of(number) is some(time) { return time }
   fail bad_row(row, "{column} must be a whole number of minutes, from 0 up")
 }
 
 // A value that would be ignored means that the teacher expects something that won't happen.
-fn check_empty(row: Row, unused: [Str]) {
+fn check_empty(row: RawRow, unused: [Str]) {
   for column in unused {
     if not cell(row, column).is_empty() {
       fail bad_row(row, "{column} must be empty when the event is {cell(row, "event")}")
@@ -211,4 +213,4 @@ fn check_empty(row: Row, unused: [Str]) {
   }
 }
 
-fn bad_row(row: Row, problem: Str) -> BadRow { BadRow { line: row.line, problem } }
+fn bad_row(row: RawRow, problem: Str) -> BadRow { BadRow { line: row.line, problem } }

@@ -25,11 +25,11 @@ data Options {
 }
 
 type Command =
-  | run(batches: Batches, AsOf)  // decide the rows of these CSV files, and print the balances
-  | balances(AsOf)               // print every student's balance
-  | search(student: Text)        // print every decision about a student, with its reason
+  | run(batches: FileNames, AsOf)  // decide the rows of these CSV files, and print the balances
+  | balances(AsOf)                 // print every student's balance
+  | search(student: Text)          // print every decision about a student, with its reason
 
-type Batches = List<cli.File> where it.size > 0
+type FileNames = List<cli.File> where it.size > 0
 
 data AsOf {
   now: Minute,  // the current time, in whole minutes
@@ -45,7 +45,13 @@ type Failure =
   | bad_log(message: Text)
   | output_lost(message: Text)
 
-data Summary { outcome: Outcome = Outcome {}, skipped: List<Event> = [], balances: Text = "" }
+data Summary {
+  outcome: Outcome = Outcome {},
+
+  // The blank corrections to name. They're only some of the skipped rows, which the outcome counts.
+  skipped_reruns: List<Event> = [],
+  balances: Text = "",
+}
 
 // A file's rows, as far as its first problem.
 data Batch { file: Text, rows: List<BatchRow> = [], problem: Text? = none }
@@ -124,8 +130,8 @@ fn decide_rows(log: Path, contents: [u8], batches: [Batch], now: Minute) -> (Lis
   // a ledger's log, so the next command can read it, and the balances are that ledger's.
   claim if succeeds and Logbook.read(contents) returns was {
     (saved, summary) = result
-    kept = reruns.plan(all_rows(batches), was).rows
-    expected = rules.log_after(was.ledger.log, events.in_time_order(kept))
+    planned = reruns.plan(all_rows(batches), was).rows
+    expected = rules.log_after(was.ledger.log, events.in_time_order(planned))
     saved.starts_with(contents)
       and logbook.has_lines(saved, expected)
       and was.ledger.log + summary.outcome.entries == expected
@@ -143,10 +149,10 @@ fn decide_rows(log: Path, contents: [u8], batches: [Batch], now: Minute) -> (Lis
   check_time(book, now)
 
   outcome = book.ledger.process(plan.rows)
-  skipped = plan.skipped(outcome.entries)
+  skipped_reruns = plan.skipped_reruns(outcome.entries)
   balances = report.balances(book.ledger.standings(now))
   saved = logbook.extended(contents, outcome.entries)
-  (saved, Summary { outcome, skipped, balances })
+  (saved, Summary { outcome, skipped_reruns, balances })
 }
 
 // A run that's repeated at once, as after a crash, adds nothing, even by its `expire` rows. The
@@ -174,22 +180,24 @@ pub proof fn a_repeated_run_adds_nothing(log: Path, contents: [u8], batches: [Ba
           sorted = read.map(row => row.event)
           first = names.respelled(sorted, was.records)
           second = names.respelled(sorted, then.records)
-          kept = reruns.plan(all_rows(batches), was).rows
-          kept_again = reruns.plan(all_rows(batches), then).rows
-          decided = events.in_time_order(kept)
+          planned = reruns.plan(all_rows(batches), was).rows
+          planned_again = reruns.plan(all_rows(batches), then).rows
+          decided = events.in_time_order(planned)
           if awards_expire_later(was.ledger.log)
               or every row in all_rows(batches) { not row.has_blank_time } {
             prove every row in read { all_rows(batches).has(row) }
-            planned_rows_expire_later(kept, read, first, was.ledger.log)
-            planned_rows_keep_their_names(kept, read, first, was.ledger.log)
-            prove every row in decided { kept.has(row) }
+            planned_rows_expire_later(planned, read, first, was.ledger.log)
+            planned_rows_keep_their_names(planned, read, first, was.ledger.log)
+            prove every row in decided { planned.has(row) }
             prove then.ledger.log == rules.log_after(was.ledger.log, decided)
             rows_are_spelled_as_before(was, then, sorted, first, second, decided)
-            a_second_plan_has_no_new_row(kept, kept_again, read, first, was.ledger.log, decided)
+            a_second_plan_has_no_new_row(
+              planned, planned_again, read, first, was.ledger.log, decided,
+            )
             promises.a_second_run_adds_nothing(
               was.ledger.log,
-              kept,
-              events.in_time_order(kept_again),
+              planned,
+              events.in_time_order(planned_again),
             )
           }
         }
@@ -205,7 +213,7 @@ spec fn awards_expire_later(log: [Entry]) -> Bool {
 }
 
 // Whether the office has typed a time for the correction, and so asked for it afresh.
-spec fn is_typed(rows: [BatchRow], correction: Event) -> Bool {
+spec fn has_typed_time(rows: [BatchRow], correction: Event) -> Bool {
   any row in rows {
     not row.has_blank_time and names.is_same_row(correction, row.event)
   }
@@ -224,7 +232,7 @@ pub proof fn a_blank_correction_counts_once(
     if Logbook.read(contents) returns was {
       if was.ledger.log.any(entry => rules.makes(entry, correction))
           and rules.is_decided(summary.outcome.entries, correction) {
-        is_typed(all_rows(batches), correction)
+        has_typed_time(all_rows(batches), correction)
       }
     }
   }
@@ -261,7 +269,7 @@ pub proof fn a_rerun_reverses_nothing_newer(
 ) {
   require first.any(entry => rules.is_about(entry, correction))
   require every entry in first { promises.time_of(entry) <= first_now }
-  require not is_typed(all_rows(batches), correction)
+  require not has_typed_time(all_rows(batches), correction)
   claim if decide_rows(log, contents, batches, now) returns (_, summary) {
     if Logbook.read(contents) returns was and first.is_prefix_of(was.ledger.log) {
       added = summary.outcome.entries
@@ -317,10 +325,10 @@ fn run(log: Path, files: [cli.File], now: Minute) {
     fail Failure.bad_log("couldn't update the log: {e.unquoted()}")
   }
 
-  Summary { outcome, skipped, balances } = summary
+  Summary { outcome, skipped_reruns, balances } = summary
   if is_new_log { tell("started a new log in {log}") }
   for entry in outcome.entries { Record.of(entry).announce() }
-  for row in skipped { tell(report.skipped(row)) }
+  for row in skipped_reruns { tell(report.skipped(row)) }
   if outcome.repeats > 0 {
     tell("skipped {outcome.repeats.with_noun("row", "rows")} that the log already has")
   }
@@ -381,7 +389,7 @@ fn main() -> u8 {
   log: Path = if options.log is some(file) { file.path() } else { "makeups.jsonl" }
   {
     match options.command {
-      :run(batches, as_of) => run(log, batches, as_of.now)
+      :run(files, as_of) => run(log, files, as_of.now)
       :balances(as_of) => show_balances(log, as_of.now)
       :search(student) => search(log, student)
     }

@@ -79,8 +79,8 @@ pub fn respelled(rows: [Event], log: [Record]) -> List<Event> {
   }
 
   spec logged = in_log(log)
-  spec typed = in_rows(rows)
-  spec owned = with_students_respelled(typed, logged)
+  spec written = in_rows(rows)
+  spec owned = with_students_respelled(written, logged)
   var students = Spellings {}, lessons = Map<Text, Spellings>()
   for index, record in log {
     invariant students.from_log == students_in(logged[..index]) and students.from_rows.is_empty()
@@ -99,17 +99,17 @@ pub fn respelled(rows: [Event], log: [Record]) -> List<Event> {
   var respelled_rows = copy rows
   for index, edit row in respelled_rows {
     invariant students.from_log == students_in(logged)
-      and students.from_rows == students_in(typed[..index])
+      and students.from_rows == students_in(written[..index])
     invariant every student: Text {
       was_given(lessons, student, lessons_in(logged, student), lessons_in(owned[..index], student))
     }
 
-    invariant every i in 0..index { in_row(respelled_rows[i]) == respelling(typed, logged)[i] }
+    invariant every i in 0..index { in_row(respelled_rows[i]) == respelling(written, logged)[i] }
 
-    proof one_more(typed, index)
+    proof one_more(written, index)
     proof one_more(owned, index)
-    proof later_rows_are_ignored(typed, logged, index)
-    prove in_row(row) == typed[index]
+    proof later_rows_are_ignored(written, logged, index)
+    prove in_row(row) == written[index]
     row.student = students.choose(row.student)
     prove in_row(row) == owned[index]
     edit theirs = lessons.get_or_insert(row.student, Spellings {})
@@ -123,7 +123,7 @@ pub fn respelled(rows: [Event], log: [Record]) -> List<Event> {
     }
 
     prove theirs.from_rows == lessons_in(owned[..index + 1], row.student)
-    prove in_row(row) == respelling(typed, logged)[index]
+    prove in_row(row) == respelling(written, logged)[index]
   }
 
   proof no_second_account(respelled_rows, rows, log)
@@ -152,10 +152,10 @@ pub spec fn in_log(log: [Record]) -> [Names] {
 }
 
 // The rule on spellings in NOTES.md's words. A lesson's name is matched among its student's alone.
-pub spec fn respelling(typed: [Names], logged: [Names]) -> [Names] {
-  claim result.size == typed.size
+pub spec fn respelling(written: [Names], logged: [Names]) -> [Names] {
+  claim result.size == written.size
 
-  owned = with_students_respelled(typed, logged)
+  owned = with_students_respelled(written, logged)
   owned.map(it => Names {
     student: it.student,
     lesson: if it.lesson is some(name) {
@@ -166,15 +166,15 @@ pub spec fn respelling(typed: [Names], logged: [Names]) -> [Names] {
   })
 }
 
-spec fn with_students_respelled(typed: [Names], logged: [Names]) -> [Names] {
-  typed.map(it => Names {
+spec fn with_students_respelled(written: [Names], logged: [Names]) -> [Names] {
+  written.map(it => Names {
     ..it,
-    student: spelling(it.student, students_in(logged), students_in(typed)),
+    student: spelling(it.student, students_in(logged), students_in(written)),
   })
 }
 
-spec fn spelling(name: Text, logged: [Text], typed: [Text]) -> Text {
-  if logged.has(name) { name } else { first_with(key_of(name), logged + typed) else name }
+spec fn spelling(name: Text, logged: [Text], written: [Text]) -> Text {
+  if logged.has(name) { name } else { first_with(key_of(name), logged + written) else name }
 }
 
 spec fn first_with(its_key: Text, names: [Text]) -> Text? {

@@ -63,7 +63,7 @@ pub fn plan(take rows: List<BatchRow>, book: Logbook) -> Plan {
 }
 
 // Returns the reruns that added nothing, given the entries that the run added.
-pub fn Plan.skipped(self, added: [Entry]) -> List<Event> {
+pub fn Plan.skipped_reruns(self, added: [Entry]) -> List<Event> {
   if @reruns.is_empty() { return [] }
   decided = Set.of(added.filter_map(entry => entry.row()))
   @reruns.filter(row => not decided.has(row))
@@ -98,7 +98,7 @@ fn row_of(correction: Record) -> Event {
   entry.row() else panic("a correction isn't a write-off")
 }
 
-// Corrections that differ only in their times, or in how a note was typed, come out equal.
+// Corrections that differ only in their times, or in how a note is spelled, come out equal.
 fn identity(take row: Event) -> Event {
   claim result == identity_of(old row)
 

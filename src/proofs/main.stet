@@ -143,7 +143,8 @@ proof fn a_decided_row_is_typed_or_as_logged(
 ) {
   claim if decide_rows(log, contents, batches, now) returns (_, summary) {
     if Logbook.read(contents) returns was and rules.is_decided(summary.outcome.entries, row) {
-      is_typed(all_rows(batches), row) or (rules.as_logged(was.ledger.log, row) else row) == row
+      has_typed_time(all_rows(batches), row)
+        or (rules.as_logged(was.ledger.log, row) else row) == row
     }
   }
 

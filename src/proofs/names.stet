@@ -5,12 +5,12 @@ spec fn was_given(
   lessons: Map<Text, Spellings>,
   student: Text,
   logged: [Text],
-  typed: [Text],
+  written: [Text],
 ) -> Bool {
   if lessons.get(student) is some(theirs) {
-    theirs.from_log == logged and theirs.from_rows == typed
+    theirs.from_log == logged and theirs.from_rows == written
   } else {
-    logged.is_empty() and typed.is_empty()
+    logged.is_empty() and written.is_empty()
   }
 }
 
@@ -32,30 +32,31 @@ proof fn one_more(names: [Names], index: Int) {
   }
 }
 
-proof fn later_names_are_ignored(name: Text, logged: [Text], typed: [Text], later: [Text]) {
-  require typed.has(name)
-  claim spelling(name, logged, typed + later) == spelling(name, logged, typed)
+proof fn later_names_are_ignored(name: Text, logged: [Text], written: [Text], later: [Text]) {
+  require written.has(name)
+  claim spelling(name, logged, written + later) == spelling(name, logged, written)
 }
 
-proof fn later_rows_are_ignored(typed: [Names], logged: [Names], index: Int) {
-  require 0 <= index < typed.size
+proof fn later_rows_are_ignored(written: [Names], logged: [Names], index: Int) {
+  require 0 <= index < written.size
 
-  spec owned = with_students_respelled(typed, logged)
+  spec owned = with_students_respelled(written, logged)
   spec student = owned[index].student
   claim student
-    == spelling(typed[index].student, students_in(logged), students_in(typed[..index + 1]))
-  claim respelling(typed, logged)[index] == Names {
+    == spelling(written[index].student, students_in(logged), students_in(written[..index + 1]))
+  claim respelling(written, logged)[index] == Names {
     student,
-    lesson: if typed[index].lesson is some(name) {
+    lesson: if written[index].lesson is some(name) {
       spelling(name, lessons_in(logged, student), lessons_in(owned[..index + 1], student))
     } else {
       none
     },
   }
 
-  prove students_in(typed) == students_in(typed[..index + 1]) + students_in(typed[index + 1..])
+  prove students_in(written)
+    == students_in(written[..index + 1]) + students_in(written[index + 1..])
   prove owned == owned[..index + 1] + owned[index + 1..]
-  if typed[index].lesson is some(name) {
+  if written[index].lesson is some(name) {
     later_names_are_ignored(
       name,
       lessons_in(logged, student),
@@ -66,21 +67,21 @@ proof fn later_rows_are_ignored(typed: [Names], logged: [Names], index: Int) {
 }
 
 // Whether the spelling is one of the log's, or else the only one that its name is given.
-spec fn is_chosen(name: Text, logged: [Text], typed: [Text]) -> Bool {
+spec fn is_chosen(name: Text, logged: [Text], written: [Text]) -> Bool {
   logged.has(name)
-    or (first_with(key_of(name), logged) is none and first_with(key_of(name), typed) == name)
+    or (first_with(key_of(name), logged) is none and first_with(key_of(name), written) == name)
 }
 
-proof fn one_spelling(name: Text, logged: [Text], typed: [Text]) {
-  require typed.has(name)
-  claim is_chosen(spelling(name, logged, typed), logged, typed)
+proof fn one_spelling(name: Text, logged: [Text], written: [Text]) {
+  require written.has(name)
+  claim is_chosen(spelling(name, logged, written), logged, written)
 }
 
 proof fn no_second_account(spelled: [Event], rows: [Event], log: [Record]) {
   require in_rows(spelled) == respelling(in_rows(rows), in_log(log))
 
   spec logged = students_in(in_log(log))
-  spec typed = students_in(in_rows(rows))
+  spec written = students_in(in_rows(rows))
   claim every row in spelled {
     is_logged(log, row.student)
       or every record in log { key_of(record.student) != key_of(row.student) }
@@ -95,85 +96,90 @@ proof fn no_second_account(spelled: [Event], rows: [Event], log: [Record]) {
   }
 
   prove every name: Text { logged.has(name) == is_logged(log, name) }
-  prove every i, row in spelled { is_chosen(row.student, logged, typed) } by {
-    prove in_rows(spelled)[i].student == spelling(typed[i], logged, typed)
-    one_spelling(typed[i], logged, typed)
+  prove every i, row in spelled { is_chosen(row.student, logged, written) } by {
+    prove in_rows(spelled)[i].student == spelling(written[i], logged, written)
+    one_spelling(written[i], logged, written)
   }
 }
 
-proof fn logging_keeps_a_spelling(name: Text, logged: [Text], more: [Text], typed: [Text]) {
-  require every it in more { is_chosen(it, logged, typed) }
-  claim spelling(name, logged + more, typed) == spelling(name, logged, typed)
+proof fn logging_keeps_a_spelling(name: Text, logged: [Text], more: [Text], written: [Text]) {
+  require every it in more { is_chosen(it, logged, written) }
+  claim spelling(name, logged + more, written) == spelling(name, logged, written)
 
-  first_of_joined(logged, typed)
+  first_of_joined(logged, written)
   first_of_joined(logged, more)
-  first_of_joined(logged + more, typed)
+  first_of_joined(logged + more, written)
   if first_with(key_of(name), more) is some(first) {
     prove more.has(first) and key_of(first) == key_of(name)
   }
 }
 
 // Once some of the respelled names are in the log, the same rows are still spelled as they were.
-pub proof fn logging_keeps_spellings(typed: [Names], logged: [Names], more: [Names]) {
-  require every it in more { respelling(typed, logged).has(it) }
-  claim respelling(typed, logged + more) == respelling(typed, logged)
+pub proof fn logging_keeps_spellings(written: [Names], logged: [Names], more: [Names]) {
+  require every it in more { respelling(written, logged).has(it) }
+  claim respelling(written, logged + more) == respelling(written, logged)
 
-  logging_keeps_students(typed, logged, more)
-  prove every i in 0..typed.size {
-    respelling(typed, logged + more)[i] == respelling(typed, logged)[i]
+  logging_keeps_students(written, logged, more)
+  prove every i in 0..written.size {
+    respelling(written, logged + more)[i] == respelling(written, logged)[i]
   } by {
-    if typed[i].lesson is some(name) {
+    if written[i].lesson is some(name) {
       logging_keeps_a_lesson(
-        typed,
+        written,
         logged,
         more,
-        with_students_respelled(typed, logged)[i].student,
+        with_students_respelled(written, logged)[i].student,
         name,
       )
     }
   }
 }
 
-proof fn logging_keeps_students(typed: [Names], logged: [Names], more: [Names]) {
-  require every it in more { respelling(typed, logged).has(it) }
-  claim with_students_respelled(typed, logged + more) == with_students_respelled(typed, logged)
+proof fn logging_keeps_students(written: [Names], logged: [Names], more: [Names]) {
+  require every it in more { respelling(written, logged).has(it) }
+  claim with_students_respelled(written, logged + more) == with_students_respelled(written, logged)
 
-  prove every i, it in respelling(typed, logged) {
-    is_chosen(it.student, students_in(logged), students_in(typed))
+  prove every i, it in respelling(written, logged) {
+    is_chosen(it.student, students_in(logged), students_in(written))
   } by {
-    one_spelling(students_in(typed)[i], students_in(logged), students_in(typed))
+    one_spelling(students_in(written)[i], students_in(logged), students_in(written))
   }
 
-  prove every it in typed {
-    spelling(it.student, students_in(logged + more), students_in(typed))
-      == spelling(it.student, students_in(logged), students_in(typed))
+  prove every it in written {
+    spelling(it.student, students_in(logged + more), students_in(written))
+      == spelling(it.student, students_in(logged), students_in(written))
   } by {
-    logging_keeps_a_spelling(it.student, students_in(logged), students_in(more), students_in(typed))
+    logging_keeps_a_spelling(
+      it.student,
+      students_in(logged),
+      students_in(more),
+      students_in(written),
+    )
   }
 }
 
 proof fn logging_keeps_a_lesson(
-  typed: [Names],
+  written: [Names],
   logged: [Names],
   more: [Names],
   student: Text,
   name: Text,
 ) {
-  require every it in more { respelling(typed, logged).has(it) }
+  require every it in more { respelling(written, logged).has(it) }
 
-  spec owned = with_students_respelled(typed, logged)
-  spec (theirs_logged, theirs_typed) = (lessons_in(logged, student), lessons_in(owned, student))
-  claim spelling(name, lessons_in(logged + more, student), theirs_typed)
-    == spelling(name, theirs_logged, theirs_typed)
+  spec owned = with_students_respelled(written, logged)
+  spec (theirs_logged, theirs_written) = (lessons_in(logged, student), lessons_in(owned, student))
+  claim spelling(name, lessons_in(logged + more, student), theirs_written)
+    == spelling(name, theirs_logged, theirs_written)
 
-  prove every i, it in respelling(typed, logged) {
+  prove every i, it in respelling(written, logged) {
     if it.student == student and it.lesson is some(chosen) {
-      is_chosen(chosen, theirs_logged, theirs_typed)
+      is_chosen(chosen, theirs_logged, theirs_written)
     }
   } by {
-    if owned[i].lesson is some(given) { one_spelling(given, theirs_logged, theirs_typed) }
+    if owned[i].lesson is some(given) { one_spelling(given, theirs_logged, theirs_written) }
   }
 
   prove every chosen in lessons_in(more, student) { more.has(Names { student, lesson: chosen }) }
-  logging_keeps_a_spelling(name, theirs_logged, lessons_in(more, student), theirs_typed)
+  logging_keeps_a_spelling(name, theirs_logged, lessons_in(more, student), theirs_written)
 }
