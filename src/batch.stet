@@ -6,7 +6,7 @@ import ./names
 import ./rules
 
 const columns = ["event", "student", "lesson", "at", "starts", "expires"]
-pub const early_expiry = "expires must be later than at"
+const early_expiry = "expires must be later than at"
 const stray_quote = "a cell has a line break; look for a stray quote"
 
 // What the `event` column may say.
@@ -16,11 +16,6 @@ pub data BadRow { line: Int, problem: Text }
 
 // If the row left its time blank, the event has the run's.
 pub data BatchRow { line: Int, event: Event, has_blank_time: Bool }
-
-// Whether it's a blank award whose expiry has come. That's a bad row unless the log has it.
-pub fn BatchRow.is_old_award(self) -> Bool {
-  @has_blank_time and @event.action is :award(it, _) and it.expires <= it.at
-}
 
 pub fn in_time_order(take rows: List<BatchRow>) -> List<BatchRow> {
   claim is_permutation(result, old rows)
@@ -162,8 +157,17 @@ fn action(row: RawRow, now: Minute) -> Action {
 fn cancellation(row: RawRow, at: Minute) -> Cancellation {
   lesson = visible_text(row, "lesson")
   (starts, expires) = (minute(row, "starts"), minute(row, "expires"))
+
+  // A blank award's time isn't known yet, so `problem_if_new` checks its expiry.
   if expires <= at and not is_for_now(row) { fail bad_row(row, early_expiry) }
   Cancellation { lesson, at, starts, expires }
+}
+
+// What's wrong with the row unless the log has it. A new blank award is made at `--now`, so it has
+// to expire after that. One that the log has keeps its logged minute, and was checked at the time.
+pub fn BatchRow.problem_if_new(self) -> BadRow? {
+  has_expired = @has_blank_time and @event.action is :award(it, _) and it.expires <= it.at
+  if has_expired { BadRow { line: @line, problem: early_expiry } } else { none }
 }
 
 fn booking(row: RawRow, at: Minute) -> Booking {

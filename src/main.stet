@@ -1,11 +1,11 @@
 part proofs/main
 
 import cli
-import cores
 import io
 import system
 import ./batch { BatchRow }
 import ./events { Event, Minute }
+import ./intake { BadBatches, Batch, all_rows, read_batches }
 import ./ledger { Entry, Ledger, Outcome }
 import ./logbook { Logbook }
 import ./names
@@ -41,7 +41,7 @@ AsOf is cli.Cli { now as "--now MINUTE" }
 // Each message is a line for the user.
 type Failure =
   | not_found(message: Text)
-  | bad_input(messages: List<Text>)
+  | bad_input(message: Text)
   | bad_log(message: Text)
   | output_lost(message: Text)
 
@@ -51,55 +51,6 @@ data Summary {
   // The blank corrections to name. They're only some of the skipped rows, which the outcome counts.
   skipped_reruns: List<Event> = [],
   balances: Text = "",
-}
-
-// A file's rows, as far as its first problem.
-data Batch { file: Text, rows: List<BatchRow> = [], problem: Text? = none }
-
-fn read_batch(file: cli.File, now: Minute) -> Batch {
-  text = io.read_text(file.path()) catch e {
-    return Batch { file: file.text(), problem: "{e.unquoted()}" }
-  }
-
-  (rows, bad_row) = batch.read(text, now)
-  Batch {
-    file: file.text(),
-    rows,
-    problem: bad_row.map(it => "{file.text()}:{it.line}: {it.problem}"),
-  }
-}
-
-// Reads the batches at the same time. They're checked at once, unless only the log can tell which
-// of their rows are bad.
-fn read_batches(files: [cli.File], now: Minute) -> List<Batch> {
-  batches = cores.map(files, file => read_batch(file, now))
-  if not batches.any(it => it.rows.any(row => row.is_old_award())) { check_batches(batches, Set()) }
-  batches
-}
-
-// One bad batch stops them all, since a cancellation that's left out could cost its student a
-// makeup in another batch.
-fn check_batches(batches: [Batch], bad_awards: Set<BatchRow>) {
-  claim succeeds == every it in batches {
-    it.problem is none and every row in it.rows { not (row.is_old_award() and bad_awards.has(row)) }
-  }
-
-  problems = batches.filter_map(it => first_problem(it, bad_awards))
-  if not problems.is_empty() { fail Failure.bad_input(problems) }
-}
-
-fn first_problem(found: Batch, bad_awards: Set<BatchRow>) -> Text? {
-  award = found.rows.first_where(row => row.is_old_award() and bad_awards.has(row))
-    else return found.problem
-  "{found.file}:{award.line}: {batch.early_expiry}"
-}
-
-fn all_rows(batches: [Batch]) -> List<BatchRow> {
-  claim every row: BatchRow {
-    result.has(row) == any it in batches { it.rows.has(row) }
-  }
-
-  batches.flat_map(it => it.rows)
 }
 
 fn open_logbook(log: Path, contents: [u8]) -> Logbook {
@@ -114,7 +65,7 @@ fn check_time(book: Logbook, now: Minute) {
   claim succeeds == every record in book.records { record.at <= now }
 
   if book.records.map(record => record.at).max() is some(latest) and now < latest {
-    fail Failure.bad_input(["--now is earlier than the log, which goes up to minute {latest}"])
+    fail Failure.bad_input("--now is earlier than the log, which goes up to minute {latest}")
   }
 }
 
@@ -124,7 +75,9 @@ fn decide_rows(log: Path, contents: [u8], batches: [Batch], now: Minute) -> (Lis
     == (Logbook.read(contents) returns was
       and every record in was.records { record.at <= now }
       and every it in batches { it.problem is none }
-      and reruns.plan(all_rows(batches), was).bad_awards.is_empty())
+      and every row in all_rows(batches) {
+        row.problem_if_new() is none or reruns.plan(all_rows(batches), was).logged.has(row)
+      })
 
   // The log then has the old decisions, followed by just those that the rules give these rows. It's
   // a ledger's log, so the next command can read it, and the balances are that ledger's.
@@ -144,8 +97,7 @@ fn decide_rows(log: Path, contents: [u8], batches: [Batch], now: Minute) -> (Lis
 
   var book = open_logbook(log, contents)
   plan = reruns.plan(all_rows(batches), book)
-  check_batches(batches, plan.bad_awards)
-  proof no_bad_award_is_missed(batches, all_rows(batches), plan.bad_awards)
+  intake.check_against_log(batches, plan.logged)
   check_time(book, now)
 
   outcome = book.ledger.process(plan.rows)
@@ -366,22 +318,9 @@ fn print(text: Str) {
 
 fn tell(message: Str) { Log.line("makeups: {system.unquoted_line(message)}") }
 
-// Returns the exit code.
-fn report_failure(failure: Failure) -> u8 {
-  match failure {
-    :not_found(message) => {
-      tell(message)
-      1
-    }
-    :bad_input(messages) => {
-      for message in messages { tell(message) }
-      2
-    }
-    :bad_log(message) | :output_lost(message) => {
-      tell(message)
-      3
-    }
-  }
+fn stop(exit_code: u8, messages: [Text]) -> u8 {
+  for message in messages { tell(message) }
+  exit_code
 }
 
 fn main() -> u8 {
@@ -394,7 +333,12 @@ fn main() -> u8 {
       :search(student) => search(log, student)
     }
   } catch failure {
-    return report_failure(failure)
+    return match failure {
+      Failure(:not_found(message)) => stop(1, [message])
+      Failure(:bad_input(message)) => stop(2, [message])
+      BadBatches(it) => stop(2, it.problems.map(problem => problem.message()))
+      Failure(:bad_log(message) | :output_lost(message)) => stop(3, [message])
+    }
   }
 
   0

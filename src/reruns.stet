@@ -17,8 +17,8 @@ pub data Plan {
   // Those of them that stand for a correction with a blank time that the log has.
   reruns: List<Event> = [],
 
-  // The old awards that the log doesn't have.
-  bad_awards: Set<BatchRow> = Set(),
+  // The same corrections, as their batches have them.
+  logged: Set<BatchRow> = Set(),
 }
 
 // A correction with a blank time that the log has becomes the row that was logged, which the ledger
@@ -29,37 +29,38 @@ pub fn plan(take rows: List<BatchRow>, book: Logbook) -> Plan {
   spec read = batch.in_time_order(old rows)
   spec meant = names.respelled(read.map(row => row.event), book.records)
   claim is_planned(result.rows, read, meant, book.ledger.log)
-  claim result.bad_awards.is_empty() == every i, row in read {
-    if row.is_old_award() { rules.as_logged(book.ledger.log, meant[i]) is not none }
+  claim every i, row in read {
+    result.logged.has(row)
+      == (row.has_blank_time and rules.as_logged(book.ledger.log, meant[i]) is not none)
   }
-
-  claim every row in result.bad_awards { row.is_old_award() and read.has(row) }
 
   // A new name is spelled as in its earliest row, whichever batch was named first.
   sorted = batch.in_time_order(rows)
   var spelled = names.respelled(sorted.map(row => row.event), book.records)
   if not sorted.any(row => row.has_blank_time) { return Plan { rows: spelled } }
 
-  logged = find_corrections(book)
-  var reruns = List<Event>(), bad_awards = Set<BatchRow>()
+  places = find_corrections(book)
+  var reruns = List<Event>(), logged = Set<BatchRow>()
   for index, edit row in spelled {
     invariant every i in 0..index { spelled[i] == stands_for(read[i], meant[i], book.ledger.log) }
-    invariant every it in bad_awards { it.is_old_award() and read.has(it) }
-    invariant bad_awards.is_empty() == every i in 0..index {
-      if read[i].is_old_award() { rules.as_logged(book.ledger.log, meant[i]) is not none }
+    invariant every it: BatchRow {
+      logged.has(it) == any i in 0..index {
+        read[i] == it
+          and it.has_blank_time
+          and rules.as_logged(book.ledger.log, meant[i]) is not none
+      }
     }
 
     prove row == meant[index]
     if not sorted[index].has_blank_time { continue }
-    if logged.get(identity(row)) is some(place) {
+    if places.get(identity(row)) is some(place) {
       row = row_of(book.records[place])
       reruns.push(row)
-    } else if sorted[index].is_old_award() {
-      bad_awards.add(sorted[index])
+      logged.add(sorted[index])
     }
   }
 
-  Plan { rows: spelled, reruns, bad_awards }
+  Plan { rows: spelled, reruns, logged }
 }
 
 // Returns the reruns that added nothing, given the entries that the run added.

@@ -80,7 +80,7 @@ proof fn planned_rows_expire_later(
   }
 
   require every i, row in read {
-    if row.is_old_award() { rules.as_logged(log, spelled[i]) is not none }
+    if row.problem_if_new() is not none { rules.as_logged(log, spelled[i]) is not none }
   }
 
   require awards_expire_later(log) or every row in read { not row.has_blank_time }
@@ -161,17 +161,4 @@ proof fn a_decided_row_is_typed_or_as_logged(
       }
     }
   }
-}
-
-proof fn no_bad_award_is_missed(batches: [Batch], rows: [BatchRow], bad_awards: Set<BatchRow>) {
-  require every row: BatchRow {
-    rows.has(row) == any it in batches { it.rows.has(row) }
-  }
-
-  require every row in bad_awards { row.is_old_award() and rows.has(row) }
-  require every it in batches {
-    every row in it.rows { not (row.is_old_award() and bad_awards.has(row)) }
-  }
-
-  claim bad_awards.is_empty()
 }
