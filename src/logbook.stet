@@ -3,12 +3,15 @@
 part proofs/logbook
 
 import json
+import ./events { Minute }
 import ./ledger { Entry, Ledger }
 import ./names
 import ./records { Record }
 import ./rules
 
 pub data Damaged { line: Int, problem: Text }
+
+pub data TooEarly { latest: Minute }
 
 pub type Logbook { pub readonly records: List<Record>, pub ledger: Ledger }
 
@@ -64,6 +67,16 @@ pub fn Logbook.read(contents: [u8]) -> Logbook {
   }
 
   book
+}
+
+// Balances for an earlier time would count what hadn't happened yet.
+pub fn Logbook.check_time(self, now: Minute) {
+  // After a late batch, the log's latest decision needn't be its last.
+  claim succeeds == every record in @records { record.at <= now }
+
+  if @records.map(record => record.at).max() is some(latest) and now < latest {
+    fail TooEarly { latest }
+  }
 }
 
 // Returns a student's records, in the order in which they were decided.

@@ -3,6 +3,9 @@ import server/scenarios {
   CommandResult, check_all_or_nothing, check_concurrent, read_file, run_command, write_file,
   main_host,
 }
+import ./batch
+import ./events { Event }
+import ./ledger { Entry, Ledger }
 import ./samples { Row, batch_of, event_of, last_tick }
 
 const header = "event,student,lesson,at,starts,expires\n"

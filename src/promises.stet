@@ -353,8 +353,8 @@ pub proof fn no_run_repeats_a_success(log: [Entry], rows: [Event], entry: Entry,
   }
 }
 
-// Deciding the same rows again, or some of them, adds nothing. main.stet extends this to the rows
-// as they were read.
+// Deciding the same rows again, or some of them, adds nothing. rerun_promises.stet extends this to
+// the rows as they were read.
 pub proof fn a_second_run_adds_nothing(log: [Entry], rows: [Event], again: [Event]) {
   require every row in rows { expires_later(row) }
   require every row in again { rows.has(row) }

@@ -1,5 +1,5 @@
 // Lemmas for the proofs about repeated runs.
-part of main
+part of rerun_promises
 
 spec fn names_in(entry: Entry) -> names.Names {
   match entry.decision {
@@ -135,20 +135,19 @@ proof fn a_logged_row_stands_for_itself(log: [Entry], row: Event) {
 }
 
 proof fn a_decided_row_is_typed_or_as_logged(
-  log: Path,
   contents: [u8],
   batches: [Batch],
   now: Minute,
   row: Event,
 ) {
-  claim if decide_rows(log, contents, batches, now) returns (_, summary) {
+  claim if decide_rows(contents, batches, now) returns (_, summary) {
     if Logbook.read(contents) returns was and rules.is_decided(summary.outcome.entries, row) {
       has_typed_time(all_rows(batches), row)
         or (rules.as_logged(was.ledger.log, row) else row) == row
     }
   }
 
-  if decide_rows(log, contents, batches, now) returns (_, summary) {
+  if decide_rows(contents, batches, now) returns (_, summary) {
     if Logbook.read(contents) returns was and rules.is_decided(summary.outcome.entries, row) {
       read = batch.in_time_order(all_rows(batches))
       spelled = names.respelled(read.map(it => it.event), was.records)
