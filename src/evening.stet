@@ -1,10 +1,12 @@
 // What a run makes of its batches and the log. This touches no file, so claims can call it.
+import ./batch
 import ./events { Event, Minute }
 import ./intake { Batch, all_rows }
 import ./ledger { Ledger, Outcome }
 import ./logbook { Logbook }
+import ./names
 import ./report
-import ./reruns
+import ./reruns { Plan }
 import ./rules
 
 pub data Summary {
@@ -22,14 +24,14 @@ pub fn decide_rows(contents: [u8], batches: [Batch], now: Minute) -> (List<u8>, 
       and every record in was.records { record.at <= now }
       and every it in batches { it.problem is none }
       and every row in all_rows(batches) {
-        row.problem_if_new() is none or reruns.plan(all_rows(batches), was).logged.has(row)
+        row.problem_if_new() is none or plan_rows(batches, was).logged.has(row)
       })
 
   // The log then has the old decisions, followed by just those that the rules give these rows. It's
   // a ledger's log, so the next command can read it, and the balances are that ledger's.
   claim if succeeds and Logbook.read(contents) returns was {
     (saved, summary) = result
-    planned = reruns.plan(all_rows(batches), was).rows
+    planned = plan_rows(batches, was).rows
     expected = rules.log_after(was.ledger.log, events.in_time_order(planned))
     saved.starts_with(contents)
       and logbook.has_lines(saved, expected)
@@ -42,7 +44,7 @@ pub fn decide_rows(contents: [u8], batches: [Batch], now: Minute) -> (List<u8>, 
   claim if succeeds and result.1.outcome.entries.is_empty() { result.0 == contents }
 
   var book = Logbook.read(contents)
-  plan = reruns.plan(all_rows(batches), book)
+  plan = plan_rows(batches, book)
   intake.check_against_log(batches, plan.logged)
   book.check_time(now)
 
@@ -51,4 +53,21 @@ pub fn decide_rows(contents: [u8], batches: [Batch], now: Minute) -> (List<u8>, 
   balances = report.balances(book.ledger.standings(now))
   saved = logbook.extended(contents, outcome.entries)
   (saved, Summary { outcome, skipped_reruns, balances })
+}
+
+// Spells the rows' names as the log does, and then gives each rerun its logged minute.
+pub fn plan_rows(batches: [Batch], book: Logbook) -> Plan {
+  proved require logbook.has_entries(book.records, book.ledger.log)
+
+  spec read = batch.in_time_order(all_rows(batches))
+  spec meant = names.respelled(read.map(row => row.event), book.records)
+  claim reruns.is_planned(result.rows, read, meant, book.ledger.log)
+  claim every i, row in read {
+    result.logged.has(row) == reruns.is_rerun(row, meant[i], book.ledger.log)
+  }
+
+  // A new name is spelled as in its earliest row, whichever batch was named first.
+  sorted = batch.in_time_order(all_rows(batches))
+  spelled = names.respelled(sorted.map(row => row.event), book.records)
+  reruns.plan(sorted, spelled, book)
 }

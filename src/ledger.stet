@@ -76,6 +76,9 @@ pub fn Ledger.process(edit self, rows: [Event]) -> Outcome {
   }
 
   var outcome = Outcome {}
+
+  // A run's rows were sorted to choose their spellings, but they may be out of order by now. A
+  // rerun has gone back to its logged minute, and a new spelling can break a tie the other way.
   sorted = events.in_time_order(rows)
   for index, event in sorted {
     // So far, the log is what the rules give for the rows before this one.

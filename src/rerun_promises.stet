@@ -2,7 +2,7 @@
 part proofs/rerun_promises
 
 import ./batch { BatchRow }
-import ./evening { decide_rows }
+import ./evening { decide_rows, plan_rows }
 import ./events { Event, Minute }
 import ./intake { Batch, all_rows }
 import ./ledger { Entry }
@@ -38,8 +38,8 @@ pub proof fn a_repeated_run_adds_nothing(contents: [u8], batches: [Batch], now: 
           sorted = read.map(row => row.event)
           first = names.respelled(sorted, was.records)
           second = names.respelled(sorted, then.records)
-          planned = reruns.plan(all_rows(batches), was).rows
-          planned_again = reruns.plan(all_rows(batches), then).rows
+          planned = plan_rows(batches, was).rows
+          planned_again = plan_rows(batches, then).rows
           decided = events.in_time_order(planned)
           if awards_expire_later(was.ledger.log)
               or every row in all_rows(batches) { not row.has_blank_time } {
@@ -97,7 +97,7 @@ pub proof fn a_blank_correction_counts_once(
   if decide_rows(contents, batches, now) returns (_, _) {
     if Logbook.read(contents) returns was {
       a_decided_row_is_typed_or_as_logged(contents, batches, now, correction)
-      decided = events.in_time_order(reruns.plan(all_rows(batches), was).rows)
+      decided = events.in_time_order(plan_rows(batches, was).rows)
       where_it_is_logged(was.ledger.log, was.ledger.log, correction)
       if rules.place_of(was.ledger.log, correction) is some(place) {
         promises.no_run_repeats_a_success(

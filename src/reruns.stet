@@ -11,7 +11,7 @@ import ./records { Record }
 import ./rules
 
 pub data Plan {
-  // The rows to decide, as the log spells them.
+  // The rows to decide.
   rows: List<Event>,
 
   // Those of them that stand for a correction with a blank time that the log has.
@@ -22,42 +22,34 @@ pub data Plan {
 }
 
 // A correction with a blank time that the log has becomes the row that was logged, which the ledger
-// treats like any other that's run again.
-pub fn plan(take rows: List<BatchRow>, book: Logbook) -> Plan {
+// treats like any other that's run again. `spelled` has the rows of `read` as the log spells them.
+pub fn plan(read: [BatchRow], take spelled: List<Event>, book: Logbook) -> Plan {
   proved require logbook.has_entries(book.records, book.ledger.log)
+  proved require read.size == spelled.size
 
-  spec read = batch.in_time_order(old rows)
-  spec meant = names.respelled(read.map(row => row.event), book.records)
-  claim is_planned(result.rows, read, meant, book.ledger.log)
-  claim every i, row in read {
-    result.logged.has(row)
-      == (row.has_blank_time and rules.as_logged(book.ledger.log, meant[i]) is not none)
+  spec given = old spelled
+  spec log = book.ledger.log
+  claim is_planned(result.rows, read, given, log)
+  claim every it: BatchRow {
+    result.logged.has(it) == any i, row in read { row == it and is_rerun(row, given[i], log) }
   }
 
-  // A new name is spelled as in its earliest row, whichever batch was named first.
-  sorted = batch.in_time_order(rows)
-  var spelled = names.respelled(sorted.map(row => row.event), book.records)
-  if not sorted.any(row => row.has_blank_time) { return Plan { rows: spelled } }
+  if not read.any(row => row.has_blank_time) { return Plan { rows: spelled } }
 
   places = find_corrections(book)
   var reruns = List<Event>(), logged = Set<BatchRow>()
   for index, edit row in spelled {
-    invariant every i in 0..index { spelled[i] == stands_for(read[i], meant[i], book.ledger.log) }
+    invariant every i in 0..index { spelled[i] == stands_for(read[i], given[i], log) }
     invariant every it: BatchRow {
-      logged.has(it) == any i in 0..index {
-        read[i] == it
-          and it.has_blank_time
-          and rules.as_logged(book.ledger.log, meant[i]) is not none
-      }
+      logged.has(it) == any i in 0..index { read[i] == it and is_rerun(read[i], given[i], log) }
     }
 
-    prove row == meant[index]
-    if not sorted[index].has_blank_time { continue }
-    if places.get(identity(row)) is some(place) {
-      row = row_of(book.records[place])
-      reruns.push(row)
-      logged.add(sorted[index])
-    }
+    prove row == given[index]
+    if not read[index].has_blank_time { continue }
+    place = places.get(identity(row)) else continue
+    row = row_of(book.records[place])
+    reruns.push(row)
+    logged.add(read[index])
   }
 
   Plan { rows: spelled, reruns, logged }
@@ -123,4 +115,8 @@ pub spec fn is_planned(planned: [Event], read: [BatchRow], spelled: [Event], log
 // The rule in NOTES.md's words.
 pub spec fn stands_for(row: BatchRow, spelled: Event, log: [Entry]) -> Event {
   if row.has_blank_time { rules.as_logged(log, spelled) else spelled } else { spelled }
+}
+
+pub spec fn is_rerun(row: BatchRow, spelled: Event, log: [Entry]) -> Bool {
+  row.has_blank_time and rules.as_logged(log, spelled) is not none
 }

@@ -151,7 +151,7 @@ proof fn a_decided_row_is_typed_or_as_logged(
     if Logbook.read(contents) returns was and rules.is_decided(summary.outcome.entries, row) {
       read = batch.in_time_order(all_rows(batches))
       spelled = names.respelled(read.map(it => it.event), was.records)
-      planned = reruns.plan(all_rows(batches), was).rows
+      planned = plan_rows(batches, was).rows
       a_run_decides_its_rows(was.ledger.log, events.in_time_order(planned), row)
       prove planned.has(row)
       if planned.find(row) is some(index) {
