@@ -1,10 +1,14 @@
 // What a run makes of its batches and the log. This touches no file, so claims can call it.
-import ./batch
+part rerun_promises, proofs/rerun_promises
+
+import ./batch { BatchRow }
 import ./events { Event, Minute }
 import ./intake { Batch, all_rows }
-import ./ledger { Ledger, Outcome }
+import ./ledger { Entry, Ledger, Outcome }
 import ./logbook { Logbook }
 import ./names
+import ./promises
+import ./records { Record }
 import ./report
 import ./reruns { Plan }
 import ./rules
@@ -56,7 +60,7 @@ pub fn decide_rows(contents: [u8], batches: [Batch], now: Minute) -> (List<u8>, 
 }
 
 // Spells the rows' names as the log does, and then gives each rerun its logged minute.
-pub fn plan_rows(batches: [Batch], book: Logbook) -> Plan {
+fn plan_rows(batches: [Batch], book: Logbook) -> Plan {
   proved require logbook.has_entries(book.records, book.ledger.log)
 
   spec read = batch.in_time_order(all_rows(batches))

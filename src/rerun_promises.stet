@@ -1,17 +1,5 @@
 // What the office can count on when it runs a batch again.
-part proofs/rerun_promises
-
-import ./batch { BatchRow }
-import ./evening { decide_rows, plan_rows }
-import ./events { Event, Minute }
-import ./intake { Batch, all_rows }
-import ./ledger { Entry }
-import ./logbook { Logbook }
-import ./names
-import ./promises
-import ./records { Record }
-import ./reruns
-import ./rules
+part of evening
 
 // A run that's repeated at once, as after a crash, adds nothing, even by its `expire` rows. The
 // rows are as the batches spell them, and the second run starts from the bytes that the first one

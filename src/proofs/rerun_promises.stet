@@ -1,5 +1,5 @@
 // Lemmas for the proofs about repeated runs.
-part of rerun_promises
+part of evening
 
 spec fn names_in(entry: Entry) -> names.Names {
   match entry.decision {
