@@ -73,5 +73,6 @@ fn plan_rows(batches: [Batch], book: Logbook) -> Plan {
   // A new name is spelled as in its earliest row, whichever batch was named first.
   sorted = batch.in_time_order(all_rows(batches))
   spelled = names.respelled(sorted.map(row => row.event), book.records)
+  proof names.equal_rows_stay_equal(spelled, sorted.map(row => row.event), book.records)
   reruns.plan(sorted, spelled, book)
 }

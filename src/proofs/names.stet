@@ -183,3 +183,16 @@ proof fn logging_keeps_a_lesson(
   prove every chosen in lessons_in(more, student) { more.has(Names { student, lesson: chosen }) }
   logging_keeps_a_spelling(name, theirs_logged, lessons_in(more, student), theirs_written)
 }
+
+// A row that comes twice in a run is spelled the same way both times.
+pub proof fn equal_rows_stay_equal(spelled: [Event], rows: [Event], log: [Record]) {
+  require is_respelled(spelled, rows, log)
+  claim every i in 0..rows.size {
+    every j in 0..rows.size {
+      if rows[i] == rows[j] { spelled[i] == spelled[j] }
+    }
+  } by {
+    prove in_row(spelled[i]) == in_rows(spelled)[i] and in_row(spelled[j]) == in_rows(spelled)[j]
+    prove in_row(spelled[i]) == in_row(spelled[j])
+  }
+}
