@@ -1,6 +1,9 @@
-// Lemmas for the proofs about repeated runs.
+// Lemmas for the promises about reruns. In them, `read` is a run's rows in time order, `spelled` is
+// those as the log spells them, `planned` has their reruns replaced too, and `decided` is that in
+// time order again.
 part of evening
 
+// The names that the entry's record has.
 spec fn names_in(entry: Entry) -> names.Names {
   match entry.decision {
     :granted(it) | :not_granted(it, _) | :awarded(it, _) | :not_awarded(it, _) => names.Names {
@@ -19,11 +22,13 @@ spec fn names_in(entry: Entry) -> names.Names {
   }
 }
 
+// Respelling looks at a log's records, and the rules at its entries, but their names are the same.
 proof fn records_have_their_names(records: [Record], log: [Entry]) {
   require logbook.has_entries(records, log)
   claim names.in_log(records) == log.map(entry => names_in(entry))
 }
 
+// A run only adds to the log, and each new entry has the names of one of its rows.
 proof fn a_run_logs_its_rows_names(log: [Entry], rows: [Event]) {
   spec after = rules.log_after(log, rows)
   claim log.is_prefix_of(after)
@@ -34,6 +39,7 @@ proof fn a_run_logs_its_rows_names(log: [Entry], rows: [Event]) {
   if rows.last() is some(last) { a_run_logs_its_rows_names(log, rows[..rows.size - 1]) }
 }
 
+// Once a run has taken the log from `was` to `then`, its rows are still spelled as they were.
 proof fn rows_are_spelled_as_before(
   was: Logbook,
   then: Logbook,
@@ -58,6 +64,7 @@ proof fn rows_are_spelled_as_before(
   prove every i in 0..rows.size { names.in_row(second[i]) == names.in_row(first[i]) }
 }
 
+// A run decides no row that it wasn't given.
 proof fn a_run_decides_its_rows(log: [Entry], rows: [Event], row: Event) {
   spec after = rules.log_after(log, rows)
   claim log.is_prefix_of(after)
@@ -66,6 +73,8 @@ proof fn a_run_decides_its_rows(log: [Entry], rows: [Event], row: Event) {
   if rows.size > 0 { a_run_decides_its_rows(log, rows[..rows.size - 1], row) }
 }
 
+// No credit expires by its row's time. That was checked as the row was read, or for a blank award,
+// against `--now` if it's new, and otherwise when it was logged.
 proof fn planned_rows_expire_later(
   planned: [Event],
   read: [BatchRow],
@@ -87,6 +96,7 @@ proof fn planned_rows_expire_later(
   claim every row in planned { rules.expires_later(row) }
 }
 
+// A rerun takes its minute and note from the log, but not its names.
 proof fn planned_rows_keep_their_names(
   planned: [Event],
   read: [BatchRow],
@@ -97,6 +107,8 @@ proof fn planned_rows_keep_their_names(
   claim every row in planned { names.in_rows(spelled).has(names.in_row(row)) }
 }
 
+// A blank correction that's new in the first run is a rerun in the second, and stands for a row
+// that the first one decided. Every other row is planned as it was before.
 proof fn a_second_plan_has_no_new_row(
   first: [Event],
   second: [Event],
@@ -115,6 +127,8 @@ proof fn a_second_plan_has_no_new_row(
   }
 }
 
+// If the log has made the correction, its place is that of a success. Otherwise it's that of the
+// first refusal, which lies within any earlier log, `first`, that has the correction.
 proof fn where_it_is_logged(first: [Entry], log: [Entry], row: Event) {
   require first.is_prefix_of(log)
   claim if log.any(entry => rules.makes(entry, row)) {
@@ -126,6 +140,7 @@ proof fn where_it_is_logged(first: [Entry], log: [Entry], row: Event) {
   }
 }
 
+// Looking up the row that the log gave for a correction finds that row again.
 proof fn a_logged_row_stands_for_itself(log: [Entry], row: Event) {
   claim if rules.as_logged(log, row) is some(it) { rules.as_logged(log, it) == it }
 
@@ -134,30 +149,22 @@ proof fn a_logged_row_stands_for_itself(log: [Entry], row: Event) {
   }
 }
 
-proof fn a_decided_row_is_typed_or_as_logged(
-  contents: [u8],
-  batches: [Batch],
-  now: Minute,
-  row: Event,
-) {
-  claim if decide_rows(contents, batches, now) returns (_, summary) {
-    if Logbook.read(contents) returns was and rules.is_decided(summary.outcome.entries, row) {
-      has_typed_time(all_rows(batches), row)
-        or (rules.as_logged(was.ledger.log, row) else row) == row
-    }
+// A blank row is only ever decided with the minute and note that the log has for it, if any.
+proof fn a_decided_row_is_typed_or_as_logged(run: Run, row: Event) {
+  require run.happened()
+  claim if rules.is_decided(run.added(), row) {
+    run.has_typed_time(row) or (rules.as_logged(run.old_log(), row) else row) == row
   }
 
-  if decide_rows(contents, batches, now) returns (_, summary) {
-    if Logbook.read(contents) returns was and rules.is_decided(summary.outcome.entries, row) {
-      read = batch.in_time_order(all_rows(batches))
-      spelled = names.respelled(read.map(it => it.event), was.records)
-      planned = plan_rows(batches, was).rows
-      a_run_decides_its_rows(was.ledger.log, events.in_time_order(planned), row)
-      prove planned.has(row)
-      if planned.find(row) is some(index) {
-        prove all_rows(batches).has(read[index])
-        a_logged_row_stands_for_itself(was.ledger.log, spelled[index])
-      }
+  if rules.is_decided(run.added(), row) {
+    read = batch.in_time_order(all_rows(run.batches))
+    spelled = names.respelled(read.map(it => it.event), run.book.records)
+    planned = plan_rows(run.batches, run.book).rows
+    a_run_decides_its_rows(run.old_log(), events.in_time_order(planned), row)
+    prove planned.has(row)
+    if planned.find(row) is some(index) {
+      prove run.rows().has(read[index])
+      a_logged_row_stands_for_itself(run.old_log(), spelled[index])
     }
   }
 }
