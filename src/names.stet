@@ -57,12 +57,14 @@ fn Spellings.choose(edit self, name: Str) -> Text {
 
 // Gives each student and lesson the spelling that it first has in the log, or else in these rows.
 // After that, names can be compared exactly.
-pub fn respelled(rows: [Event], log: [Record]) -> List<Event> {
+pub fn respelled(take rows: List<Event>, log: [Record]) -> List<Event> {
+  spec given = old rows
+
   // No row is lost, given to someone else or changed in any other way.
-  claim result.size == rows.size and every i, row in rows { is_same_row(result[i], row) }
+  claim result.size == given.size and every i, row in given { is_same_row(result[i], row) }
 
   // Every name is spelled by the rule, so even a refused row is recognized when it comes again.
-  claim in_rows(result) == respelling(in_rows(rows), in_log(log))
+  claim in_rows(result) == respelling(in_rows(given), in_log(log))
 
   // No student gets a second account, whether their first is in the log or is opened by these rows.
   claim every row in result {
@@ -79,7 +81,7 @@ pub fn respelled(rows: [Event], log: [Record]) -> List<Event> {
   }
 
   spec logged = in_log(log)
-  spec written = in_rows(rows)
+  spec written = in_rows(given)
   spec owned = with_students_respelled(written, logged)
   var students = Spellings {}, lessons = Map<Text, Spellings>()
   for index, record in log {
@@ -96,15 +98,14 @@ pub fn respelled(rows: [Event], log: [Record]) -> List<Event> {
     lessons.get_or_insert(record.student, Spellings {}).add_logged(record.lesson)
   }
 
-  var respelled_rows = copy rows
-  for index, edit row in respelled_rows {
+  for index, edit row in rows {
     invariant students.from_log == students_in(logged)
       and students.from_rows == students_in(written[..index])
     invariant every student: Text {
       was_given(lessons, student, lessons_in(logged, student), lessons_in(owned[..index], student))
     }
 
-    invariant every i in 0..index { in_row(respelled_rows[i]) == respelling(written, logged)[i] }
+    invariant every i in 0..index { in_row(rows[i]) == respelling(written, logged)[i] }
 
     proof one_more(written, index)
     proof one_more(owned, index)
@@ -126,8 +127,8 @@ pub fn respelled(rows: [Event], log: [Record]) -> List<Event> {
     prove in_row(row) == respelling(written, logged)[index]
   }
 
-  proof no_second_account(respelled_rows, rows, log)
-  respelled_rows
+  proof no_second_account(rows, given, log)
+  rows
 }
 
 // A row's or a record's names. An `expire` row has no lesson, and nor do its write-offs.

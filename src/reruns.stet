@@ -14,8 +14,8 @@ pub data Plan {
   // The rows to decide.
   rows: List<Event>,
 
-  // Those of them that stand for a correction with a blank time that the log has.
-  reruns: List<Event> = [],
+  // The indexes of those that stand for a correction with a blank time that the log has.
+  reruns: List<Size> = [],
 
   // The same corrections, as their batches have them.
   logged: Set<BatchRow> = Set(),
@@ -37,7 +37,7 @@ pub fn plan(read: [BatchRow], take spelled: List<Event>, book: Logbook) -> Plan 
   if not read.any(row => row.has_blank_time) { return Plan { rows: spelled } }
 
   places = find_corrections(book)
-  var reruns = List<Event>(), logged = Set<BatchRow>()
+  var reruns = List<Size>(), logged = Set<BatchRow>()
   for index, edit row in spelled {
     invariant every i in 0..index { spelled[i] == stands_for(read[i], given[i], log) }
     invariant every it: BatchRow {
@@ -48,7 +48,7 @@ pub fn plan(read: [BatchRow], take spelled: List<Event>, book: Logbook) -> Plan 
     if not read[index].has_blank_time { continue }
     place = places.get(identity(row)) else continue
     row = row_of(book.records[place])
-    reruns.push(row)
+    reruns.push(index)
     logged.add(read[index])
   }
 
@@ -59,7 +59,7 @@ pub fn plan(read: [BatchRow], take spelled: List<Event>, book: Logbook) -> Plan 
 pub fn Plan.skipped_reruns(self, added: [Entry]) -> List<Event> {
   if @reruns.is_empty() { return [] }
   decided = Set.of(added.filter_map(entry => entry.row()))
-  @reruns.filter(row => not decided.has(row))
+  @reruns.filter(index => not decided.has(@rows[index])).map(index => @rows[index])
 }
 
 // Where the log has each correction's first success, or else its first refusal.
