@@ -1,6 +1,4 @@
-import ./samples { batch_of, event_of, last_tick }
-
-const header = "event,student,lesson,at,starts,expires\n"
+import ./samples { batch_of, event_of, header, last_tick, noted }
 
 // Fails if the batch has a bad row.
 fn parse(text: Str, now: Minute) -> List<BatchRow> {
@@ -128,7 +126,6 @@ test "damaged input is read or refused, and never panics" (position: u16, new_by
   expect rows.all(row => row.event.action.at() <= 5 and not row.event.student.is_empty())
 }
 
-const noted = "event,student,lesson,at,starts,expires,note\n"
 const corrections: List<Text> = ["award,ann,a,1,2,3", "refund,ann,m,1,,", "revoke,ann,a,1,2,"]
 
 test "a note is trimmed, and other rows ignore it" {

@@ -1,6 +1,6 @@
 import ./account { CreditName }
 import ./events { Booking, Cancellation, Revocation }
-import ./samples { Lesson, Row, Student, batch_of, event_of, events_of, last_tick }
+import ./samples { Lesson, Row, Student, cells_of, event_of, events_of, last_tick }
 
 // A slow model of SPEC.md and NOTES.md. Its only state is the log, which it searches each time.
 type Model { log: List<Entry> = [] }
@@ -139,15 +139,14 @@ fn Model.revoke(self, student: Str, row: Revocation, note: Text) -> List<Decisio
 // counts most.
 fn in_model_order(rows: [Event]) -> List<Event> {
   kinds = ["refund", "revoke", "cancel", "award", "makeup", "expire"]
-  var table = rows.map(row => (row, batch_of([row]).lines()[1].split(',').map(cell => "{cell}")))
-  table.sort_by(((_, cells)) => cells[6])
-  for column in [5, 4] {
-    table.sort_by(((_, cells)) => (not cells[column].is_empty(), cells[column].to_int() else 0))
-  }
-
-  for column in [2, 1] { table.sort_by(((_, cells)) => cells[column]) }
-  table.sort_by(((_, cells)) => kinds.find(cells[0]) else panic("every kind is listed"))
-  table.sort_by(((_, cells)) => cells[3].to_int() else panic("every row has a time"))
+  var table = rows.map(row => (row, cells_of(row)))
+  table.sort_by(((_, cells)) => cells.note)
+  table.sort_by(((_, cells)) => (cells.expires is not none, cells.expires else 0))
+  table.sort_by(((_, cells)) => (cells.starts is not none, cells.starts else 0))
+  table.sort_by(((_, cells)) => cells.lesson)
+  table.sort_by(((_, cells)) => cells.student)
+  table.sort_by(((_, cells)) => kinds.find(cells.event) else panic("every kind is listed"))
+  table.sort_by(((_, cells)) => cells.at else panic("every row has a time"))
   table.map(((row, _)) => row)
 }
 

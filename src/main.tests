@@ -6,10 +6,7 @@ import server/scenarios {
 import ./batch
 import ./events { Event }
 import ./ledger { Entry, Ledger }
-import ./samples { Row, batch_of, event_of, last_tick }
-
-const header = "event,student,lesson,at,starts,expires\n"
-const noted = "event,student,lesson,at,starts,expires,note\n"
+import ./samples { Row, batch_of, event_of, header, last_tick, noted }
 
 // Ann's makeup with one teacher is paid by a cancellation with the other.
 const piano = header + """

@@ -1,6 +1,6 @@
 // Generated rows for the tests. They use few names and times, so that ties, repeats and exact
 // boundaries are common.
-import ./events { Action, Booking, Cancellation, Event, Revocation }
+import ./events { Action, Booking, Cancellation, Event, Minute, Revocation }
 
 pub type Student = ann | bo
 pub type Lesson = a | b | c | d
@@ -66,25 +66,52 @@ fn one_of_two(lesson: Str) -> Text {
   if lesson is "a" | "c" { "a" } else { "b" }
 }
 
+// A batch's first line, without a `note` column and with one.
+pub const header = "event,student,lesson,at,starts,expires\n"
+pub const noted = "event,student,lesson,at,starts,expires,note\n"
+
+// A row as a batch has it. A time that's none is left blank.
+pub data Cells {
+  event: Text,
+  student: Text,
+  lesson: Text = "",
+  at: Minute?,
+  starts: Minute? = none,
+  expires: Minute? = none,
+  note: Text = "",
+}
+
+pub fn cells_of(row: Event) -> Cells {
+  (event, note): (Str, Str) = match row.action {
+    :cancel(_) => ("cancel", "")
+    :book(_) => ("makeup", "")
+    :expire(_) => ("expire", "")
+    :award(_, why) => ("award", why)
+    :refund(_, why) => ("refund", why)
+    :revoke(_, why) => ("revoke", why)
+  }
+
+  (lesson, at, starts, expires): (Str, Minute, Minute?, Minute?) = match row.action {
+    :cancel(it) | :award(it, _) => (it.lesson, it.at, it.starts, it.expires)
+    :book(it) | :refund(it, _) => (it.lesson, it.at, it.starts, none)
+    :revoke(it, _) => (it.lesson, it.at, it.starts, none)
+    :expire(time) => ("", time, none, none)
+  }
+
+  Cells { event, student: row.student, lesson, at, starts, expires, note }
+}
+
+pub fn Cells.without_time(self) -> Cells { Cells { ..self, at: none } }
+
 // Writes the rows as a teacher would. Their names mustn't need quotes.
-pub fn batch_of(rows: [Event]) -> Text {
-  var text = "event,student,lesson,at,starts,expires,note\n"
+pub fn csv_of(rows: [Cells]) -> Text {
+  var text = "{noted}"
   for row in rows {
-    text.add(match row.action {
-      :cancel(it) => "cancel,{row.student},{cancellation_cells(it)},\n"
-      :book(it) => "makeup,{row.student},{booking_cells(it)},\n"
-      :expire(at) => "expire,{row.student},,{at},,,\n"
-      :award(it, note) => "award,{row.student},{cancellation_cells(it)},{note}\n"
-      :refund(it, note) => "refund,{row.student},{booking_cells(it)},{note}\n"
-      :revoke(it, note) => "revoke,{row.student},{it.lesson},{it.at},{it.starts},,{note}\n"
-    })
+    times = [row.at, row.starts, row.expires].map(time => time.map(it => "{it}") else "")
+    text.add("{row.event},{row.student},{row.lesson},{times.join(",")},{row.note}\n")
   }
 
   text
 }
 
-fn cancellation_cells(it: Cancellation) -> Text { "{it.lesson},{it.at},{it.starts},{it.expires}" }
-
-fn booking_cells(it: Booking) -> Text {
-  "{it.lesson},{it.at},{it.starts.map(starts => "{starts}") else ""},"
-}
+pub fn batch_of(rows: [Event]) -> Text { csv_of(rows.map(cells_of)) }
