@@ -4,9 +4,11 @@ import server/scenarios {
   main_host,
 }
 import ./batch
-import ./events { Event }
+import ./events { Event, Minute }
 import ./ledger { Entry, Ledger }
-import ./samples { Row, batch_of, event_of, header, last_tick, noted }
+import ./samples {
+  Cells, Row, batch_of, cells_of, csv_of, evening_row, event_of, header, last_tick, noted,
+}
 
 // Ann's makeup with one teacher is paid by a cancellation with the other.
 const piano = header + """
@@ -234,16 +236,16 @@ test "names keep their case, and lose the spaces around them" with scenarios {
   })
 }
 
-test "a name is the same however its accents, spaces and invisible characters are typed"
+test "a name is the same however its accents, spaces and invisible characters are written"
     with scenarios {
   name = "Jos\u{e9} Li"
-  retyped = each("Jose\u{301} Li", "Jos\u{e9}\u{a0}Li", "Jos\u{e9} Li\u{200b}")
+  respelled = each("Jose\u{301} Li", "Jos\u{e9}\u{a0}Li", "Jos\u{e9} Li\u{200b}")
   with_tool(() => {
     write_file("one", "{header}cancel,{name},a,1,2000,9000")
-    write_file("two", "{header}makeup,{retyped},m,2,,")
+    write_file("two", "{header}makeup,{respelled},m,2,,")
     expect run_command("run --now 2 one two").stdout.lines()[1..]
       == ["{name}        1      1        0        0"]
-    expect run_command("search '{retyped}'").stdout.lines().size == 3
+    expect run_command("search '{respelled}'").stdout.lines().size == 3
   })
 }
 
@@ -392,8 +394,8 @@ test "the commands save and print what the ledger decides" (evenings: [[List<Row
   })
 }
 
-// Ways to type the end of a name that all look alike.
-table Typing   | ending: Str {
+// Ways to write the end of a name that all look alike.
+table Spelling | ending: Str {
   usual        | " L\u{1ec7}"
   loose_accent | " L\u{ea}\u{323}"
   two_accents  | " Le\u{302}\u{323}"
@@ -404,39 +406,37 @@ table Typing   | ending: Str {
   marked       | " \u{feff}Le\u{2060}\u{323}\u{302}"
 }
 
-fn typed(take event: Event, student: Typing, lesson: Typing) -> Event {
-  event.student.add(student.ending)
-  match edit event.action {
-    :cancel(it) | :award(it, _) => it.lesson.add(lesson.ending)
-    :book(it) | :refund(it, _) => it.lesson.add(lesson.ending)
-    :revoke(it, _) => it.lesson.add(lesson.ending)
-    :expire(_) => {}
-  }
-
-  event
+fn with_names_spelled(take row: Cells, student: Spelling, lesson: Spelling) -> Cells {
+  row.student.add(student.ending)
+  if not row.lesson.is_empty() { row.lesson.add(lesson.ending) }
+  row
 }
 
 // What the office sees when it runs a command on that log.
 fn seen(log: Str, command: Str) -> (Int, Text) {
   result = run_command("--log {log} {command}")
   var text = "{result.stdout}"
-  for typing in Typing.all { text = text.replace(typing.ending, Typing.usual.ending) }
+  for spelling in Spelling.all { text = text.replace(spelling.ending, Spelling.usual.ending) }
 
   // Invisible characters don't count, so the columns may be padded differently.
   (result.exit_code, text.lines().map(line => line.words().list().join(" ")).join("\n"))
 }
 
-test "how a name was typed never changes a balance or a search" (
-  evenings: [List<(Row, Typing, Typing)>; 2],
-  asked: Typing,
+test "how a name is spelled never changes a balance or a search" (
+  evenings: [List<(Row, Spelling, Spelling)>; 2],
+  asked: Spelling,
 ) with scenarios {
   with_tool(() => {
     for rows in evenings {
-      write_file(
-        "mixed",
-        batch_of(rows.map(((row, student, lesson)) => typed(event_of(row), student, lesson))),
-      )
-      write_file("usual", batch_of(rows.map(((row, _, _)) => typed(event_of(row), :usual, :usual))))
+      var mixed = List<Cells>(), usual = List<Cells>()
+      for (drawn, student, lesson) in rows {
+        row = cells_of(event_of(drawn))
+        mixed.push(with_names_spelled(row, student, lesson))
+        usual.push(with_names_spelled(row, :usual, :usual))
+      }
+
+      write_file("mixed", csv_of(mixed))
+      write_file("usual", csv_of(usual))
       balances = seen("usual.log", "run --now {last_tick} usual")
       expect balances.0 == 0 and seen("mixed.log", "run --now {last_tick} mixed") == balances
 
@@ -446,7 +446,7 @@ test "how a name was typed never changes a balance or a search" (
     }
 
     expect seen("mixed.log", "search 'ann{asked.ending}'")
-      == seen("usual.log", "search 'ann{Typing.usual.ending}'")
+      == seen("usual.log", "search 'ann{Spelling.usual.ending}'")
   })
 }
 
@@ -970,9 +970,9 @@ test "a correction with a blank time counts once, however late it's rerun" with 
     balances = output_of("run --now 700 later")
     saved = read_file("makeups.jsonl")
 
-    write_file("retyped", noted + correction.replace("piano", "pi\u{ad}ano"))
+    write_file("respelled", noted + correction.replace("piano", "pi\u{ad}ano"))
     notice = "makeups: skipped the {named}, which the log has from minute 600; {skip_advice}\n"
-    expect run_command("run --now 800 office retyped") == CommandResult {
+    expect run_command("run --now 800 office respelled") == CommandResult {
       stdout: balances,
       stderr: "{notice}{notice}makeups: skipped 2 rows that the log already has\n",
     }
@@ -1049,49 +1049,39 @@ test "two runs at once make a correction with a blank time just once" with scena
   })
 }
 
-// The row as a teacher would write it, with that in its `at` cell.
-fn cells_of(row: Event, at: Str) -> Text {
-  var cells = batch_of([row]).lines()[1].split(',').map(cell => "{cell}")
-  cells[3] = at
-  cells.join(",") + "\n"
-}
-
 // The model keeps a second log, for which it types each blank time and leaves out what's been made.
 test "a blank time is the same as typing --now, unless the log has the correction" (
   evenings: [List<(Row, Bool)>; 2],
 ) with scenarios {
   with_tool(() => {
     var school = Ledger.new(), entries = List<Entry>()
-    var made = Set<Text>(), first_refusals = Map<Text, Text>()
-    for turn, evening in [0, 1, 0, 1] {
+    var made = Set<Cells>(), first_refusals = Map<Cells, Cells>()
+    turns = [0, 1, 0, 1]
+    last_now = last_tick + turns.size - 1
+    for turn, evening in turns {
       now = last_tick + turn
-      var mixed = "{noted}", typed = "{noted}"
-      for (drawn, is_blank) in evenings[evening] {
-        var row = copy samples.events_of([drawn], is_crowded: true)[0]
-        if edit row.action is :award(it, _) { it.expires += 2 * last_tick }
-        if is_blank and row.action is not :cancel(_) | :book(_) {
-          blank = cells_of(row, "")
-          mixed.add(blank)
-          if not made.has(blank) {
-            typed.add(first_refusals.get(blank) else cells_of(row, "{now}"))
-          }
-        } else {
-          mixed.add(cells_of(row, "{row.action.at()}"))
-          typed.add(cells_of(row, "{row.action.at()}"))
+      mixed = evenings[evening].map(((row, is_blank)) => evening_row(row, is_blank, last_now))
+      var typed = List<Cells>()
+      for row in mixed {
+        if row.at is not none {
+          typed.push(row)
+        } else if not made.has(row) {
+          typed.push(first_refusals.get(row) else Cells { ..row, at: now })
         }
       }
 
-      entries.append(school.process(batch.read(typed, now).0.map(row => row.event)).entries)
+      rows = batch.read(csv_of(typed), now).0
+      entries.append(school.process(rows.map(row => row.event)).entries)
       for entry in entries {
         row = correction_in(entry) else continue
         if entry.decision.is_refusal() {
-          _ = first_refusals.get_or_insert(cells_of(row, ""), cells_of(row, "{row.action.at()}"))
+          _ = first_refusals.get_or_insert(row.without_time(), row)
         } else {
-          made.add(cells_of(row, ""))
+          made.add(row.without_time())
         }
       }
 
-      write_file("mixed", mixed)
+      write_file("mixed", csv_of(mixed))
       expect output_of("run --now {now} mixed") == report.balances(school.standings(now))
       expect read_file("makeups.jsonl") == logbook.extended([], entries).utf8()
     }
@@ -1149,7 +1139,7 @@ test "a refused blank correction doesn't undo later work when it's run again" wi
 }
 
 // The correction that a decision is about.
-fn correction_in(entry: Entry) -> Event? {
+fn correction_in(entry: Entry) -> Cells? {
   action: events.Action = match entry.decision {
     :awarded(it, note) | :not_awarded(it, note) => :award(it, note)
     :refunded(it, note, _) | :not_refunded(it, note) => :refund(it, note)
@@ -1157,7 +1147,7 @@ fn correction_in(entry: Entry) -> Event? {
     else => return none
   }
 
-  Event { student: entry.student, action }
+  cells_of(Event { student: entry.student, action })
 }
 
 fn saved_entries() -> List<Entry> {
@@ -1170,27 +1160,19 @@ test "however it's rerun, a blank correction is never logged later than its firs
   evenings: [List<Row>; 3],
 ) with scenarios {
   with_tool(() => {
-    var first_runs = Map<Text, Int>()
-    for turn, evening in [0, 1, 0, 2, 1, 0] {
+    var first_runs = Map<Cells, Minute>()
+    turns = [0, 1, 0, 2, 1, 0]
+    last_now = last_tick + turns.size - 1
+    for turn, evening in turns {
       now = last_tick + turn
-      var text = "{noted}"
-      var rows = samples.events_of(evenings[evening], is_crowded: true)
-      for edit row in rows {
-        if edit row.action is :award(it, _) { it.expires += 3 * last_tick }
-        if row.action is :cancel(_) | :book(_) {
-          text.add(cells_of(row, "{row.action.at()}"))
-        } else {
-          text.add(cells_of(row, ""))
-          _ = first_runs.get_or_insert(cells_of(row, ""), now)
-        }
-      }
-
-      write_file("office", text)
+      rows = evenings[evening].map(row => evening_row(row, is_blank: true, good_until: last_now))
+      for row in rows { _ = first_runs.get_or_insert(row, now) }
+      write_file("office", csv_of(rows))
       _ = output_of("run --now {now} office")
     }
 
     for row in saved_entries().filter_map(correction_in) {
-      expect row.action.at() == first_runs[cells_of(row, "")]
+      expect row.at == first_runs[row.without_time()]
     }
   })
 }
@@ -1207,32 +1189,32 @@ test "a blank refund isn't made again once a space in its note has changed" with
   })
 }
 
-fn with_note_typed(take row: Event, note: Typing) -> Event {
-  if edit row.action is :award(_, it) | :refund(_, it) | :revoke(_, it) { it.add(note.ending) }
+fn with_note_spelled(take row: Cells, note: Spelling) -> Cells {
+  if not row.note.is_empty() { row.note.add(note.ending) }
   row
 }
 
-test "however a blank correction is retyped, running it again does the same" (
-  evenings: [List<(Row, [Typing; 3])>; 2],
+test "however a blank correction is respelled, running it again does the same" (
+  evenings: [List<(Row, [Spelling; 3])>; 2],
 ) with scenarios {
   with_tool(() => {
-    for turn, evening in [0, 1, 0, 1] {
-      var usual = "{noted}", retyped = "{noted}"
+    turns = [0, 1, 0, 1]
+    last_now = last_tick + turns.size - 1
+    for turn, evening in turns {
+      var usual = List<Cells>(), respelled = List<Cells>()
       for (drawn, [student, lesson, note]) in evenings[evening] {
-        var row = copy samples.events_of([drawn], is_crowded: true)[0]
-        if edit row.action is :award(it, _) { it.expires += 2 * last_tick }
-        at = if row.action is :cancel(_) | :book(_) { "{row.action.at()}" } else { "" }
-        usual.add(cells_of(with_note_typed(typed(row, :usual, :usual), :usual), at))
-        retyped.add(cells_of(with_note_typed(typed(row, student, lesson), note), at))
+        row = evening_row(drawn, is_blank: true, good_until: last_now)
+        usual.push(with_note_spelled(with_names_spelled(row, :usual, :usual), :usual))
+        respelled.push(with_note_spelled(with_names_spelled(row, student, lesson), note))
       }
 
-      write_file("usual", usual)
-      write_file("retyped", if turn < 2 { usual } else { retyped })
-      for name in ["usual", "retyped"] {
+      write_file("usual", csv_of(usual))
+      write_file("respelled", csv_of(if turn < 2 { usual } else { respelled }))
+      for name in ["usual", "respelled"] {
         _ = output_of("--log {name}.log run --now {last_tick + turn} {name}")
       }
 
-      expect read_file("retyped.log") == read_file("usual.log")
+      expect read_file("respelled.log") == read_file("usual.log")
     }
   })
 }
@@ -1243,11 +1225,11 @@ test "a refused blank correction keeps its logged note, and a typed one has its 
     write_file("office", "{noted}refund,ann,piano-extra,,,,teacher ill")
     _ = output_of("run --now 500 office")
 
-    retyped = noted + """
+    respelled = noted + """
       refund,ann,piano-extra,,,,teacher\u{a0}ill
       refund,ann,piano-extra,500,,,teacher\u{a0}ill
       """
-    write_file("office", retyped)
+    write_file("office", respelled)
     _ = output_of("run --now 600 office piano")
     expect output_of("search ann") == """
        at  lesson       decision  reason
@@ -1282,11 +1264,10 @@ test "the skipped half of a replacement is named" with scenarios {
 }
 
 // The line that names a skipped correction, given a row that the log has for it.
-fn skip_line(row: Event) -> Text {
-  [event, student, lesson, at, ..] =
-    batch_of([row]).lines()[1].split(',').list() else panic("a row")
-  "makeups: skipped the {event} for {student}, {lesson}, which the log has from minute {at}; "
-    + skip_advice
+fn skip_line(row: Cells) -> Text {
+  at = row.at else panic("the log gives every time")
+  "makeups: skipped the {row.event} for {row.student}, {row.lesson}, "
+    + "which the log has from minute {at}; {skip_advice}"
 }
 
 test "a run names just the blank corrections that it skips for an earlier run's sake" (
@@ -1294,27 +1275,18 @@ test "a run names just the blank corrections that it skips for an earlier run's 
 ) with scenarios {
   with_tool(() => {
     var before = List<Entry>()
-    for turn, evening in [0, 1, 0, 1] {
-      var text = "{noted}", blanks = List<Text>()
-      for (drawn, is_blank) in evenings[evening] {
-        var row = copy samples.events_of([drawn], is_crowded: true)[0]
-        if edit row.action is :award(it, _) { it.expires += 2 * last_tick }
-        if is_blank and row.action is not :cancel(_) | :book(_) {
-          blanks.push(cells_of(row, ""))
-          text.add(cells_of(row, ""))
-        } else {
-          text.add(cells_of(row, "{row.action.at()}"))
-        }
-      }
-
-      write_file("office", text)
+    turns = [0, 1, 0, 1]
+    last_now = last_tick + turns.size - 1
+    for turn, evening in turns {
+      rows = evenings[evening].map(((row, is_blank)) => evening_row(row, is_blank, last_now))
+      write_file("office", csv_of(rows))
       result = run_command("run --now {last_tick + turn} office")
       after = saved_entries()
       added = after[before.size..].filter_map(correction_in)
       successes_first = before.sorted_by(it => it.decision.is_refusal()).filter_map(correction_in)
       var expected = List<Text>()
-      for blank in blanks {
-        logged = successes_first.first_where(row => cells_of(row, "") == blank) else continue
+      for blank in rows.filter(row => row.at is none) {
+        logged = successes_first.first_where(row => row.without_time() == blank) else continue
         if not added.has(logged) { expected.push(skip_line(logged)) }
       }
 
@@ -1355,30 +1327,26 @@ test "a batch that has been run is never bad, and a new blank award has to expir
   delay: samples.Lifetime,
 ) with scenarios {
   with_tool(() => {
-    var awards_run = Set<Text>()
+    var rows_run = Set<Cells>()
     for turn, evening in [0, 1, 0, 1] {
       now = last_tick + turn * delay
-      var lines = List<Text>(), bad_line: Int? = none
-      var rows = samples.events_of(evenings[evening], is_crowded: true)
-      for index, edit row in rows {
-        if edit row.action is :award(it, _) { it.expires += last_tick }
-        at = if row.action is :cancel(_) | :book(_) { "{row.action.at()}" } else { "" }
-        lines.push(cells_of(row, at))
-        if row.action is :award(it, _) and it.expires <= now and not awards_run.has(lines[index]) {
-          bad_line = bad_line else index + 2
-        }
-      }
+
+      // Every award is good on the first evening, and may have expired by a later one.
+      rows = evenings[evening].map(row => evening_row(row, is_blank: true, good_until: last_tick))
+      first_bad = rows.find_where(row => {
+        row.event == "award" and row.expires is some(time) and time <= now and not rows_run.has(row)
+      })
 
       saved = read_file("makeups.jsonl")
-      write_file("office", noted + lines.join(""))
+      write_file("office", csv_of(rows))
       result = run_command("run --now {now} office")
-      if bad_line is some(line) {
-        stderr = "makeups: office:{line}: expires must be later than at\n"
+      if first_bad is some(index) {
+        stderr = "makeups: office:{index + 2}: expires must be later than at\n"
         expect result == CommandResult { exit_code: 2, stderr }
         expect read_file("makeups.jsonl") == saved
       } else {
         expect result.exit_code == 0
-        awards_run.extend(lines)
+        rows_run.extend(rows)
       }
     }
   })

@@ -115,3 +115,13 @@ pub fn csv_of(rows: [Cells]) -> Text {
 }
 
 pub fn batch_of(rows: [Event]) -> Text { csv_of(rows.map(cells_of)) }
+
+// A crowded row, for a test that runs it on several evenings. Only the office's rows can be blank,
+// so the others keep their times. A new blank award has to expire after `--now`, so an award's
+// drawn expiry, which is at least 1, is counted from `good_until`.
+pub fn evening_row(drawn: Row, is_blank: Bool, good_until: Minute) -> Cells {
+  var row = crowded(event_of(drawn))
+  if edit row.action is :award(it, _) { it.expires += good_until }
+  cells = cells_of(row)
+  if is_blank and row.action is not :cancel(_) | :book(_) { cells.without_time() } else { cells }
+}
