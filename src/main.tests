@@ -1,8 +1,6 @@
-// These tests run the real main on a simulated machine.
-import server/scenarios {
-  CommandResult, check_all_or_nothing, check_concurrent, read_file, run_command, write_file,
-  main_host,
-}
+// These tests run the real main on a simulated machine. So do those in commands/, which has a file
+// for each group of rules. They share the batches and helpers below.
+import server/scenarios { CommandResult, read_file, run_command, write_file }
 import ./batch
 import ./events { Event, Minute }
 import ./ledger { Entry, Ledger }
@@ -17,20 +15,38 @@ const piano = header + """
   makeup,ann,piano-extra,300,,
   """
 
-const cello = header + """
+pub const cello = header + """
   cancel,ann,cello-1,200,3000,5000
   makeup,bo,cello-extra,400,,
   """
 
-const first_balances = """
+pub const first_balances = """
   student  granted  spent  expired  balance
   ann            2      1        0        1
   bo             0      0        0        0
 
   """
 
-fn with_tool(scene: fn()) {
+pub const skip_advice = "to make it again, give another note or type its time"
+
+// Runs the scene on a machine that has the batches `piano` and `cello`, and no log.
+pub fn with_tool(scene: fn()) {
   scenarios.run(main, autostart: false, files: [("piano", piano), ("cello", cello)], scene)
+}
+
+// Runs the first evening, and then the scene.
+pub fn after_first_evening(scene: fn()) {
+  with_tool(() => {
+    expect run_command("run --now 500 piano cello").stdout == first_balances
+    scene()
+  })
+}
+
+// Runs a command that has to succeed.
+pub fn output_of(command: Str) -> Text {
+  result = run_command(command)
+  expect result.exit_code == 0
+  result.stdout
 }
 
 test "a run merges the batches, whichever is named first" with scenarios {
@@ -72,14 +88,6 @@ test "a wrong command line is refused" with scenarios {
   arguments = each("", "run piano", "run --now 500", "run --now=-1 piano", "run --now 1.5 piano")
   with_tool(() => {
     expect run_command(arguments) is CommandResult { exit_code: 2, stdout: "", .. }
-  })
-}
-
-// Runs the first evening, and then the scene.
-fn after_first_evening(scene: fn()) {
-  with_tool(() => {
-    expect run_command("run --now 500 piano cello").stdout == first_balances
-    scene()
   })
 }
 
@@ -126,41 +134,6 @@ test "--now is held to the log's latest decision, even after a late batch" with 
     }
 
     expect run_command("{command} --now 400").stdout == first_balances
-  })
-}
-
-test "a file that isn't a log is left alone" with scenarios {
-  with_tool(() => {
-    result = run_command("--log cello run --now 500 piano")
-    expect result.exit_code == 3 and result.stderr.starts_with("makeups: cello:1: damaged log: ")
-    expect read_file("cello") == cello
-  })
-}
-
-test "two runs at once can't spend the same credit" with scenarios {
-  after_first_evening(() => {
-    write_file("one", header + "makeup,ann,one,600,,")
-    write_file("two", header + "makeup,ann,two,600,,")
-    check_concurrent("run --now 700 one", "run --now 700 two")
-  })
-}
-
-test "two runs at once can't both pay for a booking that was refused" with scenarios {
-  after_first_evening(() => {
-    write_file("late", header + "cancel,bo,one,50,3000,9000\ncancel,bo,two,60,3000,9000")
-    expect run_command("run --now 500 late").exit_code == 0
-    check_concurrent("run --now 500 cello", "run --now 500 piano cello")
-  })
-}
-
-test "whatever fails, the first run is saved whole or not at all" with scenarios {
-  with_tool(() => check_all_or_nothing("run --now 500 piano cello"))
-}
-
-test "whatever fails, a later run is saved whole or not at all" with scenarios {
-  after_first_evening(() => {
-    write_file("next", header + "makeup,ann,one,600,,\ncancel,bo,two,650,3000,4000")
-    check_all_or_nothing("run --now 700 next")
   })
 }
 
@@ -298,13 +271,6 @@ test "a search tells an unknown student from a missing log" with scenarios {
   })
 }
 
-test "a search beside a run sees all of that run or none" with scenarios {
-  after_first_evening(() => {
-    write_file("next", header + "makeup,ann,one,600,,\nmakeup,ann,two,601,,")
-    check_concurrent("run --now 700 next", "search ann")
-  })
-}
-
 test "a search keeps the log's order after a late batch" with scenarios {
   after_first_evening(() => {
     write_file("late", header + "cancel,bo,cello-0,50,50,9000")
@@ -327,47 +293,6 @@ test "a write-off is announced, and so is a single skipped row" with scenarios {
       makeups: skipped 1 row that the log already has
 
       """
-  })
-}
-
-test "a damaged log stops every command, and is left as it is" with scenarios {
-  command = each("run --now 500 piano", "balances --now 500", "search ann")
-  after_first_evening(() => {
-    saved = read_file("makeups.jsonl") else panic("the first evening saved a log")
-    torn = saved.trim_suffix("\n")
-    write_file("makeups.jsonl", torn)
-    expect run_command(command) == CommandResult {
-      exit_code: 3,
-      stderr: "makeups: makeups.jsonl:5: damaged log: the line has no end\n",
-    }
-
-    expect read_file("makeups.jsonl") == torn
-  })
-}
-
-test "only a run starts a log, and every command uses the one that's named" with scenarios {
-  with_tool(() => {
-    write_file("empty", header)
-    expect run_command("--log other balances --now 500").exit_code == 3
-    expect run_command("--log other run --now 500 empty").stderr
-      == "makeups: started a new log in other\n"
-    expect run_command("--log other run --now 500 empty").stderr == ""
-    expect run_command("--log other run --now 500 piano cello").stdout == first_balances
-    expect run_command("--log other balances --now 500") == CommandResult { stdout: first_balances }
-    expect run_command("--log other search ann").exit_code == 0
-    expect read_file("makeups.jsonl") is none
-  })
-}
-
-test "a run that can't be saved says so, and announces nothing" with scenarios {
-  with_tool(() => {
-    main_host().edit_disk((edit disk) => disk.free_bytes = 0)
-    expect run_command("run --now 500 piano cello") == CommandResult {
-      exit_code: 3,
-      stderr: "makeups: couldn't update the log: makeups.jsonl: the disk is full\n",
-    }
-
-    expect read_file("makeups.jsonl") is none
   })
 }
 
@@ -642,22 +567,6 @@ test "a correction in a batch with no note column stops the run" with scenarios 
   })
 }
 
-test "two runs at once can't both refund a makeup" with scenarios {
-  after_first_evening(() => {
-    write_file("one", "{noted}refund,ann,piano-extra,600,,,ill\nmakeup,ann,piano-extra,600,,,")
-    write_file("two", "{noted}refund,ann,piano-extra,600,,,away")
-    check_concurrent("run --now 700 one", "run --now 700 two")
-  })
-}
-
-test "of two runs at once, one spends a credit or the other revokes it" with scenarios {
-  after_first_evening(() => {
-    write_file("one", "{header}makeup,ann,one,600,,")
-    write_file("two", "{noted}revoke,ann,piano-1,600,1540,,not her lesson")
-    check_concurrent("run --now 700 one", "run --now 700 two")
-  })
-}
-
 test "a search explains each correction, with its note" with scenarios {
   with_tool(() => {
     teacher = noted + """
@@ -818,13 +727,6 @@ test "one minute's corrections replace a credit, even in an older log" with scen
 
       """
   })
-}
-
-// Runs a command that has to succeed.
-fn output_of(command: Str) -> Text {
-  result = run_command(command)
-  expect result.exit_code == 0
-  result.stdout
 }
 
 test "a correction with a blank time is made at --now, among the other rows" with scenarios {
@@ -1042,13 +944,6 @@ test "of several refusals, typed or not, the first in the log gives the minute" 
   })
 }
 
-test "two runs at once make a correction with a blank time just once" with scenarios {
-  after_first_evening(() => {
-    write_file("office", "{noted}refund,ann,piano-extra,,,,ill\nmakeup,ann,piano-extra,600,,,")
-    check_concurrent("run --now 600 office", "run --now 700 office")
-  })
-}
-
 // The model keeps a second log, for which it types each blank time and leaves out what's been made.
 test "a blank time is the same as typing --now, unless the log has the correction" (
   evenings: [List<(Row, Bool)>; 2],
@@ -1242,8 +1137,6 @@ test "a refused blank correction keeps its logged note, and a typed one has its 
       """
   })
 }
-
-const skip_advice = "to make it again, give another note or type its time"
 
 test "the skipped half of a replacement is named" with scenarios {
   with_tool(() => {
