@@ -264,3 +264,10 @@ test "a stray quote in the header can't swallow a row" {
   expect parse(text, 9) fails BadRow { line: 1, problem }
     and problem == "a cell has a line break; look for a stray quote"
 }
+
+test "a line inside the header is only taken for a row if it names an event" {
+  hiding = "{header.trim()},\"\nEVENT,ann,a,1,2,3,\"\n"
+  event = each("cancel", "makeup", "expire", "award", "refund", "revoke")
+  expect parse(hiding.replace("EVENT", event), 9) fails BadRow { line: 1, .. }
+  expect parse(hiding.replace("EVENT", "cancle"), 9) == []
+}

@@ -27,6 +27,37 @@ test "a bad batch is reported even if the log is damaged" with scenarios {
   })
 }
 
+test "a damaged log is reported in place of a bad row below an expired blank award" with scenarios {
+  (award, bad_row) = ("award,ann,p2,,1540,9000,ice\n", "makeup,,m3,700,,,\n")
+  torn = """
+    \{"student":"ann","lesson":"m1","at":1,"decision":"refused","reason":"no_credit"}
+    \{"student":"ann","les
+    """
+  with_tool(() => {
+    write_file("makeups.jsonl", torn)
+    write_file("a.csv", noted + bad_row + award)
+    expect run_command("run --now 9000 a.csv")
+      == CommandResult { exit_code: 2, stderr: "makeups: a.csv:2: student is empty\n" }
+
+    write_file("b.csv", noted + award + bad_row)
+    expect run_command("run --now 9000 b.csv") == CommandResult {
+      exit_code: 3,
+      stderr: "makeups: makeups.jsonl:2: damaged log: the line has no end\n",
+    }
+  })
+}
+
+test "a stray quote in the header stops the run" with scenarios {
+  with_tool(() => {
+    rows = "cancel,ann,p1,100,1540,9000,\"\ncancel,bo,p2,100,1540,9000,\n"
+    write_file("a.csv", "{header.trim()},\"\n{rows}")
+    expect run_command("run --now 600 a.csv") == CommandResult {
+      exit_code: 2,
+      stderr: "makeups: a.csv:1: a cell has a line break; look for a stray quote\n",
+    }
+  })
+}
+
 test "a correction in a batch with no note column stops the run" with scenarios {
   with_tool(() => {
     write_file("a.csv", "{header}cancel,ann,p1,101,1540,9000\naward,ann,p1,500,1540,9000\n")
@@ -168,5 +199,51 @@ test "a batch that has been run is never bad, and a new blank award has to expir
         rows_run.extend(rows)
       }
     }
+  })
+}
+
+test "a spreadsheet's batch is accepted, and a later one that's bad leaves its balances alone"
+    with scenarios {
+  with_tool(() => {
+    spreadsheet = "\u{feff}Student,Event,Lesson,At,Starts,Expires,\"Room\r\nnumber\"\r\n"
+      + "Jos\u{e9},cancel,p1,100,1540,9000,4\r\n,,,,,,\r\n"
+      + "ann,cancel,p2,101,1540,9000,4\r\nann,cancel,p3,110,3000,9001,4\r\n"
+    write_file("piano.csv", spreadsheet)
+    write_file("office.csv", "{noted}makeup,Jose\u{301},m1,300,,,\naward,ann,p2,,1540,9000,snow\n")
+    first = run_command("--log office.jsonl run --now 500 office.csv piano.csv")
+    expect first.exit_code == 0 and first.stderr.contains("started a new log in office.jsonl")
+    expect first.stdout == """
+      student  granted  spent  expired  balance
+      Jos\u{e9}           1      1        0        0
+      ann            2      0        0        2
+
+      """
+
+    next = noted + """
+      makeup,ann,m2,600,,,
+      award,ann,p2,,1540,9000,snow
+      award,ann,p2,,1540,9000,ice
+      makeup,,m3,700,,,
+      """
+    write_file("next.csv", next)
+    expect run_command("--log office.jsonl run --now 9000 office.csv next.csv") == CommandResult {
+      exit_code: 2,
+      stderr: "makeups: next.csv:4: expires must be later than at\n",
+    }
+
+    expect output_of("--log office.jsonl balances --now 9000") == """
+      student  granted  spent  expired  balance
+      Jos\u{e9}           1      1        0        0
+      ann            2      0        1        1
+
+      """
+
+    expect run_command("--log office.jsonl balances --now 499") == CommandResult {
+      exit_code: 2,
+      stderr: "makeups: --now is earlier than the log, which goes up to minute 500\n",
+    }
+
+    expect run_command("--log office.jsonl search Ann")
+      == CommandResult { exit_code: 1, stderr: "makeups: the log has nothing about Ann\n" }
   })
 }
