@@ -190,20 +190,20 @@ Stet's prover has shown that these hold for all possible rows, once those have b
   before a correction undoes it.
 - A run decides its rows in time order, and every cancellation, booking and correction ends up with
   a decision in the log. Old lines are never changed, and nothing is logged that no row asked for.
-- A row that has succeeded never counts again. Running a blank refund or revoke again never reverses
-  a booking or credit that's dated at or after its first run. Typing a time for a blank correction
-  makes it a new row, which these don't cover.
+- A cancellation, booking or correction that has succeeded never counts again. Running a blank
+  refund or revoke again never reverses a booking or credit that's dated at or after its first run.
+  Both suppose that the run doesn't also have that blank correction with a typed time.
 - A run that's repeated at once, with the same `--now`, adds nothing. If it has blank times, that
   supposes that nobody has edited an award in the log to expire by its own minute.
 - A log that the program wrote can always be read back, and gives the same accounts.
 - No decision or balance is shown by a run until it has been saved, and only `run` changes a file.
 
 The proofs don't rule out a crash or running out of memory, and they rely on Stet's own libraries.
-Some also rely on the check, made as each batch is read, that a credit expires after its row's time.
+Some also rely on the check, which every run makes, that a credit expires after its row's time.
 
 For a programmer, `stet prove --list-claims` gives the exact claims, and there are more than these.
-src/rules.stet states the rules apart from the code, and src/promises.stet says what a log can never
-show.
+src/rules.stet states the rules apart from the code, src/promises.stet says what a log can never
+show, and src/rerun_promises.stet says what running a batch again can never do.
 
 ## What's only tested
 The proofs start from rows that have been read, and stop at the bytes to save and the figures to

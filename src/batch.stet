@@ -85,10 +85,10 @@ fn read_header(edit reader: csv.Reader) -> List<Text> {
     }
   }
 
-  // A stray quote can only draw in a row once all six columns have been named. A line that begins
-  // any sooner goes on to name some of them, so it's the rest of a wrapped heading.
+  // A line that begins in an earlier heading goes on to name one of our columns, so it's only the
+  // rest of the header. But a line that begins in the last of them, or after it, may be a row.
   last_column = header.find_last_where(heading => columns.has(heading)) else panic("each was found")
-  if hide_a_row(reader.row[last_column..]) {
+  if has_hidden_row(reader.row[last_column..]) {
     fail BadRow { line: reader.line, problem: stray_quote }
   }
 
@@ -96,7 +96,7 @@ fn read_header(edit reader: csv.Reader) -> List<Text> {
 }
 
 // Whether a line break in these headings is followed by a row, and not by the rest of a heading.
-fn hide_a_row(headings: [Text]) -> Bool {
+fn has_hidden_row(headings: [Text]) -> Bool {
   text = headings.join(",")
   (_, some(later_lines)) = text.cut('\n') else return false
   later_lines.split('\n').any(line => looks_like_a_row(line))
@@ -133,10 +133,8 @@ fn action(row: RawRow, now: Minute) -> Action {
   }
 
   at = if is_for_now(row) { now } else { minute(row, "at") }
-  kind = Kind.from_name(cell(row, "event")) else fail bad_row(
-    row,
-    "event must be cancel, makeup or expire, or else award, refund or revoke",
-  )
+  unknown = "event must be cancel, makeup or expire, or else award, refund or revoke"
+  kind = Kind.from_name(cell(row, "event")) else fail bad_row(row, unknown)
   match kind {
     :cancel => :cancel(cancellation(row, at))
     :award => :award(cancellation(row, at), note(row))

@@ -74,7 +74,7 @@ pub spec fn is_in_order(rows: [Event]) -> Bool {
   }
 }
 
-// The order in NOTES.md's words, which the code above doesn't use.
+// The order that README.md and NOTES.md give, which the code above doesn't use.
 pub spec fn may_precede(first: Event, second: Event) -> Bool {
   (one, other) = (first.student, second.student)
   match (first.action, second.action) {

@@ -2,7 +2,7 @@ import ./account { CreditName }
 import ./events { Booking, Cancellation, Revocation }
 import ./samples { Lesson, Row, Student, cells_of, event_of, events_of, last_tick }
 
-// A slow model of SPEC.md and NOTES.md. Its only state is the log, which it searches each time.
+// A slow model of the written rules. Its only state is the log, which it searches each time.
 type Model { log: List<Entry> = [] }
 
 fn earned_by(grant: Cancellation) -> CreditName {

@@ -112,7 +112,7 @@ pub spec fn is_planned(planned: [Event], read: [BatchRow], spelled: [Event], log
     and every i, row in planned { row == stands_for(read[i], spelled[i], log) }
 }
 
-// The rule in NOTES.md's words.
+// The rule that README.md and NOTES.md give.
 pub spec fn stands_for(row: BatchRow, spelled: Event, log: [Entry]) -> Event {
   if row.has_blank_time { rules.as_logged(log, spelled) else spelled } else { spelled }
 }
