@@ -193,6 +193,5 @@ pub proof fn equal_rows_stay_equal(spelled: [Event], rows: [Event], log: [Record
     }
   } by {
     prove in_row(spelled[i]) == in_rows(spelled)[i] and in_row(spelled[j]) == in_rows(spelled)[j]
-    prove in_row(spelled[i]) == in_row(spelled[j])
   }
 }
